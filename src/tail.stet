@@ -1,0 +1,91 @@
+// The newest lines of a program's output, in a ring of a fixed size.
+
+// A longer line takes several places in the ring, so output with no newlines is bounded too.
+pub const max_line_bytes = 1000
+
+pub type Capacity = Int where it >= 1
+
+// `bytes` includes the newline, if there is one. `at` is when the last of them arrived, counted
+// from the start of the run.
+pub data Line { at: Duration = 0s, bytes: List<u8> = [] }
+
+pub type Tail {
+  capacity: Capacity,
+  finished: Deque<Line> = Deque(),
+  unfinished: Line = Line {},
+  pub readonly has_dropped: Bool = false,
+}
+  // No amount of output makes it any bigger than this.
+  claim @finished.size <= @capacity and @unfinished.bytes.size <= max_line_bytes
+  claim every line in @finished { line.bytes.size <= max_line_bytes + 1 }
+
+  // A place in the ring is never spent on less than a line.
+  claim every line in @finished {
+    line.bytes.size == max_line_bytes or line.bytes.ends_with("\n")
+  }
+
+spec fn joined(lines: [Line]) -> [u8] { lines.flat_map(line => line.bytes) }
+
+// All the output that's still held.
+spec fn Tail.text(self) -> [u8] { joined(@finished.items()) + @unfinished.bytes }
+
+pub fn Tail.new(capacity: Capacity) -> Tail { Tail { capacity } }
+
+pub fn Tail.add(edit self, output: [u8], at: Duration) {
+  // What's held is the very end of the output, and nothing is dropped until the ring is full.
+  claim ((old self).text() + output).ends_with(@text())
+  claim @finished.size == @capacity or @text() == (old self).text() + output
+  claim @capacity == old @capacity
+
+  for done, byte in output {
+    invariant ((old self).text() + output[..done]).ends_with(@text())
+    invariant @finished.size == @capacity or @text() == (old self).text() + output[..done]
+    invariant @capacity == old @capacity
+
+    @add_byte(byte, at)
+  }
+}
+
+fn Tail.add_byte(edit self, byte: u8, at: Duration) {
+  claim ((old self).text() + [byte]).ends_with(@text())
+  claim @finished.size == @capacity or @text() == (old self).text() + [byte]
+  claim @capacity == old @capacity and @finished.size >= old @finished.size
+
+  if byte == '\n' {
+    var line = replace(edit @unfinished, Line {})
+    line.bytes.push(byte)
+    @push(Line { at, bytes: take line.bytes })
+    return
+  }
+
+  if @unfinished.bytes.size == max_line_bytes { @push(replace(edit @unfinished, Line {})) }
+  @unfinished.bytes.push(byte)
+  @unfinished.at = at
+}
+
+fn Tail.push(edit self, take line: Line) {
+  proved require line.bytes.size <= max_line_bytes + 1
+  proved require line.bytes.size == max_line_bytes or line.bytes.ends_with("\n")
+  claim (joined(old @finished.items()) + old line.bytes).ends_with(joined(@finished.items()))
+  claim @finished.size == @capacity
+    or joined(@finished.items()) == joined(old @finished.items()) + old line.bytes
+  claim @capacity == old @capacity
+    and @finished.size >= old @finished.size
+    and @unfinished == old @unfinished
+
+  if @finished.size == @capacity {
+    @finished.pop_front()
+    @has_dropped = true
+  }
+
+  @finished.push_back(line)
+}
+
+// Returns the lines from oldest to newest. The last one may have no newline.
+pub fn Tail.lines(self) -> List<Line> {
+  claim joined(result) == @text()
+
+  var lines = (copy @finished).into_list()
+  if not @unfinished.bytes.is_empty() { lines.push(@unfinished) }
+  lines
+}
