@@ -1,0 +1,81 @@
+// The program that's being recorded: a child that leads a process group on a pseudo-terminal.
+import exec
+import net
+import system
+import unix
+
+pub type Program { child: exec.Child, terminal: net.ConnId, has_closed_terminal: Bool = false }
+
+pub type Status = exited(Int) | killed(Int)
+pub type StartError = not_runnable | failed(system.FsError)
+
+const read_bytes = 16 << 10
+
+pub fn Program.start(name: Setting, arguments: [Text]) -> Program {
+  // The recorder's own terminal adds carriage returns, and a file shouldn't get any.
+  var modes = exec.TerminalModes {}
+  modes.set([:onlcr], false)
+
+  (columns, rows) = window_size()
+  options = exec.Start {
+    input: :inherit,
+    output: :terminal,
+    error: :terminal,
+    rows,
+    columns,
+    terminal_modes: modes,
+    passes_inherited_fds: true,
+  }
+
+  child = match exec.start(exec.any_program(name, arguments), options) {
+    :started(started) => started
+    :not_runnable => fail StartError.not_runnable
+    :failed(cause) => fail StartError.failed(cause)
+  }
+
+  terminal = Exec.stream(child, :output) else panic("the child's output is a terminal")
+  Program { child, terminal }
+}
+
+fn window_size() -> (Int, Int) {
+  if Terminal.size(:output) is :ok(columns, rows) { (columns, rows) } else { (80, 24) }
+}
+
+// Returns some of the output that has arrived, which may be none. It never waits.
+pub fn Program.read(edit self) -> List<u8> {
+  var output = List<u8>()
+  output.reserve(read_bytes)
+  @has_closed_terminal = Net.read_some(@terminal, edit output, read_bytes) is :closed | :broken
+  output
+}
+
+// Whether no process had the terminal open at the last read.
+pub fn Program.is_terminal_closed(self) -> Bool { @has_closed_terminal }
+
+pub fn Program.has_ended(self) -> Bool { Exec.has_ended(@child) }
+
+// What to wait for, to learn that `read` has something.
+pub fn Program.awaited_output(self) -> List<exec.Awaited> {
+  if @has_closed_terminal { [] } else { [:readable(@terminal)] }
+}
+
+pub fn Program.awaited_end(self) -> exec.Awaited { :child(@child.id()) }
+
+// Collects the status of a program that has ended.
+pub fn Program.finish(take self) -> Status {
+  match exec.wait_for_end(@child) {
+    :exited(code) => :exited(code)
+    :killed(signal) => :killed(signal)
+    :gone | :timed_out => panic("the program has ended, and nothing else waits for it")
+  }
+}
+
+// The exit code that a shell would report.
+pub fn Status.exit_code(self) -> u8 {
+  code = match self {
+    :exited(code) => code
+    :killed(signal) => 128 + signal
+  }
+
+  u8.of(code) else panic("Linux's exit codes fit in a byte, and its signals are below 128")
+}

@@ -1,0 +1,55 @@
+"""What the scripts share. Each of their cases runs the built recorder in a new, empty folder."""
+import os
+import subprocess
+import tempfile
+import time
+
+BLACKBOX = os.environ["PROGRAM"]
+
+# Only a broken recorder makes a test wait this long.
+PATIENCE = 30
+
+started = []
+
+
+def start(script, *options, **streams):
+    """Starts the recorder on a shell script."""
+    pipes = {"stdin": subprocess.DEVNULL, "stdout": subprocess.PIPE, "stderr": subprocess.PIPE}
+    recorder = subprocess.Popen([BLACKBOX, *options, "sh", "-c", script], **{**pipes, **streams})
+    started.append(recorder)
+    return recorder
+
+
+def finish(recorder):
+    """Waits for the recorder, and returns its status, output and errors."""
+    output, errors = recorder.communicate(timeout=PATIENCE)
+    return recorder.returncode, output, errors.decode()
+
+
+def run(script, *options, **streams):
+    return finish(start(script, *options, **streams))
+
+
+def wait_until(condition):
+    deadline = time.monotonic() + PATIENCE
+    while not condition():
+        assert time.monotonic() < deadline, "it never happened"
+        time.sleep(0.01)
+
+
+def equal(actual, expected):
+    assert actual == expected, f"expected {expected!r:.2000}, but got {actual!r:.2000}"
+
+
+def case(test):
+    """Runs the function that it decorates."""
+    print(test.__name__, flush=True)
+    home = os.getcwd()
+    with tempfile.TemporaryDirectory(dir=home) as folder:
+        os.chdir(folder)
+        try:
+            test()
+        finally:
+            os.chdir(home)
+            while started:
+                started.pop().kill()

@@ -1,0 +1,46 @@
+#!/usr/bin/env python3
+"""The program runs on a terminal, and its output comes through promptly and unchanged."""
+import os
+import sys
+import time
+
+from harness import case, equal, finish, run, start
+
+
+@case
+def the_program_writes_to_a_terminal():
+    equal(run("test -t 1 && test -t 2 && echo yes > /dev/tty"), (0, b"yes\n", ""))
+
+
+@case
+def a_program_that_buffers_pipes_is_heard_at_once():
+    python = "import os, time\nprint(1)\nwhile not os.path.exists(\"go\"): time.sleep(0.01)"
+    recorder = start(f"{sys.executable} -I -c '{python}'")
+    equal(recorder.stdout.readline(), b"1\n")
+    open("go", "w").close()
+    equal(finish(recorder), (0, b"", ""))
+
+
+@case
+def any_bytes_pass_through_to_a_slow_reader():
+    data = os.urandom(1 << 20)
+    with open("data", "wb") as file:
+        file.write(data)
+    recorder = start("cat", stdin=open("data", "rb"))
+    time.sleep(0.5)
+    equal(finish(recorder), (0, data, ""))
+
+
+@case
+def output_can_be_appended_to_a_file():
+    for word in ["one", "two"]:
+        equal(run(f"echo {word}", stdout=open("log", "ab")), (0, None, ""))
+    equal(open("log").read(), "one\ntwo\n")
+
+
+@case
+def the_program_runs_on_when_the_reader_goes_away():
+    recorder = start("seq 100000; touch finished")
+    recorder.stdout.close()
+    equal(recorder.wait(30), 0)
+    equal(os.listdir(), ["finished"])
