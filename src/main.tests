@@ -2,7 +2,7 @@
 // The scripts in test/ use real processes, terminals and signals. They also check the output that's
 // passed on, since the simulated machine doesn't keep what's written to `Exec.standard_stream`.
 import exec { Script }
-import server/scenarios { CommandResult, run_command }
+import server/scenarios { CommandResult, main_host, read_file, run_command }
 
 with scenarios
 
@@ -13,6 +13,19 @@ fn with_robot(script: Script, scene: fn()) {
     Exec.only_scripts = true
     scene()
   })
+}
+
+// The text of each file that the recorder has saved.
+fn reports() -> List<Text> {
+  paths = main_host().edit_disk(disk => disk.files.keys())
+  paths
+    .filter(path => path.contains("blackbox-") and path.ends_with(".txt"))
+    .filter_map(path => read_file(path))
+}
+
+// The lines of output in a report.
+fn output_in(text: Str) -> List<Text> {
+  text.lines().filter_map(line => if line.get(10) == '|' { copy line[12..] } else { none })
 }
 
 test "the program gets its arguments" {
@@ -29,5 +42,34 @@ test "a program that can't start gets a shell's exit code" {
       exit_code: 127,
       stderr: "blackbox: can't run typo: no such file or folder\n",
     }
+  })
+}
+
+test "a crash saves the newest lines, and the final words" {
+  with_robot(
+    Script { steps: [:stdout("a\nb\n"), :sleep(1s), :stderr("c\nstall")], code: 3 },
+    () => {
+      result = run_command("--lines 2 robot")
+      expect result.exit_code == 3 and result.stderr.contains("CRASH: exited with code 3")
+      [text] = reports() else panic("expected one report")
+      expect text.starts_with("CRASH: exited with code 3\nCommand: robot\n")
+      expect output_in(text) == ["b", "c", "stall"]
+    },
+  )
+}
+
+test "a clean exit, or a wrapper's code for an interruption, saves nothing" {
+  code = each(0, 130, 143)
+  with_robot(Script { steps: [:stdout("bye")], code }, () => {
+    expect run_command("robot") == CommandResult { exit_code: code }
+    expect reports() == []
+  })
+}
+
+test "a missing folder for reports is found out before the program starts" {
+  with_robot(Script {}, () => {
+    expect run_command("--reports typo robot")
+      == CommandResult { exit_code: 125, stderr: "blackbox: \"typo\": no such file or folder\n" }
+    expect Exec.calls == []
   })
 }

@@ -3,10 +3,15 @@ import exec
 import net
 import system
 import unix
+import ./ending { Status }
 
-pub type Program { child: exec.Child, terminal: net.ConnId, has_closed_terminal: Bool = false }
+pub type Program {
+  pub readonly pid: Int,
+  child: exec.Child,
+  terminal: net.ConnId,
+  has_closed_terminal: Bool = false,
+}
 
-pub type Status = exited(Int) | killed(Int)
 pub type StartError = not_runnable | failed(system.FsError)
 
 const read_bytes = 16 << 10
@@ -34,7 +39,7 @@ pub fn Program.start(name: Setting, arguments: [Text]) -> Program {
   }
 
   terminal = Exec.stream(child, :output) else panic("the child's output is a terminal")
-  Program { child, terminal }
+  Program { pid: Exec.pid(child), child, terminal }
 }
 
 fn window_size() -> (Int, Int) {
@@ -62,20 +67,10 @@ pub fn Program.awaited_output(self) -> List<exec.Awaited> {
 pub fn Program.awaited_end(self) -> exec.Awaited { :child(@child.id()) }
 
 // Collects the status of a program that has ended.
-pub fn Program.finish(take self) -> Status {
+pub fn Program.finish(self) -> Status {
   match exec.wait_for_end(@child) {
     :exited(code) => :exited(code)
     :killed(signal) => :killed(signal)
     :gone | :timed_out => panic("the program has ended, and nothing else waits for it")
   }
-}
-
-// The exit code that a shell would report.
-pub fn Status.exit_code(self) -> u8 {
-  code = match self {
-    :exited(code) => code
-    :killed(signal) => 128 + signal
-  }
-
-  u8.of(code) else panic("Linux's exit codes fit in a byte, and its signals are below 128")
 }

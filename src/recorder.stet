@@ -1,33 +1,79 @@
 // The event loop. No step of it blocks, so a flood or a stalled reader can't hold up the others.
 import exec
 import tasks
-import ./program { Program, Status }
+import ./ending { Status }
+import ./program { Program }
+import ./report
 import ./screen { Screen }
+import ./tail
+import ./transcript { Transcript }
 
 // How long to go on reading after the program's end, if a grandchild still has the terminal open.
 const linger = 200ms
 
-// This is several times what a pseudo-terminal can hold, so it covers all that the program wrote.
-const max_remainder_bytes = 128 << 10
+pub data Settings { lines: tail.Capacity, folder: Path }
 
-pub type Recorder { program: Program, screen: Screen }
+// `saved` is none if the run called for no report.
+pub data Outcome { status: Status, saved: report.Saved? }
 
-pub fn Recorder.new(take program: Program) -> Recorder {
-  Recorder { program, screen: Screen.open() }
+pub type Recorder {
+  settings: Settings,
+  program: Program,
+  screen: Screen,
+  run: report.Run,
+  started: MonotonicTime,
+  output: Transcript,
+  has_ended: Bool = false,
 }
 
-pub fn Recorder.run(take self) -> Status {
-  while not @program.has_ended() {
-    output = if @screen.has_room() { @program.read() } else { [] }
-    @screen.add(output)
-    @screen.write_some()
-    if output.is_empty() { @wait() }
+pub fn Recorder.new(
+  take program: Program,
+  take command: List<Text>,
+  take settings: Settings,
+) -> Recorder {
+  Recorder {
+    run: report.Run { command, pid: program.pid, started: Clock.now() },
+    started: Clock.monotonic(),
+    output: Transcript.new(settings.lines),
+    screen: Screen.open(),
+    program,
+    settings,
+  }
+}
+
+// Records the program until its end, and saves a report if it crashed.
+pub fn Recorder.record(edit self) -> Outcome {
+  while not @has_ended {
+    if not @relay() { @wait() }
   }
 
-  @screen.add(@read_remainder())
-  Recorder { program, screen } = take self
-  screen.finish()
-  program.finish()
+  @read_remainder()
+  status = @program.finish()
+  if not status.is_crash() { return Outcome { status, saved: none } }
+
+  rows = @output.rows() + [report.note(@elapsed(), "{status}")]
+  Outcome { status, saved: report.save(@settings.folder, @run, "CRASH: {status}", rows) }
+}
+
+// Shows whatever output is still waiting for a slow reader.
+pub fn Recorder.finish_output(self) { @screen.finish() }
+
+fn Recorder.elapsed(self) -> Duration { Clock.monotonic() - @started }
+
+// Moves some output along, and returns whether there may be more to do at once.
+fn Recorder.relay(edit self) -> Bool {
+  output = if @screen.has_room() { @program.read() } else { [] }
+
+  // This is asked after the read, so that nothing written after the end can get into the ring.
+  @has_ended = @program.has_ended()
+  @keep(output)
+  @screen.write_some()
+  @has_ended or not output.is_empty()
+}
+
+fn Recorder.keep(edit self, output: [u8]) {
+  @screen.add(output)
+  if @has_ended { @output.add_late(output, @elapsed()) } else { @output.add(output, @elapsed()) }
 }
 
 fn Recorder.wait(self) {
@@ -40,19 +86,27 @@ fn wait_for_any(events: [exec.Awaited]) {
   if Exec.wait_for_any(events) is :unknown { _ = tasks.sleep(10ms) }
 }
 
-// Reads what the program left in its terminal. That may never close, or never run dry.
-fn Recorder.read_remainder(edit self) -> List<u8> {
-  deadline = Clock.monotonic() + linger
-  var remainder = List<u8>()
-  while remainder.size < max_remainder_bytes {
-    time_left = deadline - Clock.monotonic()
-    output = @program.read()
-    remainder.extend(output)
-    if output.is_empty() {
-      if @program.is_terminal_closed() or time_left <= 0s { break }
-      tasks.limit_waits(time_left, () => wait_for_any(@program.awaited_output()))
-    }
+// Reads what the program left in its terminal. A grandchild may keep that open, or keep it full.
+fn Recorder.read_remainder(edit self) {
+  @read_what_has_arrived()
+  if @program.is_terminal_closed() {
+    @output.settle()
+    return
   }
 
-  remainder
+  deadline = Clock.monotonic() + linger
+  while @output.wants_late()
+      and not @program.is_terminal_closed()
+      and Clock.monotonic() < deadline {
+    tasks.limit_waits(deadline - Clock.monotonic(), () => wait_for_any(@program.awaited_output()))
+    @read_what_has_arrived()
+  }
+}
+
+fn Recorder.read_what_has_arrived(edit self) {
+  while @output.wants_late() {
+    output = @program.read()
+    if output.is_empty() { return }
+    @keep(output)
+  }
 }

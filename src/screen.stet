@@ -34,6 +34,6 @@ pub fn Screen.awaited(self) -> List<exec.Awaited> {
 }
 
 // Writes the rest of the backlog, for as long as that takes.
-pub fn Screen.finish(take self) {
+pub fn Screen.finish(self) {
   if @stream is some(stream) and not @backlog.is_empty() { _ = Net.write(stream, @backlog) }
 }

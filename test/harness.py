@@ -1,5 +1,7 @@
 """What the scripts share. Each of their cases runs the built recorder in a new, empty folder."""
+import glob
 import os
+import re
 import subprocess
 import tempfile
 import time
@@ -28,6 +30,19 @@ def finish(recorder):
 
 def run(script, *options, **streams):
     return finish(start(script, *options, **streams))
+
+
+def the_report():
+    [path] = glob.glob("blackbox-*.txt")
+    return open(path).read()
+
+
+def no_report():
+    equal(glob.glob("*blackbox*") + glob.glob(".*"), [])
+
+
+def output_in(report):
+    return re.findall(r"^ *[\d.]+ \| (.*)$", report, re.MULTILINE)
 
 
 def wait_until(condition):

@@ -1,0 +1,47 @@
+// How a program ended, and whether that counts as a crash.
+import unix { SignalKind }
+
+pub type Status = exited(Int) | killed(Int)
+
+Status is Shown {
+  fn text(self) -> Text {
+    match self {
+      :exited(code) => "exited with code {code}"
+      :killed(number) => if SignalKind.of_number(number) is some(signal) {
+        "killed by {signal_name(signal)}"
+      } else {
+        "killed by signal {number}"
+      }
+    }
+  }
+}
+
+pub fn signal_name(signal: SignalKind) -> Text { "SIG{signal.name.upper_ascii()}" }
+
+// The exit code that a shell would report.
+pub fn Status.exit_code(self) -> u8 {
+  code = match self {
+    :exited(code) => u8.of(code)
+    :killed(signal) => if 0 < signal < 128 { u8(128 + signal) } else { none }
+  }
+
+  code else panic("Linux's exit codes fit in a byte, and its signals are below 128")
+}
+
+// The signals by which a person asks a program to stop.
+pub const interruptions: List<SignalKind> = [:int, :term, :hup, :quit]
+
+pub fn Status.is_crash(self) -> Bool {
+  // A clean exit isn't a crash, nor is SIGHUP, SIGINT, SIGQUIT or SIGTERM. All else is.
+  claim result == not (self is :exited(0 | 129 | 130 | 131 | 143) | :killed(1 | 2 | 3 | 15))
+
+  match self {
+    // A wrapper script reports its program's signal as an exit code.
+    :exited(code) => code != 0 and not interruptions.any(signal => code == 128 + signal.number)
+    :killed(number) => not interruptions.any(signal => number == signal.number)
+  }
+}
+
+expect "{Status.killed(11)}" == "killed by SIGSEGV"
+expect "{Status.killed(33)}" == "killed by signal 33"
+expect Status.killed(9).exit_code() == 137

@@ -1,0 +1,99 @@
+// The report's layout, and saving it.
+import io
+import printf
+import zone
+import ./tail
+
+// Which run a report is about.
+pub data Run { command: List<Text>, pid: Int, started: Moment }
+
+// One row of the timeline. `at` is counted from the start of the run.
+pub data Row { at: Duration, text: Text }
+
+pub fn note(at: Duration, text: Str) -> Row { Row { at, text: "* {text}" } }
+
+// The parts of a long line are joined again, so that no word or character is split.
+pub fn output_rows(lines: [tail.Line]) -> List<Row> {
+  var rows = List<Row>(), bytes = List<u8>()
+  for index, line in lines {
+    bytes.extend(line.bytes)
+    if bytes.ends_with("\n") or index == lines.size - 1 {
+      rows.push(Row { at: line.at, text: "| {readable(bytes)}" })
+      bytes.clear()
+    }
+  }
+
+  rows
+}
+
+// Makes a line safe to print: drops colors and the line's ending, and escapes other controls.
+fn readable(line: [u8]) -> Text {
+  var text = ""
+  for c in without_colors(line).utf8_lossy().trim_suffix("\n").trim_suffix("\r").chars {
+    if c == '\r' {
+      text.add("\\r")
+    } else if c != '\t' and c.is_unsafe_to_print() {
+      text.add("\\u\{{Int(c).hex(2)}}")
+    } else {
+      text.push_char(c)
+    }
+  }
+
+  text
+}
+
+const color_parameters = ascii_set("0123456789;:")
+
+fn without_colors(line: [u8]) -> List<u8> {
+  var plain = List<u8>(), at = 0
+  while at < line.size {
+    if line[at..].starts_with("\u{1b}[") {
+      end = line.skip(at + 2, color_parameters)
+      if line.get(end) == 'm' {
+        at = end + 1
+        continue
+      }
+    }
+
+    plain.push(line[at])
+    at += 1
+  }
+
+  plain
+}
+
+// Rows of the same time stay in the order that they're given.
+fn render(run: Run, headline: Str, rows: [Row]) -> Text {
+  var text = """
+    {headline}
+    Command: {printf.replace_control_chars(run.command.map(word => quoted(word)).join(" "))}
+    Process: {run.pid}
+    Started: {zone.format("%Y-%m-%d %H:%M:%S UTC", run.started)}
+
+    Timeline, in seconds from the start (| output, * event)
+
+    """
+  for row in rows.sorted_by(row => row.at) {
+    text.add("{row.at.float_seconds().to_fixed(3).pad_start(9)} {row.text}\n")
+  }
+
+  text
+}
+
+// Quotes a word as a shell would need it.
+fn quoted(word: Str) -> Text {
+  is_plain = word.bytes.all(c => c.is_letter() or c.is_digit() or "_-+=/.,:@%".has(c))
+  if is_plain and not word.is_empty() { word } else { "'{word.replace("'", `'\''`)}'" }
+}
+
+// A report that couldn't be saved keeps its text, so that it can still be shown.
+pub type Saved = written(headline: Text, path: Path) | unsaved(text: Text, cause: io.Error)
+
+// Saves a report atomically. Each run has a name of its own.
+pub fn save(folder: Path, run: Run, headline: Str, rows: [Row]) -> Saved {
+  name = "blackbox-{zone.format("%Y%m%d-%H%M%S", run.started)}-{run.pid}.txt"
+  path: Path = "{folder}/{name}"
+  text = render(run, headline, rows)
+  io.save(path, text) catch cause { return :unsaved(text, cause) }
+  :written(headline, path)
+}

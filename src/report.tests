@@ -1,0 +1,38 @@
+import ./tail { Tail }
+
+test "a report is a timeline under a headline" {
+  run = Run { command: ["drive", "--to", "Ann's room", ""], pid: 42, started: Moment.epoch() }
+  lines = [tail.Line { at: 5ms, bytes: "go\n".bytes }, tail.Line { at: 2s, bytes: "ow".bytes }]
+  rows = output_rows(lines) + [note(1s, "between"), note(2s, "the end")]
+  expect render(run, "CRASH", rows) == """
+    CRASH
+    Command: drive --to 'Ann'\\''s room' ''
+    Process: 42
+    Started: 1970-01-01 00:00:00 UTC
+
+    Timeline, in seconds from the start (| output, * event)
+        0.005 | go
+        1.000 * between
+        2.000 | ow
+        2.000 * the end
+
+    """
+}
+
+test "a long line comes out whole, even if the ring split it inside a character" {
+  line = "a" + "é".repeat(tail.max_line_bytes)
+  var ring = Tail.new(5)
+  ring.add(line, 1s)
+  expect output_rows(ring.lines()) == [Row { at: 1s, text: "| {line}" }]
+}
+
+test "colors are dropped, and other controls are escaped" {
+  expect readable("\u{1b}[1;31mERROR\u{1b}[0m\tstall\r\n") == "ERROR\tstall"
+  expect readable("10%\r20%") == `10%\r20%`
+  expect readable("\u{1b}[2Jcut off\u{1b}[3") == `\u{1b}[2Jcut off\u{1b}[3`
+  expect readable([0xff, 'a']) == "\u{fffd}a"
+}
+
+test "no output can act on the terminal that shows the report" (line: List<u8>) {
+  expect readable(line).char_list().all(c => c == '\t' or not c.is_unsafe_to_print())
+}

@@ -1,0 +1,47 @@
+// The output that goes in a report.
+//
+// What's read after the program's end is *late*. It has the program's final words, and perhaps a
+// grandchild's output after them. It's kept apart from the ring, so that a grandchild's flood can't
+// push those words out.
+import ./report { Row }
+import ./tail { Tail }
+
+// This is more than a pseudo-terminal can hold, so it covers all that the program wrote.
+const enough_late_bytes = 128 << 10
+
+pub type Transcript { ring: Tail, late: List<u8> = [], late_at: Duration = 0s }
+
+pub fn Transcript.new(lines: tail.Capacity) -> Transcript { Transcript { ring: Tail.new(lines) } }
+
+pub fn Transcript.add(edit self, output: [u8], at: Duration) { @ring.add(output, at) }
+
+pub fn Transcript.wants_late(self) -> Bool { @late.size < enough_late_bytes }
+
+pub fn Transcript.add_late(edit self, output: [u8], at: Duration) {
+  if not @wants_late() or output.is_empty() { return }
+  @late.extend(output)
+  @late_at = at
+}
+
+// Moves the late output into the ring, once it's known that no grandchild added to it.
+pub fn Transcript.settle(edit self) { @ring.add(replace(edit @late, []), @late_at) }
+
+pub fn Transcript.rows(self) -> List<Row> {
+  var late = Tail.new(@late.size + 1)
+  late.add(@late, @late_at)
+  var rows = report.output_rows(@ring.lines() + late.lines())
+  if @ring.has_dropped and rows.first() is some(first) {
+    rows.insert(0, report.note(first.at, "earlier output was dropped"))
+  }
+
+  rows
+}
+
+test "a flood after the end doesn't push out the final words" {
+  var transcript = Transcript.new(1)
+  transcript.add("old\nnew\nfinal ", 1s)
+  transcript.add_late("words\n", 2s)
+  while transcript.wants_late() { transcript.add_late("noise\n", 2s) }
+  expect transcript.rows().first_items(4).map(row => row.text)
+    == ["* earlier output was dropped", "| new", "| final words", "| noise"]
+}
