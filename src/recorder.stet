@@ -2,8 +2,10 @@
 import exec
 import tasks
 import ./ending { Status }
+import ./processes
 import ./program { Program }
 import ./report
+import ./samples { Samples }
 import ./screen { Screen }
 import ./tail
 import ./transcript { Transcript }
@@ -23,6 +25,9 @@ pub type Recorder {
   run: report.Run,
   started: MonotonicTime,
   output: Transcript,
+  samples: Samples = Samples.new(),
+  next_sample: Duration = samples.interval,
+  has_warned: Bool = false,
   has_ended: Bool = false,
 }
 
@@ -44,6 +49,7 @@ pub fn Recorder.new(
 // Records the program until its end, and saves a report if it crashed.
 pub fn Recorder.record(edit self) -> Outcome {
   while not @has_ended {
+    if @elapsed() >= @next_sample { @sample() }
     if not @relay() { @wait() }
   }
 
@@ -51,7 +57,7 @@ pub fn Recorder.record(edit self) -> Outcome {
   status = @program.finish()
   if not status.is_crash() { return Outcome { status, saved: none } }
 
-  rows = @output.rows() + [report.note(@elapsed(), "{status}")]
+  rows = @output.rows() + @samples.rows() + [report.note(@elapsed(), "{status}")]
   Outcome { status, saved: report.save(@settings.folder, @run, "CRASH: {status}", rows) }
 }
 
@@ -76,10 +82,23 @@ fn Recorder.keep(edit self, output: [u8]) {
   if @has_ended { @output.add_late(output, @elapsed()) } else { @output.add(output, @elapsed()) }
 }
 
+// A failure here is no reason to end the program, so the recording goes on without the sample.
+fn Recorder.sample(edit self) {
+  at = @elapsed()
+  @next_sample = at + samples.interval
+  reading = processes.read(@program.pid) catch e {
+    if not @has_warned { Log.line("blackbox: can't take samples: {e}") }
+    @has_warned = true
+    return
+  }
+
+  if reading.state is not :ended { @samples.add(reading, at) }
+}
+
 fn Recorder.wait(self) {
   var events = @screen.awaited() + [@program.awaited_end()]
   if @screen.has_room() { events.append(@program.awaited_output()) }
-  wait_for_any(events)
+  tasks.limit_waits(@next_sample - @elapsed(), () => wait_for_any(events))
 }
 
 fn wait_for_any(events: [exec.Awaited]) {

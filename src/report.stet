@@ -70,7 +70,7 @@ fn render(run: Run, headline: Str, rows: [Row]) -> Text {
     Process: {run.pid}
     Started: {zone.format("%Y-%m-%d %H:%M:%S UTC", run.started)}
 
-    Timeline, in seconds from the start (| output, * event)
+    Timeline, in seconds from the start (| output, # sample, * event)
 
     """
   for row in rows.sorted_by(row => row.at) {

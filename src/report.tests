@@ -10,7 +10,7 @@ test "a report is a timeline under a headline" {
     Process: 42
     Started: 1970-01-01 00:00:00 UTC
 
-    Timeline, in seconds from the start (| output, * event)
+    Timeline, in seconds from the start (| output, # sample, * event)
         0.005 | go
         1.000 * between
         2.000 | ow

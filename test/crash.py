@@ -4,6 +4,7 @@ import glob
 import os
 import re
 import signal
+import sys
 
 from harness import case, equal, finish, output_in, run, start, the_report, wait_until
 
@@ -16,6 +17,14 @@ def a_fatal_signal_is_a_crash():
         equal(the_report().splitlines()[0], f"CRASH: killed by SIG{name}")
         equal(output_in(the_report()), ["one", "two"])
         os.remove(re.search("saved (.*)", errors)[1])
+
+
+@case
+def samples_show_the_memory_of_a_grandchild():
+    python = "import time; held = b\"x\" * (100 << 20); time.sleep(2)"
+    equal(run(f"{sys.executable} -c '{python}'; exit 1")[0], 1)
+    sizes = re.findall(r"# cpu \d+%, memory ([\d.]+) MiB, 2 processes", the_report())
+    assert 100 < max(map(float, sizes)) < 150, the_report()
 
 
 @case

@@ -1,0 +1,135 @@
+// Reads from /proc what the program's processes are using, and what they're doing.
+import io
+
+// From least to most telling. A program is in the last of these that any of its threads is in.
+pub table State | label: Str {
+  ended         | "ended"
+  asleep        | "asleep"
+  blocked       | "blocked in a disk or device call"
+  running       | "running"
+  stopped       | "suspended"
+}
+
+// The totals for the program's session, and everything that descends from it. `cpu_time` includes
+// the children that have been waited for, so short-lived ones count.
+pub data Reading {
+  process_count: Int = 0,
+  memory_kib: Int = 0,
+  cpu_time: Duration = 0s,
+  state: State = :ended,
+}
+
+// A line of /proc/PID/stat, for a process or one of its threads.
+data Stat { pid: Int, state: State, parent: Int, session: Int, cpu_time: Duration }
+
+// Linux reports processor time in this unit, whatever rate its own timer has.
+const clock_tick = 10ms
+
+pub fn read(leader: Int) -> Reading {
+  var reading = Reading {}
+  for process in family(read_stats("/proc"), leader) {
+    // A process's own state is only its main thread's.
+    state = read_stats("/proc/{process.pid}/task")
+        .map(thread => thread.state)
+        .max_by(state => Int(state))
+      else State.ended
+    reading.cpu_time += process.cpu_time
+    if state is :ended { continue }
+    if Int(state) > Int(reading.state) { reading.state = state }
+    reading.process_count += 1
+    if read_if_there("/proc/{process.pid}", "status") is some(status) {
+      reading.memory_kib += resident_kib(status)
+    }
+  }
+
+  reading
+}
+
+// A launcher may give its children sessions of their own, so parents are followed too.
+fn family(everyone: [Stat], leader: Int) -> List<Stat> {
+  var members = everyone.filter(process => process.session == leader)
+  var pids = Set.of(members.map(member => member.pid))
+  loop {
+    children = everyone.filter(process => pids.has(process.parent) and not pids.has(process.pid))
+    if children.is_empty() { return members }
+    for child in children { pids.add(child.pid) }
+    members.extend(children)
+  }
+}
+
+// Reads the stat file of each process or thread in a folder.
+fn read_stats(folder: Path) -> List<Stat> {
+  names = io.list_names(folder) catch e {
+    if io.exists(folder) { fail e }
+    return []
+  }
+
+  var stats = List<Stat>()
+  for name in names {
+    if name.to_u64() is none { continue }
+    line = read_if_there("{folder}/{name}", "stat") else continue
+    stats.push(parse_stat(line) else fail io.error("{folder}/{name}/stat", :invalid))
+  }
+
+  stats
+}
+
+// Returns none if the process has just gone, or if the system hides it as another user's.
+fn read_if_there(process: Path, name: Str) -> List<u8>? {
+  io.read("{process}/{name}") catch e {
+    if e.reason is not :missing | :denied and io.exists(process) { fail e }
+    none
+  }
+}
+
+fn parse_stat(line: [u8]) -> Stat? {
+  // The program's name is in parentheses, and may have any bytes in it.
+  (pid, _) = line.cut(' ')
+  (_, after_name) = line.cut_last(')')
+  [
+    state,
+    parent,
+    _,
+    session,
+    _,
+    _,
+    _,
+    _,
+    _,
+    _,
+    _,
+    user,
+    kernel,
+    children_user,
+    children_kernel,
+    ..,
+  ] = (try after_name).words().list() else return none
+
+  var cpu_time = 0s
+  for ticks in [user, kernel, children_user, children_kernel] {
+    cpu_time += clock_tick * try ticks.to_int()
+  }
+
+  Stat {
+    pid: try pid.to_int(),
+    state: state_of(try state.first()),
+    parent: try parent.to_int(),
+    session: try session.to_int(),
+    cpu_time,
+  }
+}
+
+// A `t` is a stop in a debugger.
+table state_of(letter: u8) -> State {
+  'R'        => :running
+  'D'        => :blocked
+  'T' or 't' => :stopped
+  'Z' or 'X' => :ended
+  else       => :asleep
+}
+
+// A process that's exiting has no memory, and no VmRSS line.
+fn resident_kib(status: [u8]) -> Int {
+  (_, some(rest)) = status.cut_bytes("\nVmRSS:") else return 0
+  rest.words().first()?.to_int() else 0
+}
