@@ -3,6 +3,9 @@ import unix { SignalKind }
 
 pub type Status = exited(Int) | killed(Int)
 
+// An interruption is a signal to the recorder, and it stands whatever the program does next.
+pub type Ending = by_itself(Status) | interrupted(SignalKind)
+
 Status is Shown {
   fn text(self) -> Text {
     match self {

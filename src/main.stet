@@ -1,7 +1,9 @@
 // blackbox [OPTIONS] PROGRAM [ARGUMENT...]
 import cli
 import io
+import sockets
 import system
+import tasks
 import ./program { Program, StartError }
 import ./recorder { Outcome, Recorder }
 import ./tail
@@ -9,17 +11,21 @@ import ./tail
 // Runs a program, and saves its last output and resource readings if it crashes or hangs.
 data Options {
   lines: tail.Capacity = 200,  // how many lines of output to keep
-  reports: cli.File?,          // where to save a report (default: the current folder)
+  grace: Grace = 3s,  // how long the program gets to stop, before SIGTERM and again before SIGKILL
+  reports: cli.File?,  // where to save a report (default: the current folder)
   program: cli.Setting,
   arguments: cli.Rest,
 }
 
 Options is cli.Cli {
-  lines as "-n --lines N",
-  reports as "-r --reports FOLDER",
-  program as "PROGRAM",
-  arguments as "ARGUMENT"
+  lines as "-n --lines N", grace as "-g --grace DURATION"
+  reports as "-r --reports FOLDER", program as "PROGRAM", arguments as "ARGUMENT"
 }
+
+type Grace = Duration where it >= 0s, "can't be negative"
+
+// Someone who has asked to stop isn't kept waiting for a stalled reader.
+const output_wait_after_interruption = 1s
 
 // These are the exit codes of timeout(1).
 const own_failure_code: u8 = 125
@@ -52,7 +58,14 @@ fn conclude(outcome: Outcome) -> u8 {
     }
   }
 
-  outcome.status.exit_code()
+  match outcome.ending {
+    :by_itself(status) => status.exit_code()
+    :interrupted(signal) => {
+      // A shell only stops its own script if the command was ended by the signal.
+      Signals.exit_with_signal(signal)
+      signal.exit_code()
+    }
+  }
 }
 
 fn check_folder(folder: Path) {
@@ -65,15 +78,26 @@ fn main() -> u8 {
   folder: Path = options.reports?.path() else "."
   check_folder(folder) catch e { return io.report(own_failure_code, "blackbox: {e}") }
 
+  settings = recorder.Settings { lines: options.lines, grace: options.grace, folder }
   name = options.program.text()
   arguments = options.arguments.texts()
-  running = Program.start(options.program.setting(), arguments) catch e {
+
+  // Signals are caught before the program starts, so that none can leave it behind.
+  (session, outcome) = sockets.receive_signals(recorder.handled_signals, signals => {
+    running = Program.start(options.program.setting(), arguments)
+    var started = Recorder.new(running, [name] + arguments, settings)
+    result = started.record(signals)
+    (started, result)
+  }) catch e {
     return report_start_error(name, e)
   }
 
-  settings = recorder.Settings { lines: options.lines, folder }
-  var session = Recorder.new(running, [name] + arguments, settings)
-  outcome = session.record()
-  session.finish_output()
+  patience = if outcome.ending is :interrupted(_) {
+    output_wait_after_interruption
+  } else {
+    forever
+  }
+
+  tasks.limit_waits(patience, () => session.finish_output())
   conclude(outcome)
 }

@@ -2,7 +2,9 @@
 // The scripts in test/ use real processes, terminals and signals. They also check the output that's
 // passed on, since the simulated machine doesn't keep what's written to `Exec.standard_stream`.
 import exec { Script }
-import server/scenarios { CommandResult, main_host, read_file, run_command }
+import tasks
+import unix { SignalKind }
+import server/scenarios { CommandResult, main_host, read_file, run_command, start_command }
 
 with scenarios
 
@@ -71,5 +73,20 @@ test "a missing folder for reports is found out before the program starts" {
     expect run_command("--reports typo robot")
       == CommandResult { exit_code: 125, stderr: "blackbox: \"typo\": no such file or folder\n" }
     expect Exec.calls == []
+  })
+}
+
+test "an interruption is passed on, and a program that ignores it is killed, with no report" {
+  signal = each(SignalKind.int, :term, :hup, :quit)
+  with_robot(Script { steps: [:sleep(1h)], ignores_signals: true }, () => {
+    process = start_command("--grace 10s robot")
+    _ = tasks.sleep(1s)
+    process.signal(signal)
+    _ = tasks.sleep(9s)
+    expect Exec.signals == [signal, :cont]
+    _ = tasks.sleep(10s)
+    expect Exec.signals == [signal, :cont, :term, :cont]
+    expect process.wait_for_exit(2s) == Int(signal.exit_code())
+    expect Exec.signals.last() == :kill and reports() == []
   })
 }

@@ -20,7 +20,7 @@ pub data Reading {
 }
 
 // A line of /proc/PID/stat, for a process or one of its threads.
-data Stat { pid: Int, state: State, parent: Int, session: Int, cpu_time: Duration }
+data Stat { pid: Int, state: State, parent: Int, group: Int, session: Int, cpu_time: Duration }
 
 // Linux reports processor time in this unit, whatever rate its own timer has.
 const clock_tick = 10ms
@@ -28,11 +28,7 @@ const clock_tick = 10ms
 pub fn read(leader: Int) -> Reading {
   var reading = Reading {}
   for process in family(read_stats("/proc"), leader) {
-    // A process's own state is only its main thread's.
-    state = read_stats("/proc/{process.pid}/task")
-        .map(thread => thread.state)
-        .max_by(state => Int(state))
-      else State.ended
+    state = read_state(process.pid)
     reading.cpu_time += process.cpu_time
     if state is :ended { continue }
     if Int(state) > Int(reading.state) { reading.state = state }
@@ -43,6 +39,17 @@ pub fn read(leader: Int) -> Reading {
   }
 
   reading
+}
+
+pub fn is_group_alive(group: Int) -> Bool {
+  read_stats("/proc")
+    .any(process => process.group == group and read_state(process.pid) is not :ended)
+}
+
+// A process's own stat file only has the state of its main thread.
+fn read_state(pid: Int) -> State {
+  states = read_stats("/proc/{pid}/task").map(thread => thread.state)
+  states.max_by(state => Int(state)) else State.ended
 }
 
 // A launcher may give its children sessions of their own, so parents are followed too.
@@ -86,34 +93,17 @@ fn parse_stat(line: [u8]) -> Stat? {
   // The program's name is in parentheses, and may have any bytes in it.
   (pid, _) = line.cut(' ')
   (_, after_name) = line.cut_last(')')
-  [
-    state,
-    parent,
-    _,
-    session,
-    _,
-    _,
-    _,
-    _,
-    _,
-    _,
-    _,
-    user,
-    kernel,
-    children_user,
-    children_kernel,
-    ..,
-  ] = (try after_name).words().list() else return none
+  fields = (try after_name).words().list()
+  [state, parent, group, session, ..] = fields else return none
 
+  // These are utime, stime, cutime and cstime.
   var cpu_time = 0s
-  for ticks in [user, kernel, children_user, children_kernel] {
-    cpu_time += clock_tick * try ticks.to_int()
-  }
-
+  for index in 11..=14 { cpu_time += clock_tick * try fields.get(index)?.to_int() }
   Stat {
     pid: try pid.to_int(),
     state: state_of(try state.first()),
     parent: try parent.to_int(),
+    group: try group.to_int(),
     session: try session.to_int(),
     cpu_time,
   }

@@ -2,14 +2,14 @@ test "a stat line is read whatever the program is called" {
   name = each("drive", "a b", "x) R 1 (y", "two\nlines")
   line = "70 ({name}) T 60 70 50 34816 70 4194304 15 0 0 0 100 20 3 4 20 0 1 0 27880 524288 33\n"
   expect parse_stat(line)
-    == Stat { pid: 70, state: :stopped, parent: 60, session: 50, cpu_time: 1270ms }
+    == Stat { pid: 70, state: :stopped, parent: 60, group: 70, session: 50, cpu_time: 1270ms }
 }
 
 expect parse_stat("70 (drive) S 60") is none
 expect resident_kib("Name:\tdrive\nVmHWM:\t 900 kB\nVmRSS:\t  812 kB\nRssAnon:\t 8 kB\n") == 812
 
 fn process(pid: Int, parent: Int, session: Int) -> Stat {
-  Stat { pid, state: :asleep, parent, session, cpu_time: 0s }
+  Stat { pid, state: :asleep, parent, group: pid, session, cpu_time: 0s }
 }
 
 test "the family has orphans of the session, and descendants that left it" {

@@ -66,6 +66,13 @@ pub fn Program.awaited_output(self) -> List<exec.Awaited> {
 
 pub fn Program.awaited_end(self) -> exec.Awaited { :child(@child.id()) }
 
+// Signals the whole process group. Until `finish`, no other group can be given its number.
+pub fn Program.signal(self, signal: unix.SignalKind) {
+  if Exec.signal(@child, signal, true) is :failed(cause) and cause is not :missing {
+    Log.line("blackbox: can't send {ending.signal_name(signal)} to the program: {cause}")
+  }
+}
+
 // Collects the status of a program that has ended.
 pub fn Program.finish(self) -> Status {
   match exec.wait_for_end(@child) {

@@ -1,7 +1,9 @@
 // The event loop. No step of it blocks, so a flood or a stalled reader can't hold up the others.
 import exec
+import sockets { SignalQueue }
 import tasks
-import ./ending { Status }
+import unix { SignalKind }
+import ./ending { Ending }
 import ./processes
 import ./program { Program }
 import ./report
@@ -13,10 +15,16 @@ import ./transcript { Transcript }
 // How long to go on reading after the program's end, if a grandchild still has the terminal open.
 const linger = 200ms
 
-pub data Settings { lines: tail.Capacity, folder: Path }
+// A process that outlasts SIGKILL by this long is stuck in the kernel, and is given up on.
+const time_to_die = 5s
+const group_poll_interval = 25ms
+
+pub const handled_signals: List<SignalKind> = ending.interruptions
+
+pub data Settings { lines: tail.Capacity, grace: Duration, folder: Path }
 
 // `saved` is none if the run called for no report.
-pub data Outcome { status: Status, saved: report.Saved? }
+pub data Outcome { ending: Ending, saved: report.Saved? }
 
 pub type Recorder {
   settings: Settings,
@@ -29,6 +37,7 @@ pub type Recorder {
   next_sample: Duration = samples.interval,
   has_warned: Bool = false,
   has_ended: Bool = false,
+  interruption: SignalKind? = none,
 }
 
 pub fn Recorder.new(
@@ -47,18 +56,26 @@ pub fn Recorder.new(
 }
 
 // Records the program until its end, and saves a report if it crashed.
-pub fn Recorder.record(edit self) -> Outcome {
-  while not @has_ended {
+pub fn Recorder.record(edit self, signals: SignalQueue) -> Outcome {
+  while not @has_ended and @interruption is none {
     if @elapsed() >= @next_sample { @sample() }
-    if not @relay() { @wait() }
+    @run_round(signals, @next_sample)
+  }
+
+  if @interruption is some(signal) {
+    @stop_group(signals)
+    return Outcome { ending: :interrupted(signal), saved: none }
   }
 
   @read_remainder()
   status = @program.finish()
-  if not status.is_crash() { return Outcome { status, saved: none } }
+  if not status.is_crash() { return Outcome { ending: :by_itself(status), saved: none } }
 
   rows = @output.rows() + @samples.rows() + [report.note(@elapsed(), "{status}")]
-  Outcome { status, saved: report.save(@settings.folder, @run, "CRASH: {status}", rows) }
+  Outcome {
+    ending: :by_itself(status),
+    saved: report.save(@settings.folder, @run, "CRASH: {status}", rows),
+  }
 }
 
 // Shows whatever output is still waiting for a slow reader.
@@ -66,15 +83,25 @@ pub fn Recorder.finish_output(self) { @screen.finish() }
 
 fn Recorder.elapsed(self) -> Duration { Clock.monotonic() - @started }
 
-// Moves some output along, and returns whether there may be more to do at once.
-fn Recorder.relay(edit self) -> Bool {
+// Moves some output along, or else waits for an event, though not past `until`. Signals are read
+// last, so one that came along with the program's end is known before that end is judged.
+fn Recorder.run_round(edit self, signals: SignalQueue, until: Duration) {
+  had_ended = @has_ended
   output = if @screen.has_room() { @program.read() } else { [] }
 
   // This is asked after the read, so that nothing written after the end can get into the ring.
   @has_ended = @program.has_ended()
   @keep(output)
   @screen.write_some()
-  @has_ended or not output.is_empty()
+
+  is_idle = output.is_empty() and @has_ended == had_ended
+  if is_idle and @wait(signals, until) is some(signal) { @handle(signal) }
+  while signals.next(wait: 0s) is some(signal) { @handle(signal) }
+}
+
+fn Recorder.handle(edit self, signal: SignalKind) {
+  @interruption = @interruption else signal
+  @ask_to_stop(signal)
 }
 
 fn Recorder.keep(edit self, output: [u8]) {
@@ -95,10 +122,12 @@ fn Recorder.sample(edit self) {
   if reading.state is not :ended { @samples.add(reading, at) }
 }
 
-fn Recorder.wait(self) {
-  var events = @screen.awaited() + [@program.awaited_end()]
+fn Recorder.wait(self, signals: SignalQueue, until: Duration) -> SignalKind? {
+  var events = @screen.awaited()
+  if not @has_ended { events.push(@program.awaited_end()) }
   if @screen.has_room() { events.append(@program.awaited_output()) }
-  tasks.limit_waits(@next_sample - @elapsed(), () => wait_for_any(events))
+  time_left = max(until - @elapsed(), 0s)
+  tasks.cancel_when(() => signals.next(wait: time_left), () => wait_for_any(events))
 }
 
 fn wait_for_any(events: [exec.Awaited]) {
@@ -127,5 +156,39 @@ fn Recorder.read_what_has_arrived(edit self) {
     output = @program.read()
     if output.is_empty() { return }
     @keep(output)
+  }
+}
+
+// A suspended program can't act on a signal until it's continued.
+fn Recorder.ask_to_stop(self, signal: SignalKind) {
+  @program.signal(signal)
+  @program.signal(:cont)
+}
+
+// Sees to it that a group that has been asked to stop does so.
+fn Recorder.stop_group(edit self, signals: SignalQueue) {
+  if not @wait_for_group(signals, @settings.grace) {
+    @ask_to_stop(:term)
+    _ = @wait_for_group(signals, @settings.grace)
+  }
+
+  // This is sent even to a group that looks empty, since a scan of /proc can miss a new process.
+  @program.signal(:kill)
+  if not @wait_for_group(signals, time_to_die) {
+    Log.line("blackbox: process group {@program.pid} may still be running, even after SIGKILL")
+  }
+
+  @read_remainder()
+}
+
+// Goes on passing output along, and returns whether the whole group has ended in time.
+fn Recorder.wait_for_group(edit self, signals: SignalQueue, limit: Duration) -> Bool {
+  deadline = @elapsed() + limit
+  loop {
+    // If /proc can't be read, the group isn't known to have ended.
+    if @has_ended and not (processes.is_group_alive(@program.pid) catch _ { true }) { return true }
+    if @elapsed() >= deadline { return false }
+    next_look = @elapsed() + group_poll_interval
+    while @elapsed() < next_look { @run_round(signals, next_look) }
   }
 }

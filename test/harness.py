@@ -45,6 +45,24 @@ def output_in(report):
     return re.findall(r"^ *[\d.]+ \| (.*)$", report, re.MULTILINE)
 
 
+def pid_in(name):
+    """Waits for a script to write a process ID to a file."""
+    wait_until(lambda: os.path.exists(name) and open(name).read().endswith("\n"))
+    return int(open(name).read())
+
+
+def state_of(pid):
+    """The state's letter in /proc, or X for a process that's gone."""
+    try:
+        return open(f"/proc/{pid}/stat").read().rpartition(") ")[2][0]
+    except (FileNotFoundError, ProcessLookupError):
+        return "X"
+
+
+def is_alive(pid):
+    return state_of(pid) not in "ZX"
+
+
 def wait_until(condition):
     deadline = time.monotonic() + PATIENCE
     while not condition():

@@ -1,0 +1,61 @@
+#!/usr/bin/env python3
+"""An interruption ends the run, and is never called a crash."""
+import os
+import time
+from signal import SIGHUP, SIGINT, SIGQUIT, SIGSTOP, SIGTERM
+
+from harness import case, equal, finish, is_alive, no_report, pid_in, start
+
+IDLE = "ulimit -c 0; echo $$ > pid; while :; do sleep 0.05 & wait; done"
+
+
+@case
+def whatever_the_program_does_next_it_is_no_crash():
+    for signal in [SIGINT, SIGTERM, SIGHUP, SIGQUIT]:
+        for reaction in ["exit 0", "exit 1", "kill -SEGV $$"]:
+            recorder = start(f"trap 'printf bye; {reaction}' {signal.value}; {IDLE}")
+            pid_in("pid")
+            recorder.send_signal(signal)
+            equal(finish(recorder), (-signal, b"bye", ""))
+            no_report()
+            os.remove("pid")
+
+
+@case
+def she_can_signal_the_program_itself():
+    for signal in [SIGINT, SIGTERM]:
+        recorder = start("echo $$ > pid; exec sleep 60")
+        os.kill(pid_in("pid"), signal)
+        equal(finish(recorder), (128 + signal, b"", ""))
+        no_report()
+        os.remove("pid")
+
+
+@case
+def a_suspended_program_gets_to_clean_up():
+    recorder = start(f"trap 'printf bye; exit' INT; {IDLE}", "--grace", "60s")
+    os.kill(pid_in("pid"), SIGSTOP)
+    recorder.send_signal(SIGINT)
+    equal(finish(recorder), (-SIGINT, b"bye", ""))
+
+
+@case
+def a_grandchild_that_ignores_everything_is_killed():
+    stubborn = "sh -c 'trap \"\" INT TERM HUP; echo $$ > pid; exec sleep 60'"
+    recorder = start(f"{stubborn} & wait", "--grace", "200ms")
+    grandchild = pid_in("pid")
+    recorder.send_signal(SIGINT)
+    equal(finish(recorder), (-SIGINT, b"", ""))
+    assert not is_alive(grandchild)
+
+
+@case
+def neither_a_flood_nor_a_stalled_reader_delays_it():
+    for streams in [{}, {"stdout": open(os.devnull, "w")}]:
+        recorder = start("echo $$ > pid; exec yes", **streams)
+        pid_in("pid")
+        time.sleep(0.3)
+        recorder.send_signal(SIGINT)
+        equal(recorder.wait(10), -SIGINT)
+        no_report()
+        os.remove("pid")
