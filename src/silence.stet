@@ -1,0 +1,65 @@
+// Measures how long the program has been silent while it was free to speak.
+//
+// Time is counted a stretch at a time, from one check to the next. A stretch that's in any doubt is
+// left out whole, so a hang may be noticed a little late, but never early.
+
+// Time since the start of the run.
+pub type Time = Duration where it >= 0s
+
+// Checks are normally much closer than this. After a longer gap, the recorder itself must have been
+// frozen, and can't know what the program was doing.
+const max_stretch = 2s
+
+pub type Silence {
+  pub readonly counted: Duration = 0s,
+  pub readonly heard_at: Time = 0s,
+  stretch_start: Time = 0s,
+  is_stretch_excused: Bool = false,
+}
+  // It never counts more time than has really passed since the last output.
+  claim 0s <= @counted <= @stretch_start - @heard_at
+
+pub fn Silence.new() -> Silence { Silence {} }
+
+pub fn Silence.hear(edit self, now: Time) {
+  claim @counted == 0s and @heard_at == now and @is_stretch_excused == old @is_stretch_excused
+
+  @counted = 0s
+  @heard_at = now
+  @stretch_start = now
+}
+
+// Leaves out the current stretch, because the program may have been held up during it.
+pub fn Silence.excuse(edit self) {
+  claim @is_stretch_excused and @counted == old @counted
+
+  @is_stretch_excused = true
+}
+
+// Ends the current stretch, and begins the next.
+pub fn Silence.check(edit self, now: Time, is_suspended: Bool) {
+  // A stretch that ends or begins with the program suspended doesn't count.
+  claim if is_suspended or old @is_stretch_excused { @counted == old @counted }
+  claim if is_suspended { @is_stretch_excused }
+
+  // Nor does a gap in the checks.
+  claim @counted - old @counted <= max_stretch
+
+  // Any other stretch counts in full, so a hang is always noticed.
+  claim if not is_suspended and now >= old @stretch_start {
+    not @is_stretch_excused and @stretch_start == now
+  }
+
+  claim if not (is_suspended or old @is_stretch_excused)
+      and 0s <= now - old @stretch_start <= max_stretch {
+    @counted == old @counted + (now - old @stretch_start)
+  }
+
+  if is_suspended { @excuse() }
+  if now < @stretch_start { return }  // There has been output since the program was looked at.
+
+  stretch = now - @stretch_start
+  if not @is_stretch_excused and stretch <= max_stretch { @counted += stretch }
+  @stretch_start = now
+  @is_stretch_excused = is_suspended
+}
