@@ -4,7 +4,7 @@ import unix { SignalKind }
 pub type Status = exited(Int) | killed(Int)
 
 // An interruption is a signal to the recorder, and it stands whatever the program does next.
-pub type Ending = by_itself(Status) | interrupted(SignalKind)
+pub type Ending = by_itself(Status) | interrupted(SignalKind) | hung
 
 Status is Shown {
   fn text(self) -> Text {

@@ -10,6 +10,7 @@ import ./tail
 
 // Runs a program, and saves its last output and resource readings if it crashes or hangs.
 data Options {
+  silence: Limit?,  // call it a hang after this long with no output (default: never)
   lines: tail.Capacity = 200,  // how many lines of output to keep
   grace: Grace = 3s,  // how long the program gets to stop, before SIGTERM and again before SIGKILL
   reports: cli.File?,  // where to save a report (default: the current folder)
@@ -18,16 +19,19 @@ data Options {
 }
 
 Options is cli.Cli {
+  silence as "-s --silence DURATION"
   lines as "-n --lines N", grace as "-g --grace DURATION"
   reports as "-r --reports FOLDER", program as "PROGRAM", arguments as "ARGUMENT"
 }
 
+type Limit = Duration where it > 0s, "has to be more than zero"
 type Grace = Duration where it >= 0s, "can't be negative"
 
 // Someone who has asked to stop isn't kept waiting for a stalled reader.
 const output_wait_after_interruption = 1s
 
 // These are the exit codes of timeout(1).
+const hang_code: u8 = 124
 const own_failure_code: u8 = 125
 const not_runnable_code: u8 = 126
 const not_found_code: u8 = 127
@@ -60,6 +64,7 @@ fn conclude(outcome: Outcome) -> u8 {
 
   match outcome.ending {
     :by_itself(status) => status.exit_code()
+    :hung => hang_code
     :interrupted(signal) => {
       // A shell only stops its own script if the command was ended by the signal.
       Signals.exit_with_signal(signal)
@@ -78,7 +83,13 @@ fn main() -> u8 {
   folder: Path = options.reports?.path() else "."
   check_folder(folder) catch e { return io.report(own_failure_code, "blackbox: {e}") }
 
-  settings = recorder.Settings { lines: options.lines, grace: options.grace, folder }
+  settings = recorder.Settings {
+    silence_limit: options.silence,
+    lines: options.lines,
+    grace: options.grace,
+    folder,
+  }
+
   name = options.program.text()
   arguments = options.arguments.texts()
 

@@ -4,7 +4,9 @@
 import exec { Script }
 import tasks
 import unix { SignalKind }
-import server/scenarios { CommandResult, main_host, read_file, run_command, start_command }
+import server/scenarios {
+  CommandResult, HostProcess, main_host, read_file, run_command, start_command, write_file,
+}
 
 with scenarios
 
@@ -88,5 +90,66 @@ test "an interruption is passed on, and a program that ignores it is killed, wit
     expect Exec.signals == [signal, :cont, :term, :cont]
     expect process.wait_for_exit(2s) == Int(signal.exit_code())
     expect Exec.signals.last() == :kill and reports() == []
+  })
+}
+
+// Makes /proc show the robot in the state with this letter.
+fn show_robot_as(state: Str) {
+  pid = robot_pid()
+  stat = "{pid} (robot) {state} 1 {pid} {pid} 0 0 0 0 0 0 0 0 0 0 0\n"
+  write_file("/proc/{pid}/stat", stat)
+  write_file("/proc/{pid}/task/{pid}/stat", stat)
+  write_file("/proc/{pid}/status", "Name:\trobot\nVmRSS:\t2048 kB\n")
+}
+
+fn robot_pid() -> Int {
+  Exec.pid.calls[0].result else panic("the robot has been started")
+}
+
+fn start_robot(options: Str, state: Str) -> HostProcess {
+  process = start_command("{options} robot")
+  _ = tasks.sleep(100ms)
+  show_robot_as(state)
+  process
+}
+
+test "silence past the limit is a hang, which is saved before the program is stopped" {
+  (state, activity) = each(("R", "spinning"), ("S", "waiting"), ("D", "waiting"))
+  with_robot(Script { steps: [:stdout("turning"), :sleep(1h)], ignores_signals: true }, () => {
+    process = start_robot("--silence 10s", state)
+    _ = tasks.sleep(9.5s)
+    expect reports() == [] and Exec.signals == []
+    _ = tasks.sleep(2s)
+    [first] = reports() else panic("expected one report")
+    expect first.starts_with("HANG: silent for over 10s, {activity}")
+    expect output_in(first) == ["turning"] and Exec.signals == [:int, :cont]
+    expect process.wait_for_exit(1m) == 124
+    [last] = reports() else panic("expected one report")
+    expect last.starts_with(first) and last.ends_with("* killed by SIGKILL\n")
+  })
+}
+
+test "a program that keeps talking, or has no limit, never hangs" {
+  (options, pause) = each(("--silence 10s", 9s), ("", 1m))
+  with_robot(
+    Script { steps: [:sleep(pause), :stdout("."), :sleep(pause), :stdout("."), :sleep(pause)] },
+    () => {
+      expect start_robot(options, "S").wait_for_exit(1h) == 0
+      expect reports() == []
+    },
+  )
+}
+
+test "time spent suspended doesn't count, and the time around it does" {
+  with_robot(Script { steps: [:sleep(1h)] }, () => {
+    _ = start_robot("--silence 10s", "S")
+    _ = tasks.sleep(6s)
+    show_robot_as(each("T", "t"))
+    _ = tasks.sleep(1m)
+    show_robot_as("S")
+    _ = tasks.sleep(3.5s)
+    expect reports() == []
+    _ = tasks.sleep(1.5s)
+    expect reports().size == 1
   })
 }

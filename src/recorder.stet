@@ -9,6 +9,7 @@ import ./program { Program }
 import ./report
 import ./samples { Samples }
 import ./screen { Screen }
+import ./silence { Silence }
 import ./tail
 import ./transcript { Transcript }
 
@@ -19,9 +20,9 @@ const linger = 200ms
 const time_to_die = 5s
 const group_poll_interval = 25ms
 
-pub const handled_signals: List<SignalKind> = ending.interruptions
+pub const handled_signals: List<SignalKind> = ending.interruptions + [:chld, :cont]
 
-pub data Settings { lines: tail.Capacity, grace: Duration, folder: Path }
+pub data Settings { silence_limit: Duration?, lines: tail.Capacity, grace: Duration, folder: Path }
 
 // `saved` is none if the run called for no report.
 pub data Outcome { ending: Ending, saved: report.Saved? }
@@ -34,7 +35,8 @@ pub type Recorder {
   started: MonotonicTime,
   output: Transcript,
   samples: Samples = Samples.new(),
-  next_sample: Duration = samples.interval,
+  silence: Silence = Silence.new(),
+  next_check: Duration = samples.interval,
   has_warned: Bool = false,
   has_ended: Bool = false,
   interruption: SignalKind? = none,
@@ -55,27 +57,51 @@ pub fn Recorder.new(
   }
 }
 
-// Records the program until its end, and saves a report if it crashed.
+// Records the program until its end, and saves a report if it crashed or hung.
 pub fn Recorder.record(edit self, signals: SignalQueue) -> Outcome {
-  while not @has_ended and @interruption is none {
-    if @elapsed() >= @next_sample { @sample() }
-    @run_round(signals, @next_sample)
-  }
+  loop {
+    if @interruption is some(signal) {
+      @stop_group(signals)
+      return Outcome { ending: :interrupted(signal), saved: none }
+    }
 
-  if @interruption is some(signal) {
-    @stop_group(signals)
-    return Outcome { ending: :interrupted(signal), saved: none }
-  }
+    if @has_ended { return @conclude_end() }
+    if @settings.silence_limit is some(limit) and @silence.counted > limit {
+      return Outcome { ending: :hung, saved: @report_hang_and_stop(signals, limit) }
+    }
 
+    if @elapsed() >= @next_check { @check(signals) } else { @run_round(signals, @next_check) }
+  }
+}
+
+fn Recorder.conclude_end(edit self) -> Outcome {
   @read_remainder()
   status = @program.finish()
   if not status.is_crash() { return Outcome { ending: :by_itself(status), saved: none } }
 
-  rows = @output.rows() + @samples.rows() + [report.note(@elapsed(), "{status}")]
-  Outcome {
-    ending: :by_itself(status),
-    saved: report.save(@settings.folder, @run, "CRASH: {status}", rows),
-  }
+  rows = @output.rows() + @samples.rows() + [@note("{status}")]
+  Outcome { ending: :by_itself(status), saved: @save("CRASH: {status}", rows) }
+}
+
+// The report is saved before the program is touched, and again with what it said as it was stopped.
+fn Recorder.report_hang_and_stop(edit self, signals: SignalQueue, limit: Duration) -> report.Saved {
+  activity = @samples.activity(since: @silence.heard_at)
+  headline = "HANG: silent for over {limit}, {activity.description}"
+  rows = @output.rows() + @samples.rows() + [@note("silent for too long, so stopping it")]
+  _ = @save(headline, rows)
+
+  // Python answers SIGINT by running its `finally` blocks and printing where it was stuck.
+  @output = Transcript.new(@settings.lines)
+  @ask_to_stop(:int)
+  @stop_group(signals)
+  fate = if @has_ended { "{@program.finish()}" } else { "couldn't be stopped" }
+  @save(headline, rows + @output.rows() + [@note(fate)])
+}
+
+fn Recorder.note(self, text: Str) -> report.Row { report.note(@elapsed(), text) }
+
+fn Recorder.save(self, headline: Str, rows: [report.Row]) -> report.Saved {
+  report.save(@settings.folder, @run, headline, rows)
 }
 
 // Shows whatever output is still waiting for a slow reader.
@@ -88,6 +114,8 @@ fn Recorder.elapsed(self) -> Duration { Clock.monotonic() - @started }
 fn Recorder.run_round(edit self, signals: SignalQueue, until: Duration) {
   had_ended = @has_ended
   output = if @screen.has_room() { @program.read() } else { [] }
+  if not output.is_empty() { @silence.hear(@elapsed()) }
+  if not @screen.has_room() { @silence.excuse() }
 
   // This is asked after the read, so that nothing written after the end can get into the ring.
   @has_ended = @program.has_ended()
@@ -100,8 +128,14 @@ fn Recorder.run_round(edit self, signals: SignalQueue, until: Duration) {
 }
 
 fn Recorder.handle(edit self, signal: SignalKind) {
-  @interruption = @interruption else signal
-  @ask_to_stop(signal)
+  match signal {
+    // The program was stopped or continued, or the recorder was. It may be over by the next check.
+    :chld | :cont => @silence.excuse()
+    else => {
+      @interruption = @interruption else signal
+      @ask_to_stop(signal)
+    }
+  }
 }
 
 fn Recorder.keep(edit self, output: [u8]) {
@@ -109,17 +143,32 @@ fn Recorder.keep(edit self, output: [u8]) {
   if @has_ended { @output.add_late(output, @elapsed()) } else { @output.add(output, @elapsed()) }
 }
 
-// A failure here is no reason to end the program, so the recording goes on without the sample.
-fn Recorder.sample(edit self) {
-  at = @elapsed()
-  @next_sample = at + samples.interval
-  reading = processes.read(@program.pid) catch e {
-    if not @has_warned { Log.line("blackbox: can't take samples: {e}") }
-    @has_warned = true
-    return
-  }
+// Takes a sample, and brings the count of silence up to date.
+fn Recorder.check(edit self, signals: SignalQueue) {
+  reading = @read_processes()
+  now = @elapsed()
+  @next_check = now + samples.interval
 
-  if reading.state is not :ended { @samples.add(reading, at) }
+  // Output and signals that have already arrived have to be known before the time is counted.
+  @run_round(signals, now)
+  if reading is some(known) and known.state is not :ended {
+    @samples.add(known, now)
+    @silence.check(now, is_suspended: known.state is :stopped)
+  } else {
+    @silence.excuse()
+  }
+}
+
+// A failure here is no reason to end the program, so the recording goes on without the reading.
+fn Recorder.read_processes(edit self) -> processes.Reading? {
+  processes.read(@program.pid) catch e {
+    if not @has_warned {
+      Log.line("blackbox: can't take samples or watch for a hang: {e}")
+    }
+
+    @has_warned = true
+    none
+  }
 }
 
 fn Recorder.wait(self, signals: SignalQueue, until: Duration) -> SignalKind? {

@@ -10,6 +10,14 @@ const capacity = 240
 // A report has each of this many last samples, and one for each second before those.
 const shown_in_full = 8
 
+// This many of the last samples say what a hung program is doing.
+const judged_count = 8
+
+pub table Activity | description: Str {
+  spinning         | "spinning (busy on the processor)"
+  waiting          | "waiting (asleep or blocked)"
+}
+
 // `cpu_percent` is the share of one core that was used since the sample before.
 data Sample { at: Duration, cpu_percent: Int, reading: Reading }
 
@@ -28,6 +36,17 @@ pub fn Samples.add(edit self, reading: Reading, at: Duration) {
   if @ring.size == capacity { @ring.pop_front() }
   @ring.push_back(Sample { at, cpu_percent, reading })
 }
+
+// Says what the program has mostly been doing lately, going only by samples taken after `since`.
+pub fn Samples.activity(self, since: Duration) -> Activity {
+  relevant =
+    @ring.filter(sample => sample.at > since and sample.reading.state is not :stopped).into_list()
+  judged = relevant.last_items(judged_count)
+  if judged.count(sample => sample.is_busy()) * 2 > judged.size { :spinning } else { :waiting }
+}
+
+// On a crowded machine a spinning program gets little time, but it's always ready to run.
+fn Sample.is_busy(self) -> Bool { @cpu_percent >= 50 or @reading.state is :running }
 
 pub fn Samples.rows(self) -> List<Row> {
   var rows = List<Row>()

@@ -1,0 +1,93 @@
+#!/usr/bin/env python3
+"""Silence is a hang, unless the program was held up."""
+import os
+import sys
+import time
+from signal import SIGCONT, SIGSTOP
+
+from harness import (
+    case, equal, finish, is_alive, no_report, output_in, pid_in, run, start, the_report,
+)
+
+
+def hang(script):
+    began = time.monotonic()
+    equal(run(script, "--silence", "1s", "--grace", "1s")[0], 124)
+    assert time.monotonic() - began > 1
+    return the_report()
+
+
+@case
+def a_busy_loop_is_spinning():
+    report = hang("printf turning; while :; do :; done")
+    equal(report.splitlines()[0], "HANG: silent for over 1s, spinning (busy on the processor)")
+    equal(output_in(report), ["turning"])
+
+
+@case
+def a_busy_thread_in_a_grandchild_is_spinning():
+    python = "import threading as t; t.Thread(target=any, args=[iter(int, 1)]).start()"
+    assert "spinning" in hang(f"{sys.executable} -c '{python}'; exit").splitlines()[0]
+
+
+@case
+def a_sleep_is_waiting_and_python_says_where():
+    python = "import time\ndef read_lidar(): time.sleep(60)\nread_lidar()"
+    report = hang(f"{sys.executable} -c '{python}'; exit")
+    equal(report.splitlines()[0], "HANG: silent for over 1s, waiting (asleep or blocked)")
+    assert any("in read_lidar" in line for line in output_in(report)), report
+
+
+@case
+def closing_the_terminal_is_just_silence():
+    assert "waiting" in hang("exec sleep 60 > /dev/null 2>&1").splitlines()[0]
+
+
+@case
+def the_whole_group_is_stopped():
+    report = hang("trap '' INT TERM HUP; sleep 60 & echo $! > pid; wait")
+    assert report.endswith("* killed by SIGKILL\n"), report
+    assert not is_alive(pid_in("pid"))
+
+
+@case
+def a_flood_while_it_is_stopped_does_not_push_out_the_last_lines():
+    lines = output_in(hang("trap 'seq 1000; printf bye; exit' INT; echo stuck; sleep 60"))
+    equal((lines[0], lines[-1]), ("stuck", "bye"))
+
+
+@case
+def a_suspension_from_outside_does_not_count():
+    worker = "sh -c 'echo $$ > worker; until test -e go; do sleep 0.05; done'"
+    for target in ["leader", "worker"]:
+        recorder = start(f"echo $$ > leader; {worker}; exit", "--silence", "1500ms")
+        os.kill(pid_in(target), SIGSTOP)
+        time.sleep(2.5)
+        open("go", "w").close()
+        os.kill(pid_in(target), SIGCONT)
+        equal(finish(recorder), (0, b"", ""))
+        no_report()
+        for name in os.listdir():
+            os.remove(name)
+
+
+@case
+def suspensions_between_samples_do_not_count():
+    recorder = start("echo $$ > pid; exec sleep 60", "--silence", "1500ms")
+    program = pid_in("pid")
+    for _ in range(40):
+        os.kill(program, SIGSTOP)
+        time.sleep(0.01)
+        os.kill(program, SIGCONT)
+        time.sleep(0.06)
+    no_report()
+    equal(finish(recorder)[0], 124)
+
+
+@case
+def waiting_for_a_stalled_reader_does_not_count():
+    recorder = start("seq 200000", "--silence", "1s")
+    time.sleep(2.5)
+    status, output, _ = finish(recorder)
+    equal((status, output.count(b"\n")), (0, 200000))
+    no_report()
