@@ -20,7 +20,7 @@ pub data Reading {
 }
 
 // A line of /proc/PID/stat, for a process or one of its threads.
-data Stat { pid: Int, state: State, parent: Int, group: Int, session: Int, cpu_time: Duration }
+pub data Stat { pid: Int, state: State, parent: Int, group: Int, session: Int, cpu_time: Duration }
 
 // Linux reports processor time in this unit, whatever rate its own timer has.
 const clock_tick = 10ms
@@ -74,11 +74,17 @@ fn read_stats(folder: Path) -> List<Stat> {
   var stats = List<Stat>()
   for name in names {
     if name.to_u64() is none { continue }
-    line = read_if_there("{folder}/{name}", "stat") else continue
-    stats.push(parse_stat(line) else fail io.error("{folder}/{name}/stat", :invalid))
+    if read_stat_in("{folder}/{name}") is some(stat) { stats.push(stat) }
   }
 
   stats
+}
+
+pub fn read_stat(pid: Int) -> Stat? { read_stat_in("/proc/{pid}") }
+
+fn read_stat_in(process: Path) -> Stat? {
+  line = try read_if_there(process, "stat")
+  parse_stat(line) else fail io.error("{process}/stat", :invalid)
 }
 
 // Returns none if the process has just gone, or if the system hides it as another user's.

@@ -4,6 +4,7 @@ import sockets { SignalQueue }
 import tasks
 import unix { SignalKind }
 import ./ending { Ending }
+import ./job
 import ./processes
 import ./program { Program }
 import ./report
@@ -20,12 +21,15 @@ const linger = 200ms
 const time_to_die = 5s
 const group_poll_interval = 25ms
 
-pub const handled_signals: List<SignalKind> = ending.interruptions + [:chld, :cont]
+pub const handled_signals: List<SignalKind> = ending.interruptions + [:chld, :cont, :tstp]
 
 pub data Settings { silence_limit: Duration?, lines: tail.Capacity, grace: Duration, folder: Path }
 
 // `saved` is none if the run called for no report.
 pub data Outcome { ending: Ending, saved: report.Saved? }
+
+// Where Ctrl-Z has got to.
+type Suspension = not_asked | asked | in_effect
 
 pub type Recorder {
   settings: Settings,
@@ -40,6 +44,7 @@ pub type Recorder {
   has_warned: Bool = false,
   has_ended: Bool = false,
   interruption: SignalKind? = none,
+  suspension: Suspension = :not_asked,
 }
 
 pub fn Recorder.new(
@@ -66,6 +71,7 @@ pub fn Recorder.record(edit self, signals: SignalQueue) -> Outcome {
     }
 
     if @has_ended { return @conclude_end() }
+    if @suspension is :asked { @suspend() }
     if @settings.silence_limit is some(limit) and @silence.counted > limit {
       return Outcome { ending: :hung, saved: @report_hang_and_stop(signals, limit) }
     }
@@ -129,13 +135,32 @@ fn Recorder.run_round(edit self, signals: SignalQueue, until: Duration) {
 
 fn Recorder.handle(edit self, signal: SignalKind) {
   match signal {
-    // The program was stopped or continued, or the recorder was. It may be over by the next check.
-    :chld | :cont => @silence.excuse()
+    // The program was stopped or continued, and that may be over by the next check.
+    :chld => @silence.excuse()
+    :tstp if @suspension is not :in_effect => @suspension = :asked
+    :tstp | :cont => @resume()
     else => {
       @interruption = @interruption else signal
       @ask_to_stop(signal)
     }
   }
+}
+
+// The program's group has no shell above it in its session, so the system would discard SIGTSTP.
+fn Recorder.suspend(edit self) {
+  @program.signal(:stop)
+  @suspension = :in_effect
+  @silence.excuse()
+  if not job.suspend_self() {
+    Log.line("blackbox: suspended. Press Ctrl-Z again to resume.")
+  }
+}
+
+// A program that someone else suspended is left as it is.
+fn Recorder.resume(edit self) {
+  if @suspension is :in_effect { @program.signal(:cont) }
+  @suspension = :not_asked
+  @silence.excuse()
 }
 
 fn Recorder.keep(edit self, output: [u8]) {

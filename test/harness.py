@@ -1,7 +1,9 @@
 """What the scripts share. Each of their cases runs the built recorder in a new, empty folder."""
 import glob
 import os
+import pty
 import re
+import select
 import subprocess
 import tempfile
 import time
@@ -86,3 +88,37 @@ def case(test):
             os.chdir(home)
             while started:
                 started.pop().kill()
+
+
+class Terminal:
+    """A terminal with a command running on it, for a test to type at."""
+
+    def __init__(self, *command):
+        self.master, slave = pty.openpty()
+        self.unread = b""
+        environment = {**os.environ, "PS1": "$ ", "TERM": "dumb"}
+        streams = {"stdin": slave, "stdout": slave, "stderr": slave}
+        self.process = subprocess.Popen(["setsid", "-c", *command], env=environment, **streams)
+        started.append(self.process)
+        os.close(slave)
+
+    def type(self, keys):
+        os.write(self.master, keys.encode())
+
+    def expect(self, text):
+        """Reads up to the end of `text`, and returns what came before it."""
+        while text.encode() not in self.unread:
+            ready = select.select([self.master], [], [], PATIENCE)[0]
+            assert ready, f"expected {text!r}, but got {self.unread!r}"
+            self.unread += os.read(self.master, 4096)
+        before, _, self.unread = self.unread.partition(text.encode())
+        return before.decode()
+
+
+def shell(script):
+    """Returns a terminal with an interactive shell, where `sh robot` runs `script`."""
+    with open("robot", "w") as file:
+        file.write(script)
+    terminal = Terminal("sh", "-i")
+    terminal.expect("$ ")
+    return terminal

@@ -1,0 +1,74 @@
+#!/usr/bin/env python3
+"""The recorder at a real terminal, with real keys and a real shell."""
+import os
+import time
+from signal import SIGCONT, SIGSTOP
+
+from harness import (
+    BLACKBOX, Terminal, case, equal, finish, is_alive, no_report, pid_in, shell, start, state_of,
+    wait_until,
+)
+
+IDLE = "echo $$ > pid; exec sleep 60"
+
+
+@case
+def control_c_is_no_crash():
+    terminal = shell("trap 'echo parked; exit 1' INT; echo ready; sleep 60 & wait")
+    terminal.type('"$PROGRAM" sh robot\n')
+    terminal.expect("ready")
+    terminal.type("\x03")
+    terminal.expect("parked")
+    terminal.expect("$ ")
+    terminal.type("echo status $?\n")
+    terminal.expect("status 130")
+    no_report()
+
+
+@case
+def control_z_suspends_the_program_and_the_count_of_silence():
+    terminal = shell(IDLE)
+    terminal.type('"$PROGRAM" --silence 2s sh robot\n')
+    program = pid_in("pid")
+    terminal.type("\x1a")
+    terminal.expect("Stopped")
+    time.sleep(3)
+    equal(state_of(program), "T")
+    terminal.type("fg\n")
+    wait_until(lambda: state_of(program) == "S")
+    time.sleep(0.7)
+    no_report()
+    terminal.expect("HANG")
+
+
+@case
+def with_no_shell_control_z_also_resumes():
+    terminal = Terminal(BLACKBOX, "sh", "-c", IDLE)
+    program = pid_in("pid")
+    terminal.type("\x1a")
+    terminal.expect("Ctrl-Z again")
+    wait_until(lambda: state_of(program) == "T")
+    terminal.type("\x1a")
+    wait_until(lambda: state_of(program) == "S")
+
+
+@case
+def stopping_only_the_recorder_does_not_count():
+    recorder = start(IDLE, "--silence", "1500ms")
+    pid_in("pid")
+    recorder.send_signal(SIGSTOP)
+    time.sleep(1.7)
+    recorder.send_signal(SIGCONT)
+    time.sleep(0.5)
+    no_report()
+    equal(finish(recorder)[0], 124)
+
+
+@case
+def closing_the_terminal_is_no_crash():
+    terminal = Terminal(BLACKBOX, "sh", "-c", "trap 'exit 1' HUP; echo $$ > pid; sleep 60 & wait")
+    program = pid_in("pid")
+    os.close(terminal.master)
+    equal(terminal.process.wait(30), -1)
+    assert not is_alive(program)
+    no_report()
