@@ -6,14 +6,18 @@ import ./processes
 // terminal, as under `ssh -t`, because nobody could then type `fg`.
 pub fn suspend_self() -> Bool {
   pid = Process.pid()
-  if pid <= 1 or (Terminal.is_terminal(:input) and leads_session(pid)) { return false }
+  if pid <= 1 or (Terminal.is_terminal(:input) and has_no_shell()) { return false }
 
   // SIGTSTP would only come back to the recorder's own queue.
   ProcessControl.signal(pid, :stop) is :done
 }
 
+pub fn own_group() -> Int? { own_stat()?.group }
+
 // A shell with job control gives each job a group of its own, apart from the session's first.
-fn leads_session(pid: Int) -> Bool {
-  stat = processes.read_stat(pid) catch _ { return false }
-  stat is some(own) and own.group == own.session
+fn has_no_shell() -> Bool { own_stat() is some(own) and own.group == own.session }
+
+// If /proc can't be read, the first sample says so.
+fn own_stat() -> processes.Stat? {
+  processes.read_stat(Process.pid()) catch _ { none }
 }

@@ -4,6 +4,7 @@ import io
 import sockets
 import system
 import tasks
+import ./keyboard { Keyboard }
 import ./program { Program, StartError }
 import ./recorder { Outcome, Recorder }
 import ./tail
@@ -95,8 +96,9 @@ fn main() -> u8 {
 
   // Signals are caught before the program starts, so that none can leave it behind.
   (session, outcome) = sockets.receive_signals(recorder.handled_signals, signals => {
-    running = Program.start(options.program.setting(), arguments)
-    var started = Recorder.new(running, [name] + arguments, settings)
+    keys = Keyboard.open()
+    running = Program.start(options.program.setting(), arguments, keys.is_connected())
+    var started = Recorder.new(running, keys, [name] + arguments, settings)
     result = started.record(signals)
     (started, result)
   }) catch e {

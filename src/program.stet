@@ -9,6 +9,7 @@ pub type Program {
   pub readonly pid: Int,
   child: exec.Child,
   terminal: net.ConnId,
+  unsent_keys: List<u8> = [],
   has_closed_terminal: Bool = false,
 }
 
@@ -16,14 +17,16 @@ pub type StartError = not_runnable | failed(system.FsError)
 
 const read_bytes = 16 << 10
 
-pub fn Program.start(name: Setting, arguments: [Text]) -> Program {
-  // The recorder's own terminal adds carriage returns, and a file shouldn't get any.
+// Without a keyboard, the program reads the recorder's standard input directly. A terminal would
+// alter what's piped in.
+pub fn Program.start(name: Setting, arguments: [Text], has_keyboard: Bool) -> Program {
+  // The recorder's own terminal adds carriage returns and handles Ctrl-S, and a file needs neither.
   var modes = exec.TerminalModes {}
-  modes.set([:onlcr], false)
+  modes.set([:onlcr, :ixon], false)
 
   (columns, rows) = window_size()
   options = exec.Start {
-    input: :inherit,
+    input: if has_keyboard { :terminal } else { :inherit },
     output: :terminal,
     error: :terminal,
     rows,
@@ -38,13 +41,35 @@ pub fn Program.start(name: Setting, arguments: [Text]) -> Program {
     :failed(cause) => fail StartError.failed(cause)
   }
 
-  terminal = Exec.stream(child, :output) else panic("the child's output is a terminal")
+  first_on_terminal: exec.Stream = if has_keyboard { :input } else { :output }
+  terminal = Exec.stream(child, first_on_terminal) else panic("the child's output is a terminal")
   Program { pid: Exec.pid(child), child, terminal }
 }
 
 fn window_size() -> (Int, Int) {
   if Terminal.size(:output) is :ok(columns, rows) { (columns, rows) } else { (80, 24) }
 }
+
+pub fn Program.match_window_size(self) {
+  (columns, rows) = window_size()
+  _ = Exec.resize(@terminal, rows, columns)  // A wrong size is no reason to stop recording.
+}
+
+// While this is false, leave further keys unread.
+pub fn Program.wants_keys(self) -> Bool { @unsent_keys.is_empty() }
+
+// Types `keys` after any that are left from before, as far as there's room. It never waits.
+pub fn Program.send_keys(edit self, keys: [u8]) {
+  @unsent_keys.extend(keys)
+  if @unsent_keys.is_empty() { return }
+  if not @has_closed_terminal and Net.write_some(@terminal, @unsent_keys) is :sent(count) {
+    @unsent_keys.remove_range(0, count)
+  } else {
+    @unsent_keys.clear()
+  }
+}
+
+pub fn Program.awaited_room_for_keys(self) -> exec.Awaited { :writable(@terminal) }
 
 // Returns some of the output that has arrived, which may be none. It never waits.
 pub fn Program.read(edit self) -> List<u8> {

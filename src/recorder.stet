@@ -5,6 +5,7 @@ import tasks
 import unix { SignalKind }
 import ./ending { Ending }
 import ./job
+import ./keyboard { Keyboard }
 import ./processes
 import ./program { Program }
 import ./report
@@ -21,7 +22,7 @@ const linger = 200ms
 const time_to_die = 5s
 const group_poll_interval = 25ms
 
-pub const handled_signals: List<SignalKind> = ending.interruptions + [:chld, :cont, :tstp]
+pub const handled_signals: List<SignalKind> = ending.interruptions + [:chld, :cont, :tstp, :winch]
 
 pub data Settings { silence_limit: Duration?, lines: tail.Capacity, grace: Duration, folder: Path }
 
@@ -34,6 +35,7 @@ type Suspension = not_asked | asked | in_effect
 pub type Recorder {
   settings: Settings,
   program: Program,
+  keyboard: Keyboard,
   screen: Screen,
   run: report.Run,
   started: MonotonicTime,
@@ -49,6 +51,7 @@ pub type Recorder {
 
 pub fn Recorder.new(
   take program: Program,
+  take keyboard: Keyboard,
   take command: List<Text>,
   take settings: Settings,
 ) -> Recorder {
@@ -58,12 +61,19 @@ pub fn Recorder.new(
     output: Transcript.new(settings.lines),
     screen: Screen.open(),
     program,
+    keyboard,
     settings,
   }
 }
 
 // Records the program until its end, and saves a report if it crashed or hung.
 pub fn Recorder.record(edit self, signals: SignalQueue) -> Outcome {
+  outcome = @watch(signals)
+  @keyboard.release()
+  outcome
+}
+
+fn Recorder.watch(edit self, signals: SignalQueue) -> Outcome {
   loop {
     if @interruption is some(signal) {
       @stop_group(signals)
@@ -127,6 +137,8 @@ fn Recorder.run_round(edit self, signals: SignalQueue, until: Duration) {
   @has_ended = @program.has_ended()
   @keep(output)
   @screen.write_some()
+  keys = if @program.wants_keys() { @keyboard.read() } else { [] }
+  @program.send_keys(keys)
 
   is_idle = output.is_empty() and @has_ended == had_ended
   if is_idle and @wait(signals, until) is some(signal) { @handle(signal) }
@@ -137,6 +149,7 @@ fn Recorder.handle(edit self, signal: SignalKind) {
   match signal {
     // The program was stopped or continued, and that may be over by the next check.
     :chld => @silence.excuse()
+    :winch => @program.match_window_size()
     :tstp if @suspension is not :in_effect => @suspension = :asked
     :tstp | :cont => @resume()
     else => {
@@ -151,6 +164,7 @@ fn Recorder.suspend(edit self) {
   @program.signal(:stop)
   @suspension = :in_effect
   @silence.excuse()
+  @keyboard.release()
   if not job.suspend_self() {
     Log.line("blackbox: suspended. Press Ctrl-Z again to resume.")
   }
@@ -161,6 +175,10 @@ fn Recorder.resume(edit self) {
   if @suspension is :in_effect { @program.signal(:cont) }
   @suspension = :not_asked
   @silence.excuse()
+
+  // The shell has had the terminal, so its modes and size may have changed.
+  @keyboard.release()
+  @program.match_window_size()
 }
 
 fn Recorder.keep(edit self, output: [u8]) {
@@ -200,6 +218,9 @@ fn Recorder.wait(self, signals: SignalQueue, until: Duration) -> SignalKind? {
   var events = @screen.awaited()
   if not @has_ended { events.push(@program.awaited_end()) }
   if @screen.has_room() { events.append(@program.awaited_output()) }
+  events.append(
+    if @program.wants_keys() { @keyboard.awaited() } else { [@program.awaited_room_for_keys()] }
+  )
   time_left = max(until - @elapsed(), 0s)
   tasks.cancel_when(() => signals.next(wait: time_left), () => wait_for_any(events))
 }

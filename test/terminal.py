@@ -1,8 +1,11 @@
 #!/usr/bin/env python3
 """The recorder at a real terminal, with real keys and a real shell."""
+import fcntl
 import os
+import struct
+import termios
 import time
-from signal import SIGCONT, SIGSTOP
+from signal import SIGCONT, SIGKILL, SIGSTOP
 
 from harness import (
     BLACKBOX, Terminal, case, equal, finish, is_alive, no_report, pid_in, shell, start, state_of,
@@ -39,6 +42,56 @@ def control_z_suspends_the_program_and_the_count_of_silence():
     time.sleep(0.7)
     no_report()
     terminal.expect("HANG")
+
+
+@case
+def lines_and_single_keys_reach_the_program():
+    terminal = shell(
+        "echo speed?; read speed < /dev/tty; echo speed=$speed\n"
+        "stty raw -echo; echo key?; echo key=$(head -c 1)"
+    )
+    terminal.type('"$PROGRAM" sh robot\n')
+    terminal.expect("speed?")
+    terminal.type("19\x7f2\r")
+    equal(terminal.expect("speed=12"), "\r\n19\b \b2\r\n")
+    terminal.expect("key?")
+    terminal.type("w")
+    terminal.expect("key=w")
+
+
+@case
+def the_terminal_is_given_back_at_a_suspension_and_at_the_end():
+    terminal = shell(IDLE)
+    usual = termios.tcgetattr(terminal.master)
+    terminal.type('"$PROGRAM" sh robot\n')
+    wait_until(lambda: termios.tcgetattr(terminal.master) != usual)
+    terminal.type("\x1a")
+    terminal.expect("$ ")
+    equal(termios.tcgetattr(terminal.master), usual)
+    terminal.type("fg\n")
+    wait_until(lambda: termios.tcgetattr(terminal.master) != usual)
+    os.kill(pid_in("pid"), SIGKILL)
+    terminal.expect("CRASH")
+    equal(termios.tcgetattr(terminal.master), usual)
+
+
+@case
+def in_the_background_it_leaves_the_keys_to_the_shell():
+    terminal = shell("echo ready; read word; echo got $word")
+    terminal.type('"$PROGRAM" sh robot &\n')
+    terminal.expect("ready")
+    terminal.type("jobs\n")
+    terminal.expect("Running")
+    terminal.type("fg\nhello\n")
+    terminal.expect("got hello")
+
+
+@case
+def the_program_learns_of_a_new_window_size():
+    terminal = Terminal(BLACKBOX, "sh", "-c", "trap 'stty size' WINCH; echo ready; sleep 60 & wait")
+    terminal.expect("ready")
+    fcntl.ioctl(terminal.master, termios.TIOCSWINSZ, struct.pack("4H", 33, 111, 0, 0))
+    terminal.expect("33 111")
 
 
 @case
