@@ -3,6 +3,7 @@ import exec
 import net
 import system
 import unix
+import ./echo { Echo }
 import ./ending { Status }
 
 pub type Program {
@@ -10,6 +11,7 @@ pub type Program {
   child: exec.Child,
   terminal: net.ConnId,
   unsent_keys: List<u8> = [],
+  echo: Echo = Echo.new(),
   has_closed_terminal: Bool = false,
 }
 
@@ -62,7 +64,11 @@ pub fn Program.wants_keys(self) -> Bool { @unsent_keys.is_empty() }
 pub fn Program.send_keys(edit self, keys: [u8]) {
   @unsent_keys.extend(keys)
   if @unsent_keys.is_empty() { return }
+
+  // The modes are read first, since the program may change them as soon as it has the keys.
+  found = Exec.modes(@terminal)
   if not @has_closed_terminal and Net.write_some(@terminal, @unsent_keys) is :sent(count) {
+    if found is :ok(modes) { @echo.note_keys(@unsent_keys[..count], modes) }
     @unsent_keys.remove_range(0, count)
   } else {
     @unsent_keys.clear()
@@ -78,6 +84,9 @@ pub fn Program.read(edit self) -> List<u8> {
   @has_closed_terminal = Net.read_some(@terminal, edit output, read_bytes) is :closed | :broken
   output
 }
+
+// Whether `output` is only the terminal's echo of keys. Ask once for each read.
+pub fn Program.is_echo(edit self, output: [u8]) -> Bool { @echo.explains(output) }
 
 // Whether no process had the terminal open at the last read.
 pub fn Program.is_terminal_closed(self) -> Bool { @has_closed_terminal }

@@ -130,7 +130,7 @@ fn Recorder.elapsed(self) -> Duration { Clock.monotonic() - @started }
 fn Recorder.run_round(edit self, signals: SignalQueue, until: Duration) {
   had_ended = @has_ended
   output = if @screen.has_room() { @program.read() } else { [] }
-  if not output.is_empty() { @silence.hear(@elapsed()) }
+  if not output.is_empty() and not @program.is_echo(output) { @silence.hear(@elapsed()) }
   if not @screen.has_room() { @silence.excuse() }
 
   // This is asked after the read, so that nothing written after the end can get into the ring.

@@ -1,6 +1,8 @@
 #!/usr/bin/env python3
 """The recorder at a real terminal, with real keys and a real shell."""
 import fcntl
+import glob
+import itertools
 import os
 import struct
 import termios
@@ -57,6 +59,21 @@ def lines_and_single_keys_reach_the_program():
     terminal.expect("key?")
     terminal.type("w")
     terminal.expect("key=w")
+
+
+@case
+def tapping_keys_does_not_hide_a_hang():
+    terminal = Terminal(BLACKBOX, "--silence", "1s", "sh", "-c", IDLE)
+    pid_in("pid")
+    keys = itertools.cycle(["\r", "\x7f", "q", "\x7f", "\x1b[A", " "])
+
+    def tap_and_look():
+        terminal.type(next(keys))
+        time.sleep(0.1)
+        return glob.glob("blackbox-*.txt")
+
+    wait_until(tap_and_look)
+    equal(terminal.process.wait(30), 124)
 
 
 @case
