@@ -4,5 +4,6 @@ stet 55 sha384:26ddffcae810c9e652173bd82c143449b901fbec22662ef3d37be99e9c436ea6b
 limits src/main.stet
   may read /proc
   may edit $--reports, .
-  may run $1 *
+  // `$1 *` would refuse a program that's in the folder for reports, such as ./robot.
+  may run anything
   only src/program may use exec.any_program

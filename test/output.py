@@ -1,15 +1,25 @@
 #!/usr/bin/env python3
 """The program runs on a terminal, and its output comes through promptly and unchanged."""
 import os
+import subprocess
 import sys
 import time
 
-from harness import case, equal, finish, run, start
+from harness import BLACKBOX, case, equal, finish, run, start
 
 
 @case
 def the_program_writes_to_a_terminal():
     equal(run("test -t 1 && test -t 2 && echo yes > /dev/tty"), (0, b"yes\n", ""))
+
+
+@case
+def a_program_in_the_current_folder_gets_its_exact_arguments():
+    with open("robot", "w") as file:
+        file.write('#!/bin/sh\nprintf "[%s]" "$@"\n')
+    os.chmod("robot", 0o755)
+    output = subprocess.check_output([BLACKBOX, "./robot", b"\xff", "", "--help"], input=b"")
+    equal(output, b"[\xff][][--help]")
 
 
 @case
