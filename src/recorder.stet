@@ -29,8 +29,9 @@ pub data Settings { silence_limit: Duration?, lines: tail.Capacity, grace: Durat
 // `saved` is none if the run called for no report.
 pub data Outcome { ending: Ending, saved: report.Saved? }
 
-// Where Ctrl-Z has got to.
-type Suspension = not_asked | asked | in_effect
+// Where Ctrl-Z has got to. With no shell to continue the recorder, a second Ctrl-Z undoes the
+// first.
+type Suspension = not_asked | asked | until_continued | until_asked_again
 
 pub type Recorder {
   settings: Settings,
@@ -150,8 +151,12 @@ fn Recorder.handle(edit self, signal: SignalKind) {
     // The program was stopped or continued, and that may be over by the next check.
     :chld => @silence.excuse()
     :winch => @program.match_window_size()
-    :tstp if @suspension is not :in_effect => @suspension = :asked
-    :tstp | :cont => @resume()
+    :cont => @resume()
+    :tstp => match @suspension {
+      :not_asked => @suspension = :asked
+      :asked | :until_continued => {}
+      :until_asked_again => @resume()
+    }
     else => {
       @interruption = @interruption else signal
       @ask_to_stop(signal)
@@ -162,17 +167,18 @@ fn Recorder.handle(edit self, signal: SignalKind) {
 // The program's group has no shell above it in its session, so the system would discard SIGTSTP.
 fn Recorder.suspend(edit self) {
   @program.signal(:stop)
-  @suspension = :in_effect
+  @suspension = :until_continued
   @silence.excuse()
   @keyboard.release()
   if not job.suspend_self() {
+    @suspension = :until_asked_again
     Log.line("blackbox: suspended. Press Ctrl-Z again to resume.")
   }
 }
 
 // A program that someone else suspended is left as it is.
 fn Recorder.resume(edit self) {
-  if @suspension is :in_effect { @program.signal(:cont) }
+  if @suspension is :until_continued | :until_asked_again { @program.signal(:cont) }
   @suspension = :not_asked
   @silence.excuse()
 
