@@ -153,3 +153,23 @@ test "time spent suspended doesn't count, and the time around it does" {
     expect reports().size == 1
   })
 }
+
+test "whatever fails, a report is whole or isn't there" {
+  long_line = "x".repeat(20_000)
+  with_robot(Script { steps: [:stdout("first\n{long_line}\nlast")], code: 3 }, () => {
+    simulate(() => { _ = run_command("robot") })
+    for text in reports() {
+      expect text.starts_with("CRASH: ")
+        and text.lines().last()?.get(10) == '*'
+        and text.ends_with("\n")
+    }
+  })
+}
+
+test "a report survives the battery being pulled" {
+  with_robot(Script { steps: [:stdout("last")], code: 3 }, () => {
+    expect run_command("robot").exit_code == 3
+    main_host().power_loss()
+    expect reports().map(text => output_in(text)) == [["last"]]
+  })
+}

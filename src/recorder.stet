@@ -75,6 +75,27 @@ pub fn Recorder.record(edit self, signals: SignalQueue) -> Outcome {
 }
 
 fn Recorder.watch(edit self, signals: SignalQueue) -> Outcome {
+  // A report is saved for a crash or a hang, and for nothing else.
+  claim if result.ending is :interrupted(_) { report.save never called }
+  claim if result.ending is :by_itself(status) and not status.is_crash() {
+    report.save never called
+  }
+
+  claim if result.ending is :by_itself(status) and status.is_crash() { report.save called }
+  claim if result.ending is :hung { report.save called }
+
+  // Once the recorder knows of an interruption, it never judges the program's end.
+  claim before Recorder.conclude_end(recorder) { recorder.interruption is none }
+
+  // A hang is only declared past the user's limit, and the group is then sent SIGKILL.
+  claim before Recorder.report_hang_and_stop(recorder, _, _) {
+    recorder.interruption is none
+      and recorder.settings.silence_limit is some(limit)
+      and recorder.silence.counted > limit
+  }
+
+  claim if result.ending is :hung { Program.signal(signal: SignalKind.kill) called }
+
   loop {
     if @interruption is some(signal) {
       @stop_group(signals)

@@ -5,6 +5,7 @@ import os
 import re
 import signal
 import sys
+import time
 
 from harness import case, equal, finish, output_in, run, start, the_report, wait_until
 
@@ -76,3 +77,12 @@ def a_flood_does_not_swell_the_recorder():
     for flood in ["yes | head -c 50000000", "head -c 200000000 /dev/zero"]:
         growth = peak_kilobytes(flood) - quiet
         assert growth < 4096, f"{flood} took {growth} kB more"
+
+
+@case
+def a_flood_at_a_stalled_reader_does_not_swell_it_either():
+    quiet = peak_kilobytes("echo")
+    recorder = start("exec yes")
+    time.sleep(2)
+    peak = re.search(r"VmHWM:\s*(\d+)", open(f"/proc/{recorder.pid}/status").read())[1]
+    assert int(peak) - quiet < 4096, f"it grew from {quiet} kB to {peak} kB"
