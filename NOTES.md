@@ -5,6 +5,12 @@
 - **Whose signal was it?** The system doesn't say who killed the program. We take SIGINT, SIGTERM,
   SIGHUP and SIGQUIT, and the exit codes that a shell gives for them (130, 143, 129 and 131), as her
   interruption. SIGKILL is a crash even if she sent it, since the out-of-memory killer uses it too.
+- **Does suspending one part suspend the program?** We say yes: silence isn't counted while any of its
+  processes is stopped, even in a debugger. So a helper that stays stopped can hide a hang. A pause of
+  only a grandchild that falls wholly between two samples (250 ms) can't be seen, and does count.
+- **Whose lines are the final words?** A terminal doesn't say which process wrote what. Nothing that's
+  written after the program's death can push its words out, but a grandchild that prints more than
+  `--lines` lines between those words and the death can.
 
 ## Rules that must always hold
 1. A clean exit, or my own interruption, is never called a crash and leaves no report.
@@ -14,3 +20,27 @@
 4. A flood of output never swells the recorder's memory.
 5. A report is there whole or not at all.
 6. After a hang, nothing in my program's process group is left running.
+
+## Other rules that a user would notice
+- An interruption of the recorder always ends the run, even if the program handles the signal and
+  carries on. Ctrl-C, Ctrl-\ and Ctrl-Z never reach the program as plain keys.
+- A suspension pauses the count of silence, and doesn't reset it. A hang may be noticed a little
+  late, but never early. Ctrl-Z is ignored once the program is being stopped.
+- Ctrl-Z reaches the program as SIGSTOP, which it can't handle. With no shell to type `fg` in, as under
+  `ssh -t`, only the program is suspended, and a second Ctrl-Z resumes it.
+- Waiting for input is silence, and the echo of typed keys doesn't end it.
+- If the recorder's output isn't being read, the program waits once 64 KiB is queued, and that isn't
+  silence. If the reader goes away, the program runs on. If output is lost to a full disk, a clean run
+  exits with 101.
+- Standard output and standard error are merged. Piped input goes straight to the program.
+- Samples add up the program's session and all of its descendants. Signals only go to its group.
+- It's spinning if, in most of the last two seconds of silence, it used half a core or had a thread
+  ready to run. Otherwise it's waiting.
+- When the program's first process ends, Linux sends SIGHUP to the rest of its group. After a crash or
+  a clean exit, the recorder leaves alone whatever survives that. A wrapper script should `exec` the
+  real program, or else a SIGTERM ends the wrapper and cuts the program's cleanup short.
+- If the recorder itself gets SIGKILL, so does the program, and there's no report.
+- A line of over 1,000 bytes counts as several. If a grandchild still holds the terminal at the end,
+  the report also has what was read in the next 200 ms, up to about 128 KiB, beyond `--lines`.
+- A report drops colors and escapes other control characters. One that can't be saved is printed on
+  standard error.

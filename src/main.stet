@@ -21,8 +21,11 @@ data Options {
 
 Options is cli.Cli {
   silence as "-s --silence DURATION"
-  lines as "-n --lines N", grace as "-g --grace DURATION"
-  reports as "-r --reports FOLDER", program as "PROGRAM", arguments as "ARGUMENT"
+  lines as "-n --lines N"
+  grace as "-g --grace DURATION"
+  reports as "-r --reports FOLDER"
+  program as "PROGRAM"
+  arguments as "ARGUMENT"
 }
 
 type Limit = Duration where it > 0s, "has to be more than zero"
