@@ -32,9 +32,7 @@ pub fn Echo.explains(edit self, output: [u8]) -> Bool {
   claim if result { @expected.size + output.size <= old @expected.size }
 
   var used = 0
-  for done, byte in output {
-    invariant done <= used <= @expected.size
-
+  for byte in output {
     skipped = @expected[used..].find(byte) else {
       @expected.clear()
       return false

@@ -39,8 +39,6 @@ pub fn Tail.add(edit self, output: [u8], at: Duration) {
 
   for done, byte in output {
     invariant ((old self).text() + output[..done]).ends_with(@text())
-    invariant @finished.size == @capacity or @text() == (old self).text() + output[..done]
-    invariant @capacity == old @capacity
 
     @add_byte(byte, at)
   }
