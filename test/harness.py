@@ -4,6 +4,7 @@ import os
 import pty
 import re
 import select
+import signal
 import subprocess
 import tempfile
 import time
@@ -12,6 +13,9 @@ BLACKBOX = os.environ["PROGRAM"]
 
 # Only a broken recorder makes a test wait this long.
 PATIENCE = 30
+
+# If the tests were run under nohup, the recorder would rightly ignore a hangup too.
+signal.signal(signal.SIGHUP, signal.SIG_DFL)
 
 started = []
 
