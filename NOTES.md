@@ -11,6 +11,8 @@
 - **Whose lines are the final words?** A terminal doesn't say which process wrote what. Nothing that's
   written after the program's death can push its words out, but a grandchild that prints more than
   `--lines` lines between those words and the death can.
+- **May a report have more than `--lines` lines?** We say yes. What's still unread at the death may be
+  the program's or a grandchild's, even if no grandchild is left by then, so none of it is trimmed.
 
 ## Rules that must always hold
 1. A clean exit, or my own interruption, is never called a crash and leaves no report.
@@ -40,7 +42,7 @@
   a clean exit, the recorder leaves alone whatever survives that. A wrapper script should `exec` the
   real program, or else a SIGTERM ends the wrapper and cuts the program's cleanup short.
 - If the recorder itself gets SIGKILL, so does the program, and there's no report.
-- A line of over 1,000 bytes counts as several. If a grandchild still holds the terminal at the end,
-  the report also has what was read in the next 200 ms, up to about 128 KiB, beyond `--lines`.
+- A line of over 1,000 bytes counts as several. Beyond `--lines`, the report has what was still unread
+  at the program's death, and what a grandchild wrote in the next 200 ms, up to about 128 KiB in all.
 - A report drops colors and escapes other control characters. One that can't be saved is printed on
   standard error.

@@ -51,7 +51,7 @@ test "a program that can't start gets a shell's exit code" {
 
 test "a crash saves the newest lines, and the final words" {
   with_robot(
-    Script { steps: [:stdout("a\nb\n"), :sleep(1s), :stderr("c\nstall")], code: 3 },
+    Script { steps: [:stdout("a\nb\n"), :sleep(1s), :stderr("c\nstall"), :sleep(1s)], code: 3 },
     () => {
       result = run_command("--lines 2 robot")
       expect result.exit_code == 3 and result.stderr.contains("CRASH: exited with code 3")
@@ -60,6 +60,25 @@ test "a crash saves the newest lines, and the final words" {
       expect output_in(text) == ["b", "c", "stall"]
     },
   )
+}
+
+test "words that come along with the end are added to the newest lines" {
+  with_robot(
+    Script { steps: [:stdout("a\nb\nc\n"), :sleep(1s), :stderr("d\nstall")], code: 3 },
+    () => {
+      expect run_command("--lines 2 robot").exit_code == 3
+      expect reports().map(text => output_in(text)) == [["b", "c", "d", "stall"]]
+    },
+  )
+}
+
+// The recorder can't tell this from a helper that printed the `bye` lines after the death.
+test "nothing that's read after the end pushes out a line, even if the terminal then closes" {
+  steps: List<exec.ScriptStep> = [:sleep(1s), :stdout("FINAL\n" + "bye\n".repeat(300))]
+  with_robot(Script { steps, code: 1 }, () => {
+    expect run_command("robot").exit_code == 1
+    expect reports().map(text => output_in(text)) == [["FINAL"] + List.filled(300, "bye")]
+  })
 }
 
 test "a clean exit, or a wrapper's code for an interruption, saves nothing" {

@@ -259,11 +259,6 @@ fn wait_for_any(events: [exec.Awaited]) {
 // Reads what the program left in its terminal. A grandchild may keep that open, or keep it full.
 fn Recorder.read_remainder(edit self) {
   @read_what_has_arrived()
-  if @program.is_terminal_closed() {
-    @output.settle()
-    return
-  }
-
   deadline = Clock.monotonic() + linger
   while @output.wants_late()
       and not @program.is_terminal_closed()

@@ -2,7 +2,8 @@
 //
 // What's read after the program's end is *late*. It has the program's final words, and perhaps a
 // grandchild's output after them. It's kept apart from the ring, so that a grandchild's flood can't
-// push those words out.
+// push those words out. That goes even if the terminal has closed, since a grandchild may have
+// spoken and gone before the recorder got to look.
 import ./report { Row }
 import ./tail { Tail }
 
@@ -22,9 +23,6 @@ pub fn Transcript.add_late(edit self, output: [u8], at: Duration) {
   @late.extend(output)
   @late_at = at
 }
-
-// Moves the late output into the ring, once it's known that no grandchild added to it.
-pub fn Transcript.settle(edit self) { @ring.add(replace(edit @late, []), @late_at) }
 
 pub fn Transcript.rows(self) -> List<Row> {
   var late = Tail.new(@late.size + 1)

@@ -7,7 +7,13 @@ import signal
 import sys
 import time
 
-from harness import case, equal, finish, output_in, run, start, the_report, wait_until
+from harness import (
+    case, equal, finish, is_alive, output_in, pid_in, run, start, state_of, the_report, wait_until,
+)
+
+# Shell commands that wait for the test's word, and for the program's death.
+UNTIL_TOLD = "until test -e go; do sleep 0.01; done"
+UNTIL_DEAD = "until grep -q ') Z' /proc/$$/stat; do :; done"
 
 
 @case
@@ -29,9 +35,27 @@ def samples_show_the_memory_of_a_grandchild():
 
 
 @case
+def only_the_newest_lines_of_a_burst_are_kept():
+    recorder = start(f"seq 100000; printf last; {UNTIL_TOLD}; exit 1", "--lines", "2")
+    while recorder.stdout.readline() not in [b"100000\n", b""]:
+        pass
+    equal(recorder.stdout.read(4), b"last")
+    open("go", "w").close()
+    equal(finish(recorder)[0], 1)
+    equal(output_in(the_report()), ["99999", "100000", "last"])
+
+
+def check_end_of_count(last_number, lines):
+    """The report has the newest `lines` lines, and all that was still in the terminal."""
+    kept = output_in(the_report())
+    equal(kept, [str(n) for n in range(int(kept[0]), last_number + 1)] + ["last"])
+    assert len(kept) > lines and len("\n".join(kept[lines + 1:])) <= 128 << 10, len(kept)
+
+
+@case
 def the_end_of_a_burst_is_kept():
     equal(run("seq 100000; printf last; exit 1", "--lines", "2")[0], 1)
-    equal(output_in(the_report()), ["99999", "100000", "last"])
+    check_end_of_count(100000, lines=2)
 
 
 @case
@@ -44,16 +68,51 @@ def a_grandchild_holds_the_terminal():
 
 @case
 def a_grandchild_floods_the_terminal_after_the_end():
-    flooder = "trap '' HUP; (until grep -q ') Z' /proc/$$/stat; do :; done; exec yes) &"
+    flooder = f"trap '' HUP; ({UNTIL_DEAD}; exec yes) &"
     equal(run(f"{flooder} echo 'final words'; exit 1", "--lines", "5")[0], 1)
     equal(output_in(the_report())[0], "final words")
+
+
+def run_while_held(setup, ending, *options):
+    """Runs `setup`, and then `ending` with the recorder stopped until the processes in the files
+    named *.pid have ended. Returns the report's output."""
+    recorder = start(f"{setup}\necho $$ > program.pid; {UNTIL_TOLD}; {ending}", *options)
+    pid_in("program.pid")
+    recorder.send_signal(signal.SIGSTOP)
+    wait_until(lambda: state_of(recorder.pid) == "T")
+    open("go", "w").close()
+    wait_until(lambda: not any(is_alive(pid_in(name)) for name in glob.glob("*.pid")))
+    recorder.send_signal(signal.SIGCONT)
+    equal(finish(recorder)[0], 1)
+    return output_in(the_report())
+
+
+@case
+def a_grandchild_has_spoken_and_gone_before_the_end_is_seen():
+    helper = f"trap '' HUP; ({UNTIL_DEAD}; yes bye | head -n 300) & echo $! > helper.pid"
+    equal(run_while_held(helper, "printf FINAL; exit 1"), ["FINALbye"] + ["bye"] * 299)
+
+
+@case
+def the_final_words_are_at_the_far_end_of_a_full_terminal():
+    with open("fill.py", "w") as file:
+        file.write(
+            "import os, select\n"
+            "os.set_blocking(1, False)\n"
+            "count = 0\n"
+            "while select.select([], [1], [], 0.2)[1]: count += os.write(1, b'x')\n"
+            "open('count', 'w').write(str(count))\n"
+            "exit(1)\n"
+        )
+    lines = run_while_held("", f"exec {sys.executable} fill.py", "--lines", "1")
+    equal(lines, ["x" * int(open("count").read())])
 
 
 @case
 def a_stalled_reader_does_not_hold_up_the_report():
     recorder = start("seq 20000; printf last; exit 1", "--lines", "1")
     wait_until(lambda: glob.glob("blackbox-*.txt"))
-    equal(output_in(the_report()), ["20000", "last"])
+    check_end_of_count(20000, lines=1)
     equal(finish(recorder)[1], b"".join(b"%d\n" % n for n in range(1, 20001)) + b"last")
 
 
