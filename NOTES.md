@@ -10,7 +10,8 @@
   only a grandchild that falls wholly between two samples (250 ms) can't be seen, and does count.
 - **Whose lines are the final words?** A terminal doesn't say which process wrote what. Nothing that's
   written after the program's death can push its words out, but a grandchild that prints more than
-  `--lines` lines between those words and the death can.
+  `--lines` lines between those words and the death can. It's dead from the moment that it begins to
+  exit or to dump its core, however long that takes.
 - **May a report have more than `--lines` lines?** We say yes. What's still unread at the death may be
   the program's or a grandchild's, even if no grandchild is left by then, so none of it is trimmed.
 

@@ -20,7 +20,18 @@ pub data Reading {
 }
 
 // A line of /proc/PID/stat, for a process or one of its threads.
-pub data Stat { pid: Int, state: State, parent: Int, group: Int, session: Int, cpu_time: Duration }
+pub data Stat {
+  pid: Int,
+  state: State,
+  parent: Int,
+  group: Int,
+  session: Int,
+  cpu_time: Duration,
+  is_dying: Bool = false,
+}
+
+// These are PF_EXITING, and PF_SIGNALED, which is set before a core dump.
+const dying_flags = 0x4 | 0x400
 
 // Linux reports processor time in this unit, whatever rate its own timer has.
 const clock_tick = 10ms
@@ -44,6 +55,15 @@ pub fn read(leader: Int) -> Reading {
 pub fn is_group_alive(group: Int) -> Bool {
   read_stats("/proc")
     .any(process => process.group == group and read_state(process.pid) is not :ended)
+}
+
+// Whether a process has run its last instruction. Linux only reports its end after dumping its
+// core, freeing its memory and closing its files, which can take seconds.
+pub fn is_dying(pid: Int) -> Bool {
+  // The main thread may exit before the others, but it's much quicker to look at.
+  read_stat(pid) is some(main_thread)
+    and main_thread.is_dying
+    and read_stats("/proc/{pid}/task").all(thread => thread.is_dying)
 }
 
 // A process's own stat file only has the state of its main thread.
@@ -100,7 +120,7 @@ fn parse_stat(line: [u8]) -> Stat? {
   (pid, _) = line.cut(' ')
   (_, after_name) = line.cut_last(')')
   fields = (try after_name).words().list()
-  [state, parent, group, session, ..] = fields else return none
+  [state, parent, group, session, _, _, flags, ..] = fields else return none
 
   // These are utime, stime, cutime and cstime.
   var cpu_time = 0s
@@ -112,6 +132,7 @@ fn parse_stat(line: [u8]) -> Stat? {
     group: try group.to_int(),
     session: try session.to_int(),
     cpu_time,
+    is_dying: ((try flags.to_int()) & dying_flags) != 0,
   }
 }
 

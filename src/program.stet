@@ -5,6 +5,7 @@ import system
 import unix
 import ./echo { Echo }
 import ./ending { Status }
+import ./processes
 
 pub type Program {
   pub readonly pid: Int,
@@ -92,6 +93,11 @@ pub fn Program.is_echo(edit self, output: [u8]) -> Bool { @echo.explains(output)
 pub fn Program.is_terminal_closed(self) -> Bool { @has_closed_terminal }
 
 pub fn Program.has_ended(self) -> Bool { Exec.has_ended(@child) }
+
+// This is true a little sooner than `has_ended`, unless /proc can't be read.
+pub fn Program.is_dead(self) -> Bool {
+  @has_ended() or (processes.is_dying(@pid) catch _ { false })
+}
 
 // What to wait for, to learn that `read` has something.
 pub fn Program.awaited_output(self) -> List<exec.Awaited> {

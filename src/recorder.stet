@@ -151,13 +151,11 @@ fn Recorder.elapsed(self) -> Duration { Clock.monotonic() - @started }
 // last, so one that came along with the program's end is known before that end is judged.
 fn Recorder.run_round(edit self, signals: SignalQueue, until: Duration) {
   had_ended = @has_ended
-  output = if @screen.has_room() { @program.read() } else { [] }
+  output = if @screen.has_room() { @read_output() } else { [] }
   if not output.is_empty() and not @program.is_echo(output) { @silence.hear(@elapsed()) }
   if not @screen.has_room() { @silence.excuse() }
 
-  // This is asked after the read, so that nothing written after the end can get into the ring.
   @has_ended = @program.has_ended()
-  @keep(output)
   @screen.write_some()
   keys = if @program.wants_keys() { @keyboard.read() } else { [] }
   @program.send_keys(keys)
@@ -208,9 +206,20 @@ fn Recorder.resume(edit self) {
   @program.match_window_size()
 }
 
-fn Recorder.keep(edit self, output: [u8]) {
+// Reads some of the output that has arrived, and keeps it for the screen and for a report.
+fn Recorder.read_output(edit self) -> List<u8> {
+  output = @program.read()
+  if output.is_empty() { return output }
   @screen.add(output)
-  if @has_ended { @output.add_late(output, @elapsed()) } else { @output.add(output, @elapsed()) }
+
+  // This is asked after the read, so that nothing written after the death can get into the ring.
+  if @program.is_dead() {
+    @output.add_late(output, @elapsed())
+  } else {
+    @output.add(output, @elapsed())
+  }
+
+  output
 }
 
 // Takes a sample, and brings the count of silence up to date.
@@ -272,7 +281,8 @@ fn Recorder.read_what_has_arrived(edit self) {
   while @output.wants_late() {
     output = @program.read()
     if output.is_empty() { return }
-    @keep(output)
+    @screen.add(output)
+    @output.add_late(output, @elapsed())
   }
 }
 

@@ -1,6 +1,6 @@
 // The output that goes in a report.
 //
-// What's read after the program's end is *late*. It has the program's final words, and perhaps a
+// What's read after the program's death is *late*. It has the program's final words, and perhaps a
 // grandchild's output after them. It's kept apart from the ring, so that a grandchild's flood can't
 // push those words out. That goes even if the terminal has closed, since a grandchild may have
 // spoken and gone before the recorder got to look.
@@ -14,7 +14,12 @@ pub type Transcript { ring: Tail, late: List<u8> = [], late_at: Duration = 0s }
 
 pub fn Transcript.new(lines: tail.Capacity) -> Transcript { Transcript { ring: Tail.new(lines) } }
 
-pub fn Transcript.add(edit self, output: [u8], at: Duration) { @ring.add(output, at) }
+// Adds output that the program has outlived. A process can look dead for a moment while its threads
+// come and go, so anything that was taken for late goes in the ring first.
+pub fn Transcript.add(edit self, output: [u8], at: Duration) {
+  @ring.add(replace(edit @late, []), @late_at)
+  @ring.add(output, at)
+}
 
 pub fn Transcript.wants_late(self) -> Bool { @late.size < enough_late_bytes }
 
@@ -42,4 +47,11 @@ test "a flood after the end doesn't push out the final words" {
   while transcript.wants_late() { transcript.add_late("noise\n", 2s) }
   expect transcript.rows().first_items(4).map(row => row.text)
     == ["* earlier output was dropped", "| new", "| final words", "| noise"]
+}
+
+test "output stays in order if the program turns out to be alive" {
+  var transcript = Transcript.new(5)
+  transcript.add_late("one\n", 1s)
+  transcript.add("two\n", 2s)
+  expect transcript.rows().map(row => row.text) == ["| one", "| two"]
 }

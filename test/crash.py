@@ -5,6 +5,7 @@ import os
 import re
 import signal
 import sys
+import textwrap
 import time
 
 from harness import (
@@ -71,6 +72,47 @@ def a_grandchild_floods_the_terminal_after_the_end():
     flooder = f"trap '' HUP; ({UNTIL_DEAD}; exec yes) &"
     equal(run(f"{flooder} echo 'final words'; exit 1", "--lines", "5")[0], 1)
     equal(output_in(the_report())[0], "final words")
+
+
+def run_python(source, *options):
+    with open("robot.py", "w") as file:
+        file.write(textwrap.dedent(source))
+    return run(f"exec {sys.executable} robot.py", *options)
+
+
+@case
+def a_grandchild_speaks_while_the_program_is_slow_to_die():
+    # The pipe closes between two large files, whichever end the system starts from.
+    status, _, _ = run_python("""
+        import os, signal
+        signal.signal(signal.SIGHUP, signal.SIG_IGN)
+        before = os.memfd_create("before")
+        death, life = os.pipe()
+        after = os.memfd_create("after")
+        if os.fork() == 0:
+            for descriptor in [before, life, after]: os.close(descriptor)
+            os.read(death, 1)
+            os.write(1, b"bye\\n" * 300)
+            os._exit(0)
+        for descriptor in [before, after]: os.posix_fallocate(descriptor, 0, 100 << 20)
+        os.write(1, b"FINAL")
+        os._exit(1)
+    """)
+    equal((status, output_in(the_report())), (1, ["FINALbye"] + ["bye"] * 299))
+
+
+@case
+def a_program_is_alive_while_any_of_its_threads_is():
+    status, _, _ = run_python("""
+        import ctypes, os, threading
+        def work():
+            while ") Z" not in open("/proc/self/stat").read(): pass
+            print("working\\n" * 50000, end="FINAL", flush=True)
+            os._exit(1)
+        threading.Thread(target=work).start()
+        ctypes.CDLL(None).pthread_exit(None)
+    """)
+    equal((status, output_in(the_report())[-1]), (1, "FINAL"))
 
 
 def run_while_held(setup, ending, *options):
