@@ -44,6 +44,6 @@
   real program, or else a SIGTERM ends the wrapper and cuts the program's cleanup short.
 - If the recorder itself gets SIGKILL, so does the program, and there's no report.
 - A line of over 1,000 bytes counts as several. Beyond `--lines`, the report has what was still unread
-  at the program's death, and what a grandchild wrote in the next 200 ms, up to about 128 KiB in all.
+  at the program's death, and what a grandchild wrote in the next 200 ms, up to 128 KiB in all.
 - A report drops colors and escapes other control characters. One that can't be saved is printed on
   standard error.

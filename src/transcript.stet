@@ -8,9 +8,11 @@ import ./report { Row }
 import ./tail { Tail }
 
 // This is more than a pseudo-terminal can hold, so it covers all that the program wrote.
-const enough_late_bytes = 128 << 10
+const max_late_bytes = 128 << 10
 
 pub type Transcript { ring: Tail, late: List<u8> = [], late_at: Duration = 0s }
+  // No flood after the death makes it any bigger than this.
+  claim @late.size <= 128 << 10
 
 pub fn Transcript.new(lines: tail.Capacity) -> Transcript { Transcript { ring: Tail.new(lines) } }
 
@@ -21,11 +23,11 @@ pub fn Transcript.add(edit self, output: [u8], at: Duration) {
   @ring.add(output, at)
 }
 
-pub fn Transcript.wants_late(self) -> Bool { @late.size < enough_late_bytes }
+pub fn Transcript.wants_late(self) -> Bool { @late.size < max_late_bytes }
 
 pub fn Transcript.add_late(edit self, output: [u8], at: Duration) {
   if not @wants_late() or output.is_empty() { return }
-  @late.extend(output)
+  @late.extend(output.first_items(max_late_bytes - @late.size))
   @late_at = at
 }
 
@@ -47,6 +49,12 @@ test "a flood after the end doesn't push out the final words" {
   while transcript.wants_late() { transcript.add_late("noise\n", 2s) }
   expect transcript.rows().first_items(4).map(row => row.text)
     == ["* earlier output was dropped", "| new", "| final words", "| noise"]
+}
+
+test "late output is kept up to its limit, and no further" {
+  var transcript = Transcript.new(1)
+  for second in 1..=100 { transcript.add_late("x".repeat(10_000), 1s * second) }
+  expect transcript.rows() == [Row { at: 14s, text: "| " + "x".repeat(128 << 10) }]
 }
 
 test "output stays in order if the program turns out to be alive" {

@@ -1,20 +1,16 @@
 #!/usr/bin/env python3
-"""A crash leaves a report with the program's final words, in bounded memory."""
+"""A crash leaves a report with the program's final words."""
 import glob
 import os
 import re
 import signal
 import sys
 import textwrap
-import time
 
 from harness import (
-    case, equal, finish, is_alive, output_in, pid_in, run, start, state_of, the_report, wait_until,
+    UNTIL_DEAD, UNTIL_TOLD, case, equal, finish, is_alive, output_in, pid_in, run, start, state_of,
+    the_report, wait_until,
 )
-
-# Shell commands that wait for the test's word, and for the program's death.
-UNTIL_TOLD = "until test -e go; do sleep 0.01; done"
-UNTIL_DEAD = "until grep -q ') Z' /proc/$$/stat; do :; done"
 
 
 @case
@@ -163,27 +159,3 @@ def a_report_that_cannot_be_saved_is_printed():
     os.mkdir("gone")
     status, _, errors = run("rmdir gone; printf 'final words'; exit 1", "--reports", "gone")
     equal((status, output_in(errors)), (125, ["final words"]))
-
-
-def peak_kilobytes(command):
-    """The most memory that the recorder has had, once `command` has run."""
-    peak = "grep VmHWM /proc/$PPID/status > peak"
-    equal(run(f"{command}; {peak}; exit 1", stdout=open(os.devnull, "w"))[0], 1)
-    return int(open("peak").read().split()[1])
-
-
-@case
-def a_flood_does_not_swell_the_recorder():
-    quiet = peak_kilobytes("echo")
-    for flood in ["yes | head -c 50000000", "head -c 200000000 /dev/zero"]:
-        growth = peak_kilobytes(flood) - quiet
-        assert growth < 4096, f"{flood} took {growth} kB more"
-
-
-@case
-def a_flood_at_a_stalled_reader_does_not_swell_it_either():
-    quiet = peak_kilobytes("echo")
-    recorder = start("exec yes")
-    time.sleep(2)
-    peak = re.search(r"VmHWM:\s*(\d+)", open(f"/proc/{recorder.pid}/status").read())[1]
-    assert int(peak) - quiet < 4096, f"it grew from {quiet} kB to {peak} kB"

@@ -17,6 +17,10 @@ PATIENCE = 30
 # If the tests were run under nohup, the recorder would rightly ignore a hangup too.
 signal.signal(signal.SIGHUP, signal.SIG_DFL)
 
+# Shell commands that wait for the test's word, and for the program's death.
+UNTIL_TOLD = "until test -e go; do sleep 0.01; done"
+UNTIL_DEAD = "until grep -q ') Z' /proc/$$/stat; do :; done"
+
 started = []
 
 

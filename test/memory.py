@@ -1,0 +1,46 @@
+#!/usr/bin/env python3
+"""No flood swells the recorder, whether it comes before the program's death or after."""
+import os
+import re
+import time
+
+from harness import UNTIL_DEAD, case, equal, output_in, run, start, the_report
+
+NOTE_PEAK = "cat /proc/$PPID/status > peak"
+
+
+def peak_kilobytes(status_file):
+    return int(re.search(r"VmHWM:\s*(\d+)", open(status_file).read())[1])
+
+
+def quiet_peak():
+    equal(run(f"echo; {NOTE_PEAK}")[0], 0)
+    return peak_kilobytes("peak")
+
+
+def check_growth(status_file):
+    growth = peak_kilobytes(status_file) - quiet_peak()
+    assert growth < 4096, f"it took {growth} kB more than a quiet run"
+
+
+@case
+def a_flood_of_lines_or_with_no_newline():
+    for flood in ["yes | head -c 50000000", "head -c 200000000 /dev/zero"]:
+        equal(run(f"{flood}; {NOTE_PEAK}; exit 1", stdout=open(os.devnull, "w"))[0], 1)
+        check_growth("peak")
+
+
+@case
+def a_flood_at_a_stalled_reader():
+    recorder = start("exec yes")
+    time.sleep(2)
+    check_growth(f"/proc/{recorder.pid}/status")
+
+
+@case
+def a_grandchild_floods_during_the_grace_period_after_a_hang():
+    flooder = f"(trap '' INT TERM HUP; {UNTIL_DEAD}; yes | head -c 50000000; {NOTE_PEAK}) &"
+    script = f"{flooder} echo stuck; exec sleep 60"
+    equal(run(script, "--silence", "1s", "--grace", "30s", stdout=open(os.devnull, "w"))[0], 124)
+    check_growth("peak")
+    equal(output_in(the_report()), ["stuck"] + ["y"] * (64 << 10))
