@@ -8,9 +8,13 @@ import ./tail
 pub data Run { command: List<Text>, pid: Int, started: Moment }
 
 // One row of the timeline. `at` is counted from the start of the run.
-pub data Row { at: Duration, text: Text }
+pub data Row { at: Duration, entry: Entry }
 
-pub fn note(at: Duration, text: Str) -> Row { Row { at, text: "* {text}" } }
+// Output may be several lines. They're only split up as they're written, since a row for each would
+// take far more memory than a flood of short ones does.
+pub type Entry = output(List<u8>) | sample(Text) | event(Text)
+
+pub fn note(at: Duration, text: Str) -> Row { Row { at, entry: :event(text) } }
 
 // The parts of a long line are joined again, so that no word or character is split.
 pub fn output_rows(lines: [tail.Line]) -> List<Row> {
@@ -18,18 +22,17 @@ pub fn output_rows(lines: [tail.Line]) -> List<Row> {
   for index, line in lines {
     bytes.extend(line.bytes)
     if bytes.ends_with("\n") or index == lines.size - 1 {
-      rows.push(Row { at: line.at, text: "| {readable(bytes)}" })
-      bytes.clear()
+      rows.push(Row { at: line.at, entry: :output(replace(edit bytes, [])) })
     }
   }
 
   rows
 }
 
-// Makes a line safe to print: drops colors and the line's ending, and escapes other controls.
+// Makes a line safe to print: drops colors and a final carriage return, and escapes other controls.
 fn readable(line: [u8]) -> Text {
   var text = ""
-  for c in without_colors(line).utf8_lossy().trim_suffix("\n").trim_suffix("\r").chars {
+  for c in without_colors(line).utf8_lossy().trim_suffix("\r").chars {
     if c == '\r' {
       text.add("\\r")
     } else if c != '\t' and c.is_unsafe_to_print() {
@@ -62,7 +65,6 @@ fn without_colors(line: [u8]) -> List<u8> {
   plain
 }
 
-// Rows of the same time stay in the order that they're given.
 fn render(run: Run, headline: Str, rows: [Row]) -> Text {
   var text = """
     {headline}
@@ -73,11 +75,24 @@ fn render(run: Run, headline: Str, rows: [Row]) -> Text {
     Timeline, in seconds from the start (| output, # sample, * event)
 
     """
-  for row in rows.sorted_by(row => row.at) {
-    text.add("{row.at.float_seconds().to_fixed(3).pad_start(9)} {row.text}\n")
-  }
-
+  add_timeline(edit text, rows)
   text
+}
+
+// Rows of the same time stay in the order that they're given.
+pub fn add_timeline(edit text: Text, rows: [Row]) {
+  for row in rows.sorted_by(row => row.at) { add_row(edit text, row) }
+}
+
+fn add_row(edit text: Text, row: Row) {
+  time = row.at.float_seconds().to_fixed(3).pad_start(9)
+  match row.entry {
+    :output(bytes) => for line in (bytes.strip_suffix("\n") else bytes).split('\n') {
+      text.add("{time} | {readable(line)}\n")
+    }
+    :sample(words) => text.add("{time} # {words}\n")
+    :event(words) => text.add("{time} * {words}\n")
+  }
 }
 
 // Quotes a word as a shell would need it.

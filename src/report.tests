@@ -1,4 +1,5 @@
 import ./tail { Tail }
+import ./timelines { shown }
 
 test "a report is a timeline under a headline" {
   run = Run { command: ["drive", "--to", "Ann's room", ""], pid: 42, started: Moment.epoch() }
@@ -23,11 +24,17 @@ test "a long line comes out whole, even if the ring split it inside a character"
   line = "a" + "é".repeat(tail.max_line_bytes)
   var ring = Tail.new(5)
   ring.add(line, 1s)
-  expect output_rows(ring.lines()) == [Row { at: 1s, text: "| {line}" }]
+  expect shown(output_rows(ring.lines())) == ["1.000 | {line}"]
+}
+
+test "each line of a row gets the time, even if it's empty or has no newline" {
+  ending = each("", "\n", "\r\n")
+  row = Row { at: 1s, entry: :output("a\r\n\nb{ending}".bytes) }
+  expect shown([row]) == ["1.000 | a", "1.000 | ", "1.000 | b"]
 }
 
 test "colors are dropped, and other controls are escaped" {
-  expect readable("\u{1b}[1;31mERROR\u{1b}[0m\tstall\r\n") == "ERROR\tstall"
+  expect readable("\u{1b}[1;31mERROR\u{1b}[0m\tstall\r") == "ERROR\tstall"
   expect readable("10%\r20%") == `10%\r20%`
   expect readable("\u{1b}[2Jcut off\u{1b}[3") == `\u{1b}[2Jcut off\u{1b}[3`
   expect readable([0xff, 'a']) == "\u{fffd}a"

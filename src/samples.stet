@@ -63,6 +63,6 @@ fn Sample.row(self) -> Row {
   count = @reading.process_count.with_noun("process", "processes")
   Row {
     at: @at,
-    text: "# cpu {@cpu_percent}%, memory {memory} MiB, {count}, {@reading.state.label}",
+    entry: :sample("cpu {@cpu_percent}%, memory {memory} MiB, {count}, {@reading.state.label}"),
   }
 }

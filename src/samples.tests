@@ -1,4 +1,5 @@
 import ./processes { State }
+import ./timelines { shown }
 
 test "processor use is the share of one core since the sample before" {
   var samples = Samples.new()
@@ -6,10 +7,10 @@ test "processor use is the share of one core since the sample before" {
   samples.add(reading, 1s)
   samples.add(Reading { ..reading, cpu_time: 2500ms }, 2s)
   samples.add(Reading { ..reading, process_count: 1, state: :asleep }, 3s)
-  expect samples.rows().map(row => row.text) == [
-    "# cpu 50%, memory 1.5 MiB, 2 processes, running",
-    "# cpu 200%, memory 1.5 MiB, 2 processes, running",
-    "# cpu 0%, memory 1.5 MiB, 1 process, asleep",
+  expect shown(samples.rows()) == [
+    "1.000 # cpu 50%, memory 1.5 MiB, 2 processes, running",
+    "2.000 # cpu 200%, memory 1.5 MiB, 2 processes, running",
+    "3.000 # cpu 0%, memory 1.5 MiB, 1 process, asleep",
   ]
 }
 

@@ -32,34 +32,12 @@ pub fn Transcript.add_late(edit self, output: [u8], at: Duration) {
 }
 
 pub fn Transcript.rows(self) -> List<Row> {
-  var late = Tail.new(@late.size + 1)
-  late.add(@late, @late_at)
-  var rows = report.output_rows(@ring.lines() + late.lines())
+  var lines = @ring.lines()
+  if not @late.is_empty() { lines.push(tail.Line { at: @late_at, bytes: @late }) }
+  var rows = report.output_rows(lines)
   if @ring.has_dropped and rows.first() is some(first) {
     rows.insert(0, report.note(first.at, "earlier output was dropped"))
   }
 
   rows
-}
-
-test "a flood after the end doesn't push out the final words" {
-  var transcript = Transcript.new(1)
-  transcript.add("old\nnew\nfinal ", 1s)
-  transcript.add_late("words\n", 2s)
-  while transcript.wants_late() { transcript.add_late("noise\n", 2s) }
-  expect transcript.rows().first_items(4).map(row => row.text)
-    == ["* earlier output was dropped", "| new", "| final words", "| noise"]
-}
-
-test "late output is kept up to its limit, and no further" {
-  var transcript = Transcript.new(1)
-  for second in 1..=100 { transcript.add_late("x".repeat(10_000), 1s * second) }
-  expect transcript.rows() == [Row { at: 14s, text: "| " + "x".repeat(128 << 10) }]
-}
-
-test "output stays in order if the program turns out to be alive" {
-  var transcript = Transcript.new(5)
-  transcript.add_late("one\n", 1s)
-  transcript.add("two\n", 2s)
-  expect transcript.rows().map(row => row.text) == ["| one", "| two"]
 }

@@ -1,10 +1,11 @@
 #!/usr/bin/env python3
 """No flood swells the recorder, whether it comes before the program's death or after."""
+import glob
 import os
 import re
 import time
 
-from harness import UNTIL_DEAD, case, equal, output_in, run, start, the_report
+from harness import UNTIL_DEAD, case, equal, output_in, run, start, the_report, wait_until
 
 NOTE_PEAK = "cat /proc/$PPID/status > peak"
 
@@ -18,9 +19,9 @@ def quiet_peak():
     return peak_kilobytes("peak")
 
 
-def check_growth(status_file):
+def check_growth(status_file, limit=4096):
     growth = peak_kilobytes(status_file) - quiet_peak()
-    assert growth < 4096, f"it took {growth} kB more than a quiet run"
+    assert growth < limit, f"it took {growth} kB more than a quiet run"
 
 
 @case
@@ -44,3 +45,15 @@ def a_grandchild_floods_during_the_grace_period_after_a_hang():
     equal(run(script, "--silence", "1s", "--grace", "30s", stdout=open(os.devnull, "w"))[0], 124)
     check_growth("peak")
     equal(output_in(the_report()), ["stuck"] + ["y"] * (64 << 10))
+
+
+@case
+def a_grandchild_floods_after_a_crash_with_output_that_is_costly_to_report():
+    # Nobody reads the output, so the recorder is still there to be measured after it has saved.
+    # The report's own text comes to nearly 2 MB.
+    for flood in ["yes ''", "cat /dev/zero"]:
+        flooder = f"trap '' HUP; ({UNTIL_DEAD}; exec {flood}) &"
+        recorder = start(f"{flooder} seq 15000; exit 1")
+        wait_until(lambda: glob.glob("blackbox-*.txt"))
+        check_growth(f"/proc/{recorder.pid}/status", limit=8192)
+        os.remove(*glob.glob("blackbox-*.txt"))

@@ -1,0 +1,23 @@
+import ./timelines { shown }
+
+test "a flood after the end doesn't push out the final words" {
+  var transcript = Transcript.new(1)
+  transcript.add("old\nnew\nfinal ", 1s)
+  transcript.add_late("words\n", 2s)
+  while transcript.wants_late() { transcript.add_late("noise\n", 2s) }
+  expect shown(transcript.rows()).first_items(4)
+    == ["1.000 * earlier output was dropped", "1.000 | new", "2.000 | final words", "2.000 | noise"]
+}
+
+test "late output is kept up to its limit, and no further" {
+  var transcript = Transcript.new(1)
+  for second in 1..=100 { transcript.add_late("x".repeat(10_000), 1s * second) }
+  expect shown(transcript.rows()) == ["14.000 | " + "x".repeat(128 << 10)]
+}
+
+test "output stays in order if the program turns out to be alive" {
+  var transcript = Transcript.new(5)
+  transcript.add_late("one\n", 1s)
+  transcript.add("two\n", 2s)
+  expect shown(transcript.rows()) == ["1.000 | one", "2.000 | two"]
+}
