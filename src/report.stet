@@ -16,12 +16,46 @@ pub type Entry = output(List<u8>) | sample(Text) | event(Text)
 
 pub fn note(at: Duration, text: Str) -> Row { Row { at, entry: :event(text) } }
 
+// The lines of some output. The last one needn't have a newline.
+pub spec fn lines_of(output: [u8]) -> List<List<u8>> {
+  if output.size == 0 { return [] }
+  (if output[output.size - 1] == '\n' { output[..output.size - 1] } else { output }).parts('\n')
+}
+
+spec fn Row.lines(self) -> List<List<u8>> {
+  if @entry is :output(bytes) { lines_of(bytes) } else { [] }
+}
+
+// The lines of output in some rows.
+pub spec fn lines_in(rows: [Row]) -> List<List<u8>> { rows.flat_map(row => row.lines()) }
+
+proof fn lines_join(first: [u8], second: [u8]) {
+  require first.size == 0 or first[first.size - 1] == '\n'
+  claim lines_of(first + second) == lines_of(first) + lines_of(second)
+
+  if first.size > 0 and second.size > 0 {
+    head = first[..first.size - 1]
+    rest = if second[second.size - 1] == '\n' { second[..second.size - 1] } else { second }
+    parts_join(head, '\n', rest)
+    prove lines_of(first + second) == (head + ['\n'] + rest).parts('\n')
+  }
+}
+
 // The parts of a long line are joined again, so that no word or character is split.
 pub fn output_rows(lines: [tail.Line]) -> List<Row> {
+  claim lines_in(result) == lines_of(tail.joined(lines))
+
   var rows = List<Row>(), bytes = List<u8>()
+  spec var done: [u8] = []
   for index, line in lines {
+    invariant done + bytes == tail.joined(lines[..index]) and lines_in(rows) == lines_of(done)
+    invariant index < lines.size or bytes.is_empty()
+    invariant index == lines.size or done.size == 0 or done[done.size - 1] == '\n'
+
     bytes.extend(line.bytes)
     if bytes.ends_with("\n") or index == lines.size - 1 {
+      proof lines_join(done, bytes)
+      spec done = done + bytes
       rows.push(Row { at: line.at, entry: :output(replace(edit bytes, [])) })
     }
   }

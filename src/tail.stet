@@ -24,10 +24,12 @@ pub type Tail {
     line.bytes.size == max_line_bytes or line.bytes.ends_with("\n")
   }
 
-spec fn joined(lines: [Line]) -> [u8] { lines.flat_map(line => line.bytes) }
+pub spec fn joined(lines: [Line]) -> [u8] { lines.flat_map(line => line.bytes) }
 
 // All the output that's still held.
-spec fn Tail.text(self) -> [u8] { joined(@finished.items()) + @unfinished.bytes }
+pub spec fn Tail.text(self) -> [u8] { joined(@finished.items()) + @unfinished.bytes }
+
+pub spec fn Tail.is_full(self) -> Bool { @finished.size == @capacity }
 
 pub fn Tail.new(capacity: Capacity) -> Tail { Tail { capacity } }
 
@@ -35,7 +37,7 @@ pub fn Tail.add(edit self, output: [u8], at: Duration) {
   // What's held is the very end of the output, and nothing is dropped until the ring is full.
   claim ((old self).text() + output).ends_with(@text())
   claim @finished.size == @capacity or @text() == (old self).text() + output
-  claim @capacity == old @capacity
+  claim @capacity == old @capacity and @finished.size >= old @finished.size
 
   for done, byte in output {
     invariant ((old self).text() + output[..done]).ends_with(@text())

@@ -14,11 +14,19 @@ pub type Transcript { ring: Tail, late: List<u8> = [], late_at: Duration = 0s }
   // No flood after the death makes it any bigger than this.
   claim @late.size <= 128 << 10
 
+// All the output that's held.
+pub spec fn Transcript.text(self) -> [u8] { @ring.text() + @late }
+
 pub fn Transcript.new(lines: tail.Capacity) -> Transcript { Transcript { ring: Tail.new(lines) } }
 
 // Adds output that the program has outlived. A process can look dead for a moment while its threads
 // come and go, so anything that was taken for late goes in the ring first.
 pub fn Transcript.add(edit self, output: [u8], at: Duration) {
+  // What's held is the very end of the output, and nothing is dropped until the ring is full.
+  claim ((old self).text() + output).ends_with(@text())
+  claim @ring.is_full() or @text() == (old self).text() + output
+  claim @late.is_empty()
+
   @ring.add(replace(edit @late, []), @late_at)
   @ring.add(output, at)
 }
@@ -26,12 +34,18 @@ pub fn Transcript.add(edit self, output: [u8], at: Duration) {
 pub fn Transcript.wants_late(self) -> Bool { @late.size < max_late_bytes }
 
 pub fn Transcript.add_late(edit self, output: [u8], at: Duration) {
+  // Late output pushes nothing out, and its first 128 KiB are all kept.
+  claim @text() == (old self).text() + output.first_items((128 << 10) - old @late.size)
+  claim @late.size == min(old @late.size + output.size, 128 << 10)
+
   if not @wants_late() or output.is_empty() { return }
   @late.extend(output.first_items(max_late_bytes - @late.size))
   @late_at = at
 }
 
 pub fn Transcript.rows(self) -> List<Row> {
+  claim report.lines_in(result) == report.lines_of(@text())
+
   var lines = @ring.lines()
   if not @late.is_empty() { lines.push(tail.Line { at: @late_at, bytes: @late }) }
   var rows = report.output_rows(lines)
