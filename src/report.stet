@@ -63,10 +63,18 @@ pub fn output_rows(lines: [tail.Line]) -> List<Row> {
   rows
 }
 
+spec fn is_plain_text(line: [u8]) -> Bool {
+  every byte in line { byte is ' '..='~' | '\t' }
+}
+
 // Makes a line safe to print: drops colors and a final carriage return, and escapes other controls.
 fn readable(line: [u8]) -> Text {
+  claim if is_plain_text(line) { result.bytes == line }
+
   var text = ""
   for c in without_colors(line).utf8_lossy().trim_suffix("\r").chars {
+    invariant if is_plain_text(line) { text.bytes + _rest.bytes == line }
+
     if c == '\r' {
       text.add("\\r")
     } else if c != '\t' and c.is_unsafe_to_print() {
@@ -82,8 +90,12 @@ fn readable(line: [u8]) -> Text {
 const color_parameters = ascii_set("0123456789;:")
 
 fn without_colors(line: [u8]) -> List<u8> {
+  claim if not line.has(0x1b) { result == line }
+
   var plain = List<u8>(), at = 0
   while at < line.size {
+    invariant line.has(0x1b) or plain == line[..at]
+
     if line[at..].starts_with("\u{1b}[") {
       end = line.skip(at + 2, color_parameters)
       if line.get(end) == 'm' {
@@ -99,7 +111,18 @@ fn without_colors(line: [u8]) -> List<u8> {
   plain
 }
 
+// A line of output as it stands in a report, after its time.
+fn marked(line: [u8]) -> Text {
+  // Plain words come through as they are.
+  claim if is_plain_text(line) { result.bytes == " | ".bytes + line + ['\n'] }
+
+  " | {readable(line)}\n"
+}
+
 fn render(run: Run, headline: Str, rows: [Row]) -> Text {
+  claim result.starts_with(headline)
+  claim every line in lines_in(rows) { result.contains(marked(line)) }
+
   var text = """
     {headline}
     Command: {printf.replace_control_chars(run.command.map(word => quoted(word)).join(" "))}
@@ -115,14 +138,31 @@ fn render(run: Run, headline: Str, rows: [Row]) -> Text {
 
 // Rows of the same time stay in the order that they're given.
 pub fn add_timeline(edit text: Text, rows: [Row]) {
-  for row in rows.sorted_by(row => row.at) { add_row(edit text, row) }
+  claim text.starts_with(old text)
+  claim every row in rows {
+    every line in row.lines() { text.contains(marked(line)) }
+  }
+
+  sorted = rows.sorted_by(row => row.at)
+  for done, row in sorted {
+    invariant text.starts_with(old text)
+    invariant every each in sorted[..done] {
+      every line in each.lines() { text.contains(marked(line)) }
+    }
+
+    add_row(edit text, row)
+  }
 }
 
 fn add_row(edit text: Text, row: Row) {
+  claim text.starts_with(old text)
+  claim every line in row.lines() { text.contains(marked(line)) }
+
   time = row.at.float_seconds().to_fixed(3).pad_start(9)
   match row.entry {
     :output(bytes) => for line in (bytes.strip_suffix("\n") else bytes).split('\n') {
-      text.add("{time} | {readable(line)}\n")
+      text.add(time)
+      text.add(marked(line))
     }
     :sample(words) => text.add("{time} # {words}\n")
     :event(words) => text.add("{time} * {words}\n")
@@ -140,6 +180,21 @@ pub type Saved = written(headline: Text, path: Path) | unsaved(text: Text, cause
 
 // Saves a report atomically. Each run has a name of its own.
 pub fn save(folder: Path, run: Run, headline: Str, rows: [Row]) -> Saved {
+  // Every line of output is in what's saved, or else in what's handed back to be shown.
+  claim before io.save(_, bytes, _) {
+    bytes.starts_with(headline) and every line in lines_in(rows) { bytes.contains(marked(line)) }
+  }
+
+  claim if result is :unsaved(text, _) {
+    every line in lines_in(rows) { text.contains(marked(line)) }
+  }
+
+  claim if result is :written(_, _) { io.save returned _ }
+
+  // It's written in one durable, atomic step, and in no other way.
+  claim before io.save(_, _, durable) { durable and io.save never called }
+  claim never uses files except [io.save]
+
   name = "blackbox-{zone.format("%Y%m%d-%H%M%S", run.started)}-{run.pid}.txt"
   path: Path = "{folder}/{name}"
   text = render(run, headline, rows)
