@@ -96,6 +96,10 @@ pub fn Program.has_ended(self) -> Bool { Exec.has_ended(@child) }
 
 // This is true a little sooner than `has_ended`, unless /proc can't be read.
 pub fn Program.is_dead(self) -> Bool {
+  claim if not result {
+    Exec.has_ended returned false and processes.is_dying never returned true
+  }
+
   @has_ended() or (processes.is_dying(@pid) catch _ { false })
 }
 

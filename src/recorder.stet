@@ -8,7 +8,7 @@ import ./job
 import ./keyboard { Keyboard }
 import ./processes
 import ./program { Program }
-import ./report
+import ./report { lines_in, lines_of }
 import ./samples { Samples }
 import ./screen { Screen }
 import ./silence { Silence }
@@ -69,6 +69,13 @@ pub fn Recorder.new(
 
 // Records the program until its end, and saves a report if it crashed or hung.
 pub fn Recorder.record(edit self, signals: SignalQueue) -> Outcome {
+  // Output is read, put in the ring and saved only by the functions that have claims about it.
+  claim never uses Program.read except [Recorder.read_output, Recorder.read_what_has_arrived]
+  claim never uses Transcript.add except [Recorder.read_output]
+  claim never uses Transcript.new except [Recorder.report_hang_and_stop]
+  claim never uses report.save except [Recorder.save]
+  claim never uses Recorder.save except [Recorder.conclude_end, Recorder.report_hang_and_stop]
+
   outcome = @watch(signals)
   @keyboard.release()
   outcome
@@ -113,6 +120,13 @@ fn Recorder.watch(edit self, signals: SignalQueue) -> Outcome {
 }
 
 fn Recorder.conclude_end(edit self) -> Outcome {
+  // The report has all that was held at the end, and then what was left in the terminal.
+  claim before Recorder.save(recorder, _, rows) {
+    Recorder.read_remainder returned _
+      and recorder.output.text().starts_with(old @output.text())
+      and lines_in(rows) == lines_of(recorder.output.text())
+  }
+
   @read_remainder()
   status = @program.finish()
   if not status.is_crash() { return Outcome { ending: :by_itself(status), saved: none } }
@@ -123,6 +137,14 @@ fn Recorder.conclude_end(edit self) -> Outcome {
 
 // The report is saved before the program is touched, and again with what it said as it was stopped.
 fn Recorder.report_hang_and_stop(edit self, signals: SignalQueue, limit: Duration) -> report.Saved {
+  claim before Program.signal(_, _) { report.save called }
+
+  // Nothing that it says while it's being stopped takes the place of what it said before.
+  claim before Recorder.save(recorder, _, rows) {
+    said_since = if Recorder.stop_group called { lines_of(recorder.output.text()) } else { [] }
+    lines_in(rows) == lines_of(old @output.text()) + said_since
+  }
+
   activity = @samples.activity(since: @silence.heard_at)
   headline = "HANG: silent for over {limit}, {activity.description}"
   rows = @output.rows() + @samples.rows() + [@note("silent for too long, so stopping it")]
@@ -139,6 +161,8 @@ fn Recorder.report_hang_and_stop(edit self, signals: SignalQueue, limit: Duratio
 fn Recorder.note(self, text: Str) -> report.Row { report.note(@elapsed(), text) }
 
 fn Recorder.save(self, headline: Str, rows: [report.Row]) -> report.Saved {
+  claim before report.save(_, _, title, saved_rows) { title == headline and saved_rows == rows }
+
   report.save(@settings.folder, @run, headline, rows)
 }
 
@@ -208,11 +232,20 @@ fn Recorder.resume(edit self) {
 
 // Reads some of the output that has arrived, and keeps it for the screen and for a report.
 fn Recorder.read_output(edit self) -> List<u8> {
+  // Output only goes in the ring, where it can push lines out, if the program is seen alive after
+  // it was read. Any other output is kept as late.
+  claim before Program.read(_) { Program.read never called and Program.is_dead never called }
+  claim last Program.read returned output and output == result
+  claim if Program.is_dead returned false {
+    ((old @output.text()) + result).ends_with(@output.text())
+      and (@output.is_ring_full() or @output.text() == old @output.text() + result)
+  } else {
+    @output.text() == old @output.text() + result.first_items(old @output.room_for_late())
+  }
+
   output = @program.read()
   if output.is_empty() { return output }
   @screen.add(output)
-
-  // This is asked after the read, so that nothing written after the death can get into the ring.
   if @program.is_dead() {
     @output.add_late(output, @elapsed())
   } else {
@@ -267,6 +300,9 @@ fn wait_for_any(events: [exec.Awaited]) {
 
 // Reads what the program left in its terminal. A grandchild may keep that open, or keep it full.
 fn Recorder.read_remainder(edit self) {
+  claim @output.text().starts_with(old @output.text())
+  claim Recorder.read_what_has_arrived returned _
+
   @read_what_has_arrived()
   deadline = Clock.monotonic() + linger
   while @output.wants_late()
@@ -277,7 +313,13 @@ fn Recorder.read_remainder(edit self) {
   }
 }
 
+spec fn all_read() -> [u8] { Program.read.calls.flat_map(call => call.result else []) }
+
 fn Recorder.read_what_has_arrived(edit self) {
+  // It reads until the terminal is empty or there's no room, and keeps all that there's room for.
+  claim @output.room_for_late() == 0 or (last Program.read returned output and output.is_empty())
+  claim @output.text() == old @output.text() + all_read().first_items(old @output.room_for_late())
+
   while @output.wants_late() {
     output = @program.read()
     if output.is_empty() { return }

@@ -49,6 +49,8 @@ pub fn Samples.activity(self, since: Duration) -> Activity {
 fn Sample.is_busy(self) -> Bool { @cpu_percent >= 50 or @reading.state is :running }
 
 pub fn Samples.rows(self) -> List<Row> {
+  claim report.lines_in(result).size == 0
+
   var rows = List<Row>()
   for index, sample in @ring {
     age = @ring.size - index

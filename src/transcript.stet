@@ -17,6 +17,9 @@ pub type Transcript { ring: Tail, late: List<u8> = [], late_at: Duration = 0s }
 // All the output that's held.
 pub spec fn Transcript.text(self) -> [u8] { @ring.text() + @late }
 
+pub spec fn Transcript.is_ring_full(self) -> Bool { @ring.is_full() }
+pub spec fn Transcript.room_for_late(self) -> Int { (128 << 10) - @late.size }
+
 pub fn Transcript.new(lines: tail.Capacity) -> Transcript { Transcript { ring: Tail.new(lines) } }
 
 // Adds output that the program has outlived. A process can look dead for a moment while its threads
@@ -24,7 +27,7 @@ pub fn Transcript.new(lines: tail.Capacity) -> Transcript { Transcript { ring: T
 pub fn Transcript.add(edit self, output: [u8], at: Duration) {
   // What's held is the very end of the output, and nothing is dropped until the ring is full.
   claim ((old self).text() + output).ends_with(@text())
-  claim @ring.is_full() or @text() == (old self).text() + output
+  claim @is_ring_full() or @text() == (old self).text() + output
   claim @late.is_empty()
 
   @ring.add(replace(edit @late, []), @late_at)
@@ -35,8 +38,8 @@ pub fn Transcript.wants_late(self) -> Bool { @late.size < max_late_bytes }
 
 pub fn Transcript.add_late(edit self, output: [u8], at: Duration) {
   // Late output pushes nothing out, and its first 128 KiB are all kept.
-  claim @text() == (old self).text() + output.first_items((128 << 10) - old @late.size)
-  claim @late.size == min(old @late.size + output.size, 128 << 10)
+  claim @text() == (old self).text() + output.first_items((old self).room_for_late())
+  claim @room_for_late() == max((old self).room_for_late() - output.size, 0)
 
   if not @wants_late() or output.is_empty() { return }
   @late.extend(output.first_items(max_late_bytes - @late.size))
