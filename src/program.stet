@@ -80,9 +80,12 @@ pub fn Program.awaited_room_for_keys(self) -> exec.Awaited { :writable(@terminal
 
 // Returns some of the output that has arrived, which may be none. It never waits.
 pub fn Program.read(edit self) -> List<u8> {
+  claim result.size <= read_bytes
+
   var output = List<u8>()
   output.reserve(read_bytes)
   @has_closed_terminal = Net.read_some(@terminal, edit output, read_bytes) is :closed | :broken
+  output.truncate(read_bytes)  // A read that fails doesn't promise to keep to its limit.
   output
 }
 

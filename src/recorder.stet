@@ -67,8 +67,22 @@ pub fn Recorder.new(
   }
 }
 
+// Until the program's end, the screen's queue is at most one read past its 64 KiB.
+spec fn Recorder.is_queue_short(self) -> Bool { @screen.queued() <= 80 << 10 }
+
+// The last of the output is read whether or not the screen has room, but only up to the limit on
+// late output.
+spec fn Recorder.has_room_for_remainder(self) -> Bool {
+  @output.room_for_late() == 0 or @screen.queued() + @output.room_for_late() <= 208 << 10
+}
+
 // Records the program until its end, and saves a report if it crashed or hung.
 pub fn Recorder.record(edit self, signals: SignalQueue) -> Outcome {
+  proved require @screen.queued() == 0
+
+  // However much is printed, and however slow the reader is, only this much is ever queued for it.
+  claim before Screen.add(screen, output) { screen.queued() + output.size <= 224 << 10 }
+
   // Output is read, put in the ring and saved only by the functions that have claims about it.
   claim never uses Program.read except [Recorder.read_output, Recorder.read_what_has_arrived]
   claim never uses Transcript.add except [Recorder.read_output]
@@ -82,6 +96,8 @@ pub fn Recorder.record(edit self, signals: SignalQueue) -> Outcome {
 }
 
 fn Recorder.watch(edit self, signals: SignalQueue) -> Outcome {
+  proved require @is_queue_short()
+
   // A report is saved for a crash or a hang, and for nothing else.
   claim if result.ending is :interrupted(_) { report.save never called }
   claim if result.ending is :by_itself(status) and not status.is_crash() {
@@ -104,6 +120,8 @@ fn Recorder.watch(edit self, signals: SignalQueue) -> Outcome {
   claim if result.ending is :hung { Program.signal(signal: SignalKind.kill) called }
 
   loop {
+    invariant @is_queue_short()
+
     if @interruption is some(signal) {
       @stop_group(signals)
       return Outcome { ending: :interrupted(signal), saved: none }
@@ -137,6 +155,7 @@ fn Recorder.conclude_end(edit self) -> Outcome {
 
 // The report is saved before the program is touched, and again with what it said as it was stopped.
 fn Recorder.report_hang_and_stop(edit self, signals: SignalQueue, limit: Duration) -> report.Saved {
+  proved require @is_queue_short()
   claim before Program.signal(_, _) { report.save called }
 
   // Nothing that it says while it's being stopped takes the place of what it said before.
@@ -174,6 +193,8 @@ fn Recorder.elapsed(self) -> Duration { Clock.monotonic() - @started }
 // Moves some output along, or else waits for an event, though not past `until`. Signals are read
 // last, so one that came along with the program's end is known before that end is judged.
 fn Recorder.run_round(edit self, signals: SignalQueue, until: Duration) {
+  claim if (old self).is_queue_short() { @is_queue_short() }
+
   had_ended = @has_ended
   output = if @screen.has_room() { @read_output() } else { [] }
   if not output.is_empty() and not @program.is_echo(output) { @silence.hear(@elapsed()) }
@@ -243,6 +264,8 @@ fn Recorder.read_output(edit self) -> List<u8> {
     @output.text() == old @output.text() + result.first_items(old @output.room_for_late())
   }
 
+  claim @screen.queued() <= old @screen.queued() + (16 << 10)
+
   output = @program.read()
   if output.is_empty() { return output }
   @screen.add(output)
@@ -257,6 +280,8 @@ fn Recorder.read_output(edit self) -> List<u8> {
 
 // Takes a sample, and brings the count of silence up to date.
 fn Recorder.check(edit self, signals: SignalQueue) {
+  claim if (old self).is_queue_short() { @is_queue_short() }
+
   reading = @read_processes()
   now = @elapsed()
   @next_check = now + samples.interval
@@ -308,6 +333,8 @@ fn Recorder.read_remainder(edit self) {
   while @output.wants_late()
       and not @program.is_terminal_closed()
       and Clock.monotonic() < deadline {
+    invariant if (old self).has_room_for_remainder() { @has_room_for_remainder() }
+
     tasks.limit_waits(deadline - Clock.monotonic(), () => wait_for_any(@program.awaited_output()))
     @read_what_has_arrived()
   }
@@ -321,6 +348,8 @@ fn Recorder.read_what_has_arrived(edit self) {
   claim @output.text() == old @output.text() + all_read().first_items(old @output.room_for_late())
 
   while @output.wants_late() {
+    invariant if (old self).has_room_for_remainder() { @has_room_for_remainder() }
+
     output = @program.read()
     if output.is_empty() { return }
     @screen.add(output)
@@ -336,6 +365,8 @@ fn Recorder.ask_to_stop(self, signal: SignalKind) {
 
 // Sees to it that a group that has been asked to stop does so.
 fn Recorder.stop_group(edit self, signals: SignalQueue) {
+  proved require @is_queue_short()
+
   if not @wait_for_group(signals, @settings.grace) {
     @ask_to_stop(:term)
     _ = @wait_for_group(signals, @settings.grace)
@@ -352,12 +383,20 @@ fn Recorder.stop_group(edit self, signals: SignalQueue) {
 
 // Goes on passing output along, and returns whether the whole group has ended in time.
 fn Recorder.wait_for_group(edit self, signals: SignalQueue, limit: Duration) -> Bool {
+  claim if (old self).is_queue_short() { @is_queue_short() }
+
   deadline = @elapsed() + limit
   loop {
+    invariant if (old self).is_queue_short() { @is_queue_short() }
+
     // If /proc can't be read, the group isn't known to have ended.
     if @has_ended and not (processes.is_group_alive(@program.pid) catch _ { true }) { return true }
     if @elapsed() >= deadline { return false }
     next_look = @elapsed() + group_poll_interval
-    while @elapsed() < next_look { @run_round(signals, next_look) }
+    while @elapsed() < next_look {
+      invariant if (old self).is_queue_short() { @is_queue_short() }
+
+      @run_round(signals, next_look)
+    }
   }
 }

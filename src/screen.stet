@@ -7,6 +7,8 @@ const max_backlog_bytes = 64 << 10
 // `stream` is none once nobody can read it. The recording goes on, and the output is dropped.
 pub type Screen { stream: net.ConnId?, backlog: List<u8> = [] }
 
+pub spec fn Screen.queued(self) -> Int { @backlog.size }
+
 pub fn Screen.open() -> Screen {
   Screen { stream: if Exec.standard_stream(:output) is :ok(stream) { stream } else { none } }
 }
