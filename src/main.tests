@@ -113,9 +113,11 @@ test "an interruption is passed on, and a program that ignores it is killed, wit
 }
 
 // Makes /proc show the robot in the state with this letter.
-fn show_robot_as(state: Str) {
-  pid = robot_pid()
-  stat = "{pid} (robot) {state} 1 {pid} {pid} 0 0 0 0 0 0 0 0 0 0 0\n"
+fn show_robot_as(state: Str) { show_process(robot_pid(), state) }
+
+// The process is in the robot's group and session.
+fn show_process(pid: Int, state: Str) {
+  stat = "{pid} (robot) {state} 1 {robot_pid()} {robot_pid()} 0 0 0 0 0 0 0 0 0 0 0\n"
   write_file("/proc/{pid}/stat", stat)
   write_file("/proc/{pid}/task/{pid}/stat", stat)
   write_file("/proc/{pid}/status", "Name:\trobot\nVmRSS:\t2048 kB\n")
@@ -169,6 +171,19 @@ test "time spent suspended doesn't count, and the time around it does" {
     _ = tasks.sleep(3.5s)
     expect reports() == []
     _ = tasks.sleep(1.5s)
+    expect reports().size == 1
+  })
+}
+
+test "a suspended helper stops the count, whatever the rest of the program is doing" {
+  with_robot(Script { steps: [:sleep(1h)] }, () => {
+    _ = start_robot("--silence 2s", each("R", "S", "D"))
+    helper = robot_pid() + each(-1, 1)
+    show_process(helper, "T")
+    _ = tasks.sleep(10s)
+    expect reports() == []
+    show_process(helper, "S")
+    _ = tasks.sleep(3s)
     expect reports().size == 1
   })
 }

@@ -115,6 +115,8 @@ pub fn Program.awaited_end(self) -> exec.Awaited { :child(@child.id()) }
 
 // Signals the whole process group. Until `finish`, no other group can be given its number.
 pub fn Program.signal(self, signal: unix.SignalKind) {
+  claim Exec.signal(kind: signal, group: true) called
+
   if Exec.signal(@child, signal, true) is :failed(cause) and cause is not :missing {
     Log.line("blackbox: can't send {ending.signal_name(signal)} to the program: {cause}")
   }

@@ -83,6 +83,8 @@ pub fn Recorder.record(edit self, signals: SignalQueue) -> Outcome {
   // However much is printed, and however slow the reader is, only this much is ever queued for it.
   claim before Screen.add(screen, output) { screen.queued() + output.size <= 224 << 10 }
 
+  claim never uses Silence.check except [Recorder.check]
+
   // Output is read, put in the ring and saved only by the functions that have claims about it.
   claim never uses Program.read except [Recorder.read_output, Recorder.read_what_has_arrived]
   claim never uses Transcript.add except [Recorder.read_output]
@@ -113,11 +115,15 @@ fn Recorder.watch(edit self, signals: SignalQueue) -> Outcome {
   // A hang is only declared past the user's limit, and the group is then sent SIGKILL.
   claim before Recorder.report_hang_and_stop(recorder, _, _) {
     recorder.interruption is none
+      and not recorder.has_ended
       and recorder.settings.silence_limit is some(limit)
       and recorder.silence.counted > limit
   }
 
   claim if result.ending is :hung { Program.signal(signal: SignalKind.kill) called }
+
+  // Once the program's status is collected, its group's number could be someone else's.
+  claim before Program.signal(_, _) { Program.finish never called }
 
   loop {
     invariant @is_queue_short()
@@ -190,10 +196,20 @@ pub fn Recorder.finish_output(self) { @screen.finish() }
 
 fn Recorder.elapsed(self) -> Duration { Clock.monotonic() - @started }
 
-// Moves some output along, or else waits for an event, though not past `until`. Signals are read
-// last, so one that came along with the program's end is known before that end is judged.
+// Moves some output along, or else waits for an event, though not past `until`.
 fn Recorder.run_round(edit self, signals: SignalQueue, until: Duration) {
   claim if (old self).is_queue_short() { @is_queue_short() }
+
+  // Signals are read last, so one that came along with the program's end is known before that end
+  // is judged.
+  claim after Program.has_ended(_) returned _ { SignalQueue.next returned none }
+
+  // No interruption, and no sign of a suspension, is read and then forgotten.
+  claim if SignalQueue.next returned some(:int | :term | :hup | :quit) { @interruption is not none }
+  claim if SignalQueue.next returned some(:chld | :cont) { @silence.is_stretch_excused }
+  claim if old @interruption is not none { @interruption == old @interruption }
+  claim @silence.counted <= old @silence.counted
+  claim if old @silence.is_stretch_excused { @silence.is_stretch_excused }
 
   had_ended = @has_ended
   output = if @screen.has_room() { @read_output() } else { [] }
@@ -211,6 +227,20 @@ fn Recorder.run_round(edit self, signals: SignalQueue, until: Duration) {
 }
 
 fn Recorder.handle(edit self, signal: SignalKind) {
+  // The first interruption stands, and a sign of a suspension leaves out the current stretch.
+  claim if old @interruption is not none {
+    @interruption == old @interruption
+  } else if signal is :int | :term | :hup | :quit {
+    @interruption == signal
+  }
+
+  claim if signal is :chld | :cont | :tstp | :winch { @interruption == old @interruption }
+  claim if signal is :chld | :cont or old @silence.is_stretch_excused {
+    @silence.is_stretch_excused
+  }
+
+  claim @silence.counted == old @silence.counted
+
   match signal {
     // The program was stopped or continued, and that may be over by the next check.
     :chld => @silence.excuse()
@@ -230,6 +260,8 @@ fn Recorder.handle(edit self, signal: SignalKind) {
 
 // The program's group has no shell above it in its session, so the system would discard SIGTSTP.
 fn Recorder.suspend(edit self) {
+  claim @silence.is_stretch_excused and @silence.counted == old @silence.counted
+
   @program.signal(:stop)
   @suspension = :until_continued
   @silence.excuse()
@@ -280,6 +312,16 @@ fn Recorder.read_output(edit self) -> List<u8> {
 
 // Takes a sample, and brings the count of silence up to date.
 fn Recorder.check(edit self, signals: SignalQueue) {
+  // Time is only counted if /proc showed the program free to run, and nothing excused the stretch.
+  claim if @silence.counted > old @silence.counted {
+    not old @silence.is_stretch_excused
+      and any processes.read(_) returned reading { reading.state is :asleep | :blocked | :running }
+  }
+
+  claim if any processes.read(_) returned reading { reading.state is :stopped } {
+    @silence.is_stretch_excused
+  }
+
   claim if (old self).is_queue_short() { @is_queue_short() }
 
   reading = @read_processes()

@@ -14,7 +14,7 @@ pub type Silence {
   pub readonly counted: Duration = 0s,
   pub readonly heard_at: Time = 0s,
   stretch_start: Time = 0s,
-  is_stretch_excused: Bool = false,
+  pub readonly is_stretch_excused: Bool = false,
 }
   // It never counts more time than has really passed since the last output.
   claim 0s <= @counted <= @stretch_start - @heard_at
