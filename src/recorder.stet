@@ -126,6 +126,7 @@ fn Recorder.watch(edit self, signals: SignalQueue) -> Outcome {
   claim before Program.signal(_, _) { Program.finish never called }
 
   loop {
+    // Each way out of this loop reads the remainder once, so the queue has to be short until then.
     invariant @is_queue_short()
 
     if @interruption is some(signal) {

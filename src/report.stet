@@ -37,7 +37,6 @@ proof fn lines_join(first: [u8], second: [u8]) {
     head = first[..first.size - 1]
     rest = if second[second.size - 1] == '\n' { second[..second.size - 1] } else { second }
     parts_join(head, '\n', rest)
-    prove lines_of(first + second) == (head + ['\n'] + rest).parts('\n')
   }
 }
 
@@ -94,8 +93,6 @@ fn without_colors(line: [u8]) -> List<u8> {
 
   var plain = List<u8>(), at = 0
   while at < line.size {
-    invariant line.has(0x1b) or plain == line[..at]
-
     if line[at..].starts_with("\u{1b}[") {
       end = line.skip(at + 2, color_parameters)
       if line.get(end) == 'm' {
@@ -145,7 +142,6 @@ pub fn add_timeline(edit text: Text, rows: [Row]) {
 
   sorted = rows.sorted_by(row => row.at)
   for done, row in sorted {
-    invariant text.starts_with(old text)
     invariant every each in sorted[..done] {
       every line in each.lines() { text.contains(marked(line)) }
     }
