@@ -316,8 +316,12 @@ fn Recorder.check(edit self, signals: SignalQueue) {
   // Time is only counted if /proc showed the program free to run, and nothing excused the stretch.
   claim if @silence.counted > old @silence.counted {
     not old @silence.is_stretch_excused
+      and SignalQueue.next never returned some(:chld | :cont)
       and any processes.read(_) returned reading { reading.state is :asleep | :blocked | :running }
   }
+
+  // Output and signals that have already arrived have to be known before the time is counted.
+  claim before Silence.check(_, _, _) { Recorder.run_round returned _ }
 
   claim if any processes.read(_) returned reading { reading.state is :stopped } {
     @silence.is_stretch_excused
@@ -329,7 +333,6 @@ fn Recorder.check(edit self, signals: SignalQueue) {
   now = @elapsed()
   @next_check = now + samples.interval
 
-  // Output and signals that have already arrived have to be known before the time is counted.
   @run_round(signals, now)
   if reading is some(known) and known.state is not :ended {
     @samples.add(known, now)
