@@ -57,13 +57,22 @@ pub fn is_group_alive(group: Int) -> Bool {
     .any(process => process.group == group and read_state(process.pid) is not :ended)
 }
 
-// Whether a process has run its last instruction. Linux only reports its end after dumping its
-// core, freeing its memory and closing its files, which can take seconds.
-pub fn is_dying(pid: Int) -> Bool {
+// A process whose stat file is kept open, since it's looked at too often to open that each time.
+pub type Watched { pid: Int, stat_file: io.File }
+
+pub fn Watched.open(pid: Int) -> Watched { Watched { pid, stat_file: io.open("/proc/{pid}/stat") } }
+
+// Whether it has run its last instruction. Linux only reports its end after dumping its core,
+// freeing its memory and closing its files, which can take seconds.
+pub fn Watched.is_dying(self) -> Bool {
+  // This has room for the name and all the fields that are parsed.
+  var line = [u8(0); 512]
+  size = @stat_file.read_at(0, edit line)
+
   // The main thread may exit before the others, but it's much quicker to look at.
-  read_stat(pid) is some(main_thread)
+  parse_stat(line[..size]) is some(main_thread)
     and main_thread.is_dying
-    and read_stats("/proc/{pid}/task").all(thread => thread.is_dying)
+    and read_stats("/proc/{@pid}/task").all(thread => thread.is_dying)
 }
 
 // A process's own stat file only has the state of its main thread.

@@ -11,6 +11,7 @@ pub type Program {
   pub readonly pid: Int,
   child: exec.Child,
   terminal: net.ConnId,
+  process: processes.Watched?,
   unsent_keys: List<u8> = [],
   echo: Echo = Echo.new(),
   has_closed_terminal: Bool = false,
@@ -46,7 +47,11 @@ pub fn Program.start(name: Setting, arguments: [Text], has_keyboard: Bool) -> Pr
 
   first_on_terminal: exec.Stream = if has_keyboard { :input } else { :output }
   terminal = Exec.stream(child, first_on_terminal) else panic("the child's output is a terminal")
-  Program { pid: Exec.pid(child), child, terminal }
+  pid = Exec.pid(child)
+
+  // If /proc can't be read, the first sample says so.
+  process: processes.Watched? = processes.Watched.open(pid) catch _ { none }
+  Program { pid, child, terminal, process }
 }
 
 fn window_size() -> (Int, Int) {
@@ -100,10 +105,10 @@ pub fn Program.has_ended(self) -> Bool { Exec.has_ended(@child) }
 // This is true a little sooner than `has_ended`, unless /proc can't be read.
 pub fn Program.is_dead(self) -> Bool {
   claim if not result {
-    Exec.has_ended returned false and processes.is_dying never returned true
+    Exec.has_ended returned false and processes.Watched.is_dying never returned true
   }
 
-  @has_ended() or (processes.is_dying(@pid) catch _ { false })
+  @has_ended() or (@process is some(process) and (process.is_dying() catch _ { false }))
 }
 
 // What to wait for, to learn that `read` has something.
