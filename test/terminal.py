@@ -77,6 +77,17 @@ def tapping_keys_does_not_hide_a_hang():
 
 
 @case
+def a_long_paste_does_not_silence_a_program_that_is_talking():
+    # The program reads no keys, so its terminal fills up and stops echoing them.
+    talker = "for n in $(seq 12); do echo ok; sleep 0.3; done"
+    terminal = Terminal(BLACKBOX, "--silence", "2s", "sh", "-c", talker)
+    terminal.expect("ok")
+    terminal.type("look at the next waypoint\r" * 300)
+    equal(terminal.process.wait(30), 0)
+    no_report()
+
+
+@case
 def the_terminal_is_given_back_at_a_suspension_and_at_the_end():
     terminal = shell(IDLE)
     usual = termios.tcgetattr(terminal.master)
