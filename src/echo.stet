@@ -61,3 +61,19 @@ test "an answer is output, and so is a key that the program prints itself" {
   echo.note_keys("w", modes)
   expect not echo.explains("w")
 }
+
+type Key = o | k | enter
+
+fn spelled(keys: [Key]) -> List<u8> {
+  keys.map(key => if key is :enter { '\n' } else { key.name[0] })
+}
+
+test "output is echo just when it's the next keys, with none left out" (
+  typed: List<Key>,
+  said: List<Key>,
+) {
+  var echo = Echo.new(), modes = TerminalModes {}
+  modes.set([:onlcr], false)
+  echo.note_keys(spelled(typed), modes)
+  expect echo.explains(spelled(said)) == spelled(typed).starts_with(spelled(said))
+}
