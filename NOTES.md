@@ -32,7 +32,8 @@
 - Ctrl-Z reaches the program as SIGSTOP, which it can't handle. With no shell to type `fg` in, as under
   `ssh -t`, only the program is suspended, and a second Ctrl-Z resumes it.
 - A program that's slow to die, as in a long core dump, is silent meanwhile, and can be called hung.
-- Waiting for input is silence, and the echo of typed keys doesn't end it.
+- Waiting for input is silence, and the echo of typed keys doesn't end it. Only output that's exactly
+  those keys is taken for their echo, so a rare one, such as Ctrl-R's, counts as output.
 - If the recorder's output isn't being read, the program waits once 64 KiB is queued, and that isn't
   silence. If the reader goes away, the program runs on. If output is lost to a full disk, a clean run
   exits with 101.

@@ -1,22 +1,32 @@
 // Tells the terminal's echo from the program's own output, so that tapping keys at a frozen program
 // doesn't look like a sign of life. An echo that isn't foreseen here just counts as output.
-import exec { TerminalModes }
+import exec { ControlCharacter, TerminalModes }
 
 const max_expected_bytes = 4096
 
-pub type Echo { expected: List<u8> = [] }
+// How a terminal takes a character off the screen.
+const rubout = "\u{8} \u{8}"
+
+// A key that erases may rub out any number of characters, or none, so those aren't in `expected`.
+pub type Echo { expected: List<u8> = [], has_erased: Bool = false }
   claim @expected.size <= max_expected_bytes
 
 pub fn Echo.new() -> Echo { Echo {} }
 
 pub fn Echo.note_keys(edit self, keys: [u8], modes: TerminalModes) {
   if not modes.has(:echo) { return }
+  if keys.any(key => is_line_key(key, [:erase, :werase, :kill], modes)) { @has_erased = true }
   all = @expected + keys.flat_map(key => echo_of(key, modes))
-  @expected = copy all.last_items(max_expected_bytes)
+  @expected = copy all.first_items(max_expected_bytes)
+}
+
+// Whether the terminal's line editing takes `key` for one of `roles`.
+fn is_line_key(key: u8, roles: [ControlCharacter], modes: TerminalModes) -> Bool {
+  modes.has(:icanon) and roles.any(role => key == modes.character(role))
 }
 
 fn echo_of(key: u8, modes: TerminalModes) -> List<u8> {
-  if modes.has(:icanon) and key == modes.character(:erase) { return copy "\u{8} \u{8}".bytes }
+  if is_line_key(key, [:erase, :werase, :kill, :eof], modes) { return [] }
   match key {
     '\r' | '\n' => if modes.has(:onlcr) { ['\r', '\n'] } else { ['\n'] }
     '\t' => [key]
@@ -25,23 +35,20 @@ fn echo_of(key: u8, modes: TerminalModes) -> List<u8> {
   }
 }
 
-// Returns whether `output` is nothing but echo. Some keys turn out to have none, as a backspace on
-// an empty line does, so expected bytes may be skipped.
+// Returns whether `output` is nothing but echo. It has to match exactly, since a full terminal
+// echoes nothing, and the program's words could be picked out of the keys that are left waiting.
 pub fn Echo.explains(edit self, output: [u8]) -> Bool {
-  // Each byte that's put down to echo uses up one that was expected.
-  claim if result { @expected.size + output.size <= old @expected.size }
+  // Apart from rubouts, echo is the very next bytes that were expected, and it uses them up.
+  claim if result and not old @has_erased { output + @expected == old @expected }
+  claim if result and old @has_erased { output.replace(rubout, "") + @expected == old @expected }
 
-  var used = 0
-  for byte in output {
-    skipped = @expected[used..].find(byte) else {
-      @expected.clear()
-      return false
-    }
-
-    used += skipped + 1
+  shown = if @has_erased { output.replace(rubout, "") } else { copy output }
+  if not @expected.starts_with(shown) {
+    self = Echo.new()
+    return false
   }
 
-  @expected.remove_range(0, used)
+  @expected.remove_range(0, shown.size)
   true
 }
 
@@ -60,6 +67,13 @@ test "an answer is output, and so is a key that the program prints itself" {
   modes.set([:echo], false)
   echo.note_keys("w", modes)
   expect not echo.explains("w")
+}
+
+test "rubouts are echo after a key that erases, and otherwise they're output" {
+  var echo = Echo.new()
+  expect not echo.explains(rubout)
+  echo.note_keys("\u{4}go" + each("\u{15}", "\u{17}") + "a", TerminalModes {})
+  expect echo.explains("go{rubout}{rubout}a")
 }
 
 type Key = o | k | enter
