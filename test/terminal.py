@@ -10,8 +10,8 @@ import time
 from signal import SIGCONT, SIGKILL, SIGSTOP
 
 from harness import (
-    BLACKBOX, Terminal, case, equal, finish, is_alive, no_report, pid_in, shell, start, state_of,
-    wait_until,
+    BLACKBOX, UNTIL_TOLD, Terminal, case, equal, finish, is_alive, no_report, output_in, pid_in,
+    shell, start, state_of, the_report, wait_until,
 )
 
 IDLE = "echo $$ > pid; exec sleep 60"
@@ -74,6 +74,23 @@ def tapping_keys_does_not_hide_a_hang():
 
     wait_until(tap_and_look)
     equal(terminal.process.wait(30), 124)
+
+
+@case
+def typing_at_a_frozen_program_does_not_push_out_its_words():
+    for ending, status in [("exec sleep 60", 124), (f"{UNTIL_TOLD}; exit 1", 1)]:
+        script = f"echo lidar timeout; printf turning; {ending}"
+        terminal = Terminal(BLACKBOX, "--silence", "3s", "--lines", "3", "sh", "-c", script)
+        terminal.expect("turning")
+        for line in ["", "", "", "hello?", "", "stop"]:
+            terminal.type(line + "\r")
+            terminal.expect("\n")
+        open("go", "w").close()
+        equal(terminal.process.wait(30), status)
+        lines = output_in(the_report())
+        equal((lines[0], lines[1][:7], lines[-1]), ("lidar timeout", "turning", "stop"))
+        for name in os.listdir():
+            os.remove(name)
 
 
 @case
