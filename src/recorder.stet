@@ -290,6 +290,9 @@ fn Recorder.read_output(edit self) -> List<u8> {
   // it was read. Any other output is kept as late.
   claim before Program.read(_) { Program.read never called and Program.is_dead never called }
   claim last Program.read returned output and output == result
+
+  // Nor does it if it's only the echo of keys.
+  claim before Transcript.add(_, added, _) { last Program.is_echo(output: added) returned false }
   claim if Program.is_dead returned false {
     ((old @output.text()) + result).ends_with(@output.text())
       and (@output.is_ring_full() or @output.text() == old @output.text() + result)
