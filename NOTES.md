@@ -47,5 +47,7 @@
 - If the recorder itself gets SIGKILL, so does the program, and there's no report.
 - A line of over 1,000 bytes counts as several. Beyond `--lines`, the report has what was still unread
   at the program's death, and what a grandchild wrote in the next 200 ms, up to 128 KiB in all.
+- Typed lines are in the report. Those since the program last spoke push nothing out, and up to
+  `--lines` of them are kept as well. When it speaks again, they count like any other lines.
 - A report drops colors and escapes other control characters. One that can't be saved is printed on
   standard error.

@@ -2,7 +2,8 @@
 // doesn't look like a sign of life. An echo that isn't foreseen here just counts as output.
 import exec { ControlCharacter, TerminalModes }
 
-const max_expected_bytes = 4096
+// A long paste gets ahead of its echo, by as much as a pseudo-terminal can hold.
+const max_expected_bytes = 128 << 10
 
 // How a terminal takes a character off the screen.
 const rubout = "\u{8} \u{8}"
@@ -16,8 +17,8 @@ pub fn Echo.new() -> Echo { Echo {} }
 pub fn Echo.note_keys(edit self, keys: [u8], modes: TerminalModes) {
   if not modes.has(:echo) { return }
   if keys.any(key => is_line_key(key, [:erase, :werase, :kill], modes)) { @has_erased = true }
-  all = @expected + keys.flat_map(key => echo_of(key, modes))
-  @expected = copy all.first_items(max_expected_bytes)
+  echo = keys.flat_map(key => echo_of(key, modes))
+  @expected.extend(echo.first_items(max_expected_bytes - @expected.size))
 }
 
 // Whether the terminal's line editing takes `key` for one of `roles`.

@@ -214,7 +214,6 @@ fn Recorder.run_round(edit self, signals: SignalQueue, until: Duration) {
 
   had_ended = @has_ended
   output = if @screen.has_room() { @read_output() } else { [] }
-  if not output.is_empty() and not @program.is_echo(output) { @silence.hear(@elapsed()) }
   if not @screen.has_room() { @silence.excuse() }
 
   @has_ended = @program.has_ended()
@@ -287,28 +286,38 @@ fn Recorder.resume(edit self) {
 // Reads some of the output that has arrived, and keeps it for the screen and for a report.
 fn Recorder.read_output(edit self) -> List<u8> {
   // Output only goes in the ring, where it can push lines out, if the program is seen alive after
-  // it was read. Any other output is kept as late.
+  // it was read, and it isn't the echo of keys. Output after the death is kept as late.
   claim before Program.read(_) { Program.read never called and Program.is_dead never called }
   claim last Program.read returned output and output == result
-
-  // Nor does it if it's only the echo of keys.
   claim before Transcript.add(_, added, _) { last Program.is_echo(output: added) returned false }
-  claim if Program.is_dead returned false {
+  claim if Program.is_dead returned false and Program.is_echo returned true {
+    @output.words() == old @output.words()
+  } else if Program.is_dead returned false {
     ((old @output.text()) + result).ends_with(@output.text())
       and (@output.is_ring_full() or @output.text() == old @output.text() + result)
   } else {
     @output.text() == old @output.text() + result.first_items(old @output.room_for_late())
   }
 
+  // The program's own output ends its silence.
+  claim if not result.is_empty() and Program.is_echo never returned true { @silence.counted == 0s }
+  claim @silence.counted <= old @silence.counted
+  claim @silence.is_stretch_excused == old @silence.is_stretch_excused
+
   claim @screen.queued() <= old @screen.queued() + (16 << 10)
 
   output = @program.read()
   if output.is_empty() { return output }
   @screen.add(output)
+  now = @elapsed()
+  is_echo = @program.is_echo(output)
+  if not is_echo { @silence.hear(now) }
   if @program.is_dead() {
-    @output.add_late(output, @elapsed())
+    @output.add_late(output, now)
+  } else if is_echo {
+    @output.add_echo(output, now)
   } else {
-    @output.add(output, @elapsed())
+    @output.add(output, now)
   }
 
   output

@@ -46,6 +46,21 @@ pub fn Tail.add(edit self, output: [u8], at: Duration) {
   }
 }
 
+// Adds all that `newer` holds, with its times, and leaves that empty.
+pub fn Tail.move_from(edit self, edit newer: Tail) {
+  claim ((old self).text() + (old newer).text()).ends_with(@text()) and newer.text().size == 0
+  claim @finished.size == @capacity or @text() == (old self).text() + (old newer).text()
+
+  lines = newer.lines()
+  newer = Tail.new(newer.capacity)
+  for done, line in lines {
+    invariant ((old self).text() + joined(lines[..done])).ends_with(@text())
+    invariant @finished.size == @capacity or @text() == (old self).text() + joined(lines[..done])
+
+    @add(line.bytes, line.at)
+  }
+}
+
 fn Tail.add_byte(edit self, byte: u8, at: Duration) {
   claim ((old self).text() + [byte]).ends_with(@text())
   claim @finished.size == @capacity or @text() == (old self).text() + [byte]

@@ -4,23 +4,31 @@
 // grandchild's output after them. It's kept apart from the ring, so that a grandchild's flood can't
 // push those words out. That goes even if the terminal has closed, since a grandchild may have
 // spoken and gone before the recorder got to look.
+//
+// The echo of keys is kept apart too, until the program next speaks, so that typing at a frozen
+// program can't push its words out.
 import ./report { Row }
 import ./tail { Tail }
 
 // This is more than a pseudo-terminal can hold, so it covers all that the program wrote.
 const max_late_bytes = 128 << 10
 
-pub type Transcript { ring: Tail, late: List<u8> = [], late_at: Duration = 0s }
+pub type Transcript { ring: Tail, echo: Tail, late: List<u8> = [], late_at: Duration = 0s }
   // No flood after the death makes it any bigger than this.
   claim @late.size <= 128 << 10
 
 // All the output that's held.
-pub spec fn Transcript.text(self) -> [u8] { @ring.text() + @late }
+pub spec fn Transcript.text(self) -> [u8] { @ring.text() + @echo.text() + @late }
+
+// The same, without what has been typed since the program last spoke.
+pub spec fn Transcript.words(self) -> [u8] { @ring.text() + @late }
 
 pub spec fn Transcript.is_ring_full(self) -> Bool { @ring.is_full() }
 pub spec fn Transcript.room_for_late(self) -> Int { (128 << 10) - @late.size }
 
-pub fn Transcript.new(lines: tail.Capacity) -> Transcript { Transcript { ring: Tail.new(lines) } }
+pub fn Transcript.new(lines: tail.Capacity) -> Transcript {
+  Transcript { ring: Tail.new(lines), echo: Tail.new(lines) }
+}
 
 // Adds output that the program has outlived. A process can look dead for a moment while its threads
 // come and go, so anything that was taken for late goes in the ring first.
@@ -30,8 +38,16 @@ pub fn Transcript.add(edit self, output: [u8], at: Duration) {
   claim @is_ring_full() or @text() == (old self).text() + output
   claim @late.is_empty()
 
+  @ring.move_from(edit @echo)
   @ring.add(replace(edit @late, []), @late_at)
   @ring.add(output, at)
+}
+
+pub fn Transcript.add_echo(edit self, echo: [u8], at: Duration) {
+  // It pushes nothing out, and takes none of the room for late output.
+  claim @words() == (old self).words() and @room_for_late() == (old self).room_for_late()
+
+  @echo.add(echo, at)
 }
 
 pub fn Transcript.wants_late(self) -> Bool { @late.size < max_late_bytes }
@@ -49,7 +65,7 @@ pub fn Transcript.add_late(edit self, output: [u8], at: Duration) {
 pub fn Transcript.rows(self) -> List<Row> {
   claim report.lines_in(result) == report.lines_of(@text())
 
-  var lines = @ring.lines()
+  var lines = @ring.lines() + @echo.lines()
   if not @late.is_empty() { lines.push(tail.Line { at: @late_at, bytes: @late }) }
   var rows = report.output_rows(lines)
   if @ring.has_dropped and rows.first() is some(first) {

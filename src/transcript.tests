@@ -21,3 +21,14 @@ test "output stays in order if the program turns out to be alive" {
   transcript.add("two\n", 2s)
   expect shown(transcript.rows()) == ["1.000 | one", "2.000 | two"]
 }
+
+test "typed lines keep their places and times, and only push others out once they're answered" {
+  var transcript = Transcript.new(2)
+  transcript.add("ready\nspeed? ", 1s)
+  transcript.add_echo("12\n", 2s)
+  transcript.add_echo("\n", 3s)
+  expect shown(transcript.rows()) == ["1.000 | ready", "2.000 | speed? 12", "3.000 | "]
+  transcript.add("going", 4s)
+  expect shown(transcript.rows())
+    == ["2.000 * earlier output was dropped", "2.000 | speed? 12", "3.000 | ", "4.000 | going"]
+}

@@ -6,6 +6,7 @@ import itertools
 import os
 import struct
 import termios
+import threading
 import time
 from signal import SIGCONT, SIGKILL, SIGSTOP
 
@@ -91,6 +92,15 @@ def typing_at_a_frozen_program_does_not_push_out_its_words():
         equal((lines[0], lines[1][:7], lines[-1]), ("lidar timeout", "turning", "stop"))
         for name in os.listdir():
             os.remove(name)
+
+
+@case
+def a_long_paste_does_not_push_out_the_final_words():
+    terminal = Terminal(BLACKBOX, "sh", "-c", "echo loading; head -n 2000 > /dev/null; exit 1")
+    terminal.expect("loading")
+    threading.Thread(target=terminal.type, args=["waypoint 12 13\r" * 2000], daemon=True).start()
+    terminal.expect("saved")
+    equal(output_in(the_report())[0], "loading")
 
 
 @case
