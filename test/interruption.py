@@ -1,10 +1,13 @@
 #!/usr/bin/env python3
 """An interruption ends the run, and is never called a crash."""
+import glob
 import os
 import time
 from signal import SIGHUP, SIGINT, SIGQUIT, SIGSTOP, SIGTERM
 
-from harness import case, equal, finish, is_alive, no_report, pid_in, start
+from harness import (
+    UNTIL_TOLD, case, equal, finish, is_alive, no_report, pid_in, start, the_report, wait_until,
+)
 
 IDLE = "ulimit -c 0; echo $$ > pid; while :; do sleep 0.05 & wait; done"
 
@@ -47,6 +50,18 @@ def a_grandchild_that_ignores_everything_is_killed():
     recorder.send_signal(SIGINT)
     equal(finish(recorder), (-SIGINT, b"", ""))
     assert not is_alive(grandchild)
+
+
+@case
+def it_stands_while_a_hung_program_is_being_stopped():
+    script = f"trap '' INT; {UNTIL_TOLD}"
+    recorder = start(script, "--silence", "500ms", "--grace", "60s")
+    wait_until(lambda: glob.glob("blackbox-*.txt"))
+    recorder.send_signal(SIGINT)
+    open("go", "w").close()
+    status, _, errors = finish(recorder)
+    equal(status, -SIGINT)
+    assert "HANG" in errors and the_report().startswith("HANG")
 
 
 @case
