@@ -83,6 +83,10 @@ pub fn Recorder.record(edit self, signals: SignalQueue) -> Outcome {
   // However much is printed, and however slow the reader is, only this much is ever queued for it.
   claim before Screen.add(screen, output) { screen.queued() + output.size <= 224 << 10 }
 
+  // An interruption decides how the run ends, even if it came after a hang or a crash was found.
+  claim if @interruption is some(signal) { result.ending == :interrupted(signal) }
+  claim after report.save(_, _, _, _) returned _ { SignalQueue.next returned none }
+
   claim never uses Silence.check except [Recorder.check]
 
   // Output is read, put in the ring and saved only by the functions that have claims about it.
