@@ -26,7 +26,9 @@
 
 ## Other rules that a user would notice
 - An interruption of the recorder always ends the run, even if the program handles the signal and
-  carries on. Ctrl-C, Ctrl-\ and Ctrl-Z never reach the program as plain keys.
+  carries on. After a hang or a crash has been found, the report stays, but the recorder still ends
+  by that signal, so that a script stops too.
+- Ctrl-C, Ctrl-\ and Ctrl-Z never reach the program as plain keys.
 - A suspension pauses the count of silence, and doesn't reset it. A hang may be noticed a little
   late, but never early. Ctrl-Z is ignored once the program is being stopped.
 - Ctrl-Z reaches the program as SIGSTOP, which it can't handle. With no shell to type `fg` in, as under

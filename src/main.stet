@@ -55,6 +55,8 @@ fn report_start_error(name: Str, error: StartError) -> u8 {
 
 // Tells the user about the report, if there is one, and returns the exit code.
 fn conclude(outcome: Outcome) -> u8 {
+  claim if outcome.ending is :interrupted(signal) { Signals.exit_with_signal(sign: signal) called }
+
   match outcome.saved {
     none => {}
     some(:written(headline, path)) => {
@@ -62,7 +64,8 @@ fn conclude(outcome: Outcome) -> u8 {
     }
     some(:unsaved(text, cause)) => {
       io.print_error("\n{text}")
-      return io.report(own_failure_code, "blackbox: couldn't save the report above: {cause}")
+      code = io.report(own_failure_code, "blackbox: couldn't save the report above: {cause}")
+      if outcome.ending is not :interrupted(_) { return code }
     }
   }
 

@@ -26,7 +26,8 @@ pub const handled_signals: List<SignalKind> = ending.interruptions + [:chld, :co
 
 pub data Settings { silence_limit: Duration?, lines: tail.Capacity, grace: Duration, folder: Path }
 
-// `saved` is none if the run called for no report.
+// `saved` is none if the run called for no report. An interruption leaves an earlier report as it
+// is.
 pub data Outcome { ending: Ending, saved: report.Saved? }
 
 // Where Ctrl-Z has got to. With no shell to continue the recorder, a second Ctrl-Z undoes the
@@ -96,9 +97,21 @@ pub fn Recorder.record(edit self, signals: SignalQueue) -> Outcome {
   claim never uses report.save except [Recorder.save]
   claim never uses Recorder.save except [Recorder.conclude_end, Recorder.report_hang_and_stop]
 
-  outcome = @watch(signals)
+  var outcome = @watch(signals)
   @keyboard.release()
+  @read_last_signals(signals)
+  if @interruption is some(signal) { outcome.ending = :interrupted(signal) }
   outcome
+}
+
+// The program is gone by now, so there's nobody to pass an interruption on to.
+fn Recorder.read_last_signals(edit self, signals: SignalQueue) {
+  claim SignalQueue.next returned none
+  claim if SignalQueue.next returned some(:int | :term | :hup | :quit) { @interruption is not none }
+
+  while signals.next(wait: 0s) is some(signal) {
+    if ending.interruptions.has(signal) { @interruption = @interruption else signal }
+  }
 }
 
 fn Recorder.watch(edit self, signals: SignalQueue) -> Outcome {
