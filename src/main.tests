@@ -116,8 +116,10 @@ test "an interruption is passed on, and a program that ignores it is killed, wit
 fn show_robot_as(state: Str) { show_process(robot_pid(), state) }
 
 // The process is in the robot's group and session.
-fn show_process(pid: Int, state: Str) {
-  stat = "{pid} (robot) {state} 1 {robot_pid()} {robot_pid()} 0 0 0 0 0 0 0 0 0 0 0\n"
+fn show_process(pid: Int, state: Str) { write_process(pid, state, leader: robot_pid()) }
+
+fn write_process(pid: Int, state: Str, leader: Int, flags: Int = 0) {
+  stat = "{pid} (robot) {state} 1 {leader} {leader} 0 0 {flags} 0 0 0 0 0 0 0 0\n"
   write_file("/proc/{pid}/stat", stat)
   write_file("/proc/{pid}/task/{pid}/stat", stat)
   write_file("/proc/{pid}/status", "Name:\trobot\nVmRSS:\t2048 kB\n")
@@ -185,6 +187,32 @@ test "a suspended helper stops the count, whatever the rest of the program is do
     show_process(helper, "S")
     _ = tasks.sleep(3s)
     expect reports().size == 1
+  })
+}
+
+// The recorder opens the robot's stat file as it starts it, so that has to be there beforehand.
+fn start_dying_robot(options: Str) -> HostProcess {
+  pid = 4_000_001  // The simulated machine gives its first child this number.
+  write_process(pid, "D", leader: pid, flags: each(0x4, 0x600))  // It's exiting, or dumping core.
+  process = start_command("{options} robot")
+  _ = tasks.sleep(100ms)
+  expect robot_pid() == pid
+  process
+}
+
+test "a program that's slow to die hasn't hung" {
+  (code, headline) = each((0, ""), (3, "CRASH: exited with code 3"))
+  with_robot(Script { steps: [:sleep(30s)], code }, () => {
+    expect start_dying_robot("--silence 1s").wait_for_exit(1m) == code
+    expect reports().map(text => copy text.lines()[0]).join("\n") == headline
+    expect Exec.signals == []
+  })
+}
+
+test "a program that never finishes dying still gets a report" {
+  with_robot(Script { steps: [:stdout("closing the camera"), :sleep(1h)] }, () => {
+    expect start_dying_robot("--silence 1s").wait_for_exit(2m) == 124
+    expect reports().map(text => output_in(text)) == [["closing the camera"]]
   })
 }
 
