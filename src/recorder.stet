@@ -129,7 +129,7 @@ fn Recorder.watch(edit self, signals: SignalQueue) -> Outcome {
   // Once the recorder knows of an interruption, it never judges the program's end.
   claim before Recorder.conclude_end(recorder) { recorder.interruption is none }
 
-  // A hang is only declared past the user's limit, and the group is then sent SIGKILL.
+  // A hang is only declared past the user's limit.
   claim before Recorder.report_hang_and_stop(recorder, _, _) {
     recorder.interruption is none
       and not recorder.has_ended
@@ -137,6 +137,12 @@ fn Recorder.watch(edit self, signals: SignalQueue) -> Outcome {
       and recorder.silence.counted > limit
   }
 
+  // A program that has begun to die gets a minute more.
+  claim before Recorder.report_hang_and_stop(recorder, _, limit) {
+    last Program.is_dead returned false or recorder.silence.counted > limit + 1m
+  }
+
+  // After a hang, the group is always sent SIGKILL.
   claim if result.ending is :hung { Program.signal(signal: SignalKind.kill) called }
 
   // Once the program's status is collected, its group's number could be someone else's.
