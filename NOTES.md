@@ -33,7 +33,8 @@
   late, but never early. Ctrl-Z is ignored once the program is being stopped.
 - Ctrl-Z reaches the program as SIGSTOP, which it can't handle. With no shell to type `fg` in, as under
   `ssh -t`, only the program is suspended, and a second Ctrl-Z resumes it.
-- A program that's slow to die, as in a long core dump, is silent meanwhile, and can be called hung.
+- A program that has begun to die, as in a long core dump, gets a minute past the limit before it's
+  called hung. That only goes for its first process, and not for one that a wrapper script waits for.
 - Waiting for input is silence, and the echo of typed keys doesn't end it. Only output that's exactly
   those keys is taken for their echo, so a rare one, such as Ctrl-R's, counts as output.
 - If the recorder's output isn't being read, the program waits once 64 KiB is queued, and that isn't

@@ -18,6 +18,10 @@ import ./transcript { Transcript }
 // How long to go on reading after the program's end, if a grandchild still has the terminal open.
 const linger = 200ms
 
+// A core dump or the closing of a serial port is silent, and can take this long. A program that's
+// still dying after that is stuck in a driver, and its report mustn't wait any longer.
+const slow_death = 1m
+
 // A process that outlasts SIGKILL by this long is stuck in the kernel, and is given up on.
 const time_to_die = 5s
 const group_poll_interval = 25ms
@@ -159,12 +163,16 @@ fn Recorder.watch(edit self, signals: SignalQueue) -> Outcome {
 
     if @has_ended { return @conclude_end() }
     if @suspension is :asked { @suspend() }
-    if @settings.silence_limit is some(limit) and @silence.counted > limit {
+    if @settings.silence_limit is some(limit) and @has_hung(limit) {
       return Outcome { ending: :hung, saved: @report_hang_and_stop(signals, limit) }
     }
 
     if @elapsed() >= @next_check { @check(signals) } else { @run_round(signals, @next_check) }
   }
+}
+
+inline fn Recorder.has_hung(self, limit: Duration) -> Bool {
+  @silence.counted > limit and (not @program.is_dead() or @silence.counted > limit + slow_death)
 }
 
 fn Recorder.conclude_end(edit self) -> Outcome {
