@@ -161,6 +161,16 @@ def with_no_shell_control_z_also_resumes():
 
 
 @case
+def with_no_shell_and_piped_input_control_z_also_resumes():
+    terminal = Terminal("sh", "-c", f"""true | "$PROGRAM" sh -c '{IDLE}'""")
+    program = pid_in("pid")
+    terminal.type("\x1a")
+    wait_until(lambda: state_of(program) == "T")
+    terminal.type("\x1a")
+    wait_until(lambda: state_of(program) == "S")
+
+
+@case
 def stopping_only_the_recorder_does_not_count():
     recorder = start(IDLE, "--silence", "1500ms")
     pid_in("pid")
