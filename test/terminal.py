@@ -161,13 +161,17 @@ def with_no_shell_control_z_also_resumes():
 
 
 @case
-def with_no_shell_and_piped_input_control_z_also_resumes():
-    terminal = Terminal("sh", "-c", f"""true | "$PROGRAM" sh -c '{IDLE}'""")
-    program = pid_in("pid")
-    terminal.type("\x1a")
-    wait_until(lambda: state_of(program) == "T")
-    terminal.type("\x1a")
-    wait_until(lambda: state_of(program) == "S")
+def with_no_shell_control_z_resumes_wherever_the_streams_go():
+    for source, sink in itertools.product(["", "true |", "< /dev/null"], ["", "> log"]):
+        terminal = Terminal("sh", "-c", f"""{source} exec "$PROGRAM" sh -c '{IDLE}' {sink}""")
+        program = pid_in("pid")
+        terminal.type("\x1a")
+        wait_until(lambda: state_of(program) == "T")
+        terminal.type("\x1a")
+        wait_until(lambda: state_of(program) == "S")
+        terminal.type("\x03")
+        wait_until(lambda: not is_alive(program))
+        os.remove("pid")
 
 
 @case
