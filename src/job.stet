@@ -2,11 +2,11 @@
 import unix
 import ./processes
 
-// Suspends the recorder until it's continued. It returns false at once if there's no shell at the
-// terminal, as under `ssh -t`, because nobody could then type `fg`.
+// Suspends the recorder until it's continued. It returns false at once if there's no shell above
+// it, as under `ssh -t`, because nobody could then type `fg`.
 pub fn suspend_self() -> Bool {
   pid = Process.pid()
-  if pid <= 1 or (Terminal.is_terminal(:input) and has_no_shell()) { return false }
+  if pid <= 1 or has_no_shell() { return false }
 
   // SIGTSTP would only come back to the recorder's own queue.
   ProcessControl.signal(pid, :stop) is :done
