@@ -1,10 +1,11 @@
 #!/usr/bin/env python3
 """While there's nothing to record, the recorder leaves the processor to the robot."""
 import os
+import select
 import time
-from signal import SIGSTOP
+from signal import SIGCONT, SIGINT, SIGSTOP
 
-from harness import case, pid_in, start
+from harness import BLACKBOX, Terminal, case, pid_in, start
 
 IDLE = "echo $$ > pid; exec sleep 60"
 
@@ -23,7 +24,37 @@ def check_idle(recorder):
 
 
 @case
-def the_program_is_suspended():
-    recorder = start(IDLE)
-    os.kill(pid_in("pid"), SIGSTOP)
+def the_program_is_asleep_or_has_closed_its_terminal():
+    for redirection in ["", "> /dev/null 2>&1"]:
+        check_idle(start(f"{IDLE} {redirection}"))
+
+
+@case
+def the_reader_has_stalled():
+    check_idle(start("exec yes"))
+
+
+@case
+def keys_are_waiting_for_a_program_that_does_not_read_them():
+    terminal = Terminal(BLACKBOX, "sh", "-c", f"stty raw -echo; {IDLE}")
+    pid_in("pid")
+    os.set_blocking(terminal.master, False)
+    while select.select([], [terminal.master], [], 0.5)[1]:
+        terminal.type("w" * 1000)
+    check_idle(terminal.process)
+
+
+@case
+def the_program_is_in_its_grace_period():
+    recorder = start(f"trap '' INT; {IDLE}", "--grace", "60s")
+    pid_in("pid")
+    recorder.send_signal(SIGINT)
     check_idle(recorder)
+
+
+@case
+def the_program_is_suspended_and_then_continued():
+    recorder = start(IDLE)
+    for signal in [SIGSTOP, SIGCONT]:
+        os.kill(pid_in("pid"), signal)
+        check_idle(recorder)
