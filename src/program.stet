@@ -116,8 +116,6 @@ pub fn Program.awaited_output(self) -> List<exec.Awaited> {
   if @has_closed_terminal { [] } else { [:readable(@terminal)] }
 }
 
-pub fn Program.awaited_end(self) -> exec.Awaited { :child(@child.id()) }
-
 // Signals the whole process group. Until `finish`, no other group can be given its number.
 pub fn Program.signal(self, signal: unix.SignalKind) {
   claim Exec.signal(kind: signal, group: true) called

@@ -397,9 +397,10 @@ fn Recorder.read_processes(edit self) -> processes.Reading? {
   }
 }
 
+// The program's end is announced by SIGCHLD. A wait for the child itself would return at once for
+// as long as it's stopped.
 fn Recorder.wait(self, signals: SignalQueue, until: Duration) -> SignalKind? {
   var events = @screen.awaited()
-  if not @has_ended { events.push(@program.awaited_end()) }
   if @screen.has_room() { events.append(@program.awaited_output()) }
   events.append(
     if @program.wants_keys() { @keyboard.awaited() } else { [@program.awaited_room_for_keys()] }
