@@ -5,6 +5,7 @@ import os
 import re
 import signal
 import sys
+import tempfile
 import textwrap
 
 from harness import (
@@ -152,6 +153,14 @@ def a_stalled_reader_does_not_hold_up_the_report():
     wait_until(lambda: glob.glob("blackbox-*.txt"))
     check_end_of_count(20000, lines=1)
     equal(finish(recorder)[1], b"".join(b"%d\n" % n for n in range(1, 20001)) + b"last")
+
+
+@case
+def the_folder_for_reports_can_be_a_link():
+    with tempfile.TemporaryDirectory(dir="..") as stick:
+        os.symlink(os.path.abspath(stick), "reports")
+        equal(run("exit 1", "--reports", "reports")[0], 1)
+        equal(len(os.listdir(stick)), 1)
 
 
 @case
