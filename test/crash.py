@@ -112,6 +112,18 @@ def a_program_is_alive_while_any_of_its_threads_is():
     equal((status, output_in(the_report())[-1]), (1, "FINAL"))
 
 
+@case
+def samples_show_memory_after_the_main_thread_has_left():
+    run_python("""
+        import ctypes, os, threading, time
+        held = b"x" * (100 << 20)
+        threading.Thread(target=lambda: (time.sleep(2), os._exit(1))).start()
+        ctypes.CDLL(None).pthread_exit(None)
+    """)
+    sizes = re.findall(r"# cpu \d+%, memory ([\d.]+) MiB", the_report())
+    assert 100 < float(sizes[-2]) < 150, the_report()
+
+
 def run_while_held(setup, ending, *options):
     """Runs `setup`, and then `ending` with the recorder stopped until the processes in the files
     named *.pid have ended. Returns the report's output."""
