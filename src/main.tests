@@ -123,6 +123,7 @@ fn write_process(pid: Int, state: Str, leader: Int, flags: Int = 0) {
   write_file("/proc/{pid}/stat", stat)
   write_file("/proc/{pid}/task/{pid}/stat", stat)
   write_file("/proc/{pid}/status", "Name:\trobot\nVmRSS:\t2048 kB\n")
+  write_file("/proc/{pid}/task/{pid}/status", "Name:\trobot\nVmRSS:\t2048 kB\n")
 }
 
 fn robot_pid() -> Int {
@@ -187,6 +188,39 @@ test "a suspended helper stops the count, whatever the rest of the program is do
     show_process(helper, "S")
     _ = tasks.sleep(3s)
     expect reports().size == 1
+  })
+}
+
+// Linux shows the whole process's memory for each thread that hasn't begun to exit, and shows the
+// main thread's files as the process's own.
+fn show_thread(index: Int, state: Str, has_memory: Bool) {
+  pid = robot_pid()
+  stat = "{pid + index} (robot) {state} 1 {pid} {pid} 0 0 0 0 0 0 0 0 0 0 0\n"
+  status = if has_memory { "Name:\trobot\nVmRSS:\t2048 kB\n" } else { "Name:\trobot\n" }
+  write_file("/proc/{pid}/task/{pid + index}/stat", stat)
+  write_file("/proc/{pid}/task/{pid + index}/status", status)
+  if index == 0 {
+    write_file("/proc/{pid}/stat", stat)
+    write_file("/proc/{pid}/status", status)
+  }
+}
+
+test "a process's memory is counted once, whichever of its threads are left" {
+  with_robot(Script { steps: [:sleep(1s)], code: 1 }, () => {
+    process = start_robot("", "S")
+    survivor = each(0..3)
+    for index in 0..3 {
+      (state, has_memory) = if index == survivor {
+        ("S", true)
+      } else {
+        each(("S", true), ("S", false), ("Z", false))
+      }
+
+      show_thread(index, state, has_memory)
+    }
+
+    expect process.wait_for_exit(1m) == 1
+    expect reports()[0].contains("memory 2.0 MiB, 1 process, asleep")
   })
 }
 
