@@ -122,7 +122,6 @@ fn write_process(pid: Int, state: Str, leader: Int, flags: Int = 0) {
   stat = "{pid} (robot) {state} 1 {leader} {leader} 0 0 {flags} 0 0 0 0 0 0 0 0\n"
   write_file("/proc/{pid}/stat", stat)
   write_file("/proc/{pid}/task/{pid}/stat", stat)
-  write_file("/proc/{pid}/status", "Name:\trobot\nVmRSS:\t2048 kB\n")
   write_file("/proc/{pid}/task/{pid}/status", "Name:\trobot\nVmRSS:\t2048 kB\n")
 }
 

@@ -39,22 +39,22 @@ const clock_tick = 10ms
 pub fn read(leader: Int) -> Reading {
   var reading = Reading {}
   for process in family(read_stats("/proc"), leader) {
-    state = read_state(process.pid)
+    threads = read_threads(process.pid)
+    state = overall_state(threads)
     reading.cpu_time += process.cpu_time
     if state is :ended { continue }
     if Int(state) > Int(reading.state) { reading.state = state }
     reading.process_count += 1
-    if read_if_there("/proc/{process.pid}", "status") is some(status) {
-      reading.memory_kib += resident_kib(status)
-    }
+    reading.memory_kib += read_memory_kib(process.pid, threads)
   }
 
   reading
 }
 
 pub fn is_group_alive(group: Int) -> Bool {
-  read_stats("/proc")
-    .any(process => process.group == group and read_state(process.pid) is not :ended)
+  read_stats("/proc").any(
+    process => process.group == group and overall_state(read_threads(process.pid)) is not :ended
+  )
 }
 
 // A process whose stat file is kept open, since it's looked at too often to open that each time.
@@ -72,13 +72,25 @@ pub fn Watched.is_dying(self) -> Bool {
   // The main thread may exit before the others, but it's much quicker to look at.
   parse_stat(line[..size]) is some(main_thread)
     and main_thread.is_dying
-    and read_stats("/proc/{@pid}/task").all(thread => thread.is_dying)
+    and read_threads(@pid).all(thread => thread.is_dying)
 }
 
-// A process's own stat file only has the state of its main thread.
-fn read_state(pid: Int) -> State {
-  states = read_stats("/proc/{pid}/task").map(thread => thread.state)
+// A process's own files only have the state and the memory of its main thread.
+fn read_threads(pid: Int) -> List<Stat> { read_stats("/proc/{pid}/task") }
+
+fn overall_state(threads: [Stat]) -> State {
+  states = threads.map(thread => thread.state)
   states.max_by(state => Int(state)) else State.ended
+}
+
+// Each thread shows the whole process's memory, until it begins to exit.
+fn read_memory_kib(pid: Int, threads: [Stat]) -> Int {
+  for thread in threads {
+    status = read_if_there("/proc/{pid}/task/{thread.pid}", "status") else continue
+    if resident_kib(status) is some(kib) { return kib }
+  }
+
+  0
 }
 
 // A launcher may give its children sessions of their own, so parents are followed too.
@@ -154,8 +166,8 @@ table state_of(letter: u8) -> State {
   else       => :asleep
 }
 
-// A process that's exiting has no memory, and no VmRSS line.
-fn resident_kib(status: [u8]) -> Int {
-  (_, some(rest)) = status.cut_bytes("\nVmRSS:") else return 0
-  rest.words().first()?.to_int() else 0
+// A thread that's exiting has no VmRSS line.
+fn resident_kib(status: [u8]) -> Int? {
+  (_, some(rest)) = status.cut_bytes("\nVmRSS:") else return none
+  rest.words().first()?.to_int()
 }
