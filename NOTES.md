@@ -5,9 +5,18 @@
 - **Whose signal was it?** The system doesn't say who killed the program. We take SIGINT, SIGTERM,
   SIGHUP and SIGQUIT, and the exit codes that a shell gives for them (130, 143, 129 and 131), as her
   interruption. SIGKILL is a crash even if she sent it, since the out-of-memory killer uses it too.
+  So a watchdog's SIGTERM leaves no report. And if she signals only the program, which handles that
+  and exits with 1, it's called a crash.
 - **Does suspending one part suspend the program?** We say yes: silence isn't counted while any of its
-  processes is stopped, even in a debugger. So a helper that stays stopped can hide a hang. A pause of
-  only a grandchild that falls wholly between two samples (250 ms) can't be seen, and does count.
+  processes is stopped, even in a debugger. So a helper that stays stopped can hide a hang, and strace
+  can delay one by seconds. A pause of only a grandchild that falls wholly between two samples
+  (250 ms) can't be seen, and does count.
+- **Should signals reach beyond the process group?** We say no, as the spec names the group. But a
+  child that has a group of its own, as under `timeout` in a wrapper script, then drives on after a
+  hang or Ctrl-Z, with no warning. We could signal every process that the samples count.
+- **Should a stalled reader hold the program up?** We say yes, so that no output is lost. But if ssh
+  stalls, the robot then freezes, and no hang is reported until the reader is back. We could drop
+  output for the screen instead.
 - **Whose lines are the final words?** A terminal doesn't say which process wrote what. Nothing that's
   written after the program's death can push its words out, but a grandchild that prints more than
   `--lines` lines between those words and the death can. It's dead from the moment that it begins to
@@ -33,6 +42,8 @@
   late, but never early. Ctrl-Z is ignored once the program is being stopped.
 - Ctrl-Z reaches the program as SIGSTOP, which it can't handle. With no shell to type `fg` in, as under
   `ssh -t`, only the program is suspended, and a second Ctrl-Z resumes it.
+- If a script started the recorder, Ctrl-Z leaves the terminal's modes for the shell to put back. Bash
+  does, but dash is left with no echo.
 - A program that has begun to die, as in a long core dump, gets a minute past the limit before it's
   called hung. That only goes for its first process, and not for one that a wrapper script waits for.
 - Waiting for input is silence, and the echo of typed keys doesn't end it. Only output that's exactly
@@ -40,7 +51,8 @@
 - If the recorder's output isn't being read, the program waits once 64 KiB is queued, and that isn't
   silence. If the reader goes away, the program runs on. If output is lost to a full disk, a clean run
   exits with 101.
-- Standard output and standard error are merged. Piped input goes straight to the program.
+- Standard output and standard error are merged, and the echo of keys goes with them, even to a file.
+  Piped input goes straight to the program.
 - Samples add up the program's session and all of its descendants. Signals only go to its group.
 - It's spinning if, in most of the last two seconds of silence, it used half a core or had a thread
   ready to run. Otherwise it's waiting.
