@@ -1,28 +1,12 @@
 # Notes
 
 ## Open questions about the spec
-- **Is a nonzero exit code a crash?** We say yes, since that's how an uncaught Python exception ends.
-- **Whose signal was it?** The system doesn't say who killed the program. We take SIGINT, SIGTERM,
-  SIGHUP and SIGQUIT, and the exit codes that a shell gives for them (130, 143, 129 and 131), as her
-  interruption. SIGKILL is a crash even if she sent it, since the out-of-memory killer uses it too.
-  So a watchdog's SIGTERM leaves no report. And if she signals only the program, which handles that
-  and exits with 1, it's called a crash.
-- **Does suspending one part suspend the program?** We say yes: silence isn't counted while any of its
-  processes is stopped, even in a debugger. So a helper that stays stopped can hide a hang, and strace
-  can delay one by seconds. A pause of only a grandchild that falls wholly between two samples
-  (250 ms) can't be seen, and does count.
 - **Should signals reach beyond the process group?** We say no, as the spec names the group. But a
   child that has a group of its own, as under `timeout` in a wrapper script, then drives on after a
   hang or Ctrl-Z, with no warning. We could signal every process that the samples count.
 - **Should a stalled reader hold the program up?** We say yes, so that no output is lost. But if ssh
   stalls, the robot then freezes, and no hang is reported until the reader is back. We could drop
   output for the screen instead.
-- **Whose lines are the final words?** A terminal doesn't say which process wrote what. Nothing that's
-  written after the program's death can push its words out, but a grandchild that prints more than
-  `--lines` lines between those words and the death can. It's dead from the moment that it begins to
-  exit or to dump its core, however long that takes.
-- **May a report have more than `--lines` lines?** We say yes. What's still unread at the death may be
-  the program's or a grandchild's, even if no grandchild is left by then, so none of it is trimmed.
 
 ## Rules that must always hold
 1. A clean exit, or my own interruption, is never called a crash and leaves no report.
@@ -34,6 +18,13 @@
 6. After a hang, nothing in my program's process group is left running.
 
 ## Other rules that a user would notice
+- A nonzero exit and SIGKILL are crashes. SIGINT, SIGTERM, SIGHUP and SIGQUIT, and the exit codes that
+  a shell gives for them (130, 143, 129 and 131), are interruptions, whoever sent them. So a watchdog's
+  SIGTERM leaves no report, and a program that alone gets SIGINT and then exits with 1 has crashed.
+- Silence isn't counted while any of the program's processes is stopped, even in a debugger.
+- A program is dead from the moment that it begins to exit or to dump its core. Nothing that's written
+  after that can push its words out, and none of it is trimmed, so a report may have more than
+  `--lines` lines.
 - An interruption of the recorder always ends the run, even if the program handles the signal and
   carries on. After a hang or a crash has been found, the report stays, but the recorder still ends
   by that signal, so that a script stops too.
