@@ -7,6 +7,7 @@ import select
 import signal
 import subprocess
 import tempfile
+import textwrap
 import time
 
 BLACKBOX = os.environ["PROGRAM"]
@@ -40,6 +41,11 @@ def finish(recorder):
 
 def run(script, *options, **streams):
     return finish(start(script, *options, **streams))
+
+
+def write(name, text):
+    with open(name, "w") as file:
+        file.write(textwrap.dedent(text))
 
 
 def the_report():
