@@ -1,6 +1,15 @@
 #!/usr/bin/env python3
 """Stopping the program stops every process that the samples count, and no other."""
-from harness import case, equal, is_alive, output_in, pid_in, run, the_report, write
+import contextlib
+import glob
+import os
+import sys
+import time
+from signal import SIGCONT, SIGHUP, SIGINT, SIGKILL, SIGQUIT, SIGTERM, SIGTSTP
+
+from harness import (
+    case, equal, is_alive, output_in, pid_in, run, start, the_report, wait_until, write,
+)
 
 
 @case
@@ -39,3 +48,120 @@ def a_stubborn_child_in_its_own_session_is_killed():
     status, output, errors = run("setsid sh stubborn.sh & wait", "-s", "500ms", "-g", "200ms")
     equal((status, output, "HANG" in errors), (124, b"driving\n", True))
     assert not is_alive(pid_in("pid"))
+
+
+# Starts helpers that stand in each way to the program. They outlast all but SIGKILL, and each
+# writes down the signals that it gets.
+HELPERS = """
+    import ctypes, os, signal, threading, time
+
+    def serve(name):
+        asked = {signal.SIGINT, signal.SIGTERM, signal.SIGHUP, signal.SIGQUIT}
+        signal.pthread_sigmask(signal.SIG_BLOCK, asked)
+        def listen():
+            with open(name + ".log", "w", buffering=1) as log:
+                with open(name + ".pid", "w") as file: print(os.getpid(), file=file)
+                while got := signal.sigtimedwait(asked, 60): print(got.si_signo, file=log)
+            os._exit(0)
+        threading.Thread(target=listen).start()
+        if name == "no_main_thread": ctypes.CDLL(None).pthread_exit(None)
+        time.sleep(60)
+
+    def own_group(): os.setpgid(0, 0)
+    def lose_parent():
+        if os.fork(): os._exit(0)
+    def keep_parent():
+        if os.fork(): os.wait(); os._exit(0)
+
+    for name, steps in {
+        "own_group": [own_group],
+        "own_session": [os.setsid],
+        "no_main_thread": [os.setsid],
+        "orphan": [own_group, lose_parent],
+        "two_sessions_down": [os.setsid, keep_parent, os.setsid],
+        "daemon": [os.setsid, lose_parent],
+    }.items():
+        if os.fork() == 0:
+            for step in steps: step()
+            serve(name)
+    signal.signal(signal.SIGINT, signal.SIG_DFL)
+    time.sleep(60)
+"""
+COUNTED = ["own_group", "own_session", "no_main_thread", "orphan", "two_sessions_down"]
+
+
+@contextlib.contextmanager
+def helpers(script, *options):
+    """Yields a recorder whose program has started the helpers, and then runs `script`."""
+    write("helpers.py", HELPERS)
+    talk = "until test -e ready; do printf .; sleep 0.05; done"
+    recorder = start(f"ulimit -c 0; {sys.executable} helpers.py & {talk}; {script}", *options)
+    pids = [pid_in(f"{name}.pid") for name in COUNTED + ["daemon"]]
+    try:
+        time.sleep(0.6)  # The samples see that the daemon has left.
+        write("ready", "")
+        yield recorder
+    finally:
+        for pid in pids:
+            with contextlib.suppress(ProcessLookupError):
+                os.kill(pid, SIGKILL)
+        for name in os.listdir():
+            os.remove(name)
+
+
+def states_of(name):
+    """The letters of a helper's live threads."""
+    states = set()
+    for path in glob.glob(f"/proc/{pid_in(name + '.pid')}/task/*/stat"):
+        with contextlib.suppress(FileNotFoundError, ProcessLookupError):
+            states.add(open(path).read().rpartition(") ")[2][0])
+    return "".join(sorted(states - set("ZX")))
+
+
+def fate_of(name):
+    return [int(line) for line in open(f"{name}.log")], states_of(name)
+
+
+def check_stopped(first_signal):
+    fates = {name: fate_of(name) for name in COUNTED}
+    equal(fates, {name: ([first_signal, SIGTERM], "") for name in COUNTED})
+    equal(fate_of("daemon"), ([], "S"))
+
+
+@case
+def each_helper_gets_each_step_of_a_hang_whether_or_not_its_parent_lasts():
+    for reaction in ["", "trap '' INT TERM;"]:
+        with helpers(f"{reaction} wait", "-s", "1s", "-g", "500ms") as recorder:
+            equal(recorder.wait(30), 124)
+            check_stopped(SIGINT)
+
+
+@case
+def each_helper_gets_each_step_of_an_interruption():
+    for signal in [SIGINT, SIGTERM, SIGHUP, SIGQUIT]:
+        with helpers("wait", "-g", "500ms") as recorder:
+            recorder.send_signal(signal)
+            equal(recorder.wait(30), -signal)
+            check_stopped(signal)
+
+
+@case
+def each_helper_is_suspended_and_resumed_even_if_its_parent_dies_meanwhile():
+    with helpers("echo $! > parent; wait; sleep 60") as recorder:
+        parent = pid_in("parent")
+        recorder.send_signal(SIGTSTP)
+        wait_until(lambda: all(states_of(name) == "T" for name in COUNTED))
+        equal(states_of("daemon"), "S")
+        os.kill(parent, SIGKILL)
+        time.sleep(0.6)
+        recorder.send_signal(SIGCONT)
+        wait_until(lambda: all(states_of(name) == "S" for name in COUNTED))
+
+
+@case
+def each_helper_is_left_alone_after_a_crash_or_a_clean_exit():
+    for code in [0, 1]:
+        with helpers(f"exit {code}") as recorder:
+            equal(recorder.wait(30), code)
+            for name in COUNTED + ["daemon"]:
+                equal((name, fate_of(name)), (name, ([], "S")))
