@@ -1,9 +1,6 @@
 # Notes
 
 ## Open questions about the spec
-- **Should signals reach beyond the process group?** We say no, as the spec names the group. But a
-  child that has a group of its own, as under `timeout` in a wrapper script, then drives on after a
-  hang or Ctrl-Z, with no warning. We could signal every process that the samples count.
 - **Should a stalled reader hold the program up?** We say yes, so that no output is lost. But if ssh
   stalls, the robot then freezes, and no hang is reported until the reader is back. We could drop
   output for the screen instead.
@@ -15,7 +12,8 @@
    terminal.
 4. A flood of output never swells the recorder's memory.
 5. A report is there whole or not at all.
-6. After a hang, nothing in my program's process group is left running.
+6. After a hang or an interruption, nothing that the samples counted is left running, and no unrelated
+   process is ever signaled.
 
 ## Other rules that a user would notice
 - A nonzero exit and SIGKILL are crashes. SIGINT, SIGTERM, SIGHUP and SIGQUIT, and the exit codes that
@@ -44,7 +42,8 @@
   exits with 101.
 - Standard output and standard error are merged, and the echo of keys goes with them, even to a file.
   Piped input goes straight to the program.
-- Samples add up the program's session and all of its descendants. Signals only go to its group.
+- Samples add up the program's session and all of its descendants. Signals go to all of those. One that
+  was counted when a stop or a Ctrl-Z began stays included, even if its parent dies first.
 - It's spinning if, in most of the last two seconds of silence, it used half a core or had a thread
   ready to run. Otherwise it's waiting.
 - When the program's first process ends, Linux sends SIGHUP to the rest of its group. After a crash or

@@ -119,7 +119,7 @@ fn show_robot_as(state: Str) { show_process(robot_pid(), state) }
 fn show_process(pid: Int, state: Str) { write_process(pid, state, leader: robot_pid()) }
 
 fn write_process(pid: Int, state: Str, leader: Int, flags: Int = 0) {
-  stat = "{pid} (robot) {state} 1 {leader} {leader} 0 0 {flags} 0 0 0 0 0 0 0 0\n"
+  stat = "{pid} (robot) {state} 1 {leader} {leader} 0 0 {flags} 0 0 0 0 0 0 0 0 20 0 1 0 0\n"
   write_file("/proc/{pid}/stat", stat)
   write_file("/proc/{pid}/task/{pid}/stat", stat)
   write_file("/proc/{pid}/task/{pid}/status", "Name:\trobot\nVmRSS:\t2048 kB\n")
@@ -194,7 +194,7 @@ test "a suspended helper stops the count, whatever the rest of the program is do
 // main thread's files as the process's own.
 fn show_thread(index: Int, state: Str, has_memory: Bool) {
   pid = robot_pid()
-  stat = "{pid + index} (robot) {state} 1 {pid} {pid} 0 0 0 0 0 0 0 0 0 0 0\n"
+  stat = "{pid + index} (robot) {state} 1 {pid} {pid} 0 0 0 0 0 0 0 0 0 0 0 20 0 1 0 0\n"
   status = if has_memory { "Name:\trobot\nVmRSS:\t2048 kB\n" } else { "Name:\trobot\n" }
   write_file("/proc/{pid}/task/{pid + index}/stat", stat)
   write_file("/proc/{pid}/task/{pid + index}/status", status)

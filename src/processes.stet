@@ -10,8 +10,8 @@ pub table State | label: Str {
   stopped       | "suspended"
 }
 
-// The totals for the program's session, and everything that descends from it. `cpu_time` includes
-// the children that have been waited for, so short-lived ones count.
+// The totals for some processes. `cpu_time` includes the children that have been waited for, so
+// short-lived ones count.
 pub data Reading {
   process_count: Int = 0,
   memory_kib: Int = 0,
@@ -27,7 +27,13 @@ pub data Stat {
   group: Int,
   session: Int,
   cpu_time: Duration,
+  start_time: Int,
   is_dying: Bool = false,
+}
+
+// A process ID can be used again, but not with the same start time.
+pub fn Stat.is_same_process(self, other: Stat) -> Bool {
+  @pid == other.pid and @start_time == other.start_time
 }
 
 // These are PF_EXITING, and PF_SIGNALED, which is set before a core dump.
@@ -36,9 +42,11 @@ const dying_flags = 0x4 | 0x400
 // Linux reports processor time in this unit, whatever rate its own timer has.
 const clock_tick = 10ms
 
-pub fn read(leader: Int) -> Reading {
+pub fn list_all() -> List<Stat> { read_stats("/proc") }
+
+pub fn read(members: [Stat]) -> Reading {
   var reading = Reading {}
-  for process in family(read_stats("/proc"), leader) {
+  for process in members {
     threads = read_threads(process.pid)
     state = overall_state(threads)
     reading.cpu_time += process.cpu_time
@@ -51,11 +59,7 @@ pub fn read(leader: Int) -> Reading {
   reading
 }
 
-pub fn is_group_alive(group: Int) -> Bool {
-  read_stats("/proc").any(
-    process => process.group == group and overall_state(read_threads(process.pid)) is not :ended
-  )
-}
+pub fn is_alive(pid: Int) -> Bool { overall_state(read_threads(pid)) is not :ended }
 
 // A process whose stat file is kept open, since it's looked at too often to open that each time.
 pub type Watched { pid: Int, stat_file: io.File }
@@ -91,18 +95,6 @@ fn read_memory_kib(pid: Int, threads: [Stat]) -> Int {
   }
 
   0
-}
-
-// A launcher may give its children sessions of their own, so parents are followed too.
-fn family(everyone: [Stat], leader: Int) -> List<Stat> {
-  var members = everyone.filter(process => process.session == leader)
-  var pids = Set.of(members.map(member => member.pid))
-  loop {
-    children = everyone.filter(process => pids.has(process.parent) and not pids.has(process.pid))
-    if children.is_empty() { return members }
-    for child in children { pids.add(child.pid) }
-    members.extend(children)
-  }
 }
 
 // Reads the stat file of each process or thread in a folder.
@@ -153,6 +145,7 @@ fn parse_stat(line: [u8]) -> Stat? {
     group: try group.to_int(),
     session: try session.to_int(),
     cpu_time,
+    start_time: try fields.get(19)?.to_int(),
     is_dying: ((try flags.to_int()) & dying_flags) != 0,
   }
 }

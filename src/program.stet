@@ -5,13 +5,15 @@ import system
 import unix
 import ./echo { Echo }
 import ./ending { Status }
-import ./processes
+import ./family
+import ./processes { Reading, Stat }
 
 pub type Program {
   pub readonly pid: Int,
   child: exec.Child,
   terminal: net.ConnId,
   process: processes.Watched?,
+  members: List<Stat> = [],  // Its processes, as they were at the last look.
   unsent_keys: List<u8> = [],
   echo: Echo = Echo.new(),
   has_closed_terminal: Bool = false,
@@ -116,12 +118,80 @@ pub fn Program.awaited_output(self) -> List<exec.Awaited> {
   if @has_closed_terminal { [] } else { [:readable(@terminal)] }
 }
 
-// Signals the whole process group. Until `finish`, no other group can be given its number.
-pub fn Program.signal(self, signal: unix.SignalKind) {
+// Reads what its processes are using. One that has left both the session and the family is
+// forgotten, unless `keeps_members` is set.
+pub fn Program.sample(edit self, keeps_members: Bool) -> Reading {
+  everyone = processes.list_all()
+  if not keeps_members { @members.clear() }
+  @members = family.find(everyone, @pid, @members)
+  processes.read(@members)
+}
+
+// Brings the members up to date, and keeps those whose parents have died since the last look.
+fn Program.find_members(edit self) { @members = family.find(processes.list_all(), @pid, @members) }
+
+pub fn Program.has_live_member(edit self) -> Bool {
+  @find_members()
+  for member in @members {
+    if processes.is_alive(member.pid) { return true }
+  }
+
+  false
+}
+
+// Signals all of its processes. Until `finish`, no other group or session can be given its number.
+pub fn Program.signal(edit self, signal: unix.SignalKind) {
   claim Exec.signal(kind: signal, group: true) called
 
+  // Each member outside the group gets it too, and nobody else does.
+  claim every member in @members {
+    member.group == @pid
+      or ProcessControl.signal_exact(member.pid, member.start_time, signal) called
+  }
+
+  claim every ProcessControl.signal_exact(pid, start_time, _) returned _ {
+    any member in @members { member.pid == pid and member.start_time == start_time }
+  }
+
+  // This has to come first, since the signal may end a parent. If /proc can't be read, the members
+  // from the last look will have to do.
+  @find_members() catch _ {}
+  outsiders = @outsiders()
+
+  // A parent has to get a signal before it can see its child die or stop of it, and it mustn't wake
+  // up to find its child still stopped.
+  if signal is :cont {
+    signal_each(outsiders.reversed(), signal)
+    @signal_group(signal)
+  } else {
+    @signal_group(signal)
+    signal_each(outsiders, signal)
+  }
+}
+
+// The members that a signal to the group doesn't reach, from oldest to youngest.
+fn Program.outsiders(self) -> List<Stat> {
+  @members
+    .filter(member => member.group != @pid)
+    .sorted_by(member => (member.start_time, member.pid))
+}
+
+fn Program.signal_group(self, signal: unix.SignalKind) {
   if Exec.signal(@child, signal, true) is :failed(cause) and cause is not :missing {
     Log.line("blackbox: can't send {ending.signal_name(signal)} to the program: {cause}")
+  }
+}
+
+fn signal_each(targets: [Stat], signal: unix.SignalKind) {
+  claim every target in targets {
+    ProcessControl.signal_exact(target.pid, target.start_time, signal) called
+  }
+
+  for target in targets {
+    if ProcessControl.signal_exact(target.pid, target.start_time, signal) is :failed(cause)
+        and cause is not :missing {
+      Log.line("blackbox: can't send {ending.signal_name(signal)} to process {target.pid}: {cause}")
+    }
   }
 }
 

@@ -24,7 +24,7 @@ const slow_death = 1m
 
 // A process that outlasts SIGKILL by this long is stuck in the kernel, and is given up on.
 const time_to_die = 5s
-const group_poll_interval = 25ms
+const exit_poll_interval = 25ms
 
 pub const handled_signals: List<SignalKind> = ending.interruptions + [:chld, :cont, :tstp, :winch]
 
@@ -93,6 +93,7 @@ pub fn Recorder.record(edit self, signals: SignalQueue) -> Outcome {
   claim after report.save(_, _, _, _) returned _ { SignalQueue.next returned none }
 
   claim never uses Silence.check except [Recorder.check]
+  claim never uses ProcessControl except [Program.signal, job.suspend_self]
 
   // Output is read, put in the ring and saved only by the functions that have claims about it.
   claim never uses Program.read except [Recorder.read_output, Recorder.read_what_has_arrived]
@@ -146,10 +147,12 @@ fn Recorder.watch(edit self, signals: SignalQueue) -> Outcome {
     last Program.is_dead returned false or recorder.silence.counted > limit + 1m
   }
 
-  // After a hang, the group is always sent SIGKILL.
-  claim if result.ending is :hung { Program.signal(signal: SignalKind.kill) called }
+  // After a hang or an interruption, the program is always sent SIGKILL.
+  claim if result.ending is :hung | :interrupted(_) {
+    Program.signal(signal: SignalKind.kill) called
+  }
 
-  // Once the program's status is collected, its group's number could be someone else's.
+  // Once the program's status is collected, its number could be someone else's.
   claim before Program.signal(_, _) { Program.finish never called }
 
   loop {
@@ -157,7 +160,7 @@ fn Recorder.watch(edit self, signals: SignalQueue) -> Outcome {
     invariant @is_queue_short()
 
     if @interruption is some(signal) {
-      @stop_group(signals)
+      @stop_all(signals)
       return Outcome { ending: :interrupted(signal), saved: none }
     }
 
@@ -198,7 +201,7 @@ fn Recorder.report_hang_and_stop(edit self, signals: SignalQueue, limit: Duratio
 
   // Nothing that it says while it's being stopped takes the place of what it said before.
   claim before Recorder.save(recorder, _, rows) {
-    said_since = if Recorder.stop_group called { lines_of(recorder.output.text()) } else { [] }
+    said_since = if Recorder.stop_all called { lines_of(recorder.output.text()) } else { [] }
     lines_in(rows) == lines_of(old @output.text()) + said_since
   }
 
@@ -210,7 +213,7 @@ fn Recorder.report_hang_and_stop(edit self, signals: SignalQueue, limit: Duratio
   // Python answers SIGINT by running its `finally` blocks and printing where it was stuck.
   @output = Transcript.new(@settings.lines)
   @ask_to_stop(:int)
-  @stop_group(signals)
+  @stop_all(signals)
   fate = if @has_ended { "{@program.finish()}" } else { "couldn't be stopped" }
   @save(headline, rows + @output.rows() + [@note(fate)])
 }
@@ -303,9 +306,13 @@ fn Recorder.suspend(edit self) {
   }
 }
 
+fn Recorder.has_suspended_program(self) -> Bool {
+  @suspension is :until_continued | :until_asked_again
+}
+
 // A program that someone else suspended is left as it is.
 fn Recorder.resume(edit self) {
-  if @suspension is :until_continued | :until_asked_again { @program.signal(:cont) }
+  if @has_suspended_program() { @program.signal(:cont) }
   @suspension = :not_asked
   @silence.excuse()
 
@@ -387,7 +394,8 @@ fn Recorder.check(edit self, signals: SignalQueue) {
 
 // A failure here is no reason to end the program, so the recording goes on without the reading.
 fn Recorder.read_processes(edit self) -> processes.Reading? {
-  processes.read(@program.pid) catch e {
+  // Whatever Ctrl-Z suspended has to be resumed, even if its parent dies meanwhile.
+  @program.sample(keeps_members: @has_suspended_program()) catch e {
     if not @has_warned {
       Log.line("blackbox: can't take samples or watch for a hang: {e}")
     }
@@ -448,42 +456,45 @@ fn Recorder.read_what_has_arrived(edit self) {
 }
 
 // A suspended program can't act on a signal until it's continued.
-fn Recorder.ask_to_stop(self, signal: SignalKind) {
+fn Recorder.ask_to_stop(edit self, signal: SignalKind) {
   @program.signal(signal)
   @program.signal(:cont)
 }
 
-// Sees to it that a group that has been asked to stop does so.
-fn Recorder.stop_group(edit self, signals: SignalQueue) {
+// Sees to it that a program that has been asked to stop does so.
+fn Recorder.stop_all(edit self, signals: SignalQueue) {
   proved require @is_queue_short()
 
-  if not @wait_for_group(signals, @settings.grace) {
+  if not @wait_for_all(signals, @settings.grace) {
     @ask_to_stop(:term)
-    _ = @wait_for_group(signals, @settings.grace)
+    _ = @wait_for_all(signals, @settings.grace)
   }
 
-  // This is sent even to a group that looks empty, since a scan of /proc can miss a new process.
+  // This is sent even if they all seem to have gone, since a scan of /proc can miss a new process.
   @program.signal(:kill)
-  if not @wait_for_group(signals, time_to_die) {
-    Log.line("blackbox: process group {@program.pid} may still be running, even after SIGKILL")
+  if not @wait_for_all(signals, time_to_die) {
+    Log.line("blackbox: some of the program's processes may still be running, even after SIGKILL")
   }
 
   @read_remainder()
 }
 
-// Goes on passing output along, and returns whether the whole group has ended in time.
-fn Recorder.wait_for_group(edit self, signals: SignalQueue, limit: Duration) -> Bool {
+// Goes on passing output along, and returns whether all of its processes have ended in time.
+fn Recorder.wait_for_all(edit self, signals: SignalQueue, limit: Duration) -> Bool {
   claim if (old self).is_queue_short() { @is_queue_short() }
 
   deadline = @elapsed() + limit
   loop {
     invariant if (old self).is_queue_short() { @is_queue_short() }
 
-    // If /proc can't be read, the group isn't known to have ended.
-    if @has_ended and not (processes.is_group_alive(@program.pid) catch _ { true }) { return true }
+    // Each look also finds new children, before they can lose their parents. If /proc can't be
+    // read, nothing is known to have ended.
+    if not (@program.has_live_member() catch _ { true }) and @has_ended { return true }
     if @elapsed() >= deadline { return false }
-    next_look = @elapsed() + group_poll_interval
-    while @elapsed() < next_look {
+    had_ended = @has_ended
+    interval = if had_ended { exit_poll_interval } else { samples.interval }
+    next_look = min(@elapsed() + interval, deadline)
+    while @elapsed() < next_look and @has_ended == had_ended {
       invariant if (old self).is_queue_short() { @is_queue_short() }
 
       @run_round(signals, next_look)
