@@ -8,7 +8,7 @@ import time
 from signal import SIGCONT, SIGHUP, SIGINT, SIGKILL, SIGQUIT, SIGTERM, SIGTSTP
 
 from harness import (
-    case, equal, is_alive, output_in, pid_in, run, start, the_report, wait_until, write,
+    case, equal, is_alive, output_in, pid_in, run, start, state_of, the_report, wait_until, write,
 )
 
 
@@ -165,3 +165,41 @@ def each_helper_is_left_alone_after_a_crash_or_a_clean_exit():
             equal(recorder.wait(30), code)
             for name in COUNTED + ["daemon"]:
                 equal((name, fate_of(name)), (name, ([], "S")))
+
+
+def states_in_session(session):
+    """The letters of a session's live processes."""
+    states = set()
+    for path in glob.glob("/proc/[0-9]*/stat"):
+        with contextlib.suppress(FileNotFoundError, ProcessLookupError):
+            fields = open(path, "rb").read().rpartition(b") ")[2].decode().split()
+            if int(fields[3]) == session:
+                states.add(fields[0])
+    return states - set("ZX")
+
+
+@case
+def a_child_that_is_born_as_the_signals_go_out_does_not_get_away():
+    write("launcher.py", """
+        import os, signal, time
+        for asked in [signal.SIGINT, signal.SIGTERM]: signal.signal(asked, signal.SIG_IGN)
+        with open("pid", "w") as file: print(os.getpid(), file=file)
+        older, deadline = None, time.monotonic() + 30
+        while time.monotonic() < deadline:
+            newer = os.fork()
+            if newer == 0: time.sleep(10); os._exit(0)
+            if older: os.kill(older, signal.SIGKILL); os.waitpid(older, 0)
+            older = newer
+    """)
+    for is_suspended in [False, True] * 3:
+        recorder = start(f"setsid {sys.executable} launcher.py & wait", "-g", "100ms")
+        session = pid_in("pid")
+        if is_suspended:
+            recorder.send_signal(SIGTSTP)
+            wait_until(lambda: state_of(session) == "T")
+            time.sleep(0.5)
+            equal(states_in_session(session), {"T"})
+            recorder.send_signal(SIGCONT)
+        recorder.send_signal(SIGINT)
+        equal((recorder.wait(30), states_in_session(session)), (-SIGINT, set()))
+        os.remove("pid")
