@@ -2,6 +2,7 @@
 import exec
 import net
 import system
+import tasks
 import unix
 import ./echo { Echo }
 import ./ending { Status }
@@ -22,6 +23,10 @@ pub type Program {
 pub type StartError = not_runnable | failed(system.FsError)
 
 const read_bytes = 16 << 10
+
+// These limit the wait for processes to stand still, since one may be out of the recorder's reach.
+const max_freeze_rounds = 20
+const freeze_pause = 10ms
 
 // Without a keyboard, the program reads the recorder's standard input directly. A terminal would
 // alter what's piped in.
@@ -166,6 +171,18 @@ pub fn Program.signal(edit self, signal: unix.SignalKind) {
   } else {
     @signal_group(signal)
     signal_each(outsiders, signal)
+  }
+}
+
+// Suspends all of its processes. Those outside the group are signaled one by one, and may start
+// others meanwhile, so it goes on until two looks find them standing still.
+pub fn Program.freeze(edit self) {
+  for _ in 0..max_freeze_rounds {
+    @signal(:stop)
+    reached = @outsiders()
+    @find_members() catch _ { return }
+    if @outsiders() == reached and reached.all(member => member.state is not :running) { return }
+    _ = tasks.sleep(freeze_pause)
   }
 }
 

@@ -296,7 +296,7 @@ fn Recorder.handle(edit self, signal: SignalKind) {
 fn Recorder.suspend(edit self) {
   claim @silence.is_stretch_excused and @silence.counted == old @silence.counted
 
-  @program.signal(:stop)
+  @program.freeze()
   @suspension = :until_continued
   @silence.excuse()
   @keyboard.release()
@@ -471,6 +471,8 @@ fn Recorder.stop_all(edit self, signals: SignalQueue) {
   }
 
   // This is sent even if they all seem to have gone, since a scan of /proc can miss a new process.
+  // They're frozen first, so that none can leave a new child behind as it dies.
+  @program.freeze()
   @program.signal(:kill)
   if not @wait_for_all(signals, time_to_die) {
     Log.line("blackbox: some of the program's processes may still be running, even after SIGKILL")
