@@ -8,7 +8,8 @@ import time
 from signal import SIGCONT, SIGHUP, SIGINT, SIGKILL, SIGQUIT, SIGTERM, SIGTSTP
 
 from harness import (
-    case, equal, is_alive, output_in, pid_in, run, start, state_of, the_report, wait_until, write,
+    case, equal, is_alive, no_report, output_in, pid_in, run, start, state_of, the_report,
+    wait_until, write,
 )
 
 
@@ -143,6 +144,16 @@ def each_helper_gets_each_step_of_an_interruption():
             recorder.send_signal(signal)
             equal(recorder.wait(30), -signal)
             check_stopped(signal)
+
+
+@case
+def each_helper_gets_each_step_of_an_interruption_that_only_reached_the_program():
+    for signal in [SIGINT, SIGTERM, SIGHUP, SIGQUIT]:
+        for ending in [f"kill -{signal.value} $$", f"exit {128 + signal}"]:
+            with helpers(ending, "-g", "300ms") as recorder:
+                equal(recorder.wait(30), 128 + signal)
+                check_stopped(signal)
+                no_report()
 
 
 @case
