@@ -19,6 +19,8 @@
 - A nonzero exit and SIGKILL are crashes. SIGINT, SIGTERM, SIGHUP and SIGQUIT, and the exit codes that
   a shell gives for them (130, 143, 129 and 131), are interruptions, whoever sent them. So a watchdog's
   SIGTERM leaves no report, and a program that alone gets SIGINT and then exits with 1 has crashed.
+- If such a signal or code ends the program's first process, the rest are stopped as at any other
+  interruption, beginning with that signal. The exit code is still the program's.
 - Silence isn't counted while any of the program's processes is stopped, even in a debugger.
 - A program is dead from the moment that it begins to exit or to dump its core. Nothing that's written
   after that can push its words out, and none of it is trimmed, so a report may have more than

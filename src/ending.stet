@@ -34,15 +34,24 @@ pub fn Status.exit_code(self) -> u8 {
 // The signals by which a person asks a program to stop.
 pub const interruptions: List<SignalKind> = [:int, :term, :hup, :quit]
 
+// The interruption that ended it, if one did.
+pub fn Status.interruption(self) -> SignalKind? {
+  claim (result is not none) == (self is :exited(129 | 130 | 131 | 143) | :killed(1 | 2 | 3 | 15))
+
+  number = match self {
+    // A wrapper script reports a signal as an exit code.
+    :exited(code) => try code.checked_sub(128)
+    :killed(signal) => signal
+  }
+
+  interruptions.first_where(signal => signal.number == number)
+}
+
 pub fn Status.is_crash(self) -> Bool {
   // A clean exit isn't a crash, nor is SIGHUP, SIGINT, SIGQUIT or SIGTERM. All else is.
   claim result == not (self is :exited(0 | 129 | 130 | 131 | 143) | :killed(1 | 2 | 3 | 15))
 
-  match self {
-    // A wrapper script reports its program's signal as an exit code.
-    :exited(code) => code != 0 and not interruptions.any(signal => code == 128 + signal.number)
-    :killed(number) => not interruptions.any(signal => number == signal.number)
-  }
+  self is not :exited(0) and @interruption() is none
 }
 
 expect "{Status.killed(11)}" == "killed by SIGSEGV"

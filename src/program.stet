@@ -124,10 +124,10 @@ pub fn Program.awaited_output(self) -> List<exec.Awaited> {
 }
 
 // Reads what its processes are using. One that has left both the session and the family is
-// forgotten, unless `keeps_members` is set.
+// forgotten, unless `keeps_members` is set, or the program's own death may have orphaned it.
 pub fn Program.sample(edit self, keeps_members: Bool) -> Reading {
   everyone = processes.list_all()
-  if not keeps_members { @members.clear() }
+  if not keeps_members and not @is_dead() { @members.clear() }
   @members = family.find(everyone, @pid, @members)
   processes.read(@members)
 }
@@ -212,8 +212,19 @@ fn signal_each(targets: [Stat], signal: unix.SignalKind) {
   }
 }
 
-// Collects the status of a program that has ended.
+// The status of a program that has ended. Its other processes can still be signaled.
+pub fn Program.status(self) -> Status {
+  Exec.defer_reaping(@child, true)
+  @wait()
+}
+
+// Lets go of a program that has ended, and leaves its other processes alone from now on.
 pub fn Program.finish(self) -> Status {
+  Exec.defer_reaping(@child, false)
+  @wait()
+}
+
+fn Program.wait(self) -> Status {
   match exec.wait_for_end(@child) {
     :exited(code) => :exited(code)
     :killed(signal) => :killed(signal)

@@ -152,6 +152,11 @@ fn Recorder.watch(edit self, signals: SignalQueue) -> Outcome {
     Program.signal(signal: SignalKind.kill) called
   }
 
+  // So it is if an interruption ended its first process.
+  claim after Program.status(_) returned status {
+    status.interruption() is none or Program.signal(signal: SignalKind.kill) called
+  }
+
   // Once the program's status is collected, its number could be someone else's.
   claim before Program.signal(_, _) { Program.finish never called }
 
@@ -164,7 +169,16 @@ fn Recorder.watch(edit self, signals: SignalQueue) -> Outcome {
       return Outcome { ending: :interrupted(signal), saved: none }
     }
 
-    if @has_ended { return @conclude_end() }
+    if @has_ended {
+      status = @program.status()
+      signal = status.interruption() else return @conclude_end()
+
+      // The signal may have reached no more than a wrapper script.
+      @ask_to_stop(signal)
+      @stop_all(signals)
+      return Outcome { ending: :by_itself(status), saved: none }
+    }
+
     if @suspension is :asked { @suspend() }
     if @settings.silence_limit is some(limit) and @has_hung(limit) {
       return Outcome { ending: :hung, saved: @report_hang_and_stop(signals, limit) }
@@ -179,6 +193,8 @@ inline fn Recorder.has_hung(self, limit: Duration) -> Bool {
 }
 
 fn Recorder.conclude_end(edit self) -> Outcome {
+  claim never uses Program.signal
+
   // The report has all that was held at the end, and then what was left in the terminal.
   claim before Recorder.save(recorder, _, rows) {
     Recorder.read_remainder returned _
