@@ -3,6 +3,7 @@
 import glob
 import os
 import pty
+import random
 import re
 import select
 import sys
@@ -59,3 +60,73 @@ def a_loop_runs_on_and_its_hang_is_saved_and_stopped():
     assert f"{699:199}" in output_in(the_report())
     status, shown = screen.finish()
     equal((status, len(re.findall(GAP, shown))), (124, 1))
+
+
+def accounts_for(shown, printed):
+    """Whether each printed byte was shown or counted in its place, with each count on a new line."""
+    gap = re.search(GAP, shown)
+    if not gap:
+        return shown == printed
+    before = shown[:gap.start()]
+    if not before.endswith(b"\n"):
+        return False
+    # The recorder adds a newline if the gap began in the middle of a line.
+    readings = [before] if before.endswith(b"\n\n") else [before, before[:-1]]
+    return any(
+        printed.startswith(text)
+        and len(text) + int(gap[1]) <= len(printed)
+        and accounts_for(shown[gap.end():], printed[len(text) + int(gap[1]):])
+        for text in readings
+    )
+
+
+def numbered(count):
+    return b"".join(b"%d\n" % n for n in range(1, count + 1))
+
+
+# Prints a file in pieces of drawn sizes, over a few seconds, and notes its longest wait.
+TALKER = """
+    import os, random, sys, time
+    draw, longest = random.Random(sys.argv[1]), 0
+    with open("text", "rb") as text:
+        while piece := text.read(draw.choice([1, 200, 5000, 50000])):
+            began = time.monotonic()
+            assert os.write(1, piece) == len(piece)
+            longest = max(longest, time.monotonic() - began)
+            time.sleep(0.02)
+    with open("longest", "w") as file: print(longest, file=file)
+"""
+
+
+@case
+def whenever_it_stalls_the_program_runs_on_and_each_byte_is_shown_or_counted():
+    printed = numbered(250_000) + b"last"
+    for seed, (ending, status) in enumerate([("exit 0", 0), ("exit 1", 1), ("sleep 60", 124)] * 2):
+        draw = random.Random(seed)
+        write("talker.py", TALKER)
+        write("text", printed.decode())
+        script = f"echo $$ > pid; {sys.executable} talker.py {seed}; {ending}"
+        screen = Screen(script, "--silence", "1s")
+        program = pid_in("pid")
+        for _ in range(2):
+            time.sleep(draw.choice([0.1, 0.45, 0.7, 1.3]))
+            screen.read_for(draw.choice([0.001, 0.05, 0.4]))
+        wait_until(lambda: not is_alive(program))
+        if status != 0:
+            wait_until(lambda: glob.glob("blackbox-*.txt"))
+            equal(output_in(the_report())[-2:], ["250000", "last"])
+        actual_status, shown = screen.finish()
+        equal((seed, actual_status, accounts_for(shown, printed)), (seed, status, True))
+        assert float(open("longest").read()) < 1, open("longest").read()
+        for name in os.listdir():
+            os.remove(name)
+
+
+@case
+def a_terminal_that_is_only_slow_loses_nothing():
+    screen = Screen("seq 60000")
+    for _ in range(10):
+        time.sleep(0.15)
+        for _ in range(5):
+            screen.shown += os.read(screen.master, 4096)
+    equal(screen.finish(), (0, numbered(60000)))
