@@ -1,9 +1,7 @@
 # Notes
 
 ## Open questions about the spec
-- **Should a stalled reader hold the program up?** We say yes, so that no output is lost. But if ssh
-  stalls, the robot then freezes, and no hang is reported until the reader is back. We could drop
-  output for the screen instead.
+None.
 
 ## Rules that must always hold
 1. A clean exit, or my own interruption, is never called a crash and leaves no report.
@@ -14,6 +12,9 @@
 5. A report is there whole or not at all.
 6. After a hang or an interruption, nothing that the samples counted is left running, and no unrelated
    process is ever signaled.
+7. A stalled terminal never holds my program up for more than a second, or keeps a hang from being
+   saved and stopped.
+8. Every byte of output is either shown or counted as skipped, once the terminal is back.
 
 ## Other rules that a user would notice
 - A nonzero exit and SIGKILL are crashes. SIGINT, SIGTERM, SIGHUP and SIGQUIT, and the exit codes that
@@ -40,8 +41,8 @@
 - Waiting for input is silence, and the echo of typed keys doesn't end it. Only output that's exactly
   those keys is taken for their echo, so a rare one, such as Ctrl-R's, counts as output.
 - If the recorder's output isn't being read, the program waits once 64 KiB is queued, and that isn't
-  silence. If the reader goes away, the program runs on. If output is lost to a full disk, a clean run
-  exits with 101.
+  silence. Only a terminal's output is ever skipped, even one that was stopped by Ctrl-S. If the reader
+  goes away, the program runs on. If output is lost to a full disk, a clean run exits with 101.
 - Standard output and standard error are merged, and the echo of keys goes with them, even to a file.
   Piped input goes straight to the program.
 - Samples add up the program's session and all of its descendants. Signals go to all of those. One that

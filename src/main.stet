@@ -101,7 +101,7 @@ fn main() -> u8 {
   arguments = options.arguments.texts()
 
   // Signals are caught before the program starts, so that none can leave it behind.
-  (session, outcome) = sockets.receive_signals(recorder.handled_signals, signals => {
+  var (session, outcome) = sockets.receive_signals(recorder.handled_signals, signals => {
     keys = Keyboard.open()
     running = Program.start(options.program.setting(), arguments, keys.is_connected())
     var started = Recorder.new(running, keys, [name] + arguments, settings)

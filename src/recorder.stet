@@ -243,7 +243,7 @@ fn Recorder.save(self, headline: Str, rows: [report.Row]) -> report.Saved {
 }
 
 // Shows whatever output is still waiting for a slow reader.
-pub fn Recorder.finish_output(self) { @screen.finish() }
+pub fn Recorder.finish_output(edit self) { @screen.finish() }
 
 fn Recorder.elapsed(self) -> Duration { Clock.monotonic() - @started }
 
@@ -263,11 +263,11 @@ fn Recorder.run_round(edit self, signals: SignalQueue, until: Duration) {
   claim if old @silence.is_stretch_excused { @silence.is_stretch_excused }
 
   had_ended = @has_ended
-  output = if @screen.has_room() { @read_output() } else { [] }
-  if not @screen.has_room() { @silence.excuse() }
+  output = if @screen.wants_output() { @read_output() } else { [] }
+  if not @screen.wants_output() { @silence.excuse() }
 
   @has_ended = @program.has_ended()
-  @screen.write_some()
+  @screen.write_some(@elapsed())
   keys = if @program.wants_keys() { @keyboard.read() } else { [] }
   @program.send_keys(keys)
 
@@ -425,11 +425,11 @@ fn Recorder.read_processes(edit self) -> processes.Reading? {
 // as long as it's stopped.
 fn Recorder.wait(self, signals: SignalQueue, until: Duration) -> SignalKind? {
   var events = @screen.awaited()
-  if @screen.has_room() { events.append(@program.awaited_output()) }
+  if @screen.wants_output() { events.append(@program.awaited_output()) }
   events.append(
     if @program.wants_keys() { @keyboard.awaited() } else { [@program.awaited_room_for_keys()] }
   )
-  time_left = max(until - @elapsed(), 0s)
+  time_left = max(min(until, @screen.stalls_at() else until) - @elapsed(), 0s)
   tasks.cancel_when(() => signals.next(wait: time_left), () => wait_for_any(events))
 }
 

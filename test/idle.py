@@ -35,6 +35,11 @@ def the_reader_has_stalled():
 
 
 @case
+def the_terminal_has_stalled_with_a_full_queue():
+    check_idle(Terminal(BLACKBOX, "sh", "-c", f"seq 100000; {IDLE}").process)
+
+
+@case
 def keys_are_waiting_for_a_program_that_does_not_read_them():
     terminal = Terminal(BLACKBOX, "sh", "-c", f"stty raw -echo; {IDLE}")
     pid_in("pid")

@@ -5,7 +5,9 @@ import os
 import re
 import time
 
-from harness import UNTIL_DEAD, case, equal, output_in, run, start, the_report, wait_until
+from harness import (
+    BLACKBOX, UNTIL_DEAD, Terminal, case, equal, output_in, run, start, the_report, wait_until,
+)
 
 NOTE_PEAK = "cat /proc/$PPID/status > peak"
 
@@ -36,6 +38,13 @@ def a_flood_at_a_stalled_reader():
     recorder = start("exec yes")
     time.sleep(2)
     check_growth(f"/proc/{recorder.pid}/status")
+
+
+@case
+def a_flood_at_a_stalled_terminal():
+    terminal = Terminal(BLACKBOX, "sh", "-c", "yes | head -c 50000000; touch done; exec sleep 60")
+    wait_until(lambda: os.path.exists("done"))
+    check_growth(f"/proc/{terminal.process.pid}/status")
 
 
 @case
