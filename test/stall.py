@@ -9,9 +9,10 @@ import select
 import sys
 import time
 import tty
+from signal import SIGINT
 
 from harness import (
-    PATIENCE, case, equal, is_alive, output_in, pid_in, start, the_report, wait_until, write,
+    PATIENCE, UNTIL_DEAD, case, equal, is_alive, output_in, pid_in, start, the_report, wait_until, write,
 )
 
 GAP = rb"blackbox: skipped (\d+) bytes of output\n"
@@ -130,3 +131,36 @@ def a_terminal_that_is_only_slow_loses_nothing():
         for _ in range(5):
             screen.shown += os.read(screen.master, 4096)
     equal(screen.finish(), (0, numbered(60000)))
+
+
+@case
+def the_end_of_a_helpers_flood_is_accounted_for_after_a_hang():
+    helper = f"(trap '' INT TERM HUP; {UNTIL_DEAD}; seq 60000; touch done) &"
+    screen = Screen(f"{helper} exec sleep 60", "--silence", "500ms", "--grace", "30s")
+    # The helper leaves while it's being held up, with its last lines still unread.
+    while not os.path.exists("done"):
+        if select.select([screen.master], [], [], 0.05)[0]:
+            screen.shown += os.read(screen.master, 4096)
+            time.sleep(0.04)
+    status, shown = screen.finish()
+    equal((status, accounts_for(shown, numbered(60000))), (124, True))
+
+
+@case
+def after_an_interruption_a_slow_terminal_gets_the_rest():
+    screen = Screen("seq 15000; echo $$ > pid; exec sleep 60")
+    pid_in("pid")
+    screen.recorder.send_signal(SIGINT)
+    for _ in range(12):
+        time.sleep(0.2)
+        screen.shown += os.read(screen.master, 4096)
+    status, shown = screen.finish()
+    equal((status, accounts_for(shown, numbered(15000))), (-SIGINT, True))
+
+
+@case
+def an_interruption_does_not_wait_for_a_stalled_terminal():
+    screen = Screen("seq 100000; echo $$ > pid; exec yes")
+    program = pid_in("pid")
+    screen.recorder.send_signal(SIGINT)
+    equal((screen.recorder.wait(10), is_alive(program)), (-SIGINT, False))
