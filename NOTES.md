@@ -1,7 +1,9 @@
 # Notes
 
 ## Open questions about the spec
-None.
+- **Should an interrupted recorder wait for a stalled terminal?** We say no, as before: it stops the
+  program and leaves a second later, so that `kill` always works. But the terminal is then back too
+  late for rule 8, and is never told what it missed. After any other ending, it waits.
 
 ## Rules that must always hold
 1. A clean exit, or my own interruption, is never called a crash and leaves no report.

@@ -3,7 +3,6 @@ import cli
 import io
 import sockets
 import system
-import tasks
 import ./keyboard { Keyboard }
 import ./program { Program, StartError }
 import ./recorder { Outcome, Recorder }
@@ -117,6 +116,6 @@ fn main() -> u8 {
     forever
   }
 
-  tasks.limit_waits(patience, () => session.finish_output())
+  session.finish_output(patience)
   conclude(outcome)
 }

@@ -75,10 +75,9 @@ pub fn Recorder.new(
 // Until the program's end, the screen's queue is at most one read past its 64 KiB.
 spec fn Recorder.is_queue_short(self) -> Bool { @screen.queued() <= 80 << 10 }
 
-// The last of the output is read whether or not the screen has room, but only up to the limit on
-// late output.
-spec fn Recorder.has_room_for_remainder(self) -> Bool {
-  @output.room_for_late() == 0 or @screen.queued() + @output.room_for_late() <= 208 << 10
+// The last of the output is read whether or not the screen has room, but only up to an allowance.
+spec fn Recorder.has_room_for(self, allowance: Int) -> Bool {
+  allowance == 0 or @screen.queued() + allowance <= 208 << 10
 }
 
 // Records the program until its end, and saves a report if it crashed or hung.
@@ -242,14 +241,24 @@ fn Recorder.save(self, headline: Str, rows: [report.Row]) -> report.Saved {
   report.save(@settings.folder, @run, headline, rows)
 }
 
-// Shows whatever output is still waiting for a slow reader.
-pub fn Recorder.finish_output(edit self) { @screen.finish() }
+// Shows whatever output is still waiting. A terminal gets it for as long as it goes on taking some,
+// and then `patience` limits the wait.
+pub fn Recorder.finish_output(edit self, patience: Duration) {
+  loop {
+    @screen.write_some(@elapsed())
+    stalls_at = @screen.stalls_at() else break
+    tasks.limit_waits(stalls_at - @elapsed(), () => wait_for_any(@screen.awaited()))
+  }
+
+  tasks.limit_waits(patience, () => @screen.finish())
+}
 
 fn Recorder.elapsed(self) -> Duration { Clock.monotonic() - @started }
 
 // Moves some output along, or else waits for an event, though not past `until`.
 fn Recorder.run_round(edit self, signals: SignalQueue, until: Duration) {
-  claim if (old self).is_queue_short() { @is_queue_short() }
+  proved require @is_queue_short()
+  claim @is_queue_short()
 
   // Signals are read last, so one that came along with the program's end is known before that end
   // is judged.
@@ -339,6 +348,8 @@ fn Recorder.resume(edit self) {
 
 // Reads some of the output that has arrived, and keeps it for the screen and for a report.
 fn Recorder.read_output(edit self) -> List<u8> {
+  proved require @is_queue_short() and @screen.wants_output()
+
   // Output only goes in the ring, where it can push lines out, if the program is seen alive after
   // it was read, and it isn't the echo of keys. Output after the death is kept as late.
   claim before Program.read(_) { Program.read never called and Program.is_dead never called }
@@ -358,7 +369,7 @@ fn Recorder.read_output(edit self) -> List<u8> {
   claim @silence.counted <= old @silence.counted
   claim @silence.is_stretch_excused == old @silence.is_stretch_excused
 
-  claim @screen.queued() <= old @screen.queued() + (16 << 10)
+  claim @is_queue_short()
 
   output = @program.read()
   if output.is_empty() { return output }
@@ -379,6 +390,8 @@ fn Recorder.read_output(edit self) -> List<u8> {
 
 // Takes a sample, and brings the count of silence up to date.
 fn Recorder.check(edit self, signals: SignalQueue) {
+  proved require @is_queue_short()
+
   // Time is only counted if /proc showed the program free to run, and nothing excused the stretch.
   claim if @silence.counted > old @silence.counted {
     not old @silence.is_stretch_excused
@@ -393,7 +406,7 @@ fn Recorder.check(edit self, signals: SignalQueue) {
     @silence.is_stretch_excused
   }
 
-  claim if (old self).is_queue_short() { @is_queue_short() }
+  claim @is_queue_short()
 
   reading = @read_processes()
   now = @elapsed()
@@ -442,32 +455,38 @@ fn Recorder.read_remainder(edit self) {
   claim @output.text().starts_with(old @output.text())
   claim Recorder.read_what_has_arrived returned _
 
-  @read_what_has_arrived()
+  // The screen gets this much even if the report has no room left.
+  var allowance: Size = transcript.max_late_bytes
+  @read_what_has_arrived(edit allowance)
   deadline = Clock.monotonic() + linger
-  while @output.wants_late()
-      and not @program.is_terminal_closed()
-      and Clock.monotonic() < deadline {
-    invariant if (old self).has_room_for_remainder() { @has_room_for_remainder() }
+  while allowance > 0 and not @program.is_terminal_closed() and Clock.monotonic() < deadline {
+    invariant if (old self).is_queue_short() { @has_room_for(allowance) }
+    invariant allowance >= @output.room_for_late()
 
     tasks.limit_waits(deadline - Clock.monotonic(), () => wait_for_any(@program.awaited_output()))
-    @read_what_has_arrived()
+    @read_what_has_arrived(edit allowance)
   }
 }
 
 spec fn all_read() -> [u8] { Program.read.calls.flat_map(call => call.result else []) }
 
-fn Recorder.read_what_has_arrived(edit self) {
-  // It reads until the terminal is empty or there's no room, and keeps all that there's room for.
-  claim @output.room_for_late() == 0 or (last Program.read returned output and output.is_empty())
+fn Recorder.read_what_has_arrived(edit self, edit allowance: Size) {
+  proved require allowance >= @output.room_for_late()
+
+  // It reads until the terminal is empty or the allowance is spent, which leaves no room in the
+  // report. It keeps all that there's room for.
+  claim allowance >= @output.room_for_late()
+  claim allowance == 0 or (last Program.read returned output and output.is_empty())
   claim @output.text() == old @output.text() + all_read().first_items(old @output.room_for_late())
 
-  while @output.wants_late() {
-    invariant if (old self).has_room_for_remainder() { @has_room_for_remainder() }
+  while allowance > 0 {
+    invariant if (old self).has_room_for(old allowance) { @has_room_for(allowance) }
 
     output = @program.read()
     if output.is_empty() { return }
     @screen.add(output)
     @output.add_late(output, @elapsed())
+    allowance = max(allowance - output.size, 0)
   }
 }
 
@@ -499,11 +518,12 @@ fn Recorder.stop_all(edit self, signals: SignalQueue) {
 
 // Goes on passing output along, and returns whether all of its processes have ended in time.
 fn Recorder.wait_for_all(edit self, signals: SignalQueue, limit: Duration) -> Bool {
-  claim if (old self).is_queue_short() { @is_queue_short() }
+  proved require @is_queue_short()
+  claim @is_queue_short()
 
   deadline = @elapsed() + limit
   loop {
-    invariant if (old self).is_queue_short() { @is_queue_short() }
+    invariant @is_queue_short()
 
     // Each look also finds new children, before they can lose their parents. If /proc can't be
     // read, nothing is known to have ended.
@@ -513,7 +533,7 @@ fn Recorder.wait_for_all(edit self, signals: SignalQueue, limit: Duration) -> Bo
     interval = if had_ended { exit_poll_interval } else { samples.interval }
     next_look = min(@elapsed() + interval, deadline)
     while @elapsed() < next_look and @has_ended == had_ended {
-      invariant if (old self).is_queue_short() { @is_queue_short() }
+      invariant @is_queue_short()
 
       @run_round(signals, next_look)
     }

@@ -11,7 +11,7 @@ import ./report { Row }
 import ./tail { Tail }
 
 // This is more than a pseudo-terminal can hold, so it covers all that the program wrote.
-const max_late_bytes = 128 << 10
+pub const max_late_bytes = 128 << 10
 
 pub type Transcript { ring: Tail, echo: Tail, late: List<u8> = [], late_at: Duration = 0s }
   // No flood after the death makes it any bigger than this.
@@ -50,7 +50,7 @@ pub fn Transcript.add_echo(edit self, echo: [u8], at: Duration) {
   @echo.add(echo, at)
 }
 
-pub fn Transcript.wants_late(self) -> Bool { @late.size < max_late_bytes }
+fn Transcript.wants_late(self) -> Bool { @late.size < max_late_bytes }
 
 pub fn Transcript.add_late(edit self, output: [u8], at: Duration) {
   // Late output pushes nothing out, and its first 128 KiB are all kept.
