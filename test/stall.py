@@ -9,10 +9,11 @@ import select
 import sys
 import time
 import tty
-from signal import SIGINT
+from signal import SIGINT, SIGTSTP
 
 from harness import (
-    PATIENCE, UNTIL_DEAD, case, equal, is_alive, output_in, pid_in, start, the_report, wait_until, write,
+    BLACKBOX, PATIENCE, UNTIL_DEAD, Terminal, case, equal, is_alive, output_in, pid_in, start,
+    state_of, the_report, wait_until, write,
 )
 
 GAP = rb"blackbox: skipped (\d+) bytes of output\n"
@@ -164,3 +165,13 @@ def an_interruption_does_not_wait_for_a_stalled_terminal():
     program = pid_in("pid")
     screen.recorder.send_signal(SIGINT)
     equal((screen.recorder.wait(10), is_alive(program)), (-SIGINT, False))
+
+
+@case
+def the_recorders_own_message_waits_its_turn():
+    terminal = Terminal(BLACKBOX, "sh", "-c", "seq 100000; echo $$ > pid; exec sleep 60")
+    program = pid_in("pid")
+    for state in "TS":
+        terminal.process.send_signal(SIGTSTP)
+        wait_until(lambda: state_of(program) == state)
+    terminal.expect("bytes of output\r\nblackbox: suspended. Press Ctrl-Z again to resume.\r\n")
