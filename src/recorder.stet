@@ -91,6 +91,13 @@ pub fn Recorder.record(edit self, signals: SignalQueue) -> Outcome {
   claim if @interruption is some(signal) { result.ending == :interrupted(signal) }
   claim after report.save(_, _, _, _) returned _ { SignalQueue.next returned none }
 
+  // While it records, it makes none of the writes that wait for a reader.
+  claim never uses Log
+  claim never uses Stderr
+  claim never uses Console
+  claim never uses Stdout
+  claim never uses Net.write except [Net.write_some]
+
   claim never uses Silence.check except [Recorder.check]
   claim never uses ProcessControl except [Program.signal, job.suspend_self]
 
