@@ -45,6 +45,8 @@
 - If the recorder's output isn't being read, the program waits once 64 KiB is queued, and that isn't
   silence. Only a terminal's output is ever skipped, even one that was stopped by Ctrl-S. If the reader
   goes away, the program runs on. If output is lost to a full disk, a clean run exits with 101.
+- The recorder's own messages wait for a stalled standard error, without holding anything up. Any
+  beyond 16 KiB of them are dropped.
 - Standard output and standard error are merged, and the echo of keys goes with them, even to a file.
   Piped input goes straight to the program.
 - Samples add up the program's session and all of its descendants. Signals go to all of those. One that

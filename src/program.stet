@@ -145,7 +145,8 @@ pub fn Program.has_live_member(edit self) -> Bool {
 }
 
 // Signals all of its processes. Until `finish`, no other group or session can be given its number.
-pub fn Program.signal(edit self, signal: unix.SignalKind) {
+// Returns a message for each signal that the system refused.
+pub fn Program.signal(edit self, signal: unix.SignalKind) -> List<Text> {
   claim Exec.signal(kind: signal, group: true) called
 
   // Each member outside the group gets it too, and nobody else does.
@@ -166,24 +167,25 @@ pub fn Program.signal(edit self, signal: unix.SignalKind) {
   // A parent has to get a signal before it can see its child die or stop of it, and it mustn't wake
   // up to find its child still stopped.
   if signal is :cont {
-    signal_each(outsiders.reversed(), signal)
-    @signal_group(signal)
+    signal_each(outsiders.reversed(), signal) + @signal_group(signal)
   } else {
-    @signal_group(signal)
-    signal_each(outsiders, signal)
+    @signal_group(signal) + signal_each(outsiders, signal)
   }
 }
 
 // Suspends all of its processes. Those outside the group are signaled one by one, and may start
 // others meanwhile, so it goes on until two looks find them standing still.
-pub fn Program.freeze(edit self) {
+pub fn Program.freeze(edit self) -> List<Text> {
+  var refusals = List<Text>()
   for _ in 0..max_freeze_rounds {
-    @signal(:stop)
+    refusals = @signal(:stop)
     reached = @outsiders()
-    @find_members() catch _ { return }
-    if @outsiders() == reached and reached.all(member => member.state is not :running) { return }
+    @find_members() catch _ { break }
+    if @outsiders() == reached and reached.all(member => member.state is not :running) { break }
     _ = tasks.sleep(freeze_pause)
   }
+
+  refusals
 }
 
 // The members that a signal to the group doesn't reach, from oldest to youngest.
@@ -193,23 +195,28 @@ fn Program.outsiders(self) -> List<Stat> {
     .sorted_by(member => (member.start_time, member.pid))
 }
 
-fn Program.signal_group(self, signal: unix.SignalKind) {
+fn Program.signal_group(self, signal: unix.SignalKind) -> List<Text> {
   if Exec.signal(@child, signal, true) is :failed(cause) and cause is not :missing {
-    Log.line("blackbox: can't send {ending.signal_name(signal)} to the program: {cause}")
+    ["can't send {ending.signal_name(signal)} to the program: {cause}"]
+  } else {
+    []
   }
 }
 
-fn signal_each(targets: [Stat], signal: unix.SignalKind) {
+fn signal_each(targets: [Stat], signal: unix.SignalKind) -> List<Text> {
   claim every target in targets {
     ProcessControl.signal_exact(target.pid, target.start_time, signal) called
   }
 
+  var refusals = List<Text>()
   for target in targets {
     if ProcessControl.signal_exact(target.pid, target.start_time, signal) is :failed(cause)
         and cause is not :missing {
-      Log.line("blackbox: can't send {ending.signal_name(signal)} to process {target.pid}: {cause}")
+      refusals.push("can't send {ending.signal_name(signal)} to process {target.pid}: {cause}")
     }
   }
+
+  refusals
 }
 
 // The status of a program that has ended. Its other processes can still be signaled.

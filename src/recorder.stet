@@ -6,6 +6,7 @@ import unix { SignalKind }
 import ./ending { Ending }
 import ./job
 import ./keyboard { Keyboard }
+import ./messages { Messages }
 import ./processes
 import ./program { Program }
 import ./report { lines_in, lines_of }
@@ -43,6 +44,7 @@ pub type Recorder {
   program: Program,
   keyboard: Keyboard,
   screen: Screen,
+  messages: Messages,
   run: report.Run,
   started: MonotonicTime,
   output: Transcript,
@@ -61,11 +63,13 @@ pub fn Recorder.new(
   take command: List<Text>,
   take settings: Settings,
 ) -> Recorder {
+  screen = Screen.open()
   Recorder {
     run: report.Run { command, pid: program.pid, started: Clock.now() },
     started: Clock.monotonic(),
     output: Transcript.new(settings.lines),
-    screen: Screen.open(),
+    messages: Messages.open(screen),
+    screen,
     program,
     keyboard,
     settings,
@@ -252,12 +256,22 @@ fn Recorder.save(self, headline: Str, rows: [report.Row]) -> report.Saved {
 // and then `patience` limits the wait.
 pub fn Recorder.finish_output(edit self, patience: Duration) {
   loop {
-    @screen.write_some(@elapsed())
+    @write_some()
     stalls_at = @screen.stalls_at() else break
     tasks.limit_waits(stalls_at - @elapsed(), () => wait_for_any(@screen.awaited()))
   }
 
-  tasks.limit_waits(patience, () => @screen.finish())
+  tasks.limit_waits(patience, () => {
+    @screen.finish()
+    @messages.finish()
+  })
+}
+
+fn Recorder.write_some(edit self) {
+  claim if (old self).is_queue_short() { @is_queue_short() }
+
+  @messages.write_some(edit @screen)
+  @screen.write_some(@elapsed())
 }
 
 fn Recorder.elapsed(self) -> Duration { Clock.monotonic() - @started }
@@ -283,7 +297,7 @@ fn Recorder.run_round(edit self, signals: SignalQueue, until: Duration) {
   if not @screen.wants_output() { @silence.excuse() }
 
   @has_ended = @program.has_ended()
-  @screen.write_some(@elapsed())
+  @write_some()
   keys = if @program.wants_keys() { @keyboard.read() } else { [] }
   @program.send_keys(keys)
 
@@ -328,13 +342,14 @@ fn Recorder.handle(edit self, signal: SignalKind) {
 fn Recorder.suspend(edit self) {
   claim @silence.is_stretch_excused and @silence.counted == old @silence.counted
 
-  @program.freeze()
+  @messages.add_all(@program.freeze())
   @suspension = :until_continued
   @silence.excuse()
   @keyboard.release()
+  @write_some()
   if not job.suspend_self() {
     @suspension = :until_asked_again
-    Log.line("blackbox: suspended. Press Ctrl-Z again to resume.")
+    @messages.add("suspended. Press Ctrl-Z again to resume.")
   }
 }
 
@@ -344,7 +359,7 @@ fn Recorder.has_suspended_program(self) -> Bool {
 
 // A program that someone else suspended is left as it is.
 fn Recorder.resume(edit self) {
-  if @has_suspended_program() { @program.signal(:cont) }
+  if @has_suspended_program() { @messages.add_all(@program.signal(:cont)) }
   @suspension = :not_asked
   @silence.excuse()
 
@@ -432,9 +447,7 @@ fn Recorder.check(edit self, signals: SignalQueue) {
 fn Recorder.read_processes(edit self) -> processes.Reading? {
   // Whatever Ctrl-Z suspended has to be resumed, even if its parent dies meanwhile.
   @program.sample(keeps_members: @has_suspended_program()) catch e {
-    if not @has_warned {
-      Log.line("blackbox: can't take samples or watch for a hang: {e}")
-    }
+    if not @has_warned { @messages.add("can't take samples or watch for a hang: {e}") }
 
     @has_warned = true
     none
@@ -499,8 +512,8 @@ fn Recorder.read_what_has_arrived(edit self, edit allowance: Size) {
 
 // A suspended program can't act on a signal until it's continued.
 fn Recorder.ask_to_stop(edit self, signal: SignalKind) {
-  @program.signal(signal)
-  @program.signal(:cont)
+  @messages.add_all(@program.signal(signal))
+  @messages.add_all(@program.signal(:cont))
 }
 
 // Sees to it that a program that has been asked to stop does so.
@@ -514,10 +527,10 @@ fn Recorder.stop_all(edit self, signals: SignalQueue) {
 
   // This is sent even if they all seem to have gone, since a scan of /proc can miss a new process.
   // They're frozen first, so that none can leave a new child behind as it dies.
-  @program.freeze()
-  @program.signal(:kill)
+  @messages.add_all(@program.freeze())
+  @messages.add_all(@program.signal(:kill))
   if not @wait_for_all(signals, time_to_die) {
-    Log.line("blackbox: some of the program's processes may still be running, even after SIGKILL")
+    @messages.add("some of the program's processes may still be running, even after SIGKILL")
   }
 
   @read_remainder()

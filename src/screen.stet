@@ -33,6 +33,13 @@ pub fn Screen.open() -> Screen {
   }
 }
 
+pub fn Screen.is_same_terminal(self, other: net.ConnId) -> Bool {
+  @stream is some(stream)
+    and Exec.terminal_name(stream) is :ok(name)
+    and Exec.terminal_name(other) is :ok(other_name)
+    and name == other_name
+}
+
 fn Screen.is_full(self) -> Bool { @backlog.size >= full_bytes }
 
 // While this is false, leave the program's output unread. That makes the program wait, as it would
@@ -53,6 +60,15 @@ pub fn Screen.add(edit self, output: [u8]) {
     @backlog.extend(output)
     @is_mid_line = last != '\n'
   }
+}
+
+// Queues some whole lines of the recorder's own, or returns false if they have to wait.
+pub fn Screen.add_lines(edit self, lines: [u8]) -> Bool {
+  if @skipped > 0 or @backlog.size + lines.size >= max_bytes_with_lines { return false }
+  if @is_mid_line { @backlog.push('\n') }
+  @backlog.extend(lines)
+  @is_mid_line = false
+  true
 }
 
 // Writes as much of the backlog as the reader has room for.
