@@ -91,3 +91,25 @@ def waiting_for_a_stalled_reader_does_not_count():
     status, output, _ = finish(recorder)
     equal((status, output.count(b"\n")), (0, 200000))
     no_report()
+
+
+@case
+def a_long_core_dump_under_a_wrapper_is_a_crash():
+    # Where the system sends cores to a collector, or forbids them, this dump isn't a long one.
+    is_to_file = open("/proc/sys/kernel/core_pattern").read().startswith("core")
+    allow_cores = f"ulimit -c {'$(ulimit -H -c)' if is_to_file else 0}"
+    talker = "until test -e loaded; do printf .; sleep 0.05; done &"
+    python = 'import os; held = b"x" * (1 << 30); open("loaded", "w"); os.abort()'
+    script = f"{allow_cores}; {talker} {sys.executable} -c '{python}'; exit $?"
+    equal(start(script, "--silence", "500ms").wait(90), 134)
+    equal(the_report().splitlines()[0], "CRASH: exited with code 134")
+
+
+@case
+def children_that_come_and_go_do_not_delay_a_hang():
+    for child in ["/bin/true", "sh -c 'kill -ABRT $$'"]:
+        began = time.monotonic()
+        script = f"ulimit -c 0; echo polling; while :; do {child}; done 2> /dev/null"
+        status, output, errors = run(script, "--silence", "500ms")
+        equal((status, output, "HANG" in errors), (124, b"polling\n", True))
+        assert time.monotonic() - began < 10
