@@ -118,8 +118,8 @@ fn show_robot_as(state: Str) { show_process(robot_pid(), state) }
 // The process is in the robot's group and session.
 fn show_process(pid: Int, state: Str) { write_process(pid, state, leader: robot_pid()) }
 
-fn write_process(pid: Int, state: Str, leader: Int, flags: Int = 0) {
-  stat = "{pid} (robot) {state} 1 {leader} {leader} 0 0 {flags} 0 0 0 0 0 0 0 0 20 0 1 0 0\n"
+fn write_process(pid: Int, state: Str, leader: Int, flags: Int = 0, wait_status: Int = 0) {
+  stat = "{pid} (robot) {state} 1 {leader} {leader} 0 0 {flags}{" 0".repeat(42)} {wait_status}\n"
   write_file("/proc/{pid}/stat", stat)
   write_file("/proc/{pid}/task/{pid}/stat", stat)
   write_file("/proc/{pid}/task/{pid}/status", "Name:\trobot\nVmRSS:\t2048 kB\n")
@@ -246,6 +246,52 @@ test "a program that never finishes dying still gets a report" {
   with_robot(Script { steps: [:stdout("closing the camera"), :sleep(1h)] }, () => {
     expect start_dying_robot("--silence 1s").wait_for_exit(2m) == 124
     expect reports().map(text => output_in(text)) == [["closing the camera"]]
+  })
+}
+
+// How Linux shows a process at each stage of a death, and whether that's part of a core dump.
+table Stage             | state: Str | flags: Int | wait_status: Int | is_dump: Bool {
+  writing_core          | "R"        | 0x600      | 6                | true
+  closing_core          | "D"        | 0x604      | 134              | true
+  dumped                | "Z"        | 0x604      | 134              | false
+  aborting_with_no_core | "R"        | 0x604      | 6                | false
+  killed                | "R"        | 0x404      | 9                | false
+  exiting               | "D"        | 0x4        | 0                | false
+}
+
+fn show_child(offset: Int, stage: Stage) {
+  write_process(robot_pid() + offset, stage.state, robot_pid(), stage.flags, stage.wait_status)
+}
+
+test "a child's core dump isn't silence, though the time around it and any other death are" {
+  stage = each(Stage.all)
+  with_robot(Script { steps: [:sleep(1h)] }, () => {
+    _ = start_robot("--silence 4s", "S")
+    _ = tasks.sleep(2s)
+    show_child(1, stage)
+    _ = tasks.sleep(3s)
+    expect reports().size == if stage.is_dump { 0 } else { 1 }
+    if not stage.is_dump { return }
+    show_child(1, :dumped)
+    _ = tasks.sleep(1.5s)
+    expect reports() == []
+    _ = tasks.sleep(1.5s)
+    expect reports().size == 1
+  })
+}
+
+test "core dumps put off a hang by a minute in all, whichever processes make them" {
+  (first, second) = each((0, 0), (1, 1), (1, 2), (1, 0))
+  with_robot(Script { steps: [:sleep(1h)] }, () => {
+    _ = start_robot("--silence 2s", "S")
+    show_child(first, :writing_core)
+    _ = tasks.sleep(40s)
+    show_child(first, :dumped)
+    show_child(second, :writing_core)
+    _ = tasks.sleep(21s)
+    expect reports() == []
+    _ = tasks.sleep(2s)
+    expect reports().size == 1
   })
 }
 
