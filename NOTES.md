@@ -38,8 +38,9 @@
   `ssh -t`, only the program is suspended, and a second Ctrl-Z resumes it.
 - If a script started the recorder, Ctrl-Z leaves the terminal's modes for the shell to put back. Bash
   does, but dash is left with no echo.
-- A program that has begun to die, as in a long core dump, gets a minute past the limit before it's
-  called hung. That only goes for its first process, and not for one that a wrapper script waits for.
+- Time in which any of the program's processes is dumping its core isn't silence, up to a minute in all
+  since its last output. Children that merely come and go don't delay a hang.
+- If its first process is slow to die for another reason, that shares the same minute.
 - Waiting for input is silence, and the echo of typed keys doesn't end it. Only output that's exactly
   those keys is taken for their echo, so a rare one, such as Ctrl-R's, counts as output.
 - If the recorder's output isn't being read, the program waits once 64 KiB is queued, and that isn't

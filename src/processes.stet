@@ -17,6 +17,7 @@ pub data Reading {
   memory_kib: Int = 0,
   cpu_time: Duration = 0s,
   state: State = :ended,
+  is_dumping: Bool = false,
 }
 
 // A line of /proc/PID/stat, for a process or one of its threads.
@@ -29,6 +30,7 @@ pub data Stat {
   cpu_time: Duration,
   start_time: Int,
   is_dying: Bool = false,
+  is_dumping: Bool = false,
 }
 
 // A process ID can be used again, but not with the same start time.
@@ -36,8 +38,13 @@ pub fn Stat.is_same_process(self, other: Stat) -> Bool {
   @pid == other.pid and @start_time == other.start_time
 }
 
-// These are PF_EXITING, and PF_SIGNALED, which is set before a core dump.
-const dying_flags = 0x4 | 0x400
+// These are PF_EXITING, PF_DUMPCORE and PF_SIGNALED. The last two are set before a core dump.
+const exiting_flag = 0x4
+const dump_flag = 0x200
+const signaled_flag = 0x400
+
+// This is set in a wait status once a core has been written.
+const core_dumped_bit = 0x80
 
 // Linux reports processor time in this unit, whatever rate its own timer has.
 const clock_tick = 10ms
@@ -52,6 +59,7 @@ pub fn read(members: [Stat]) -> Reading {
     reading.cpu_time += process.cpu_time
     if state is :ended { continue }
     if Int(state) > Int(reading.state) { reading.state = state }
+    if process.is_dumping or threads.any(thread => thread.is_dumping) { reading.is_dumping = true }
     reading.process_count += 1
     reading.memory_kib += read_memory_kib(process.pid, threads)
   }
@@ -133,7 +141,8 @@ fn parse_stat(line: [u8]) -> Stat? {
   (pid, _) = line.cut(' ')
   (_, after_name) = line.cut_last(')')
   fields = (try after_name).words().list()
-  [state, parent, group, session, _, _, flags, ..] = fields else return none
+  [state, parent, group, session, _, _, flag_digits, ..] = fields else return none
+  flags = try flag_digits.to_int()
 
   // These are utime, stime, cutime and cstime.
   var cpu_time = 0s
@@ -146,8 +155,16 @@ fn parse_stat(line: [u8]) -> Stat? {
     session: try session.to_int(),
     cpu_time,
     start_time: try fields.get(19)?.to_int(),
-    is_dying: ((try flags.to_int()) & dying_flags) != 0,
+    is_dying: (flags & (exiting_flag | signaled_flag)) != 0,
+    is_dumping: is_dumping(flags, wait_status: fields.get(49)?.to_int()),
   }
+}
+
+// Closing a large core takes seconds too, and that's done while exiting. By then only the wait
+// status tells a dump from an abort with core dumps off.
+fn is_dumping(flags: Int, wait_status: Int?) -> Bool {
+  if (flags & exiting_flag) == 0 { return (flags & dump_flag) != 0 }
+  wait_status is some(status) and (status & core_dumped_bit) != 0
 }
 
 // A `t` is a stop in a debugger.

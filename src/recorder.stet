@@ -152,9 +152,10 @@ fn Recorder.watch(edit self, signals: SignalQueue) -> Outcome {
       and recorder.silence.counted > limit
   }
 
-  // A program that has begun to die gets a minute more.
+  // A program that has begun to die gets a minute more, which includes any core dumps.
   claim before Recorder.report_hang_and_stop(recorder, _, limit) {
-    last Program.is_dead returned false or recorder.silence.counted > limit + 1m
+    last Program.is_dead returned false
+      or recorder.silence.counted + recorder.silence.dump_time > limit + 1m
   }
 
   // After a hang or an interruption, the program is always sent SIGKILL.
@@ -199,7 +200,8 @@ fn Recorder.watch(edit self, signals: SignalQueue) -> Outcome {
 }
 
 inline fn Recorder.has_hung(self, limit: Duration) -> Bool {
-  @silence.counted > limit and (not @program.is_dead() or @silence.counted > limit + slow_death)
+  @silence.counted > limit
+    and (not @program.is_dead() or @silence.counted + @silence.dump_time > limit + slow_death)
 }
 
 fn Recorder.conclude_end(edit self) -> Outcome {
@@ -421,8 +423,12 @@ fn Recorder.check(edit self, signals: SignalQueue) {
       and any processes.read(_) returned reading { reading.state is :asleep | :blocked | :running }
   }
 
+  claim before Silence.check(_, _, _, is_dumping) {
+    any processes.read(_) returned reading { reading.is_dumping == is_dumping }
+  }
+
   // Output and signals that have already arrived have to be known before the time is counted.
-  claim before Silence.check(_, _, _) { Recorder.run_round returned _ }
+  claim before Silence.check(_, _, _, _) { Recorder.run_round returned _ }
 
   claim if any processes.read(_) returned reading { reading.state is :stopped } {
     @silence.is_stretch_excused
@@ -437,7 +443,7 @@ fn Recorder.check(edit self, signals: SignalQueue) {
   @run_round(signals, now)
   if reading is some(known) and known.state is not :ended {
     @samples.add(known, now)
-    @silence.check(now, is_suspended: known.state is :stopped)
+    @silence.check(now, is_suspended: known.state is :stopped, is_dumping: known.is_dumping)
   } else {
     @silence.excuse()
   }

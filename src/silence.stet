@@ -10,21 +10,30 @@ pub type Time = Duration where it >= 0s
 // frozen, and can't know what the program was doing.
 const max_stretch = 2s
 
+// Core dumps are left out of each silence up to this much in all, so that a helper that crashes
+// over and over can't hide a hang.
+const max_dump_time = 1m
+
 pub type Silence {
   pub readonly counted: Duration = 0s,
+  pub readonly dump_time: Duration = 0s,
   pub readonly heard_at: Time = 0s,
   stretch_start: Time = 0s,
   pub readonly is_stretch_excused: Bool = false,
+  was_dumping: Bool = false,
 }
   // It never counts more time than has really passed since the last output.
-  claim 0s <= @counted <= @stretch_start - @heard_at
+  claim 0s <= @counted and @counted + @dump_time <= @stretch_start - @heard_at
+  claim 0s <= @dump_time <= 1m
 
 pub fn Silence.new() -> Silence { Silence {} }
 
 pub fn Silence.hear(edit self, now: Time) {
-  claim @counted == 0s and @heard_at == now and @is_stretch_excused == old @is_stretch_excused
+  claim @counted == 0s and @dump_time == 0s and @heard_at == now
+  claim @is_stretch_excused == old @is_stretch_excused
 
   @counted = 0s
+  @dump_time = 0s
   @heard_at = now
   @stretch_start = now
 }
@@ -37,10 +46,15 @@ pub fn Silence.excuse(edit self) {
 }
 
 // Ends the current stretch, and begins the next.
-pub fn Silence.check(edit self, now: Time, is_suspended: Bool) {
+pub fn Silence.check(edit self, now: Time, is_suspended: Bool, is_dumping: Bool = false) {
   // A stretch that ends or begins with the program suspended doesn't count.
   claim if is_suspended or old @is_stretch_excused { @counted == old @counted }
   claim if is_suspended { @is_stretch_excused }
+
+  // Nor does one that ends or begins with a core dump, until the minute for those is spent.
+  claim if (is_dumping or old @was_dumping) and @dump_time < 1m { @counted == old @counted }
+  claim if not (is_dumping or old @was_dumping) { @dump_time == old @dump_time }
+  claim @was_dumping == is_dumping
 
   // Nor does a gap in the checks.
   claim @counted - old @counted <= max_stretch
@@ -52,14 +66,21 @@ pub fn Silence.check(edit self, now: Time, is_suspended: Bool) {
 
   claim if not (is_suspended or old @is_stretch_excused)
       and 0s <= now - old @stretch_start <= max_stretch {
-    @counted == old @counted + (now - old @stretch_start)
+    @counted + @dump_time == old @counted + old @dump_time + (now - old @stretch_start)
   }
 
+  has_dump = is_dumping or @was_dumping
+  @was_dumping = is_dumping
   if is_suspended { @excuse() }
   if now < @stretch_start { return }  // There has been output since the program was looked at.
 
   stretch = now - @stretch_start
-  if not @is_stretch_excused and stretch <= max_stretch { @counted += stretch }
+  if not @is_stretch_excused and stretch <= max_stretch {
+    left_out = if has_dump { min(stretch, max_dump_time - @dump_time) } else { 0s }
+    @dump_time += left_out
+    @counted += stretch - left_out
+  }
+
   @stretch_start = now
   @is_stretch_excused = is_suspended
 }

@@ -45,3 +45,12 @@ test "it never counts more than the silent time that the program was free to run
     expect silence.counted <= truly_silent
   }
 }
+
+test "output gives core dumps a new minute" {
+  var silence = Silence.new()
+  for second in 1..=70 { silence.check(1s * second, false, is_dumping: true) }
+  expect silence.counted == 10s
+  silence.hear(70s)
+  for second in 71..=130 { silence.check(1s * second, false, is_dumping: true) }
+  expect silence.counted == 0s
+}
