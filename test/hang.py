@@ -71,6 +71,27 @@ def a_suspension_from_outside_does_not_count():
             os.remove(name)
 
 
+def not_watching(pid):
+    return f"blackbox: not watching for a hang while process {pid} is suspended\n"
+
+
+STOP_A_HELPER = "sleep 8 & kill -STOP $!; echo $! > pid; echo ready; sleep 2"
+
+
+@case
+def she_is_told_when_a_stopped_helper_turns_off_the_watch():
+    result = run(f"{STOP_A_HELPER}; kill -KILL $!", "-s", "500ms")
+    equal(result, (0, b"ready\n", not_watching(pid_in("pid"))))
+
+
+@case
+def the_watch_is_back_once_the_helper_is_continued():
+    script = f"{STOP_A_HELPER}; echo resumed; kill -CONT $!; wait"
+    status, output, errors = run(script, "-s", "500ms", "-g", "200ms")
+    equal((status, output), (124, b"ready\nresumed\n"))
+    assert errors.startswith(not_watching(pid_in("pid")) + "\nblackbox: HANG"), errors
+
+
 @case
 def suspensions_between_samples_do_not_count():
     recorder = start("echo $$ > pid; exec sleep 60", "--silence", "1500ms")
