@@ -190,6 +190,46 @@ test "a suspended helper stops the count, whatever the rest of the program is do
   })
 }
 
+// What has been written to the streams that the simulated machine doesn't keep. The robots in these
+// tests print nothing, so it's all the recorder's.
+fn messages() -> List<Text> {
+  Net.write_some.calls.map(call => call.args.bytes.utf8_lossy())
+}
+
+fn not_watching(pid: Int) -> Text {
+  "blackbox: not watching for a hang while process {pid} is suspended\n"
+}
+
+test "each pause that outlasts the limit is announced once, by its lowest process" {
+  with_robot(Script { steps: [:sleep(1h)] }, () => {
+    _ = start_robot("--silence 3s", "S")
+    var expected = List<Text>()
+    for _ in 0..2 {
+      // In /proc's listing, the longer number comes first.
+      stopped = each<List<Int>>([robot_pid()], [10_000_000, 5_000_000])
+      for pid in stopped { show_process(pid, "T") }
+      _ = tasks.sleep(2.8s)
+      expect messages() == expected
+      if each(false, true) {
+        _ = tasks.sleep(1s)
+        expected.push(not_watching(stopped.min() else panic("something is stopped")))
+        expect messages() == expected
+        _ = tasks.sleep(7s)
+      }
+
+      for pid in stopped { show_process(pid, "S") }
+      _ = tasks.sleep(600ms)
+      expect messages() == expected
+    }
+  })
+}
+
+test "a pause isn't announced if there's no limit" {
+  with_robot(Script { steps: [:sleep(10s)] }, () => {
+    expect start_robot("", "T").wait_for_exit(1m) == 0 and messages() == []
+  })
+}
+
 // Linux shows the whole process's memory for each thread that hasn't begun to exit, and shows the
 // main thread's files as the process's own.
 fn show_thread(index: Int, state: Str, has_memory: Bool) {

@@ -161,6 +161,17 @@ def with_no_shell_control_z_also_resumes():
 
 
 @case
+def control_z_is_not_announced_as_someone_elses_stop():
+    terminal = Terminal(BLACKBOX, "--silence", "1s", "sh", "-c", IDLE)
+    pid_in("pid")
+    terminal.type("\x1a")
+    terminal.expect("Ctrl-Z again")
+    time.sleep(2)
+    terminal.type("\x1a")
+    assert "not watching" not in terminal.expect("HANG")
+
+
+@case
 def with_no_shell_control_z_resumes_wherever_the_streams_go():
     for source, sink in itertools.product(["", "true |", "< /dev/null"], ["", "> log"]):
         terminal = Terminal("sh", "-c", f"""{source} exec "$PROGRAM" sh -c '{IDLE}' {sink}""")
