@@ -24,7 +24,10 @@
   SIGTERM leaves no report, and a program that alone gets SIGINT and then exits with 1 has crashed.
 - If such a signal or code ends the program's first process, the rest are stopped as at any other
   interruption, beginning with that signal. The exit code is still the program's.
-- Silence isn't counted while any of the program's processes is stopped, even in a debugger.
+- Silence isn't counted while any of the program's processes is stopped, even in a debugger. With
+  `--silence`, a pause that the recorder didn't make is announced once it has outlasted the limit. A
+  pause lasts until a sample finds nothing stopped, so stops that overlap are announced once, by the
+  lowest PID that's stopped at that time.
 - A program is dead from the moment that it begins to exit or to dump its core. Nothing that's written
   after that can push its words out, and none of it is trimmed, so a report may have more than
   `--lines` lines.

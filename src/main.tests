@@ -2,6 +2,7 @@
 // The scripts in test/ use real processes, terminals and signals. They also check the output that's
 // passed on, since the simulated machine doesn't keep what's written to `Exec.standard_stream`.
 import exec { Script }
+import net
 import tasks
 import unix { SignalKind }
 import server/scenarios {
@@ -190,10 +191,20 @@ test "a suspended helper stops the count, whatever the rest of the program is do
   })
 }
 
-// What has been written to the streams that the simulated machine doesn't keep. The robots in these
-// tests print nothing, so it's all the recorder's.
-fn messages() -> List<Text> {
-  Net.write_some.calls.map(call => call.args.bytes.utf8_lossy())
+// The simulated machine has no `Exec.standard_stream`, so this gives the next recorder a pipe as
+// its standard error, and no output.
+fn capture_messages() -> net.Conn {
+  :ok(reader, writer) = Exec.pipe() else panic("the simulated machine has pipes")
+  Exec.standard_stream.answer_next(:failed(:invalid))
+  Exec.standard_stream.answer_next(:ok(writer.into_id()))
+  reader
+}
+
+fn new_text_in(pipe: net.Conn) -> Text {
+  var bytes = List<u8>()
+  bytes.reserve(1000)
+  _ = Net.read_some(pipe, edit bytes, 1000)
+  bytes.utf8_lossy()
 }
 
 fn not_watching(pid: Int) -> Text {
@@ -202,31 +213,31 @@ fn not_watching(pid: Int) -> Text {
 
 test "each pause that outlasts the limit is announced once, by its lowest process" {
   with_robot(Script { steps: [:sleep(1h)] }, () => {
+    messages = capture_messages()
     _ = start_robot("--silence 3s", "S")
-    var expected = List<Text>()
     for _ in 0..2 {
       // In /proc's listing, the longer number comes first.
       stopped = each<List<Int>>([robot_pid()], [10_000_000, 5_000_000])
       for pid in stopped { show_process(pid, "T") }
       _ = tasks.sleep(2.8s)
-      expect messages() == expected
+      expect new_text_in(messages) == ""
       if each(false, true) {
         _ = tasks.sleep(1s)
-        expected.push(not_watching(stopped.min() else panic("something is stopped")))
-        expect messages() == expected
+        expect new_text_in(messages) == not_watching(stopped.min() else panic("one is stopped"))
         _ = tasks.sleep(7s)
       }
 
       for pid in stopped { show_process(pid, "S") }
       _ = tasks.sleep(600ms)
-      expect messages() == expected
+      expect new_text_in(messages) == ""
     }
   })
 }
 
 test "a pause isn't announced if there's no limit" {
   with_robot(Script { steps: [:sleep(10s)] }, () => {
-    expect start_robot("", "T").wait_for_exit(1m) == 0 and messages() == []
+    messages = capture_messages()
+    expect start_robot("", "T").wait_for_exit(1m) == 0 and new_text_in(messages) == ""
   })
 }
 

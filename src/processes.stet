@@ -17,6 +17,7 @@ pub data Reading {
   memory_kib: Int = 0,
   cpu_time: Duration = 0s,
   state: State = :ended,
+  lowest_stopped_pid: Int? = none,
   is_dumping: Bool = false,
 }
 
@@ -60,6 +61,10 @@ pub fn read(members: [Stat]) -> Reading {
     if state is :ended { continue }
     if Int(state) > Int(reading.state) { reading.state = state }
     if process.is_dumping or threads.any(thread => thread.is_dumping) { reading.is_dumping = true }
+    if state is :stopped {
+      reading.lowest_stopped_pid = min(reading.lowest_stopped_pid else process.pid, process.pid)
+    }
+
     reading.process_count += 1
     reading.memory_kib += read_memory_kib(process.pid, threads)
   }

@@ -7,6 +7,7 @@ import ./ending { Ending }
 import ./job
 import ./keyboard { Keyboard }
 import ./messages { Messages }
+import ./pause { Pause }
 import ./processes
 import ./program { Program }
 import ./report { lines_in, lines_of }
@@ -50,6 +51,7 @@ pub type Recorder {
   output: Transcript,
   samples: Samples = Samples.new(),
   silence: Silence = Silence.new(),
+  pause: Pause = Pause.new(),
   next_check: Duration = samples.interval,
   has_warned: Bool = false,
   has_ended: Bool = false,
@@ -346,6 +348,7 @@ fn Recorder.suspend(edit self) {
 
   @messages.add_all(@program.freeze())
   @suspension = :until_continued
+  @pause = Pause.new()  // Resuming will continue whatever was stopped already.
   @silence.excuse()
   @keyboard.release()
   @write_some()
@@ -439,6 +442,7 @@ fn Recorder.check(edit self, signals: SignalQueue) {
   reading = @read_processes()
   now = @elapsed()
   @next_check = now + samples.interval
+  if reading is some(known) { @announce_long_pause(known, now) }
 
   @run_round(signals, now)
   if reading is some(known) and known.state is not :ended {
@@ -446,6 +450,14 @@ fn Recorder.check(edit self, signals: SignalQueue) {
     @silence.check(now, is_suspended: known.state is :stopped, is_dumping: known.is_dumping)
   } else {
     @silence.excuse()
+  }
+}
+
+fn Recorder.announce_long_pause(edit self, reading: processes.Reading, now: Duration) {
+  limit = @settings.silence_limit else return
+  stopped_pid = if @has_suspended_program() { none } else { reading.lowest_stopped_pid }
+  if @pause.check(stopped_pid is not none, now, limit) and stopped_pid is some(pid) {
+    @messages.add("not watching for a hang while process {pid} is suspended")
   }
 }
 

@@ -175,3 +175,15 @@ def the_recorders_own_message_waits_its_turn():
         terminal.process.send_signal(SIGTSTP)
         wait_until(lambda: state_of(program) == state)
     terminal.expect("bytes of output\r\nblackbox: suspended. Press Ctrl-Z again to resume.\r\n")
+
+
+@case
+def a_long_pause_during_a_stall_is_announced_and_holds_nothing_up():
+    pause = "sleep 60 & kill -STOP $!; echo $! > pid; sleep 2; seq 50001 100000; kill -CONT $!"
+    screen = Screen(f"seq 50000; {pause}; wait", "--silence", "1s", "--grace", "100ms")
+    helper = pid_in("pid")
+    wait_until(lambda: not is_alive(helper))
+    status, shown = screen.finish()
+    message = b"blackbox: not watching for a hang while process %d is suspended\n" % helper
+    output = shown.removesuffix(message)
+    equal((status, accounts_for(output, numbered(100000)), shown), (124, True, output + message))
