@@ -2,7 +2,7 @@
 
 ## Open questions about the spec
 - **Should an interrupted recorder wait for a stalled terminal?** We say no, as before: it stops the
-  program and leaves a second later, so that `kill` always works. But the terminal is then back too
+  program and leaves within two seconds, so that `kill` always works. But the terminal is then back too
   late for rule 8, and is never told what it missed. After any other ending, it waits.
 
 ## Rules that must always hold

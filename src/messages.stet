@@ -9,6 +9,7 @@ const max_unsent_bytes = 16 << 10
 // Where standard error is the screen's terminal, lines go through the screen's queue, so that they
 // and the output can't cut into each other.
 pub type Messages { stream: net.ConnId?, is_on_screen: Bool, unsent: List<u8> = [] }
+  claim @unsent.size <= 16 << 10
 
 pub fn Messages.open(screen: Screen) -> Messages {
   if Exec.standard_stream(:error) is :ok(stream) {

@@ -207,6 +207,7 @@ inline fn Recorder.has_hung(self, limit: Duration) -> Bool {
 }
 
 fn Recorder.conclude_end(edit self) -> Outcome {
+  proved require @is_queue_short()
   claim never uses Program.signal
 
   // The report has all that was held at the end, and then what was left in the terminal.
@@ -272,7 +273,7 @@ pub fn Recorder.finish_output(edit self, patience: Duration) {
 }
 
 fn Recorder.write_some(edit self) {
-  claim if (old self).is_queue_short() { @is_queue_short() }
+  claim @screen.queued() <= max(old @screen.queued(), 80 << 10)
 
   @messages.write_some(edit @screen)
   @screen.write_some(@elapsed())
@@ -466,7 +467,6 @@ fn Recorder.read_processes(edit self) -> processes.Reading? {
   // Whatever Ctrl-Z suspended has to be resumed, even if its parent dies meanwhile.
   @program.sample(keeps_members: @has_suspended_program()) catch e {
     if not @has_warned { @messages.add("can't take samples or watch for a hang: {e}") }
-
     @has_warned = true
     none
   }
@@ -490,6 +490,7 @@ fn wait_for_any(events: [exec.Awaited]) {
 
 // Reads what the program left in its terminal. A grandchild may keep that open, or keep it full.
 fn Recorder.read_remainder(edit self) {
+  proved require @is_queue_short()
   claim @output.text().starts_with(old @output.text())
   claim Recorder.read_what_has_arrived returned _
 
@@ -498,8 +499,7 @@ fn Recorder.read_remainder(edit self) {
   @read_what_has_arrived(edit allowance)
   deadline = Clock.monotonic() + linger
   while allowance > 0 and not @program.is_terminal_closed() and Clock.monotonic() < deadline {
-    invariant if (old self).is_queue_short() { @has_room_for(allowance) }
-    invariant allowance >= @output.room_for_late()
+    invariant @has_room_for(allowance) and allowance >= @output.room_for_late()
 
     tasks.limit_waits(deadline - Clock.monotonic(), () => wait_for_any(@program.awaited_output()))
     @read_what_has_arrived(edit allowance)
@@ -509,16 +509,16 @@ fn Recorder.read_remainder(edit self) {
 spec fn all_read() -> [u8] { Program.read.calls.flat_map(call => call.result else []) }
 
 fn Recorder.read_what_has_arrived(edit self, edit allowance: Size) {
-  proved require allowance >= @output.room_for_late()
+  proved require @has_room_for(allowance) and allowance >= @output.room_for_late()
+  claim @has_room_for(allowance) and allowance >= @output.room_for_late()
 
   // It reads until the terminal is empty or the allowance is spent, which leaves no room in the
   // report. It keeps all that there's room for.
-  claim allowance >= @output.room_for_late()
   claim allowance == 0 or (last Program.read returned output and output.is_empty())
   claim @output.text() == old @output.text() + all_read().first_items(old @output.room_for_late())
 
   while allowance > 0 {
-    invariant if (old self).has_room_for(old allowance) { @has_room_for(allowance) }
+    invariant @has_room_for(allowance)
 
     output = @program.read()
     if output.is_empty() { return }
@@ -537,6 +537,7 @@ fn Recorder.ask_to_stop(edit self, signal: SignalKind) {
 // Sees to it that a program that has been asked to stop does so.
 fn Recorder.stop_all(edit self, signals: SignalQueue) {
   proved require @is_queue_short()
+  claim Program.signal(signal: SignalKind.kill) called
 
   if not @wait_for_all(signals, @settings.grace) {
     @ask_to_stop(:term)

@@ -65,7 +65,7 @@ def a_loop_runs_on_and_its_hang_is_saved_and_stopped():
 
 
 def accounts_for(shown, printed):
-    """Whether each printed byte was shown or counted in its place, with each count on a new line."""
+    """Whether each printed byte was shown, or counted in its place on a line of its own."""
     gap = re.search(GAP, shown)
     if not gap:
         return shown == printed
