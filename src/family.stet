@@ -21,7 +21,7 @@ pub fn find(everyone: [Stat], leader: Int, known: [Stat]) -> List<Stat> {
 
   // Nobody is unrelated: a line of parents leads from each member back to a root.
   claim every at, member in result {
-    is_root(member, leader, known) or has_parent_in(member, result[..at])
+    everyone.has(member) and (is_root(member, leader, known) or has_parent_in(member, result[..at]))
   }
 
   var members = List<Stat>(), others = List<Stat>()

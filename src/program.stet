@@ -149,6 +149,13 @@ pub fn Program.has_live_member(edit self) -> Bool {
 pub fn Program.signal(edit self, signal: unix.SignalKind) -> List<Text> {
   claim Exec.signal(kind: signal, group: true) called
 
+  // The members are the ones that have just been found, or else those from the last look.
+  claim every family.find(_, leader, known) returned found {
+    leader == @pid and known == old @members and found == @members
+  }
+
+  claim family.find called or @members == old @members
+
   // Each member outside the group gets it too, and nobody else does.
   claim every member in @members {
     member.group == @pid

@@ -30,7 +30,7 @@ pub fn Silence.new() -> Silence { Silence {} }
 
 pub fn Silence.hear(edit self, now: Time) {
   claim @counted == 0s and @dump_time == 0s and @heard_at == now
-  claim @is_stretch_excused == old @is_stretch_excused
+  claim @is_stretch_excused == old @is_stretch_excused and @was_dumping == old @was_dumping
 
   @counted = 0s
   @dump_time = 0s
@@ -41,6 +41,7 @@ pub fn Silence.hear(edit self, now: Time) {
 // Leaves out the current stretch, because the program may have been held up during it.
 pub fn Silence.excuse(edit self) {
   claim @is_stretch_excused and @counted == old @counted
+  claim @dump_time == old @dump_time and @was_dumping == old @was_dumping
 
   @is_stretch_excused = true
 }
