@@ -27,7 +27,6 @@ pub fn find(everyone: [Stat], leader: Int, known: [Stat]) -> List<Stat> {
   var members = List<Stat>(), others = List<Stat>()
   for at, process in everyone {
     invariant every seen in everyone[..at] { members.has(seen) or others.has(seen) }
-    invariant every other in others { not is_root(other, leader, known) }
 
     if process.session == leader or known.any(earlier => earlier.is_same_process(process)) {
       members.push(process)

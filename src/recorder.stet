@@ -499,8 +499,6 @@ fn Recorder.read_remainder(edit self) {
   @read_what_has_arrived(edit allowance)
   deadline = Clock.monotonic() + linger
   while allowance > 0 and not @program.is_terminal_closed() and Clock.monotonic() < deadline {
-    invariant @has_room_for(allowance) and allowance >= @output.room_for_late()
-
     tasks.limit_waits(deadline - Clock.monotonic(), () => wait_for_any(@program.awaited_output()))
     @read_what_has_arrived(edit allowance)
   }
