@@ -56,6 +56,10 @@ def a_flood_while_it_is_stopped_does_not_push_out_the_last_lines():
     equal((lines[0], lines[-1]), ("stuck", "bye"))
 
 
+def not_watching(pid):
+    return f"blackbox: not watching for a hang while process {pid} is suspended\n"
+
+
 @case
 def a_suspension_from_outside_does_not_count():
     worker = "sh -c 'echo $$ > worker; until test -e go; do sleep 0.05; done'"
@@ -65,14 +69,10 @@ def a_suspension_from_outside_does_not_count():
         time.sleep(2.5)
         open("go", "w").close()
         os.kill(pid_in(target), SIGCONT)
-        equal(finish(recorder), (0, b"", ""))
+        equal(finish(recorder), (0, b"", not_watching(pid_in(target))))
         no_report()
         for name in os.listdir():
             os.remove(name)
-
-
-def not_watching(pid):
-    return f"blackbox: not watching for a hang while process {pid} is suspended\n"
 
 
 STOP_A_HELPER = "sleep 8 & kill -STOP $!; echo $! > pid; echo ready; sleep 2"
