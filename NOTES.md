@@ -1,9 +1,7 @@
 # Notes
 
 ## Open questions about the spec
-- **Should an interrupted recorder wait for a stalled terminal?** We say no, as before: it stops the
-  program and leaves within two seconds, so that `kill` always works. But the terminal is then back too
-  late for rule 8, and is never told what it missed. After any other ending, it waits.
+None.
 
 ## Rules that must always hold
 1. A clean exit, or my own interruption, is never called a crash and leaves no report.
@@ -16,7 +14,12 @@
    process is ever signaled.
 7. A stalled terminal never holds my program up for more than a second, or keeps a hang from being
    saved and stopped.
-8. Every byte of output is either shown or counted as skipped, once the terminal is back.
+8. Every byte of output is either shown or counted as skipped, once the terminal is back. An
+   interrupted recorder doesn't wait for that: it stops the program and leaves within two seconds.
+9. A beat that comes on time is never missed, however the output is split up, colored, skipped or held
+   up.
+10. While my reader keeps up, no amount of other output hides a missing beat, or pushes its last line
+    out of the report.
 
 ## Other rules that a user would notice
 - A nonzero exit and SIGKILL are crashes. SIGINT, SIGTERM, SIGHUP and SIGQUIT, and the exit codes that
@@ -24,10 +27,10 @@
   SIGTERM leaves no report, and a program that alone gets SIGINT and then exits with 1 has crashed.
 - If such a signal or code ends the program's first process, the rest are stopped as at any other
   interruption, beginning with that signal. The exit code is still the program's.
-- Silence isn't counted while any of the program's processes is stopped, even in a debugger. With
-  `--silence`, a pause that the recorder didn't make is announced once it has outlasted the limit. A
-  pause lasts until a sample finds nothing stopped, so stops that overlap are announced once, by the
-  lowest PID that's stopped at that time.
+- Silence isn't counted while any of the program's processes is stopped, even in a debugger. A pause
+  that the recorder didn't make is announced once it has outlasted the shortest limit of `--silence` and
+  `--beat`, whatever `--startup` is. A pause lasts until a sample finds nothing stopped, so stops that
+  overlap are announced once, by the lowest PID that's stopped at that time.
 - A program is dead from the moment that it begins to exit or to dump its core. Nothing that's written
   after that can push its words out, and none of it is trimmed, so a report may have more than
   `--lines` lines.
@@ -67,3 +70,19 @@
   `--lines` of them are kept as well. When it speaks again, they count like any other lines.
 - A report drops colors and escapes other control characters. One that can't be saved is printed on
   standard error.
+- A beat's TEXT is 1 to 200 bytes, which needn't be UTF-8. A tab, DEL and U+0080 to U+009F are control
+  characters too. The same TEXT twice, or `--startup` with nothing to watch, is a wrong option.
+- A beat counts as soon as its last byte arrives, in a line of any length, even if a stalled terminal
+  skips it. Only colors are ignored, so any other escape code in the middle of TEXT breaks it.
+- Each beat's count runs from the start, and only its TEXT resets it. Whatever pauses the count of
+  silence pauses it too, and it has its own minute for core dumps and a slow death.
+- A slow reader pauses a beat's count for just as long as the queue is full. A beat isn't called missed
+  while output that may hold it is still unread.
+- The echo of keys is never a beat, and a typed line that has TEXT in it is picked out even from among
+  other output.
+- Of counts that are found over their limits together, the beat that was given first is named, and
+  silence comes last. The headline gives the limit that applied, which may be `--startup`'s. Spinning or
+  waiting is judged from the samples since that beat last came.
+- A `Last` line has the time of the beat, and the first 1,000 bytes of its line, counting colors and
+  any echo. A crash's includes what was read after the death. A hang's stays as it was when the hang was
+  declared.
