@@ -7,6 +7,9 @@ import ./tail
 // Which run a report is about.
 pub data Run { command: List<Text>, pid: Int, started: Moment }
 
+// When a beat came, and the start of its line, without the newline.
+pub data Sighting { at: Duration, line: List<u8> }
+
 // One row of the timeline. `at` is counted from the start of the run.
 pub data Row { at: Duration, entry: Entry }
 
@@ -86,9 +89,9 @@ fn readable(line: [u8]) -> Text {
   text
 }
 
-const color_parameters = ascii_set("0123456789;:")
+pub const color_parameters = ascii_set("0123456789;:")
 
-fn without_colors(line: [u8]) -> List<u8> {
+pub fn without_colors(line: [u8]) -> List<u8> {
   claim if not line.has(0x1b) { result == line }
 
   var plain = List<u8>(), at = 0
