@@ -3,6 +3,7 @@ import cli
 import io
 import sockets
 import system
+import ./beat { Beats, Limit }
 import ./keyboard { Keyboard }
 import ./program { Program, StartError }
 import ./recorder { Outcome, Recorder }
@@ -11,6 +12,7 @@ import ./tail
 // Runs a program, and saves its last output and resource readings if it crashes or hangs.
 data Options {
   silence: Limit?,  // call it a hang after this long with no output (default: never)
+  beats: Beats,  // call it a hang after LIMIT with no TEXT in the output
   lines: tail.Capacity = 200,  // how many lines of output to keep
   grace: Grace = 3s,  // how long the program gets to stop, before SIGTERM and again before SIGKILL
   reports: cli.File?,  // where to save a report (default: the current folder)
@@ -20,6 +22,7 @@ data Options {
 
 Options is cli.Cli {
   silence as "-s --silence DURATION"
+  beats as "-b --beat LIMIT:TEXT"
   lines as "-n --lines N"
   grace as "-g --grace DURATION"
   reports as "-r --reports FOLDER"
@@ -27,7 +30,6 @@ Options is cli.Cli {
   arguments as "ARGUMENT"
 }
 
-type Limit = Duration where it > 0s, "has to be more than zero"
 type Grace = Duration where it >= 0s, "can't be negative"
 
 // Someone who has asked to stop isn't kept waiting for a stalled reader.
@@ -91,6 +93,7 @@ fn main() -> u8 {
 
   settings = recorder.Settings {
     silence_limit: options.silence,
+    beats: options.beats,
     lines: options.lines,
     grace: options.grace,
     folder,

@@ -3,6 +3,7 @@
 // passed on, since the simulated machine doesn't keep what's written to `Exec.standard_stream`.
 import exec { Script }
 import net
+import sim
 import tasks
 import unix { SignalKind }
 import server/scenarios {
@@ -363,5 +364,35 @@ test "a report survives the battery being pulled" {
     expect run_command("robot").exit_code == 3
     main_host().power_loss()
     expect reports().map(text => output_in(text)) == [["last"]]
+  })
+}
+
+// The `Last` lines of each report.
+fn last_beats() -> List<Text> {
+  reports()
+    .flat_map(text => text.lines().filter(line => line.starts_with("Last ")).map(line => copy line))
+}
+
+test "a wrong beat starts nothing" {
+  options = each("-b tick", "-b 0s:tick", "--beat 1s:", "-b 1s:tick -b 1s:gps -b 2s:tick")
+  with_robot(Script {}, () => {
+    result = run_command("{options} robot")
+    expect result.exit_code == 2 and result.stderr.contains("--beat") and Exec.calls == []
+  })
+}
+
+test "a crash's report has each beat's last line, be it long gone or among the final words" {
+  sim.set_max_delay(0ms)
+  steps: List<exec.ScriptStep> = [
+    :stdout("tick 1\n"),
+    :sleep(1s),
+    :stdout("tick 2\n" + "battery ok\n".repeat(300)),
+    :sleep(1s),
+    :stdout("battery ok\n".repeat(3000) + "scan 7"),
+  ]
+  with_robot(Script { steps, code: 3 }, () => {
+    expect run_command("-b 9s:tick -b 9s:gps -b 9s:scan robot").exit_code == 3
+    expect last_beats()
+      == [`Last "tick": 1.000 | tick 2`, `Last "gps": never`, `Last "scan": 2.000 | scan 7`]
   })
 }

@@ -3,7 +3,9 @@ import exec
 import sockets { SignalQueue }
 import tasks
 import unix { SignalKind }
+import ./beat { Beat }
 import ./ending { Ending }
+import ./heartbeats { Heartbeats }
 import ./job
 import ./keyboard { Keyboard }
 import ./messages { Messages }
@@ -30,7 +32,13 @@ const exit_poll_interval = 25ms
 
 pub const handled_signals: List<SignalKind> = ending.interruptions + [:chld, :cont, :tstp, :winch]
 
-pub data Settings { silence_limit: Duration?, lines: tail.Capacity, grace: Duration, folder: Path }
+pub data Settings {
+  silence_limit: Duration?,
+  beats: List<Beat>,
+  lines: tail.Capacity,
+  grace: Duration,
+  folder: Path,
+}
 
 // `saved` is none if the run called for no report. An interruption leaves an earlier report as it
 // is.
@@ -49,6 +57,7 @@ pub type Recorder {
   run: report.Run,
   started: MonotonicTime,
   output: Transcript,
+  heartbeats: Heartbeats,
   samples: Samples = Samples.new(),
   silence: Silence = Silence.new(),
   pause: Pause = Pause.new(),
@@ -70,6 +79,7 @@ pub fn Recorder.new(
     run: report.Run { command, pid: program.pid, started: Clock.now() },
     started: Clock.monotonic(),
     output: Transcript.new(settings.lines),
+    heartbeats: Heartbeats.new(settings.beats),
     messages: Messages.open(screen),
     screen,
     program,
@@ -221,6 +231,7 @@ fn Recorder.conclude_end(edit self) -> Outcome {
   status = @program.finish()
   if not status.is_crash() { return Outcome { ending: :by_itself(status), saved: none } }
 
+  @run.last_beats = @heartbeats.last_beats()
   rows = @output.rows() + @samples.rows() + [@note("{status}")]
   Outcome { ending: :by_itself(status), saved: @save("CRASH: {status}", rows) }
 }
@@ -236,6 +247,7 @@ fn Recorder.report_hang_and_stop(edit self, signals: SignalQueue, limit: Duratio
     lines_in(rows) == lines_of(old @output.text()) + said_since
   }
 
+  @run.last_beats = @heartbeats.last_beats()
   activity = @samples.activity(since: @silence.heard_at)
   headline = "HANG: silent for over {limit}, {activity.description}"
   rows = @output.rows() + @samples.rows() + [@note("silent for too long, so stopping it")]
@@ -405,6 +417,7 @@ fn Recorder.read_output(edit self) -> List<u8> {
   now = @elapsed()
   is_echo = @program.is_echo(output)
   if not is_echo { @silence.hear(now) }
+  @listen_for_beats(output, is_echo, now)
   if @program.is_dead() {
     @output.add_late(output, now)
   } else if is_echo {
@@ -414,6 +427,10 @@ fn Recorder.read_output(edit self) -> List<u8> {
   }
 
   output
+}
+
+fn Recorder.listen_for_beats(edit self, output: [u8], is_echo: Bool, now: Duration) {
+  if is_echo { @heartbeats.hear_echo(output) } else { @heartbeats.hear(output, now) }
 }
 
 // Takes a sample, and brings the count of silence up to date.
@@ -521,7 +538,9 @@ fn Recorder.read_what_has_arrived(edit self, edit allowance: Size) {
     output = @program.read()
     if output.is_empty() { return }
     @screen.add(output)
-    @output.add_late(output, @elapsed())
+    now = @elapsed()
+    @listen_for_beats(output, @program.is_echo(output), now)
+    @output.add_late(output, now)
     allowance = max(allowance - output.size, 0)
   }
 }

@@ -5,7 +5,9 @@ import zone
 import ./tail
 
 // Which run a report is about.
-pub data Run { command: List<Text>, pid: Int, started: Moment }
+pub data Run { command: List<Text>, pid: Int, started: Moment, last_beats: List<LastBeat> = [] }
+
+pub data LastBeat { text: List<u8>, sighting: Sighting? }
 
 // When a beat came, and the start of its line, without the newline.
 pub data Sighting { at: Duration, line: List<u8> }
@@ -119,6 +121,25 @@ fn marked(line: [u8]) -> Text {
   " | {readable(line)}\n"
 }
 
+// How a beat is named, in a headline and in its `Last` line.
+pub fn beat_name(text: [u8]) -> Text { "\"{readable(text)}\"" }
+
+fn last_line(beat: LastBeat) -> Text {
+  label = "Last {beat_name(beat.text)}: "
+  last = beat.sighting else return label + "never\n"
+
+  // The line may have been cut inside a character.
+  line = if last.line.size == tail.max_line_bytes {
+    last.line.trim_partial_char()
+  } else {
+    last.line[..]
+  }
+
+  label + seconds(last.at) + marked(line)
+}
+
+fn seconds(at: Duration) -> Text { at.float_seconds().to_fixed(3) }
+
 fn render(run: Run, headline: Str, rows: [Row]) -> Text {
   claim result.starts_with(headline)
   claim every line in lines_in(rows) { result.contains(marked(line)) }
@@ -129,9 +150,9 @@ fn render(run: Run, headline: Str, rows: [Row]) -> Text {
     Process: {run.pid}
     Started: {zone.format("%Y-%m-%d %H:%M:%S UTC", run.started)}
 
-    Timeline, in seconds from the start (| output, # sample, * event)
-
     """
+  for beat in run.last_beats { text.add(last_line(beat)) }
+  text.add("\nTimeline, in seconds from the start (| output, # sample, * event)\n")
   add_timeline(edit text, rows)
   text
 }
@@ -157,7 +178,7 @@ fn add_row(edit text: Text, row: Row) {
   claim text.starts_with(old text)
   claim every line in row.lines() { text.contains(marked(line)) }
 
-  time = row.at.float_seconds().to_fixed(3).pad_start(9)
+  time = seconds(row.at).pad_start(9)
   match row.entry {
     :output(bytes) => for line in (bytes.strip_suffix("\n") else bytes).split('\n') {
       text.add(time)

@@ -43,3 +43,20 @@ test "colors are dropped, and other controls are escaped" {
 test "no output can act on the terminal that shows the report" (line: List<u8>) {
   expect readable(line).char_list().all(c => c == '\t' or not c.is_unsafe_to_print())
 }
+
+test "each beat's last line comes after the start, as the timeline would show it" {
+  lines = ["\u{1b}[32mtick\u{1b}[0m 1\r2\r".bytes, ("x" + "é".repeat(500)).bytes[..1000]]
+  last_beats = [
+    LastBeat { text: "tick".bytes, sighting: Sighting { at: 12.345s, line: lines[0] } },
+    LastBeat { text: "lidar: scan".bytes, sighting: none },
+    LastBeat { text: "x".bytes, sighting: Sighting { at: 0s, line: lines[1] } },
+  ]
+  run = Run { command: ["drive"], pid: 42, started: Moment.epoch(), last_beats }
+  expect render(run, "CRASH", []).lines()[3..8] == [
+    "Started: 1970-01-01 00:00:00 UTC",
+    `Last "tick": 12.345 | tick 1\r2`,
+    `Last "lidar: scan": never`,
+    `Last "x": 0.000 | x` + "é".repeat(499),
+    "",
+  ]
+}

@@ -1,0 +1,36 @@
+// A beat as it's given on the command line: LIMIT:TEXT.
+import system
+import time
+import ./finder
+
+pub type Limit = Duration where it > 0s, "has to be more than zero"
+
+pub data Beat { limit: Limit, text: finder.Wanted }
+
+pub type Beats = List<Beat> where has_no_repeat(it), "has the same TEXT twice"
+
+fn has_no_repeat(beats: [Beat]) -> Bool { Set.of(beats.map(beat => beat.text)).size == beats.size }
+
+Beat is Shown {
+  fn text(self) -> Text { "{@limit}:{system.decode_file_name(@text)}" }
+}
+
+pub Beat is FromText {
+  misfit = "must be LIMIT:TEXT, with a LIMIT above zero and a TEXT of 1 to 200 bytes with no control characters"
+
+  fn read(argument: Str) -> Beat? {
+    (limit, some(text)) = argument.cut(':') else return none
+    if text.char_list().any(c => Int(c) is 0..=0x1f | 0x7f..=0x9f) { return none }
+    Beat {
+      limit: try Limit.of(try time.parse_duration(limit)),
+      text: try finder.Wanted.of(system.raw_name_bytes(text)),
+    }
+  }
+}
+
+expect Beat.read("2s:lidar: scan") == Beat { limit: 2s, text: copy "lidar: scan".bytes }
+expect Beat.read("1s:" + system.decode_file_name([0xff])) == Beat { limit: 1s, text: [0xff] }
+expect Beat.read("1s:" + "é".repeat(100)) is not none
+expect Beat.read("1s:" + "é".repeat(100) + "x") is none
+expect Beat.read(each("tick", "1s", "1s:", ":tick", "1:tick", "0s:tick", "-1s:tick")) is none
+expect Beat.read("1s:a" + each("\t", "\n", "\u{1b}[0m", "\u{7f}", "\u{85}")) is none
