@@ -396,3 +396,92 @@ test "a crash's report has each beat's last line, be it long gone or among the f
       == [`Last "tick": 1.000 | tick 2`, `Last "gps": never`, `Last "scan": 2.000 | scan 7`]
   })
 }
+
+fn headlines() -> List<Text> { reports().map(text => copy text.lines()[0]) }
+
+fn missed(text: Str, limit: Str) -> Text {
+  "HANG: no \"{text}\" for over {limit}, waiting (asleep or blocked)"
+}
+
+// Prints `line` twice a second, for this many seconds.
+fn repeating(line: Str, seconds: Size) -> List<exec.ScriptStep> {
+  List.filled<List<exec.ScriptStep>>(seconds * 2, [:sleep(500ms), :stdout("{line}\n")]).flatten()
+}
+
+test "a missed beat is a hang, whatever else is printed, and its last line then stays as it was" {
+  steps = repeating("tick, scan", 3) + repeating("tick, retry", 3) + repeating("tick, scan 2", 9)
+  with_robot(Script { steps, ignores_signals: true }, () => {
+    process = start_robot(each("", "-s 1s ") + "-b 1s:tick -b 2s:scan -n 2", "S")
+    _ = tasks.sleep(4.8s)
+    expect reports() == [] and Exec.signals == []
+    _ = tasks.sleep(900ms)
+    expect headlines() == [missed("scan", "2s")] and Exec.signals == [:int, :cont]
+    declared = last_beats()
+    expect declared.map(line => copy line[line.find_or_end('|')..])
+      == ["| tick, retry", "| tick, scan"]
+    expect process.wait_for_exit(1m) == 124 and last_beats() == declared
+    expect output_in(reports()[0]).last() == "tick, scan 2"
+  })
+}
+
+test "of counts that are over together, the first beat is named, and silence comes last" {
+  (options, headline) = each(
+    ("-s 1100ms -b 1200ms:b -b 1100ms:a", missed("b", "1.2s")),
+    ("-b 9s:b -b 1100ms:a -s 1100ms", missed("a", "1.1s")),
+    ("-b 9s:b -s 1100ms", "HANG: silent for over 1.1s, waiting (asleep or blocked)"),
+  )
+  with_robot(Script { steps: [:sleep(1h)] }, () => {
+    expect start_robot(options, "S").wait_for_exit(1m) == 124 and headlines() == [headline]
+  })
+}
+
+test "spinning or waiting is judged from the samples since the beat, not since other output" {
+  with_robot(Script { steps: repeating("tick", 3) + repeating("battery ok", 9) }, () => {
+    process = start_robot("-b 900ms:tick", "S")
+    _ = tasks.sleep(3s)
+    show_robot_as("R")
+    _ = tasks.sleep(800ms)
+    show_robot_as("S")
+    expect process.wait_for_exit(1m) == 124
+    expect headlines() == [`HANG: no "tick" for over 900ms, spinning (busy on the processor)`]
+  })
+}
+
+test "a suspension pauses a beat's count, and is announced by the shortest limit" {
+  with_robot(Script { steps: [:sleep(1h)] }, () => {
+    messages = capture_messages()
+    _ = start_robot(each("-b 9s:a -b 3s:b", "-s 9s -b 3s:b"), "S")
+    _ = tasks.sleep(2s)
+    show_robot_as("T")
+    _ = tasks.sleep(2.8s)
+    expect new_text_in(messages) == ""
+    _ = tasks.sleep(1s)
+    expect new_text_in(messages) == not_watching(robot_pid())
+    show_robot_as("S")
+    _ = tasks.sleep(800ms)
+    expect reports() == []
+    _ = tasks.sleep(1s)
+    expect headlines() == [missed("b", "3s")]
+  })
+}
+
+test "core dumps put off a missed beat by a minute since it came, whatever else is printed" {
+  with_robot(Script { steps: repeating("tick", 10) + repeating("battery ok", 70) }, () => {
+    _ = start_robot("-b 2s:tick", "S")
+    show_child(1, :writing_core)
+    _ = tasks.sleep(71s)
+    expect reports() == []
+    _ = tasks.sleep(2s)
+    expect reports().size == 1
+  })
+}
+
+test "a slow death puts off a missed beat by a minute" {
+  with_robot(Script { steps: repeating("closing", 70) }, () => {
+    _ = start_dying_robot("-b 1s:tick")
+    _ = tasks.sleep(60s)
+    expect reports() == []
+    _ = tasks.sleep(2s)
+    expect reports().size == 1
+  })
+}

@@ -22,10 +22,6 @@ import ./transcript { Transcript }
 // How long to go on reading after the program's end, if a grandchild still has the terminal open.
 const linger = 200ms
 
-// A core dump or the closing of a serial port is silent, and can take this long. A program that's
-// still dying after that is stuck in a driver, and its report mustn't wait any longer.
-const slow_death = 1m
-
 // A process that outlasts SIGKILL by this long is stuck in the kernel, and is given up on.
 const time_to_die = 5s
 const exit_poll_interval = 25ms
@@ -40,9 +36,18 @@ pub data Settings {
   folder: Path,
 }
 
+fn Settings.shortest_limit(self) -> Duration? {
+  var limits: List<Duration> = @beats.map(beat => beat.limit)
+  if @silence_limit is some(limit) { limits.push(limit) }
+  limits.min()
+}
+
 // `saved` is none if the run called for no report. An interruption leaves an earlier report as it
 // is.
 pub data Outcome { ending: Ending, saved: report.Saved? }
+
+// A count that's over its limit. `beat` is the text that's missing, or none for silence.
+data Hang { beat: List<u8>?, limit: Duration, since: Duration }
 
 // Where Ctrl-Z has got to. With no shell to continue the recorder, a second Ctrl-Z undoes the
 // first.
@@ -157,17 +162,13 @@ fn Recorder.watch(edit self, signals: SignalQueue) -> Outcome {
   claim before Recorder.conclude_end(recorder) { recorder.interruption is none }
 
   // A hang is only declared past the user's limit.
-  claim before Recorder.report_hang_and_stop(recorder, _, _) {
-    recorder.interruption is none
-      and not recorder.has_ended
-      and recorder.settings.silence_limit is some(limit)
-      and recorder.silence.counted > limit
+  claim before Recorder.report_hang_and_stop(recorder, _, hang) {
+    recorder.interruption is none and not recorder.has_ended and recorder.is_over_limit(hang)
   }
 
   // A program that has begun to die gets a minute more, which includes any core dumps.
-  claim before Recorder.report_hang_and_stop(recorder, _, limit) {
-    last Program.is_dead returned false
-      or recorder.silence.counted + recorder.silence.dump_time > limit + 1m
+  claim before Recorder.report_hang_and_stop(recorder, _, hang) {
+    last Program.is_dead returned false or recorder.is_a_minute_over(hang)
   }
 
   // After a hang or an interruption, the program is always sent SIGKILL.
@@ -203,17 +204,53 @@ fn Recorder.watch(edit self, signals: SignalQueue) -> Outcome {
     }
 
     if @suspension is :asked { @suspend() }
-    if @settings.silence_limit is some(limit) and @has_hung(limit) {
-      return Outcome { ending: :hung, saved: @report_hang_and_stop(signals, limit) }
+    if @find_hang() is some(hang) {
+      return Outcome { ending: :hung, saved: @report_hang_and_stop(signals, hang) }
     }
 
     if @elapsed() >= @next_check { @check(signals) } else { @run_round(signals, @next_check) }
   }
 }
 
-inline fn Recorder.has_hung(self, limit: Duration) -> Bool {
-  @silence.counted > limit
-    and (not @program.is_dead() or @silence.counted + @silence.dump_time > limit + slow_death)
+spec fn Recorder.is_over_limit(self, hang: Hang) -> Bool {
+  if hang.beat is some(text) {
+    any heartbeat in @heartbeats.all {
+      heartbeat.beat.text == text and heartbeat.count.counted > hang.limit >= heartbeat.beat.limit
+    }
+  } else {
+    @settings.silence_limit is some(limit) and @silence.counted > hang.limit >= limit
+  }
+}
+
+spec fn Recorder.is_a_minute_over(self, hang: Hang) -> Bool {
+  if hang.beat is some(text) {
+    any heartbeat in @heartbeats.all {
+      heartbeat.beat.text == text
+        and heartbeat.count.counted + heartbeat.count.dump_time > hang.limit + 1m
+    }
+  } else {
+    @silence.counted + @silence.dump_time > hang.limit + 1m
+  }
+}
+
+inline fn Recorder.find_hang(self) -> Hang? {
+  hang = try @first_hang(is_dying: false)
+  if @program.is_dead() { @first_hang(is_dying: true) } else { hang }
+}
+
+// Beats come in the order given, and silence last.
+fn Recorder.first_hang(self, is_dying: Bool) -> Hang? {
+  claim if result is some(hang) {
+    @is_over_limit(hang) and (not is_dying or @is_a_minute_over(hang))
+  }
+
+  if @heartbeats.first_missed(is_dying) is some(missed) {
+    return Hang { beat: missed.beat.text, limit: missed.beat.limit, since: missed.missing_since() }
+  }
+
+  limit = try @settings.silence_limit
+  if not @silence.is_hang(limit, is_dying) { return none }
+  Hang { beat: none, limit, since: @silence.heard_at }
 }
 
 fn Recorder.conclude_end(edit self) -> Outcome {
@@ -237,7 +274,7 @@ fn Recorder.conclude_end(edit self) -> Outcome {
 }
 
 // The report is saved before the program is touched, and again with what it said as it was stopped.
-fn Recorder.report_hang_and_stop(edit self, signals: SignalQueue, limit: Duration) -> report.Saved {
+fn Recorder.report_hang_and_stop(edit self, signals: SignalQueue, hang: Hang) -> report.Saved {
   proved require @is_queue_short()
   claim before Program.signal(_, _) { report.save called }
 
@@ -248,9 +285,10 @@ fn Recorder.report_hang_and_stop(edit self, signals: SignalQueue, limit: Duratio
   }
 
   @run.last_beats = @heartbeats.last_beats()
-  activity = @samples.activity(since: @silence.heard_at)
-  headline = "HANG: silent for over {limit}, {activity.description}"
-  rows = @output.rows() + @samples.rows() + [@note("silent for too long, so stopping it")]
+  activity = @samples.activity(since: hang.since)
+  cause = if hang.beat is some(text) { "no {report.beat_name(text)}" } else { "silent" }
+  headline = "HANG: {cause} for over {hang.limit}, {activity.description}"
+  rows = @output.rows() + @samples.rows() + [@note("{cause} for too long, so stopping it")]
   _ = @save(headline, rows)
 
   // Python answers SIGINT by running its `finally` blocks and printing where it was stuck.
@@ -311,7 +349,7 @@ fn Recorder.run_round(edit self, signals: SignalQueue, until: Duration) {
 
   had_ended = @has_ended
   output = if @screen.wants_output() { @read_output() } else { [] }
-  if not @screen.wants_output() { @silence.excuse() }
+  if not @screen.wants_output() { @excuse() }
 
   @has_ended = @program.has_ended()
   @write_some()
@@ -321,6 +359,12 @@ fn Recorder.run_round(edit self, signals: SignalQueue, until: Duration) {
   is_idle = output.is_empty() and @has_ended == had_ended
   if is_idle and @wait(signals, until) is some(signal) { @handle(signal) }
   while signals.next(wait: 0s) is some(signal) { @handle(signal) }
+}
+
+// Leaves the current stretch out of the count of silence, and out of each beat's.
+fn Recorder.excuse(edit self) {
+  @silence.excuse()
+  @heartbeats.excuse()
 }
 
 fn Recorder.handle(edit self, signal: SignalKind) {
@@ -340,7 +384,7 @@ fn Recorder.handle(edit self, signal: SignalKind) {
 
   match signal {
     // The program was stopped or continued, and that may be over by the next check.
-    :chld => @silence.excuse()
+    :chld => @excuse()
     :winch => @program.match_window_size()
     :cont => @resume()
     :tstp => match @suspension {
@@ -362,7 +406,7 @@ fn Recorder.suspend(edit self) {
   @messages.add_all(@program.freeze())
   @suspension = :until_continued
   @pause = Pause.new()  // Resuming will continue whatever was stopped already.
-  @silence.excuse()
+  @excuse()
   @keyboard.release()
   @write_some()
   if not job.suspend_self() {
@@ -379,7 +423,7 @@ fn Recorder.has_suspended_program(self) -> Bool {
 fn Recorder.resume(edit self) {
   if @has_suspended_program() { @messages.add_all(@program.signal(:cont)) }
   @suspension = :not_asked
-  @silence.excuse()
+  @excuse()
 
   // The shell has had the terminal, so its modes and size may have changed.
   @keyboard.release()
@@ -465,14 +509,16 @@ fn Recorder.check(edit self, signals: SignalQueue) {
   @run_round(signals, now)
   if reading is some(known) and known.state is not :ended {
     @samples.add(known, now)
-    @silence.check(now, is_suspended: known.state is :stopped, is_dumping: known.is_dumping)
+    is_suspended = known.state is :stopped
+    @silence.check(now, is_suspended, known.is_dumping)
+    @heartbeats.check(now, is_suspended, known.is_dumping)
   } else {
-    @silence.excuse()
+    @excuse()
   }
 }
 
 fn Recorder.announce_long_pause(edit self, reading: processes.Reading, now: Duration) {
-  limit = @settings.silence_limit else return
+  limit = @settings.shortest_limit() else return
   stopped_pid = if @has_suspended_program() { none } else { reading.lowest_stopped_pid }
   if @pause.check(stopped_pid is not none, now, limit) and stopped_pid is some(pid) {
     @messages.add("not watching for a hang while process {pid} is suspended")

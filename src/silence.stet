@@ -14,6 +14,10 @@ const max_stretch = 2s
 // over and over can't hide a hang.
 const max_dump_time = 1m
 
+// A core dump or the closing of a serial port is silent, and can take this long. A program that's
+// still dying after that is stuck in a driver, and its report mustn't wait any longer.
+const slow_death = 1m
+
 pub type Silence {
   pub readonly counted: Duration = 0s,
   pub readonly dump_time: Duration = 0s,
@@ -36,6 +40,10 @@ pub fn Silence.hear(edit self, now: Time) {
   @dump_time = 0s
   @heard_at = now
   @stretch_start = now
+}
+
+pub fn Silence.is_hang(self, limit: Duration, is_dying: Bool) -> Bool {
+  @counted > limit and (not is_dying or @counted + @dump_time > limit + slow_death)
 }
 
 // Leaves out the current stretch, because the program may have been held up during it.

@@ -1,8 +1,13 @@
 #!/usr/bin/env python3
 """Only a beat's own text shows that it's alive, and every report says when it last came."""
+import os
 import re
+import time
+from signal import SIGCONT, SIGSTOP
 
-from harness import BLACKBOX, Terminal, case, equal, no_report, run, the_report
+from harness import (
+    BLACKBOX, Terminal, case, equal, finish, no_report, pid_in, run, start, the_report,
+)
 
 
 def last_beats():
@@ -35,3 +40,60 @@ def the_echo_of_keys_that_end_the_program_is_no_beat():
     terminal.expect("ready")
     terminal.type("tick\r")
     equal((terminal.process.wait(30), last_beats()), (1, ['Last "tick": never']))
+
+
+def twelve_times(line):
+    return f"for i in $(seq 12); do sleep 0.2; echo '{line}'; done"
+
+
+@case
+def other_output_does_not_stand_in_for_a_beat():
+    script = f"trap '' INT; echo tick 1; echo tick 2 x=3.2; {twelve_times('battery ok')}"
+    options = ["-s", "2s", "-b", "1s:tick", "-b", "9s:gps fix", "-n", "2", "-g", "5s"]
+    status, output, errors = run(script, *options)
+    equal((status, output), (124, b"tick 1\ntick 2 x=3.2\n" + b"battery ok\n" * 12))
+    assert 'HANG: no "tick" for over 1s' in errors, errors
+    equal(last_beats(), ['Last "tick": T | tick 2 x=3.2', 'Last "gps fix": never'])
+
+
+@case
+def nor_does_another_beat():
+    script = f"trap '' INT; echo 'tick, lidar: scan'; {twelve_times('tick, lidar: retry')}"
+    status, output, errors = run(script, "-b", "1s:tick", "--beat", "1s:lidar: scan", "-g", "5s")
+    equal((status, output), (124, b"tick, lidar: scan\n" + b"tick, lidar: retry\n" * 12))
+    assert 'HANG: no "lidar: scan" for over 1s' in errors, errors
+
+
+@case
+def a_beat_may_be_split_and_colored_and_have_no_newline():
+    beat = r"printf 'ti\033[3'; sleep 0.15; printf '2mck\033[0m '; sleep 0.15"
+    result = run(f"for i in $(seq 8); do {beat}; done", "-b", "1s:tick")
+    equal(result, (0, b"ti\x1b[32mck\x1b[0m " * 8, ""))
+
+
+@case
+def a_stopped_helper_turns_off_the_watch():
+    script = "sleep 8 & kill -STOP $!; echo tick; sleep 2; echo tick; kill -KILL $!"
+    status, output, errors = run(script, "-b", "700ms:tick")
+    equal((status, output), (0, b"tick\ntick\n"))
+    assert "not watching for a hang while process" in errors, errors
+
+
+@case
+def suspensions_between_samples_do_not_count():
+    recorder = start("echo $$ > pid; exec sleep 60", "-b", "1s:tick")
+    program = pid_in("pid")
+    for _ in range(30):
+        os.kill(program, SIGSTOP)
+        time.sleep(0.01)
+        os.kill(program, SIGCONT)
+        time.sleep(0.06)
+    no_report()
+    equal(finish(recorder)[0], 124)
+
+
+@case
+def a_beat_may_wait_behind_a_stalled_reader():
+    recorder = start("echo tick; seq 50000; echo tick; sleep 0.3", "-b", "1s:tick")
+    time.sleep(2.5)
+    equal(finish(recorder)[0], 0)
