@@ -3,13 +3,19 @@ import ./beat { Beat }
 import ./finder { Finder }
 import ./report { LastBeat }
 import ./silence { Silence, Time }
+import ./stopwatch { Stopwatch }
+import ./transcript
 
-// `count` is the silence of this beat alone.
+// `count` is the silence of this beat alone, by the stopwatch's time.
 pub type Heartbeat { pub readonly beat: Beat, pub readonly count: Silence, finder: Finder }
 
+// When a count goes over its limit, the beat may have come in time, and be waiting behind other
+// output. `unread` is the most that could still be left of what the terminal held at that moment.
 pub type Heartbeats {
   pub readonly all: List<Heartbeat>,
   pub readonly is_stretch_excused: Bool = false,
+  pub readonly unread: Size = 0,
+  stopwatch: Stopwatch = Stopwatch.new(),
 }
 
 pub fn Heartbeats.new(beats: [Beat]) -> Heartbeats {
@@ -18,19 +24,32 @@ pub fn Heartbeats.new(beats: [Beat]) -> Heartbeats {
   }
 }
 
-pub fn Heartbeats.hear(edit self, output: [u8], now: Time) {
-  for edit heartbeat in @all { heartbeat.hear(output, now) }
+// Takes in the size of each read, which is zero if the terminal was empty.
+pub fn Heartbeats.note_read(edit self, size: Size) {
+  claim @unread == if size == 0 or size >= old @unread { 0 } else { old @unread - size }
+
+  @unread = if size == 0 { 0 } else { max(@unread - size, 0) }
 }
 
-fn Heartbeat.hear(edit self, output: [u8], now: Time) {
+pub fn Heartbeats.hear(edit self, output: [u8], now: Time) {
+  @stopwatch.advance(now)
+  for edit heartbeat in @all { heartbeat.hear(output, now, @stopwatch.time) }
+}
+
+fn Heartbeat.hear(edit self, output: [u8], now: Time, free_time: Time) {
   // Its own text resets the count, and no other output touches it.
   claim if Finder.add returned true { @count.counted == 0s } else { @count == old @count }
 
-  if @finder.add(output, now) { @count.hear(now) }
+  if @finder.add(output, now) { @count.hear(free_time) }
 }
 
 pub fn Heartbeats.hear_echo(edit self, echo: [u8]) {
   for edit heartbeat in @all { heartbeat.finder.add_echo(echo) }
+}
+
+// No count runs while a slow reader holds the output up.
+pub fn Heartbeats.set_held(edit self, is_held: Bool, now: Time) {
+  @stopwatch.set_held(is_held, now)
 }
 
 // Leaves the current stretch out of every count.
@@ -44,13 +63,23 @@ pub fn Heartbeats.check(edit self, now: Time, is_suspended: Bool, is_dumping: Bo
     every at, heartbeat in @all { heartbeat.count.counted == (old @all)[at].count.counted }
   }
 
+  // Whenever a count goes over its limit, all that a terminal can hold has to be read first.
+  claim every at, heartbeat in @all {
+    if heartbeat.is_over() and not (old @all)[at].is_over() { @unread == 128 << 10 }
+  }
+
+  @stopwatch.advance(now)
   for edit heartbeat in @all {
+    was_over = heartbeat.is_over()
     if @is_stretch_excused { heartbeat.count.excuse() }
-    heartbeat.count.check(now, is_suspended, is_dumping)
+    heartbeat.count.check(@stopwatch.time, is_suspended, is_dumping)
+    if heartbeat.is_over() and not was_over { @unread = transcript.max_late_bytes }
   }
 
   @is_stretch_excused = is_suspended
 }
+
+fn Heartbeat.is_over(self) -> Bool { @count.counted > @beat.limit }
 
 pub fn Heartbeats.first_missed(self, is_dying: Bool) -> read Heartbeat? {
   @all.first_where(heartbeat => heartbeat.count.is_hang(heartbeat.beat.limit, is_dying))

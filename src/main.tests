@@ -485,3 +485,12 @@ test "a slow death puts off a missed beat by a minute" {
     expect reports().size == 1
   })
 }
+
+test "a beat that has arrived in time isn't missed for being behind other output" {
+  // With one of these limits, the burst comes while the recorder is busy with a sample.
+  limit = 500ms + 5ms * each(0..20)
+  burst = "battery ok\n".repeat(10_000) + "tick\n"
+  with_robot(Script { steps: [:sleep(limit - 3ms), :stdout(burst), :sleep(400ms)] }, () => {
+    expect start_robot("-b {limit}:tick", "S").wait_for_exit(1m) == 0
+  })
+}

@@ -166,6 +166,9 @@ fn Recorder.watch(edit self, signals: SignalQueue) -> Outcome {
     recorder.interruption is none and not recorder.has_ended and recorder.is_over_limit(hang)
   }
 
+  // Nor is it declared while a beat could be waiting to be read.
+  claim before Recorder.report_hang_and_stop(recorder, _, _) { recorder.heartbeats.unread == 0 }
+
   // A program that has begun to die gets a minute more, which includes any core dumps.
   claim before Recorder.report_hang_and_stop(recorder, _, hang) {
     last Program.is_dead returned false or recorder.is_a_minute_over(hang)
@@ -234,6 +237,7 @@ spec fn Recorder.is_a_minute_over(self, hang: Hang) -> Bool {
 }
 
 inline fn Recorder.find_hang(self) -> Hang? {
+  if @heartbeats.unread > 0 { return none }
   hang = try @first_hang(is_dying: false)
   if @program.is_dead() { @first_hang(is_dying: true) } else { hang }
 }
@@ -326,7 +330,9 @@ fn Recorder.write_some(edit self) {
   claim @screen.queued() <= max(old @screen.queued(), 80 << 10)
 
   @messages.write_some(edit @screen)
-  @screen.write_some(@elapsed())
+  now = @elapsed()
+  @screen.write_some(now)
+  @heartbeats.set_held(not @screen.wants_output(), now)
 }
 
 fn Recorder.elapsed(self) -> Duration { Clock.monotonic() - @started }
@@ -348,15 +354,16 @@ fn Recorder.run_round(edit self, signals: SignalQueue, until: Duration) {
   claim if old @silence.is_stretch_excused { @silence.is_stretch_excused }
 
   had_ended = @has_ended
+  unread_before = @heartbeats.unread
   output = if @screen.wants_output() { @read_output() } else { [] }
-  if not @screen.wants_output() { @excuse() }
+  if not @screen.wants_output() { @silence.excuse() }
 
   @has_ended = @program.has_ended()
   @write_some()
   keys = if @program.wants_keys() { @keyboard.read() } else { [] }
   @program.send_keys(keys)
 
-  is_idle = output.is_empty() and @has_ended == had_ended
+  is_idle = output.is_empty() and @has_ended == had_ended and @heartbeats.unread == unread_before
   if is_idle and @wait(signals, until) is some(signal) { @handle(signal) }
   while signals.next(wait: 0s) is some(signal) { @handle(signal) }
 }
@@ -456,6 +463,7 @@ fn Recorder.read_output(edit self) -> List<u8> {
   claim @is_queue_short()
 
   output = @program.read()
+  @heartbeats.note_read(output.size)
   if output.is_empty() { return output }
   @screen.add(output)
   now = @elapsed()

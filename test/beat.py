@@ -1,12 +1,15 @@
 #!/usr/bin/env python3
 """Only a beat's own text shows that it's alive, and every report says when it last came."""
+import glob
 import os
 import re
+import sys
 import time
 from signal import SIGCONT, SIGSTOP
 
 from harness import (
     BLACKBOX, Terminal, case, equal, finish, no_report, pid_in, run, start, the_report,
+    wait_until, write,
 )
 
 
@@ -97,3 +100,42 @@ def a_beat_may_wait_behind_a_stalled_reader():
     recorder = start("echo tick; seq 50000; echo tick; sleep 0.3", "-b", "1s:tick")
     time.sleep(2.5)
     equal(finish(recorder)[0], 0)
+
+
+@case
+def a_beat_may_wait_behind_a_reader_that_is_always_slow():
+    recorder = start("for i in 1 2; do echo tick; seq 100000; done; echo tick", "-b", "500ms:tick")
+    while os.read(recorder.stdout.fileno(), 8192):
+        time.sleep(0.02)
+    equal(finish(recorder)[0], 0)
+
+
+@case
+def a_flood_does_not_hide_a_missed_beat():
+    for flood in ["yes", "cat /dev/zero", "while :; do printf .; done"]:
+        recorder = start(f"echo tick 1; {flood}", "-b", "500ms:tick", stdout=open(os.devnull, "w"))
+        equal((finish(recorder)[0], last_beats()), (124, ['Last "tick": T | tick 1']))
+        os.remove(*glob.glob("blackbox-*.txt"))
+
+
+@case
+def nor_do_bursts_that_fill_the_queue_for_a_moment():
+    write("robot.py", """
+        import time
+        print("tick")
+        for _ in range(100):
+            print("x" * 300_000)
+            time.sleep(0.1)
+    """)
+    recorder = start(f"exec {sys.executable} robot.py", "-b", "1s:tick")
+    while os.read(recorder.stdout.fileno(), 1 << 16):
+        time.sleep(0.005)
+    equal((finish(recorder)[0], last_beats()), (124, ['Last "tick": T | tick']))
+
+
+@case
+def beats_that_a_stalled_terminal_skips_still_count():
+    ticks = "for i in $(seq 12); do echo tick $i; sleep 0.2; done"
+    Terminal(BLACKBOX, "-b", "1s:tick", "sh", "-c", f"seq 100000; {ticks}; exec yes")
+    wait_until(lambda: glob.glob("blackbox-*.txt"))
+    equal(last_beats(), ['Last "tick": T | tick 12'])
