@@ -7,7 +7,12 @@ import ./stopwatch { Stopwatch }
 import ./transcript
 
 // `count` is the silence of this beat alone, by the stopwatch's time.
-pub type Heartbeat { pub readonly beat: Beat, pub readonly count: Silence, finder: Finder }
+pub type Heartbeat {
+  pub readonly beat: Beat,
+  pub readonly startup: Duration,
+  pub readonly count: Silence,
+  finder: Finder,
+}
 
 // When a count goes over its limit, the beat may have come in time, and be waiting behind other
 // output. `unread` is the most that could still be left of what the terminal held at that moment.
@@ -18,9 +23,14 @@ pub type Heartbeats {
   stopwatch: Stopwatch = Stopwatch.new(),
 }
 
-pub fn Heartbeats.new(beats: [Beat]) -> Heartbeats {
+pub fn Heartbeats.new(beats: [Beat], startup: Duration) -> Heartbeats {
   Heartbeats {
-    all: beats.map(beat => Heartbeat { beat, count: Silence.new(), finder: Finder.new(beat.text) }),
+    all: beats.map(beat => Heartbeat {
+      beat,
+      startup,
+      count: Silence.new(),
+      finder: Finder.new(beat.text),
+    }),
   }
 }
 
@@ -79,10 +89,15 @@ pub fn Heartbeats.check(edit self, now: Time, is_suspended: Bool, is_dumping: Bo
   @is_stretch_excused = is_suspended
 }
 
-fn Heartbeat.is_over(self) -> Bool { @count.counted > @beat.limit }
+// The limit that applies now.
+pub fn Heartbeat.limit(self) -> Duration {
+  if @count.has_heard { @beat.limit } else { max(@beat.limit, @startup) }
+}
+
+fn Heartbeat.is_over(self) -> Bool { @count.counted > @limit() }
 
 pub fn Heartbeats.first_missed(self, is_dying: Bool) -> read Heartbeat? {
-  @all.first_where(heartbeat => heartbeat.count.is_hang(heartbeat.beat.limit, is_dying))
+  @all.first_where(heartbeat => heartbeat.count.is_hang(heartbeat.limit(), is_dying))
 }
 
 // When it last came, or else the start of the run.

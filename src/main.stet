@@ -13,16 +13,20 @@ import ./tail
 data Options {
   silence: Limit?,  // call it a hang after this long with no output (default: never)
   beats: Beats,  // call it a hang after LIMIT with no TEXT in the output
+  startup: Limit?,  // allow at least this long for each beat to first come, or for the first output
   lines: tail.Capacity = 200,  // how many lines of output to keep
   grace: Grace = 3s,  // how long the program gets to stop, before SIGTERM and again before SIGKILL
   reports: cli.File?,  // where to save a report (default: the current folder)
   program: cli.Setting,
   arguments: cli.Rest,
 }
+  where startup is none or silence is not none or not beats.is_empty(),
+    "--startup needs --silence or --beat"
 
 Options is cli.Cli {
   silence as "-s --silence DURATION"
   beats as "-b --beat LIMIT:TEXT"
+  startup as "--startup DURATION"
   lines as "-n --lines N"
   grace as "-g --grace DURATION"
   reports as "-r --reports FOLDER"
@@ -94,6 +98,7 @@ fn main() -> u8 {
   settings = recorder.Settings {
     silence_limit: options.silence,
     beats: options.beats,
+    startup: options.startup else 0s,
     lines: options.lines,
     grace: options.grace,
     folder,

@@ -373,6 +373,14 @@ fn last_beats() -> List<Text> {
     .flat_map(text => text.lines().filter(line => line.starts_with("Last ")).map(line => copy line))
 }
 
+test "a time to start up is wrong if there's nothing to watch, or if it's zero" {
+  options = each("--startup 5s", "-s 1s --startup 0s")
+  with_robot(Script {}, () => {
+    result = run_command("{options} robot")
+    expect result.exit_code == 2 and result.stderr.contains("--startup") and Exec.calls == []
+  })
+}
+
 test "a wrong beat starts nothing" {
   options = each("-b tick", "-b 0s:tick", "--beat 1s:", "-b 1s:tick -b 1s:gps -b 2s:tick")
   with_robot(Script {}, () => {
@@ -492,5 +500,32 @@ test "a beat that has arrived in time isn't missed for being behind other output
   burst = "battery ok\n".repeat(10_000) + "tick\n"
   with_robot(Script { steps: [:sleep(limit - 3ms), :stdout(burst), :sleep(400ms)] }, () => {
     expect start_robot("-b {limit}:tick", "S").wait_for_exit(1m) == 0
+  })
+}
+
+test "the time to start up lasts for each beat until it comes, and for silence until they all do" {
+  (options, cause, hangs_at) = each(
+    ("-b 1s:tick", `no "tick" for over 1s`, 5s),
+    ("-b 1s:gps", `no "gps" for over 6s`, 6s),
+    ("-b 7s:gps", `no "gps" for over 7s`, 7s),
+    ("-b 1s:gps -b 1s:tick", `no "tick" for over 1s`, 5s),
+    ("-s 1s", "silent for over 1s", 3s),
+    ("-s 1s -b 9s:tick", "silent for over 1s", 5s),
+    ("-s 1s -b 20s:tick -b 20s:gps", "silent for over 6s", 10s),
+    ("-s 7s -b 20s:gps", "silent for over 7s", 11s),
+  )
+  steps: List<exec.ScriptStep> = [
+    :sleep(2s),
+    :stdout("loading\n"),
+    :sleep(2s),
+    :stdout("tick\n"),
+    :sleep(1h),
+  ]
+  with_robot(Script { steps }, () => {
+    _ = start_robot("--startup 6s {options}", "S")
+    _ = tasks.sleep(hangs_at - 200ms)
+    expect reports() == []
+    _ = tasks.sleep(800ms)
+    expect headlines() == ["HANG: {cause}, waiting (asleep or blocked)"]
   })
 }

@@ -31,6 +31,7 @@ pub const handled_signals: List<SignalKind> = ending.interruptions + [:chld, :co
 pub data Settings {
   silence_limit: Duration?,
   beats: List<Beat>,
+  startup: Duration,
   lines: tail.Capacity,
   grace: Duration,
   folder: Path,
@@ -84,7 +85,7 @@ pub fn Recorder.new(
     run: report.Run { command, pid: program.pid, started: Clock.now() },
     started: Clock.monotonic(),
     output: Transcript.new(settings.lines),
-    heartbeats: Heartbeats.new(settings.beats),
+    heartbeats: Heartbeats.new(settings.beats, settings.startup),
     messages: Messages.open(screen),
     screen,
     program,
@@ -218,10 +219,16 @@ fn Recorder.watch(edit self, signals: SignalQueue) -> Outcome {
 spec fn Recorder.is_over_limit(self, hang: Hang) -> Bool {
   if hang.beat is some(text) {
     any heartbeat in @heartbeats.all {
-      heartbeat.beat.text == text and heartbeat.count.counted > hang.limit >= heartbeat.beat.limit
+      heartbeat.beat.text == text
+        and heartbeat.count.counted > hang.limit >= heartbeat.beat.limit
+        and (heartbeat.count.has_heard or hang.limit >= heartbeat.startup)
     }
   } else {
-    @settings.silence_limit is some(limit) and @silence.counted > hang.limit >= limit
+    @settings.silence_limit is some(limit)
+      and @silence.counted > hang.limit >= limit
+      and (hang.limit >= @settings.startup
+        or (@silence.has_heard
+          and every heartbeat in @heartbeats.all { heartbeat.count.has_heard }))
   }
 }
 
@@ -249,12 +256,17 @@ fn Recorder.first_hang(self, is_dying: Bool) -> Hang? {
   }
 
   if @heartbeats.first_missed(is_dying) is some(missed) {
-    return Hang { beat: missed.beat.text, limit: missed.beat.limit, since: missed.missing_since() }
+    return Hang { beat: missed.beat.text, limit: missed.limit(), since: missed.missing_since() }
   }
 
-  limit = try @settings.silence_limit
+  given = try @settings.silence_limit
+  limit = if @has_started_up() { given } else { max(given, @settings.startup) }
   if not @silence.is_hang(limit, is_dying) { return none }
   Hang { beat: none, limit, since: @silence.heard_at }
+}
+
+fn Recorder.has_started_up(self) -> Bool {
+  @silence.has_heard and @heartbeats.all.all(heartbeat => heartbeat.count.has_heard)
 }
 
 fn Recorder.conclude_end(edit self) -> Outcome {

@@ -22,6 +22,7 @@ pub type Silence {
   pub readonly counted: Duration = 0s,
   pub readonly dump_time: Duration = 0s,
   pub readonly heard_at: Time = 0s,
+  pub readonly has_heard: Bool = false,
   stretch_start: Time = 0s,
   pub readonly is_stretch_excused: Bool = false,
   was_dumping: Bool = false,
@@ -33,12 +34,13 @@ pub type Silence {
 pub fn Silence.new() -> Silence { Silence {} }
 
 pub fn Silence.hear(edit self, now: Time) {
-  claim @counted == 0s and @dump_time == 0s and @heard_at == now
+  claim @counted == 0s and @dump_time == 0s and @heard_at == now and @has_heard
   claim @is_stretch_excused == old @is_stretch_excused and @was_dumping == old @was_dumping
 
   @counted = 0s
   @dump_time = 0s
   @heard_at = now
+  @has_heard = true
   @stretch_start = now
 }
 

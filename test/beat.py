@@ -139,3 +139,19 @@ def beats_that_a_stalled_terminal_skips_still_count():
     Terminal(BLACKBOX, "-b", "1s:tick", "sh", "-c", f"seq 100000; {ticks}; exec yes")
     wait_until(lambda: glob.glob("blackbox-*.txt"))
     equal(last_beats(), ['Last "tick": T | tick 12'])
+
+
+@case
+def the_limit_applies_from_the_first_beat():
+    options = ["-s", "500ms", "-b", "500ms:tick", "--startup", "6s"]
+    status, output, errors = run("echo loading; sleep 2; echo tick; exec sleep 3", *options)
+    equal((status, output), (124, b"loading\ntick\n"))
+    assert 'HANG: no "tick" for over 500ms' in errors, errors
+
+
+@case
+def a_beat_that_never_comes_gets_the_time_to_start_up():
+    script = "echo Tick; echo ti; echo ck; exec sleep 8"
+    status, output, errors = run(script, "-b", "300ms:tick", "--startup", "1s")
+    equal((status, output), (124, b"Tick\nti\nck\n"))
+    assert 'HANG: no "tick" for over 1s' in errors, errors
