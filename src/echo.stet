@@ -9,7 +9,13 @@ const max_expected_bytes = 128 << 10
 const rubout = "\u{8} \u{8}"
 
 // A key that erases may rub out any number of characters, or none, so those aren't in `expected`.
-pub type Echo { expected: List<u8> = [], has_erased: Bool = false }
+// `unexplained` is what was expected when output last failed to match. It may be mixed in with that
+// output, or still be on its way.
+pub type Echo {
+  expected: List<u8> = [],
+  has_erased: Bool = false,
+  pub readonly unexplained: List<u8> = [],
+}
   claim @expected.size <= max_expected_bytes
 
 pub fn Echo.new() -> Echo { Echo {} }
@@ -45,7 +51,7 @@ pub fn Echo.explains(edit self, output: [u8]) -> Bool {
 
   shown = if @has_erased { output.replace(rubout, "") } else { copy output }
   if not @expected.starts_with(shown) {
-    self = Echo.new()
+    self = Echo { unexplained: @expected }
     return false
   }
 

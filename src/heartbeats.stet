@@ -5,6 +5,7 @@ import ./report { LastBeat }
 import ./silence { Silence, Time }
 import ./stopwatch { Stopwatch }
 import ./transcript
+import ./typed { Typed }
 
 // `count` is the silence of this beat alone, by the stopwatch's time.
 pub type Heartbeat {
@@ -12,6 +13,7 @@ pub type Heartbeat {
   pub readonly startup: Duration,
   pub readonly count: Silence,
   finder: Finder,
+  typed: Typed = Typed.new(),
 }
 
 // When a count goes over its limit, the beat may have come in time, and be waiting behind other
@@ -41,9 +43,20 @@ pub fn Heartbeats.note_read(edit self, size: Size) {
   @unread = if size == 0 { 0 } else { max(@unread - size, 0) }
 }
 
-pub fn Heartbeats.hear(edit self, output: [u8], now: Time) {
+// Takes in a read that isn't all echo, though `unexplained_echo` may be in it or after it.
+pub fn Heartbeats.hear(edit self, output: [u8], unexplained_echo: [u8], now: Time) {
   @stopwatch.advance(now)
-  for edit heartbeat in @all { heartbeat.hear(output, now, @stopwatch.time) }
+  for edit heartbeat in @all {
+    heartbeat.typed.note(unexplained_echo, heartbeat.beat.text, @stopwatch.time)
+    var rest = output
+    while heartbeat.typed.pick_from(rest, @stopwatch.time) is some((start, end)) {
+      heartbeat.hear(rest[..start], now, @stopwatch.time)
+      heartbeat.finder.add_echo(rest[start..end])
+      rest = rest[end..]
+    }
+
+    heartbeat.hear(rest, now, @stopwatch.time)
+  }
 }
 
 fn Heartbeat.hear(edit self, output: [u8], now: Time, free_time: Time) {

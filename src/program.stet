@@ -104,6 +104,9 @@ pub fn Program.read(edit self) -> List<u8> {
 // Whether `output` is only the terminal's echo of keys. Ask once for each read.
 pub fn Program.is_echo(edit self, output: [u8]) -> Bool { @echo.explains(output) }
 
+// The echo that was still expected when `is_echo` last returned false.
+pub fn Program.unexplained_echo(self) -> [u8] { @echo.unexplained }
+
 // Whether no process had the terminal open at the last read.
 pub fn Program.is_terminal_closed(self) -> Bool { @has_closed_terminal }
 

@@ -494,7 +494,11 @@ fn Recorder.read_output(edit self) -> List<u8> {
 }
 
 fn Recorder.listen_for_beats(edit self, output: [u8], is_echo: Bool, now: Duration) {
-  if is_echo { @heartbeats.hear_echo(output) } else { @heartbeats.hear(output, now) }
+  if is_echo {
+    @heartbeats.hear_echo(output)
+  } else {
+    @heartbeats.hear(output, @program.unexplained_echo(), now)
+  }
 }
 
 // Takes a sample, and brings the count of silence up to date.

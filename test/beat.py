@@ -1,11 +1,13 @@
 #!/usr/bin/env python3
 """Only a beat's own text shows that it's alive, and every report says when it last came."""
+import contextlib
 import glob
 import os
 import re
+import select
 import sys
 import time
-from signal import SIGCONT, SIGSTOP
+from signal import SIGCONT, SIGSTOP, SIGTERM
 
 from harness import (
     BLACKBOX, Terminal, case, equal, finish, no_report, pid_in, run, start, the_report,
@@ -155,3 +157,34 @@ def a_beat_that_never_comes_gets_the_time_to_start_up():
     status, output, errors = run(script, "-b", "300ms:tick", "--startup", "1s")
     equal((status, output), (124, b"Tick\nti\nck\n"))
     assert 'HANG: no "tick" for over 1s' in errors, errors
+
+
+@case
+def typing_the_text_is_no_beat_even_among_other_output():
+    for chatter in ["exec sleep 60", "while :; do echo battery ok; done"]:
+        script = f"echo ready; {chatter}"
+        terminal = Terminal(BLACKBOX, "-b", "1s:tick", "sh", "-c", script)
+        terminal.expect("ready")
+        deadline = time.monotonic() + 10
+        while not glob.glob("blackbox-*.txt"):
+            assert time.monotonic() < deadline, "the keys hid the hang"
+            terminal.type("tick\r")
+            until = time.monotonic() + 0.1
+            while (left := until - time.monotonic()) > 0:
+                if select.select([terminal.master], [], [], left)[0]:
+                    with contextlib.suppress(OSError):  # The recorder has left.
+                        os.read(terminal.master, 1 << 16)
+        terminal.process.send_signal(SIGTERM)
+        terminal.process.wait(30)
+        assert the_report().startswith('HANG: no "tick" for over 1s')
+        os.remove(*glob.glob("blackbox-*.txt"))
+
+
+@case
+def a_long_paste_of_the_text_does_not_hide_real_beats():
+    # The program reads no keys, so its terminal fills up and stops echoing them.
+    ticks = "for n in $(seq 12); do echo tick $n; sleep 0.2; done"
+    terminal = Terminal(BLACKBOX, "-b", "1s:tick", "sh", "-c", ticks)
+    terminal.expect("tick 1")
+    terminal.type("tick\r" * 1500)
+    equal(terminal.process.wait(30), 0)

@@ -1,0 +1,40 @@
+// Picks out the echo of a beat's text when it's read along with other output.
+//
+// A read like that counts as output, which is all that silence needs to know. But a line that was
+// typed at a frozen loop would pass for a beat, whenever another thread was printing. If the
+// program prints the same line first, the two just change places.
+
+// A full terminal echoes nothing, so a line that hasn't come by now is given up on. Otherwise a
+// real beat would be taken for it.
+const max_echo_delay = 250ms
+
+data Line { bytes: List<u8>, expected_at: Duration }
+
+// Typed lines that have the text in them, and whose echo is still to come.
+pub type Typed { lines: Deque<Line> = Deque() }
+
+pub fn Typed.new() -> Typed { Typed {} }
+
+pub fn Typed.note(edit self, echo: [u8], text: [u8], now: Duration) {
+  for bytes in echo.split_inclusive('\n') {
+    if bytes.contains(text) { @lines.push_back(Line { bytes, expected_at: now }) }
+  }
+}
+
+// Returns where the echo of the next line starts and ends, if it's in `output`.
+pub fn Typed.pick_from(edit self, output: [u8], now: Duration) -> (Size, Size)? {
+  claim if result is some((start, end)) { start <= end <= output.size }
+
+  // Unless the text has been typed, no output is taken for its echo.
+  claim if old @lines.is_empty() { result is none }
+
+  while @lines.first() is some(oldest) and now - oldest.expected_at > max_echo_delay {
+    @lines.pop_front()
+  }
+
+  line = try @lines.first()
+  start = try output.find_bytes(line.bytes)
+  end = start + line.bytes.size
+  @lines.pop_front()
+  (start, end)
+}
