@@ -23,3 +23,10 @@ test "an echo that never comes takes no later beat, but it may wait for a slow r
   heartbeats.hear("tick\n", [], 2s)
   expect (heartbeats.last_line() is none) == is_held
 }
+
+test "a key in the middle of a beat doesn't break it, and none is picked out of a beat" {
+  (key, output) = each(("w", "tiwck"), ("t", "tick"), ("3", "ti\u{1b}[32mck"), ("\n", "tick"))
+  var heartbeats = watching_tick()
+  heartbeats.hear(output, unexplained_echo: key, 1s)
+  expect heartbeats.last_line() == output
+}

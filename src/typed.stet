@@ -1,23 +1,28 @@
-// Picks out the echo of a beat's text when it's read along with other output.
+// Picks out echo that's read along with other output, where it could make a beat or break one.
 //
-// A read like that counts as output, which is all that silence needs to know. But a line that was
-// typed at a frozen loop would pass for a beat, whenever another thread was printing. If the
-// program prints the same line first, the two just change places.
+// A read like that counts as output, which is all that silence needs to know. But the text, typed
+// at a frozen loop, would pass for a beat whenever another thread was printing. The program may
+// print the same bytes before the echo comes, so only two kinds are picked out, for which that
+// loses no beat: a line with the whole text in it, and keys that can be no part of it or of a
+// color.
 
 // A full terminal echoes nothing, so a line that hasn't come by now is given up on. Otherwise a
 // real beat would be taken for it.
 const max_echo_delay = 250ms
 
+const line_and_color_bytes = ascii_set("\n[0123456789;:m")
+
 data Line { bytes: List<u8>, expected_at: Duration }
 
-// Typed lines that have the text in them, and whose echo is still to come.
+// The lines whose echo is still to come.
 pub type Typed { lines: Deque<Line> = Deque() }
 
 pub fn Typed.new() -> Typed { Typed {} }
 
 pub fn Typed.note(edit self, echo: [u8], text: [u8], now: Duration) {
   for bytes in echo.split_inclusive('\n') {
-    if bytes.contains(text) { @lines.push_back(Line { bytes, expected_at: now }) }
+    is_foreign = not bytes.any(byte => text.has(byte) or line_and_color_bytes.has(byte))
+    if is_foreign or bytes.contains(text) { @lines.push_back(Line { bytes, expected_at: now }) }
   }
 }
 
@@ -25,7 +30,7 @@ pub fn Typed.note(edit self, echo: [u8], text: [u8], now: Duration) {
 pub fn Typed.pick_from(edit self, output: [u8], now: Duration) -> (Size, Size)? {
   claim if result is some((start, end)) { start <= end <= output.size }
 
-  // Unless the text has been typed, no output is taken for its echo.
+  // Unless something has been typed, no output is taken for its echo.
   claim if old @lines.is_empty() { result is none }
 
   while @lines.first() is some(oldest) and now - oldest.expected_at > max_echo_delay {
