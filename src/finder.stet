@@ -25,6 +25,16 @@ pub fn Finder.new(take text: Wanted) -> Finder { Finder { text } }
 
 // Takes in the program's own output, and returns whether the text came.
 pub fn Finder.add(edit self, output: [u8], at: Duration) -> Bool {
+  // Where there are no escape codes, it comes just when it's there, even if it began earlier.
+  claim if old @open_code.is_empty() and not output.has(0x1b) {
+    result == (old @recent + output).contains(@text)
+      and @recent == (old @recent + output).last_items(@text.size - 1)
+  }
+
+  // Other output never takes the place of its last line, once that line has ended.
+  claim if not result and not old @is_on_last_line { @last == old @last }
+  claim if result { @last is some(last) and last.at == at }
+
   plain = @drop_colors(output)
   later_newlines = @search(plain) else {
     @follow_lines(output)

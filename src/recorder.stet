@@ -102,6 +102,10 @@ spec fn Recorder.has_room_for(self, allowance: Int) -> Bool {
   allowance == 0 or @screen.queued() + allowance <= 208 << 10
 }
 
+spec fn Recorder.is_every_count_excused(self) -> Bool {
+  @silence.is_stretch_excused and @heartbeats.is_stretch_excused
+}
+
 // Records the program until its end, and saves a report if it crashed or hung.
 pub fn Recorder.record(edit self, signals: SignalQueue) -> Outcome {
   proved require @screen.queued() == 0
@@ -278,6 +282,7 @@ fn Recorder.conclude_end(edit self) -> Outcome {
     Recorder.read_remainder returned _
       and recorder.output.text().starts_with(old @output.text())
       and lines_in(rows) == lines_of(recorder.output.text())
+      and recorder.run.last_beats == recorder.heartbeats.last_beats()
   }
 
   @read_remainder()
@@ -300,6 +305,11 @@ fn Recorder.report_hang_and_stop(edit self, signals: SignalQueue, hang: Hang) ->
     lines_in(rows) == lines_of(old @output.text()) + said_since
   }
 
+  // Nor does it change what the report says of the beats.
+  claim before Recorder.save(recorder, _, _) {
+    recorder.run.last_beats == (old @heartbeats).last_beats()
+  }
+
   @run.last_beats = @heartbeats.last_beats()
   activity = @samples.activity(since: hang.since)
   cause = if hang.beat is some(text) { "no {report.beat_name(text)}" } else { "silent" }
@@ -318,7 +328,9 @@ fn Recorder.report_hang_and_stop(edit self, signals: SignalQueue, hang: Hang) ->
 fn Recorder.note(self, text: Str) -> report.Row { report.note(@elapsed(), text) }
 
 fn Recorder.save(self, headline: Str, rows: [report.Row]) -> report.Saved {
-  claim before report.save(_, _, title, saved_rows) { title == headline and saved_rows == rows }
+  claim before report.save(_, run, title, saved_rows) {
+    run == @run and title == headline and saved_rows == rows
+  }
 
   report.save(@settings.folder, @run, headline, rows)
 }
@@ -360,10 +372,11 @@ fn Recorder.run_round(edit self, signals: SignalQueue, until: Duration) {
 
   // No interruption, and no sign of a suspension, is read and then forgotten.
   claim if SignalQueue.next returned some(:int | :term | :hup | :quit) { @interruption is not none }
-  claim if SignalQueue.next returned some(:chld | :cont) { @silence.is_stretch_excused }
+  claim if SignalQueue.next returned some(:chld | :cont) { @is_every_count_excused() }
   claim if old @interruption is not none { @interruption == old @interruption }
   claim @silence.counted <= old @silence.counted
   claim if old @silence.is_stretch_excused { @silence.is_stretch_excused }
+  claim if old @heartbeats.is_stretch_excused { @heartbeats.is_stretch_excused }
 
   had_ended = @has_ended
   unread_before = @heartbeats.unread
@@ -377,7 +390,11 @@ fn Recorder.run_round(edit self, signals: SignalQueue, until: Duration) {
 
   is_idle = output.is_empty() and @has_ended == had_ended and @heartbeats.unread == unread_before
   if is_idle and @wait(signals, until) is some(signal) { @handle(signal) }
-  while signals.next(wait: 0s) is some(signal) { @handle(signal) }
+  while signals.next(wait: 0s) is some(signal) {
+    invariant if SignalQueue.next returned some(:chld | :cont) { @is_every_count_excused() }
+
+    @handle(signal)
+  }
 }
 
 // Leaves the current stretch out of the count of silence, and out of each beat's.
@@ -397,6 +414,10 @@ fn Recorder.handle(edit self, signal: SignalKind) {
   claim if signal is :chld | :cont | :tstp | :winch { @interruption == old @interruption }
   claim if signal is :chld | :cont or old @silence.is_stretch_excused {
     @silence.is_stretch_excused
+  }
+
+  claim if signal is :chld | :cont or old @heartbeats.is_stretch_excused {
+    @heartbeats.is_stretch_excused
   }
 
   claim @silence.counted == old @silence.counted
@@ -420,7 +441,7 @@ fn Recorder.handle(edit self, signal: SignalKind) {
 
 // The program's group has no shell above it in its session, so the system would discard SIGTSTP.
 fn Recorder.suspend(edit self) {
-  claim @silence.is_stretch_excused and @silence.counted == old @silence.counted
+  claim @is_every_count_excused() and @silence.counted == old @silence.counted
 
   @messages.add_all(@program.freeze())
   @suspension = :until_continued
@@ -471,6 +492,14 @@ fn Recorder.read_output(edit self) -> List<u8> {
   claim if not result.is_empty() and Program.is_echo never returned true { @silence.counted == 0s }
   claim @silence.counted <= old @silence.counted
   claim @silence.is_stretch_excused == old @silence.is_stretch_excused
+  claim @heartbeats.is_stretch_excused == old @heartbeats.is_stretch_excused
+
+  // All of it is searched for beats, whatever the screen does with it, and pure echo never is.
+  claim if not result.is_empty() and Program.is_echo never returned true {
+    Heartbeats.hear(output: result) called
+  }
+
+  claim if Program.is_echo returned true { Heartbeats.hear never called }
 
   claim @is_queue_short()
 
@@ -520,7 +549,17 @@ fn Recorder.check(edit self, signals: SignalQueue) {
   claim before Silence.check(_, _, _, _) { Recorder.run_round returned _ }
 
   claim if any processes.read(_) returned reading { reading.state is :stopped } {
-    @silence.is_stretch_excused
+    @is_every_count_excused()
+  }
+
+  // The beats' counts go by the same sample, and the same signs of a suspension.
+  claim before Heartbeats.check(heartbeats, _, is_suspended, is_dumping) {
+    (any processes.read(_) returned reading {
+      is_suspended == (reading.state is :stopped) and is_dumping == reading.is_dumping
+    })
+      and (heartbeats.is_stretch_excused
+        or (not old @heartbeats.is_stretch_excused
+          and SignalQueue.next never returned some(:chld | :cont)))
   }
 
   claim @is_queue_short()

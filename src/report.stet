@@ -143,6 +143,7 @@ fn seconds(at: Duration) -> Text { at.float_seconds().to_fixed(3) }
 fn render(run: Run, headline: Str, rows: [Row]) -> Text {
   claim result.starts_with(headline)
   claim every line in lines_in(rows) { result.contains(marked(line)) }
+  claim every beat in run.last_beats { result.contains(last_line(beat)) }
 
   var text = """
     {headline}
@@ -151,10 +152,21 @@ fn render(run: Run, headline: Str, rows: [Row]) -> Text {
     Started: {zone.format("%Y-%m-%d %H:%M:%S UTC", run.started)}
 
     """
-  for beat in run.last_beats { text.add(last_line(beat)) }
+  add_last_lines(edit text, run.last_beats)
   text.add("\nTimeline, in seconds from the start (| output, # sample, * event)\n")
   add_timeline(edit text, rows)
   text
+}
+
+fn add_last_lines(edit text: Text, beats: [LastBeat]) {
+  claim text.starts_with(old text)
+  claim every beat in beats { text.contains(last_line(beat)) }
+
+  for done, beat in beats {
+    invariant every each in beats[..done] { text.contains(last_line(each)) }
+
+    text.add(last_line(beat))
+  }
 }
 
 // Rows of the same time stay in the order that they're given.
@@ -203,6 +215,10 @@ pub fn save(folder: Path, run: Run, headline: Str, rows: [Row]) -> Saved {
   // Every line of output is in what's saved, or else in what's handed back to be shown.
   claim before io.save(_, bytes, _) {
     bytes.starts_with(headline) and every line in lines_in(rows) { bytes.contains(marked(line)) }
+  }
+
+  claim before io.save(_, bytes, _) {
+    every beat in run.last_beats { bytes.contains(last_line(beat)) }
   }
 
   claim if result is :unsaved(text, _) {
