@@ -34,6 +34,15 @@ def a_flood_of_lines_or_with_no_newline():
 
 
 @case
+def a_flood_that_is_searched_for_beats():
+    beats = ["-b", "60s:tick", "-b", "60s:[0", "-b", "60s:" + "0" * 200]
+    endless_color = r"printf 'tick\033['; head -c 50000000 /dev/zero | tr '\0' 0"
+    for flood in ["yes tick | head -c 50000000", endless_color]:
+        equal(run(f"{flood}; {NOTE_PEAK}; exit 1", *beats, stdout=open(os.devnull, "w"))[0], 1)
+        check_growth("peak")
+
+
+@case
 def a_flood_at_a_stalled_reader():
     recorder = start("exec yes")
     time.sleep(2)
