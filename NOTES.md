@@ -78,8 +78,8 @@ None.
   silence pauses it too, and it has its own minute for core dumps and a slow death.
 - A slow reader pauses a beat's count for just as long as the queue is full. A beat isn't called missed
   while output that may hold it is still unread.
-- The echo of keys is never a beat, and a typed line that has TEXT in it is picked out even from among
-  other output.
+- The echo of keys isn't a beat, and doesn't break one. A typed line that has TEXT in it is picked out even
+  from among other output, if its echo comes within 250 ms. README.md's limits say what can't be told apart.
 - Of counts that are found over their limits together, the beat that was given first is named, and
   silence comes last. The headline gives the limit that applied, which may be `--startup`'s. Spinning or
   waiting is judged from the samples since that beat last came.
