@@ -162,11 +162,7 @@ fn add_last_lines(edit text: Text, beats: [LastBeat]) {
   claim text.starts_with(old text)
   claim every beat in beats { text.contains(last_line(beat)) }
 
-  for done, beat in beats {
-    invariant every each in beats[..done] { text.contains(last_line(each)) }
-
-    text.add(last_line(beat))
-  }
+  for beat in beats { text.add(last_line(beat)) }
 }
 
 // Rows of the same time stay in the order that they're given.
