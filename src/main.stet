@@ -20,8 +20,6 @@ data Options {
   program: cli.Setting,
   arguments: cli.Rest,
 }
-  where startup is none or silence is not none or not beats.is_empty(),
-    "--startup needs --silence or --beat"
 
 Options is cli.Cli {
   silence as "-s --silence DURATION"
@@ -92,6 +90,10 @@ fn check_folder(folder: Path) {
 
 fn main() -> u8 {
   options = cli.read<Options>("blackbox") catch e { return cli.report(e) }
+  if options.startup is not none and options.silence is none and options.beats.is_empty() {
+    return cli.report(cli.invalid("blackbox", "--startup needs --silence or --beat"))
+  }
+
   folder: Path = options.reports?.path() else "."
   check_folder(folder) catch e { return io.report(own_failure_code, "blackbox: {e}") }
 
