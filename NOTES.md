@@ -1,7 +1,10 @@
 # Notes
 
 ## Open questions about the spec
-None.
+- Should `--omit` be allowed to leave out the program's final words? Its ticket omits any line with TEXT
+  in it, but doesn't name rule 3, so rule 3 wins: a line that may be the final words stays. That's
+  usually one line at most. But a terminal doesn't say who wrote what, so all that's still unread at the
+  death stays too, and a script that prints its ticks and exits in the same instant keeps them.
 
 ## Rules that must always hold
 1. A clean exit, or my own interruption, is never called a crash and leaves no report.
@@ -20,6 +23,8 @@ None.
    up.
 10. While my reader keeps up, no amount of other output hides a missing beat, or pushes its last line
     out of the report.
+11. A line with no `--omit` TEXT in it is never omitted, and omitted lines never push it out.
+12. `--omit` never changes what's on the screen, or whether a run is called a hang or a crash.
 
 ## Other rules that a user would notice
 - A nonzero exit and SIGKILL are crashes. SIGINT, SIGTERM, SIGHUP and SIGQUIT, and the exit codes that
@@ -86,3 +91,12 @@ None.
 - A `Last` line has the time of the beat, and the first 1,000 bytes of its line, counting colors and
   any echo. A crash's includes what was read after the death. A hang's stays as it was when the hang was
   declared.
+- `--omit`'s TEXT has the same rules as a beat's, but may be repeated. It has to end within a line's first
+  1,000 bytes, counting colors and any echo. What may be a color that's cut off there is ignored.
+- An omitted line is as if it had never been printed, so it doesn't make typed lines count either.
+- For rule 3, these lines stay even with TEXT in them, and aren't counted as omitted: the last one that the
+  program was seen to outlive, not counting blank or typed lines, and all that's read from its death until
+  the terminal is found empty. They take no place among the `--lines`. What a grandchild prints after
+  that is judged as usual.
+- A hang's report keeps the last line before the hang in the same way, as well as the last before the
+  death. Its count includes what was omitted while the program was being stopped.
