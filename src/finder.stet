@@ -66,7 +66,7 @@ fn Finder.drop_colors(edit self, output: [u8]) -> List<u8> {
 }
 
 // Where the bytes end in what could be the start of a color, or else their size.
-fn start_of_open_code(bytes: [u8]) -> Int {
+pub fn start_of_open_code(bytes: [u8]) -> Int {
   start = bytes.find_last(escape) else return bytes.size
   rest = bytes[start + 1..]
   is_open =

@@ -1,0 +1,101 @@
+import ./timelines { shown }
+
+fn sieve_of(texts: [Str], lines: tail.Capacity) -> Sieve {
+  Sieve.new(texts.map(text => copy text.bytes), lines)
+}
+
+// The timeline and the count, as a report would have them.
+fn Sieve.reported(edit self) -> (List<Text>, Int?) {
+  @settle()
+  (shown(@rows()), @omitted_lines())
+}
+
+test "omitted lines take no place, and each counts once" {
+  var sieve = sieve_of(["tick", "battery ok", "tick"], 2)
+  sieve.add("WARN\n" + "tick, battery ok\n".repeat(400), 1s)
+  sieve.add("tick" + "x".repeat(9000) + "tick\nTick\nlast ", 2s)
+  sieve.add("words", 3s)
+  expect sieve.reported() == (["1.000 | WARN", "2.000 | Tick", "3.000 | last words"], 401)
+}
+
+test "the text has to end within a line's first 1,000 bytes, counting colors" {
+  (padding, is_omitted) = each((992, true), (993, false))
+  line = "x".repeat(padding) + "ti\u{1b}[1mck" + "y".repeat(each(0, 2000))
+  var sieve = sieve_of(["tick"], 9)
+  for chunk in "{line}\nend".bytes.chunks(each(1, 7, 9000)) { sieve.add(chunk, 1s) }
+  rows: List<Text> = if is_omitted { [] } else { ["1.000 | " + line.replace("\u{1b}[1m", "")] }
+  expect sieve.reported() == (rows + ["1.000 | end"], 1 - rows.size)
+}
+
+test "the digits of a color are no text, even if the 1,000 bytes end among them" {
+  var sieve = sieve_of(["31"], 9)
+  sieve.add("x".repeat(each(990..1000)) + "\u{1b}[31mWARN\nend", 1s)
+  expect sieve.reported().1 == 0
+}
+
+test "a typed line is judged along with its prompt, and an omitted one takes no place" {
+  var sieve = sieve_of(["? tick", "stop"], 2)
+  sieve.add("mode? ", 1s)
+  sieve.add_echo("tick\n", 2s)
+  sieve.add("speed? ", 3s)
+  sieve.add_echo("12\ntick\nstop\nstop\nstop", 4s)
+  expect sieve.reported() == (["4.000 | speed? 12", "4.000 | tick"], 4)
+}
+
+test "an omitted line doesn't make typed lines push others out" {
+  var sieve = sieve_of(["tick"], 1)
+  sieve.add("WARN\n", 1s)
+  sieve.add_echo("hello?\n", 2s)
+  sieve.add("ti", 3s)
+  sieve.add("ck\n", 3s)
+  expect sieve.reported().0.first_items(2) == ["1.000 | WARN", "2.000 | hello?"]
+}
+
+table Word | bytes: Text {
+  a        | "a"
+  b        | "b"
+  space    | " "
+  newline  | "\n"
+  color    | "\u{1b}[1m"
+  filler   | "x".repeat(499)
+}
+
+data Write { is_typed: Bool, words: List<Word> }
+type Few = Int where 1 <= it <= 4
+
+// The plain way: find the lines in all of the output, and leave out the bytes of the routine ones.
+fn modeled(writes: [Write], lines: Few) -> (List<Text>, Int?) {
+  all_lines = writes.flat_map(write => write.words.map(word => word.bytes)).join("").split('\n')
+  is_omitted = all_lines.map(line => line.first_bytes(1000).replace("\u{1b}[1m", "").contains("ab"))
+  var expected = Transcript.new(lines), line = 0
+  for index, write in writes {
+    for word in write.words {
+      if not is_omitted[line] {
+        if write.is_typed {
+          expected.add_echo(word.bytes, 1s * index)
+        } else {
+          expected.add(word.bytes, 1s * index)
+        }
+      }
+
+      if word is :newline { line += 1 }
+    }
+  }
+
+  (shown(expected.rows()), is_omitted.count(is_so => is_so))
+}
+
+test "it matches a plain model, however output and keys are mixed and split" (
+  writes: List<Write>,
+  lines: Few,
+) {
+  chunk_size = each(3, 5000)
+  var sieve = sieve_of(["ab"], lines)
+  for index, write in writes {
+    for chunk in write.words.map(word => word.bytes).join("").bytes.chunks(chunk_size) {
+      if write.is_typed { sieve.add_echo(chunk, 1s * index) } else { sieve.add(chunk, 1s * index) }
+    }
+  }
+
+  expect sieve.reported() == modeled(writes, lines)
+}
