@@ -48,12 +48,66 @@ test "an omitted line doesn't make typed lines push others out" {
   sieve.add_echo("hello?\n", 2s)
   sieve.add("ti", 3s)
   sieve.add("ck\n", 3s)
-  expect sieve.reported().0.first_items(2) == ["1.000 | WARN", "2.000 | hello?"]
+  expect sieve.reported() == (["1.000 | WARN", "2.000 | hello?", "3.000 | tick"], 0)
+}
+
+test "the final words stay even if they're routine, and push nothing out" {
+  words = "tick " + "x".repeat(each(1, 1500))
+  var sieve = sieve_of(["tick"], 2)
+  sieve.add("WARN 1\nWARN 2\ntick 1\n", 1s)
+  sieve.add(words + each("", "\n"), 2s)
+  expect sieve.reported() == (["1.000 | WARN 1", "1.000 | WARN 2", "2.000 | {words}"], 1)
+}
+
+test "a routine line that never ends keeps its end" {
+  var sieve = sieve_of(["tick"], 1)
+  sieve.add("tick\r".repeat(10_000) + "stalled", 1s)
+  (rows, omitted) = sieve.reported()
+  expect rows[1] == "1.000 | " + `tick\r`.repeat(200) + "stalled" and omitted == 0
+}
+
+test "neither blank lines nor typed ones take the place of the final words" {
+  var sieve = sieve_of(["tick"], 2)
+  sieve.add("tick 1\ntick overflow\n", 1s)
+  sieve.add(" \r\n\u{1b}[", 2s)
+  sieve.add("0m", 2s)
+  sieve.add_echo("hello?\ntick\n", 3s)
+  expect sieve.reported() == (["1.000 | tick overflow", "2.000 |  ", "3.000 | hello?"], 2)
+}
+
+test "no amount of typing on their line pushes the final words out" {
+  var sieve = sieve_of(["tick"], 1)
+  sieve.add("tick overflow", 1s)
+  sieve.add_echo("x".repeat(5000) + each("", "\n"), 2s)
+  expect sieve.reported().0[0].starts_with("2.000 | tick overflow")
+}
+
+test "late lines all stay, and so does the one before, since they may all be a grandchild's" {
+  var sieve = sieve_of(["tick"], 1)
+  sieve.add("tick 1\ntick 2\n" + each("", "\u{1b}[0m"), 1s)
+  sieve.add_late("tick 3\nbye\n", 2s)
+  expect sieve.reported() == (["1.000 | tick 2", "2.000 | tick 3", "2.000 | bye"], 1)
+}
+
+test "final words that end in late output are whole" {
+  var sieve = sieve_of(["tick"], 1)
+  sieve.add("tick 1\ntick over", 1s)
+  sieve.add_late("flow\n", 2s)
+  expect sieve.reported() == (["2.000 | tick overflow"], 1)
+}
+
+test "late lines are judged after all if the program turns out to be alive" {
+  var sieve = sieve_of(["tick"], 2)
+  sieve.add("WARN\nti", 1s)
+  sieve.add_late("ck 1\ntick 2\n", 2s)
+  sieve.add("end\n", 3s)
+  expect sieve.reported() == (["1.000 | WARN", "3.000 | end"], 2)
 }
 
 table Word | bytes: Text {
   a        | "a"
   b        | "b"
+  ab       | "ab"
   space    | " "
   newline  | "\n"
   color    | "\u{1b}[1m"
@@ -65,16 +119,26 @@ type Few = Int where 1 <= it <= 4
 
 // The plain way: find the lines in all of the output, and leave out the bytes of the routine ones.
 fn modeled(writes: [Write], lines: Few) -> (List<Text>, Int?) {
-  all_lines = writes.flat_map(write => write.words.map(word => word.bytes)).join("").split('\n')
-  is_omitted = all_lines.map(line => line.first_bytes(1000).replace("\u{1b}[1m", "").contains("ab"))
-  var expected = Transcript.new(lines), line = 0
+  all_lines =
+    writes.flat_map(write => write.words.map(word => word.bytes)).join("").split('\n').list()
+  var is_omitted =
+    all_lines.map(line => line.first_bytes(1000).replace("\u{1b}[1m", "").contains("ab"))
+  final_line = final_line_in(writes)
+
+  // If the final words are short and have no newline, they're kept as usual, and otherwise apart.
+  if final_line == all_lines.size - 1 and all_lines[final_line].size < 1000 {
+    is_omitted[final_line] = false
+  }
+
+  var kept = Transcript.new(lines), apart = Transcript.new(lines), line = 0
   for index, write in writes {
     for word in write.words {
-      if not is_omitted[line] {
+      if not is_omitted[line] or line == final_line {
+        edit into = if is_omitted[line] { apart } else { kept }
         if write.is_typed {
-          expected.add_echo(word.bytes, 1s * index)
+          into.add_echo(word.bytes, 1s * index)
         } else {
-          expected.add(word.bytes, 1s * index)
+          into.add(word.bytes, 1s * index)
         }
       }
 
@@ -82,7 +146,21 @@ fn modeled(writes: [Write], lines: Few) -> (List<Text>, Int?) {
     }
   }
 
-  (shown(expected.rows()), is_omitted.count(is_so => is_so))
+  if final_line >= 0 { is_omitted[final_line] = false }
+  (shown(kept.rows() + apart.rows()), is_omitted.count(is_so => is_so))
+}
+
+// The last line on which the program itself printed something that shows, or else -1.
+fn final_line_in(writes: [Write]) -> Int {
+  var line = 0, found = -1
+  for write in writes {
+    for word in write.words {
+      if word is :newline { line += 1 }
+      if not write.is_typed and word is :a | :b | :ab | :filler { found = line }
+    }
+  }
+
+  found
 }
 
 test "it matches a plain model, however output and keys are mixed and split" (

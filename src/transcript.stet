@@ -62,6 +62,11 @@ pub fn Transcript.add_late(edit self, output: [u8], at: Duration) {
   @late_at = at
 }
 
+// Removes the late output, and returns it.
+pub fn Transcript.take_late(edit self) -> tail.Line {
+  tail.Line { at: @late_at, bytes: replace(edit @late, []) }
+}
+
 pub fn Transcript.rows(self) -> List<Row> {
   claim report.lines_in(result) == report.lines_of(@text())
 
