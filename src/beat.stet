@@ -20,12 +20,13 @@ pub Beat is FromText {
 
   fn read(argument: Str) -> Beat? {
     (limit, some(text)) = argument.cut(':') else return none
-    if text.char_list().any(c => Int(c) is 0..=0x1f | 0x7f..=0x9f) { return none }
-    Beat {
-      limit: try Limit.of(try time.parse_duration(limit)),
-      text: try finder.Wanted.of(system.raw_name_bytes(text)),
-    }
+    Beat { limit: try Limit.of(try time.parse_duration(limit)), text: try read_text(text) }
   }
+}
+
+pub fn read_text(text: Str) -> finder.Wanted? {
+  if text.char_list().any(c => Int(c) is 0..=0x1f | 0x7f..=0x9f) { return none }
+  finder.Wanted.of(system.raw_name_bytes(text))
 }
 
 expect Beat.read("2s:lidar: scan") == Beat { limit: 2s, text: copy "lidar: scan".bytes }

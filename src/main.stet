@@ -7,6 +7,7 @@ import ./beat { Beats, Limit }
 import ./keyboard { Keyboard }
 import ./program { Program, StartError }
 import ./recorder { Outcome, Recorder }
+import ./routine { Routine }
 import ./tail
 
 // Runs a program, and saves its last output and resource readings if it crashes or hangs.
@@ -15,6 +16,7 @@ data Options {
   beats: Beats,  // call it a hang after LIMIT with no TEXT in the output
   startup: Limit?,  // allow at least this long for each beat to first come, or for the first output
   lines: tail.Capacity = 200,  // how many lines of output to keep
+  omit: List<Routine>,  // leave lines with TEXT in them out of the report's timeline
   grace: Grace = 3s,  // how long the program gets to stop, before SIGTERM and again before SIGKILL
   reports: cli.File?,  // where to save a report (default: the current folder)
   program: cli.Setting,
@@ -26,6 +28,7 @@ Options is cli.Cli {
   beats as "-b --beat LIMIT:TEXT"
   startup as "--startup DURATION"
   lines as "-n --lines N"
+  omit as "--omit TEXT"
   grace as "-g --grace DURATION"
   reports as "-r --reports FOLDER"
   program as "PROGRAM"
@@ -102,6 +105,7 @@ fn main() -> u8 {
     beats: options.beats,
     startup: options.startup else 0s,
     lines: options.lines,
+    routine_texts: options.omit.map(routine => routine.text),
     grace: options.grace,
     folder,
   }

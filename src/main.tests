@@ -529,3 +529,57 @@ test "the time to start up lasts for each beat until it comes, and for silence u
     expect headlines() == ["HANG: {cause}, waiting (asleep or blocked)"]
   })
 }
+
+test "a wrong text to omit starts nothing" {
+  options = each("--omit=", "--omit tick --omit " + "x".repeat(201), "--omit a\u{7f}")
+  with_robot(Script {}, () => {
+    result = run_command("{options} robot")
+    expect result.exit_code == 2 and result.stderr.contains("--omit") and Exec.calls == []
+  })
+}
+
+// The lines of a report between `Started:` and the timeline.
+fn summary_in(text: Str) -> List<Text> {
+  text.cut_text("\n\n").0.lines()[4..].map(line => copy line)
+}
+
+test "the count of omitted lines comes after the last beats, even if it's 0" {
+  (options, summary) = each<(Text, List<Text>)>(
+    ("", []),
+    ("--omit gps", ["Omitted lines: 0"]),
+    ("--omit tick -b 9s:gps", [`Last "gps": never`, "Omitted lines: 2"]),
+  )
+  with_robot(
+    Script { steps: repeating("tick", 1) + [:stdout("lost"), :sleep(1s)], code: 3 },
+    () => {
+      expect run_command("{options} robot").exit_code == 3
+      expect reports().map(text => summary_in(text)) == [summary]
+    },
+  )
+}
+
+test "a hang's count goes on while the program is being stopped" {
+  steps = repeating("tick", 2)
+    + [:stdout("replanning\n"), :sleep(3s)]
+    + repeating("tick", 1)
+    + [:stdout("parking\n"), :sleep(1h)]
+  with_robot(Script { steps, ignores_signals: true }, () => {
+    process = start_robot("-s 1s --omit tick -n 1", "S")
+    _ = tasks.sleep(4s)
+    expect reports().map(text => summary_in(text)) == [["Omitted lines: 4"]]
+    expect process.wait_for_exit(1m) == 124
+    [text] = reports() else panic("expected one report")
+    expect summary_in(text) == ["Omitted lines: 6"] and not text.contains("dropped")
+    expect output_in(text) == ["replanning", "parking"]
+  })
+}
+
+test "routine final words are in the report of a crash or a hang" {
+  (pause, code) = each((500ms, 3), (1h, 124))
+  steps = repeating("tick", 2) + [:stdout("tick overflow" + each("", "\n")), :sleep(pause)]
+  with_robot(Script { steps, code: 3 }, () => {
+    expect start_robot("-s 1s --omit tick", "S").wait_for_exit(1m) == code
+    [text] = reports() else panic("expected one report")
+    expect summary_in(text) == ["Omitted lines: 4"] and output_in(text) == ["tick overflow"]
+  })
+}

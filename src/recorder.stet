@@ -5,6 +5,7 @@ import tasks
 import unix { SignalKind }
 import ./beat { Beat }
 import ./ending { Ending }
+import ./finder
 import ./heartbeats { Heartbeats }
 import ./job
 import ./keyboard { Keyboard }
@@ -15,6 +16,7 @@ import ./program { Program }
 import ./report { lines_in, lines_of }
 import ./samples { Samples }
 import ./screen { Screen }
+import ./sieve { Sieve }
 import ./silence { Silence }
 import ./tail
 import ./transcript { Transcript }
@@ -33,6 +35,7 @@ pub data Settings {
   beats: List<Beat>,
   startup: Duration,
   lines: tail.Capacity,
+  routine_texts: List<finder.Wanted>,
   grace: Duration,
   folder: Path,
 }
@@ -62,7 +65,7 @@ pub type Recorder {
   messages: Messages,
   run: report.Run,
   started: MonotonicTime,
-  output: Transcript,
+  output: Sieve,
   heartbeats: Heartbeats,
   samples: Samples = Samples.new(),
   silence: Silence = Silence.new(),
@@ -84,7 +87,7 @@ pub fn Recorder.new(
   Recorder {
     run: report.Run { command, pid: program.pid, started: Clock.now() },
     started: Clock.monotonic(),
-    output: Transcript.new(settings.lines),
+    output: Sieve.new(settings.routine_texts, settings.lines),
     heartbeats: Heartbeats.new(settings.beats, settings.startup),
     messages: Messages.open(screen),
     screen,
@@ -129,8 +132,9 @@ pub fn Recorder.record(edit self, signals: SignalQueue) -> Outcome {
 
   // Output is read, put in the ring and saved only by the functions that have claims about it.
   claim never uses Program.read except [Recorder.read_output, Recorder.read_what_has_arrived]
-  claim never uses Transcript.add except [Recorder.read_output]
-  claim never uses Transcript.new except [Recorder.report_hang_and_stop]
+  claim never uses Transcript.add except [Recorder.read_output, Sieve.settle]
+  claim never uses Transcript.new except [Recorder.report_hang_and_stop, Sieve.end_line]
+  claim never uses Sieve.settle except [Recorder.conclude_end, Recorder.report_hang_and_stop]
   claim never uses report.save except [Recorder.save]
   claim never uses Recorder.save except [Recorder.conclude_end, Recorder.report_hang_and_stop]
 
@@ -280,8 +284,8 @@ fn Recorder.conclude_end(edit self) -> Outcome {
   // The report has all that was held at the end, and then what was left in the terminal.
   claim before Recorder.save(recorder, _, rows) {
     Recorder.read_remainder returned _
-      and recorder.output.text().starts_with(old @output.text())
-      and lines_in(rows) == lines_of(recorder.output.text())
+      and recorder.output.kept.text().starts_with(old @output.kept.text())
+      and lines_in(rows) == lines_of(recorder.output.kept.text())
       and recorder.run.last_beats == recorder.heartbeats.last_beats()
   }
 
@@ -290,6 +294,7 @@ fn Recorder.conclude_end(edit self) -> Outcome {
   if not status.is_crash() { return Outcome { ending: :by_itself(status), saved: none } }
 
   @run.last_beats = @heartbeats.last_beats()
+  @settle_output()
   rows = @output.rows() + @samples.rows() + [@note("{status}")]
   Outcome { ending: :by_itself(status), saved: @save("CRASH: {status}", rows) }
 }
@@ -301,8 +306,8 @@ fn Recorder.report_hang_and_stop(edit self, signals: SignalQueue, hang: Hang) ->
 
   // Nothing that it says while it's being stopped takes the place of what it said before.
   claim before Recorder.save(recorder, _, rows) {
-    said_since = if Recorder.stop_all called { lines_of(recorder.output.text()) } else { [] }
-    lines_in(rows) == lines_of(old @output.text()) + said_since
+    said_since = if Recorder.stop_all called { lines_of(recorder.output.kept.text()) } else { [] }
+    lines_in(rows) == lines_of(old @output.kept.text()) + said_since
   }
 
   // Nor does it change what the report says of the beats.
@@ -311,6 +316,7 @@ fn Recorder.report_hang_and_stop(edit self, signals: SignalQueue, hang: Hang) ->
   }
 
   @run.last_beats = @heartbeats.last_beats()
+  @settle_output()
   activity = @samples.activity(since: hang.since)
   cause = if hang.beat is some(text) { "no {report.beat_name(text)}" } else { "silent" }
   headline = "HANG: {cause} for over {hang.limit}, {activity.description}"
@@ -318,11 +324,17 @@ fn Recorder.report_hang_and_stop(edit self, signals: SignalQueue, hang: Hang) ->
   _ = @save(headline, rows)
 
   // Python answers SIGINT by running its `finally` blocks and printing where it was stuck.
-  @output = Transcript.new(@settings.lines)
+  @output.start_over()
   @ask_to_stop(:int)
   @stop_all(signals)
   fate = if @has_ended { "{@program.finish()}" } else { "couldn't be stopped" }
+  @settle_output()
   @save(headline, rows + @output.rows() + [@note(fate)])
+}
+
+fn Recorder.settle_output(edit self) {
+  @output.settle()
+  @run.omitted_lines = @output.omitted_lines()
 }
 
 fn Recorder.note(self, text: Str) -> report.Row { report.note(@elapsed(), text) }
@@ -480,12 +492,13 @@ fn Recorder.read_output(edit self) -> List<u8> {
   claim last Program.read returned output and output == result
   claim before Transcript.add(_, added, _) { last Program.is_echo(output: added) returned false }
   claim if Program.is_dead returned false and Program.is_echo returned true {
-    @output.words() == old @output.words()
+    @output.kept.words() == old @output.kept.words()
   } else if Program.is_dead returned false {
-    ((old @output.text()) + result).ends_with(@output.text())
-      and (@output.is_ring_full() or @output.text() == old @output.text() + result)
+    ((old @output.kept.text()) + result).ends_with(@output.kept.text())
+      and (@output.kept.is_ring_full() or @output.kept.text() == old @output.kept.text() + result)
   } else {
-    @output.text() == old @output.text() + result.first_items(old @output.room_for_late())
+    @output.kept.text()
+      == old @output.kept.text() + result.first_items(old @output.kept.room_for_late())
   }
 
   // The program's own output ends its silence.
@@ -617,7 +630,7 @@ fn wait_for_any(events: [exec.Awaited]) {
 // Reads what the program left in its terminal. A grandchild may keep that open, or keep it full.
 fn Recorder.read_remainder(edit self) {
   proved require @is_queue_short()
-  claim @output.text().starts_with(old @output.text())
+  claim @output.kept.text().starts_with(old @output.kept.text())
   claim Recorder.read_what_has_arrived returned _
 
   // The screen gets this much even if the report has no room left.
@@ -633,13 +646,14 @@ fn Recorder.read_remainder(edit self) {
 spec fn all_read() -> [u8] { Program.read.calls.flat_map(call => call.result else []) }
 
 fn Recorder.read_what_has_arrived(edit self, edit allowance: Size) {
-  proved require @has_room_for(allowance) and allowance >= @output.room_for_late()
-  claim @has_room_for(allowance) and allowance >= @output.room_for_late()
+  proved require @has_room_for(allowance) and allowance >= @output.kept.room_for_late()
+  claim @has_room_for(allowance) and allowance >= @output.kept.room_for_late()
 
   // It reads until the terminal is empty or the allowance is spent, which leaves no room in the
   // report. It keeps all that there's room for.
   claim allowance == 0 or (last Program.read returned output and output.is_empty())
-  claim @output.text() == old @output.text() + all_read().first_items(old @output.room_for_late())
+  claim @output.kept.text()
+    == old @output.kept.text() + all_read().first_items(old @output.kept.room_for_late())
 
   while allowance > 0 {
     invariant @has_room_for(allowance)

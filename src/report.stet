@@ -5,7 +5,13 @@ import zone
 import ./tail
 
 // Which run a report is about.
-pub data Run { command: List<Text>, pid: Int, started: Moment, last_beats: List<LastBeat> = [] }
+pub data Run {
+  command: List<Text>,
+  pid: Int,
+  started: Moment,
+  last_beats: List<LastBeat> = [],
+  omitted_lines: Int? = none,
+}
 
 pub data LastBeat { text: List<u8>, sighting: Sighting? }
 
@@ -153,6 +159,7 @@ fn render(run: Run, headline: Str, rows: [Row]) -> Text {
 
     """
   add_last_lines(edit text, run.last_beats)
+  if run.omitted_lines is some(count) { text.add("Omitted lines: {count}\n") }
   text.add("\nTimeline, in seconds from the start (| output, # sample, * event)\n")
   add_timeline(edit text, rows)
   text

@@ -123,6 +123,13 @@ pub fn Sieve.settle(edit self) {
   @kept.add_late(late.bytes, late.at)
 }
 
+// Lets go of the rows after `settle`, but goes on with the count and with the current line.
+pub fn Sieve.start_over(edit self) {
+  @omitted = @omitted_lines() else 0
+  @last_words = none
+  @kept = Transcript.new(@lines)
+}
+
 // The report puts these in order by their times.
 pub fn Sieve.rows(self) -> List<Row> {
   if @last_words is some(line) { @kept.rows() + line.rows() } else { @kept.rows() }

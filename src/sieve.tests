@@ -104,6 +104,19 @@ test "late lines are judged after all if the program turns out to be alive" {
   expect sieve.reported() == (["1.000 | WARN", "3.000 | end"], 2)
 }
 
+test "after a fresh start the count goes on, and so does the current line" {
+  var sieve = sieve_of(["tick"], 2)
+  sieve.add("tick 1\ntick 2\n", 1s)
+  sieve.add_echo("tick", 2s)
+  expect sieve.reported() == (["1.000 | tick 2"], 2)
+  sieve.start_over()
+  sieve.add(" tick\ntick 3\n" + "x".repeat(1000), 3s)
+  expect sieve.reported().1 == 3
+  sieve.start_over()
+  sieve.add("tick\nend\n", 4s)
+  expect sieve.reported() == (["4.000 | tick", "4.000 | end"], 3)
+}
+
 table Word | bytes: Text {
   a        | "a"
   b        | "b"

@@ -1,0 +1,89 @@
+#!/usr/bin/env python3
+"""Routine lines are left out of the timeline, and of nothing else."""
+import re
+
+from harness import BLACKBOX, Terminal, case, equal, no_report, output_in, run, the_report
+
+
+def reported():
+    """The lines between `Started:` and the timeline, with T for each time, and then the output."""
+    report = the_report()
+    assert "earlier output was dropped" not in report, report
+    summary = report.partition("\n\n")[0].splitlines()[4:]
+    return [re.sub(r": [\d.]+ \|", ": T |", line) for line in summary] + output_in(report)
+
+
+def ticks(count):
+    return b"".join(b"tick %d\n" % n for n in range(1, count + 1))
+
+
+SLOW_TICKS = "for i in $(seq 10); do echo tick $i; sleep 0.2; done"
+
+
+@case
+def ticks_do_not_push_out_a_warning():
+    script = """
+        echo WARN map is locked
+        for i in $(seq 20); do echo tick $i; done
+        sleep 0.5; echo lidar lost; sleep 0.5; exit 3
+    """
+    status, output, errors = run(script, "--omit", "tick", "-n", "3")
+    equal((status, output), (3, b"WARN map is locked\n" + ticks(20) + b"lidar lost\n"))
+    assert "CRASH: exited with code 3" in errors, errors
+    equal(reported(), ["Omitted lines: 20", "WARN map is locked", "lidar lost"])
+
+
+@case
+def a_text_is_found_letter_for_letter_in_the_first_1000_bytes():
+    script = r"""
+        echo Tick; echo ti; echo ck
+        printf 'a ti\033[3'; sleep 0.2; printf '2mck\033[0m\n'
+        echo 'tick, battery ok'; echo battery low
+        printf 'late %0992dtick\n' 0
+        printf 'just %0991dtick%09000d\n' 0 0
+        sleep 0.5; echo giving up; sleep 0.5; exit 1
+    """
+    status, output, errors = run(
+        script, "--omit", "tick", "--omit", "battery ok", "--omit", "tick", "-n", "8"
+    )
+    late, just = f"late {0:0992}tick", f"just {0:0991}tick{0:09000}"
+    equal((status, "CRASH" in errors), (1, True))
+    equal(output.decode().split("\n"), [
+        "Tick", "ti", "ck", "a ti\x1b[32mck\x1b[0m", "tick, battery ok", "battery low", late, just,
+        "giving up", "",
+    ])
+    equal(reported(), ["Omitted lines: 3", "Tick", "ti", "ck", "battery low", late, "giving up"])
+
+
+@case
+def an_omitted_line_is_still_a_beat():
+    script = f"{SLOW_TICKS}; echo replanning; exec sleep 6"
+    status, output, errors = run(script, "-s", "1500ms", "-b", "1s:tick", "--omit", "tick")
+    equal((status, output), (124, ticks(10) + b"replanning\n"))
+    assert 'HANG: no "tick" for over 1s' in errors, errors
+    equal(reported(), ['Last "tick": T | tick 10', "Omitted lines: 10", "replanning"])
+
+
+@case
+def an_omitted_line_still_ends_a_silence():
+    result = run(f"{SLOW_TICKS}; echo parked", "-s", "1s", "--omit", "tick")
+    equal(result, (0, ticks(10) + b"parked\n", ""))
+    no_report()
+
+
+@case
+def an_empty_text_starts_nothing():
+    status, output, errors = run("echo started", "--omit", "")
+    equal((status, output, "--omit" in errors), (2, b"", True))
+
+
+@case
+def typed_lines_are_judged_and_leave_the_final_words():
+    script = "echo tick 1; echo tick overflow; exec sleep 60"
+    terminal = Terminal(BLACKBOX, "-s", "3s", "-n", "1", "--omit", "tick", "sh", "-c", script)
+    terminal.expect("overflow\r\n")
+    for line in ["hello?", "tick", "tick tock"]:
+        terminal.type(line + "\r")
+        terminal.expect("\n")
+    equal(terminal.process.wait(30), 124)
+    equal(reported(), ["Omitted lines: 3", "tick overflow", "hello?"])
