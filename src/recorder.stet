@@ -132,9 +132,10 @@ pub fn Recorder.record(edit self, signals: SignalQueue) -> Outcome {
 
   // Output is read, put in the ring and saved only by the functions that have claims about it.
   claim never uses Program.read except [Recorder.read_output, Recorder.read_what_has_arrived]
-  claim never uses Transcript.add except [Recorder.read_output, Sieve.settle]
+  claim never uses Transcript.add except [Recorder.read_output, Sieve.settle, Sieve.add_late]
   claim never uses Transcript.new except [Recorder.report_hang_and_stop, Sieve.end_line]
-  claim never uses Sieve.settle except [Recorder.conclude_end, Recorder.report_hang_and_stop]
+  claim never uses Sieve.settle except [Recorder.settle_output, Sieve.note_drained]
+  claim never uses Sieve.note_drained except [Recorder.read_output, Recorder.read_remainder]
   claim never uses report.save except [Recorder.save]
   claim never uses Recorder.save except [Recorder.conclude_end, Recorder.report_hang_and_stop]
 
@@ -518,7 +519,11 @@ fn Recorder.read_output(edit self) -> List<u8> {
 
   output = @program.read()
   @heartbeats.note_read(output.size)
-  if output.is_empty() { return output }
+  if output.is_empty() {
+    if @has_ended { @output.note_drained() }
+    return output
+  }
+
   @screen.add(output)
   now = @elapsed()
   is_echo = @program.is_echo(output)
@@ -636,6 +641,7 @@ fn Recorder.read_remainder(edit self) {
   // The screen gets this much even if the report has no room left.
   var allowance: Size = transcript.max_late_bytes
   @read_what_has_arrived(edit allowance)
+  if @has_ended and allowance > 0 { @output.note_drained() }
   deadline = Clock.monotonic() + linger
   while allowance > 0 and not @program.is_terminal_closed() and Clock.monotonic() < deadline {
     tasks.limit_waits(deadline - Clock.monotonic(), () => wait_for_any(@program.awaited_output()))

@@ -1,14 +1,14 @@
 // Keeps routine lines out of a transcript, which gets the rest as if they had never been printed.
 //
 // The program's final words have to be in a report, routine or not. So its newest line is set aside
-// until it prints another. Late output isn't judged, since any of its lines may be those words,
-// with a grandchild's after them.
+// until it prints another. Late output isn't judged until the terminal has been drained, since any
+// of its lines may be those words, with a grandchild's after them.
 import ./finder { Wanted }
 import ./report { Row }
 import ./tail { max_line_bytes }
 import ./transcript { Transcript }
 
-type Source = program | keys
+type Source = program | keys | grandchild
 
 // A part of one line.
 data Piece { source: Source, bytes: List<u8>, at: Duration }
@@ -21,6 +21,7 @@ pub type Sieve {
   lines: tail.Capacity,
   omitted: Int = 0,                // This includes `last_words`.
   last_words: Transcript? = none,  // The program's newest line that isn't blank, if it's routine.
+  is_drained: Bool = false,
   // The rest is about the current line, whose pieces are held back until there's a verdict.
   start: List<u8> = [],
   said: List<u8> = [],  // Its start again, without what was typed.
@@ -45,7 +46,16 @@ pub fn Sieve.add_echo(edit self, echo: [u8], at: Duration) {
   if @texts.is_empty() { @kept.add_echo(echo, at) } else { @sift(:keys, echo, at) }
 }
 
-pub fn Sieve.add_late(edit self, output: [u8], at: Duration) { @kept.add_late(output, at) }
+pub fn Sieve.add_late(edit self, output: [u8], at: Duration) {
+  if @is_drained { @sift(:grandchild, output, at) } else { @kept.add_late(output, at) }
+}
+
+// The terminal was found empty after the program's end, so all of its own words have been read.
+pub fn Sieve.note_drained(edit self) {
+  if @texts.is_empty() or @is_drained { return }
+  @settle()
+  @is_drained = true
+}
 
 fn Sieve.sift(edit self, source: Source, output: [u8], at: Duration) {
   for part in output.split_inclusive('\n') {
@@ -105,6 +115,7 @@ fn put(edit into: Transcript, source: Source, bytes: [u8], at: Duration) {
   match source {
     :program => into.add(bytes, at)
     :keys => into.add_echo(bytes, at)
+    :grandchild => into.add_late(bytes, at)
   }
 }
 
@@ -112,7 +123,7 @@ fn put(edit into: Transcript, source: Source, bytes: [u8], at: Duration) {
 // is added to it later, if it may be the final words. Call this before making a report.
 pub fn Sieve.settle(edit self) {
   if @texts.is_empty() { return }
-  late = @kept.take_late()
+  late = if @is_drained { tail.Line {} } else { @kept.take_late() }
   may_be_final = has_words(@said) or not late.bytes.is_empty()
   if not @held.is_empty() { @decide(not may_be_final and is_routine(@start, @texts)) }
   if may_be_final {

@@ -104,6 +104,16 @@ test "late lines are judged after all if the program turns out to be alive" {
   expect sieve.reported() == (["1.000 | WARN", "3.000 | end"], 2)
 }
 
+test "once the terminal has been drained, routine lines take none of the room for late output" {
+  var sieve = sieve_of(["tick"], 1)
+  sieve.add_late("tick overflow", 1s)
+  sieve.note_drained()
+  sieve.add_late(", tick\n" + "tick\n".repeat(30_000) + "ti", 2s)
+  sieve.note_drained()
+  sieve.add_late("ck\nWARN\ntick", 2s)
+  expect sieve.reported() == (["2.000 | tick overflow, tick", "2.000 | WARN"], 30_002)
+}
+
 test "after a fresh start the count goes on, and so does the current line" {
   var sieve = sieve_of(["tick"], 2)
   sieve.add("tick 1\ntick 2\n", 1s)

@@ -43,6 +43,15 @@ def a_flood_that_is_searched_for_beats():
 
 
 @case
+def a_flood_that_is_sifted_for_routine_lines():
+    omits = ["--omit", "tick", "--omit", "0" * 200]
+    endless_tick = "printf tick; head -c 50000000 /dev/zero"
+    for flood in ["yes tick | head -c 20000000", "yes | head -c 10000000", endless_tick]:
+        equal(run(f"{flood}; {NOTE_PEAK}; exit 1", *omits, stdout=open(os.devnull, "w"))[0], 1)
+        check_growth("peak")
+
+
+@case
 def a_flood_at_a_stalled_reader():
     recorder = start("exec yes")
     time.sleep(2)

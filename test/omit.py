@@ -2,7 +2,9 @@
 """Routine lines are left out of the timeline, and of nothing else."""
 import re
 
-from harness import BLACKBOX, Terminal, case, equal, no_report, output_in, run, the_report
+from harness import (
+    BLACKBOX, UNTIL_DEAD, Terminal, case, equal, no_report, output_in, run, the_report,
+)
 
 
 def reported():
@@ -87,3 +89,19 @@ def typed_lines_are_judged_and_leave_the_final_words():
         terminal.expect("\n")
     equal(terminal.process.wait(30), 124)
     equal(reported(), ["Omitted lines: 3", "tick overflow", "hello?"])
+
+
+@case
+def routine_final_words_survive_a_grandchild():
+    flooder = f"trap '' HUP; ({UNTIL_DEAD}; exec yes) &"
+    equal(run(f"{flooder} echo 'tick overflow'; exit 1", "--omit", "tick", "-n", "1")[0], 1)
+    equal(reported()[:2], ["Omitted lines: 0", "tick overflow"])
+
+
+@case
+def a_grandchild_that_goes_on_after_the_death_is_judged():
+    ticking = "yes tick | head -n 100000; echo WARN; echo tick"
+    helper = f"(trap '' INT TERM HUP; {UNTIL_DEAD}; sleep 1; {ticking}) &"
+    options = ["-s", "1s", "-g", "30s", "--omit", "tick"]
+    equal(run(f"{helper} echo stuck; exec sleep 60", *options)[0], 124)
+    equal(reported(), ["Omitted lines: 100001", "stuck", "WARN"])
