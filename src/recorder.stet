@@ -13,7 +13,7 @@ import ./messages { Messages }
 import ./pause { Pause }
 import ./processes
 import ./program { Program }
-import ./report { lines_in, lines_of }
+import ./report { lines_in }
 import ./samples { Samples }
 import ./screen { Screen }
 import ./sieve { Sieve }
@@ -218,6 +218,7 @@ fn Recorder.watch(edit self, signals: SignalQueue) -> Outcome {
 
     if @suspension is :asked { @suspend() }
     if @find_hang() is some(hang) {
+      @settle_output()
       return Outcome { ending: :hung, saved: @report_hang_and_stop(signals, hang) }
     }
 
@@ -285,8 +286,8 @@ fn Recorder.conclude_end(edit self) -> Outcome {
   // The report has all that was held at the end, and then what was left in the terminal.
   claim before Recorder.save(recorder, _, rows) {
     Recorder.read_remainder returned _
-      and recorder.output.kept.text().starts_with(old @output.kept.text())
-      and lines_in(rows) == lines_of(recorder.output.kept.text())
+      and recorder.output.still_has(old @output)
+      and lines_in(rows) == recorder.output.lines_held()
       and recorder.run.last_beats == recorder.heartbeats.last_beats()
   }
 
@@ -302,13 +303,13 @@ fn Recorder.conclude_end(edit self) -> Outcome {
 
 // The report is saved before the program is touched, and again with what it said as it was stopped.
 fn Recorder.report_hang_and_stop(edit self, signals: SignalQueue, hang: Hang) -> report.Saved {
-  proved require @is_queue_short()
+  proved require @is_queue_short() and @is_output_settled()
   claim before Program.signal(_, _) { report.save called }
 
   // Nothing that it says while it's being stopped takes the place of what it said before.
   claim before Recorder.save(recorder, _, rows) {
-    said_since = if Recorder.stop_all called { lines_of(recorder.output.kept.text()) } else { [] }
-    lines_in(rows) == lines_of(old @output.kept.text()) + said_since
+    said_since = if Recorder.stop_all called { recorder.output.lines_held() } else { [] }
+    lines_in(rows) == (old @output).lines_held() + said_since
   }
 
   // Nor does it change what the report says of the beats.
@@ -317,7 +318,6 @@ fn Recorder.report_hang_and_stop(edit self, signals: SignalQueue, hang: Hang) ->
   }
 
   @run.last_beats = @heartbeats.last_beats()
-  @settle_output()
   activity = @samples.activity(since: hang.since)
   cause = if hang.beat is some(text) { "no {report.beat_name(text)}" } else { "silent" }
   headline = "HANG: {cause} for over {hang.limit}, {activity.description}"
@@ -333,6 +333,11 @@ fn Recorder.report_hang_and_stop(edit self, signals: SignalQueue, hang: Hang) ->
   @save(headline, rows + @output.rows() + [@note(fate)])
 }
 
+// No line is still held back, and the report's count is up to date.
+spec fn Recorder.is_output_settled(self) -> Bool {
+  @output.is_settled() and @run.omitted_lines == @output.omitted_lines()
+}
+
 fn Recorder.settle_output(edit self) {
   @output.settle()
   @run.omitted_lines = @output.omitted_lines()
@@ -341,6 +346,7 @@ fn Recorder.settle_output(edit self) {
 fn Recorder.note(self, text: Str) -> report.Row { report.note(@elapsed(), text) }
 
 fn Recorder.save(self, headline: Str, rows: [report.Row]) -> report.Saved {
+  proved require @is_output_settled()
   claim before report.save(_, run, title, saved_rows) {
     run == @run and title == headline and saved_rows == rows
   }
@@ -491,16 +497,30 @@ fn Recorder.read_output(edit self) -> List<u8> {
   // it was read, and it isn't the echo of keys. Output after the death is kept as late.
   claim before Program.read(_) { Program.read never called and Program.is_dead never called }
   claim last Program.read returned output and output == result
-  claim before Transcript.add(_, added, _) { last Program.is_echo(output: added) returned false }
-  claim if Program.is_dead returned false and Program.is_echo returned true {
-    @output.kept.words() == old @output.kept.words()
-  } else if Program.is_dead returned false {
-    ((old @output.kept.text()) + result).ends_with(@output.kept.text())
-      and (@output.kept.is_ring_full() or @output.kept.text() == old @output.kept.text() + result)
-  } else {
+  claim before Sieve.add(_, added, _) { last Program.is_echo(output: added) returned false }
+  claim after Program.is_dead(_) returned false {
+    Sieve.add(output: result) called or Sieve.add_echo(echo: result) called
+  }
+
+  claim if @output.is_off() and Program.is_dead returned false {
+    if Program.is_echo returned true {
+      @output.kept.words() == old @output.kept.words()
+    } else {
+      ((old @output.kept.text()) + result).ends_with(@output.kept.text())
+        and (@output.kept.is_ring_full() or @output.kept.text() == old @output.kept.text() + result)
+    }
+  }
+
+  claim if not @output.is_drained and Program.is_dead never returned false {
     @output.kept.text()
       == old @output.kept.text() + result.first_items(old @output.kept.room_for_late())
   }
+
+  // Late output is only omitted once all of the program's own has been read.
+  claim if @output.is_drained and not old @output.is_drained { @has_ended and result.is_empty() }
+
+  // Omitted or not, it all goes to the screen.
+  claim if not result.is_empty() { Screen.add(output: result) called }
 
   // The program's own output ends its silence.
   claim if not result.is_empty() and Program.is_echo never returned true { @silence.counted == 0s }
@@ -635,7 +655,11 @@ fn wait_for_any(events: [exec.Awaited]) {
 // Reads what the program left in its terminal. A grandchild may keep that open, or keep it full.
 fn Recorder.read_remainder(edit self) {
   proved require @is_queue_short()
-  claim @output.kept.text().starts_with(old @output.kept.text())
+  claim @output.still_has(old @output)
+  claim before Sieve.note_drained(_) {
+    old @has_ended and last Program.read returned output and output.is_empty()
+  }
+
   claim Recorder.read_what_has_arrived returned _
 
   // The screen gets this much even if the report has no room left.
@@ -652,17 +676,26 @@ fn Recorder.read_remainder(edit self) {
 spec fn all_read() -> [u8] { Program.read.calls.flat_map(call => call.result else []) }
 
 fn Recorder.read_what_has_arrived(edit self, edit allowance: Size) {
-  proved require @has_room_for(allowance) and allowance >= @output.kept.room_for_late()
-  claim @has_room_for(allowance) and allowance >= @output.kept.room_for_late()
+  proved require @has_room_for(allowance) and @output.is_filled_by(allowance)
+  claim @has_room_for(allowance) and @output.is_filled_by(allowance)
 
   // It reads until the terminal is empty or the allowance is spent, which leaves no room in the
   // report. It keeps all that there's room for.
   claim allowance == 0 or (last Program.read returned output and output.is_empty())
-  claim @output.kept.text()
-    == old @output.kept.text() + all_read().first_items(old @output.kept.room_for_late())
+  claim @output.still_has(old @output) and @output.is_drained == old @output.is_drained
+  claim if not @output.is_drained {
+    @output.kept.text()
+      == old @output.kept.text() + all_read().first_items(old @output.kept.room_for_late())
+  }
 
   while allowance > 0 {
     invariant @has_room_for(allowance)
+    invariant if not @output.is_drained {
+      @output.kept.text()
+          == old @output.kept.text() + all_read().first_items(old @output.kept.room_for_late())
+        and @output.kept.room_for_late()
+          == max(old @output.kept.room_for_late() - all_read().size, 0)
+    }
 
     output = @program.read()
     if output.is_empty() { return }

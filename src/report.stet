@@ -144,12 +144,15 @@ fn last_line(beat: LastBeat) -> Text {
   label + seconds(last.at) + marked(line)
 }
 
+fn omitted_line(count: Int) -> Text { "Omitted lines: {count}\n" }
+
 fn seconds(at: Duration) -> Text { at.float_seconds().to_fixed(3) }
 
 fn render(run: Run, headline: Str, rows: [Row]) -> Text {
   claim result.starts_with(headline)
   claim every line in lines_in(rows) { result.contains(marked(line)) }
   claim every beat in run.last_beats { result.contains(last_line(beat)) }
+  claim if run.omitted_lines is some(count) { result.contains(omitted_line(count)) }
 
   var text = """
     {headline}
@@ -159,7 +162,7 @@ fn render(run: Run, headline: Str, rows: [Row]) -> Text {
 
     """
   add_last_lines(edit text, run.last_beats)
-  if run.omitted_lines is some(count) { text.add("Omitted lines: {count}\n") }
+  if run.omitted_lines is some(count) { text.add(omitted_line(count)) }
   text.add("\nTimeline, in seconds from the start (| output, # sample, * event)\n")
   add_timeline(edit text, rows)
   text
@@ -222,6 +225,10 @@ pub fn save(folder: Path, run: Run, headline: Str, rows: [Row]) -> Saved {
 
   claim before io.save(_, bytes, _) {
     every beat in run.last_beats { bytes.contains(last_line(beat)) }
+  }
+
+  claim before io.save(_, bytes, _) {
+    if run.omitted_lines is some(count) { bytes.contains(omitted_line(count)) }
   }
 
   claim if result is :unsaved(text, _) {

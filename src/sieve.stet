@@ -4,11 +4,12 @@
 // until it prints another. Late output isn't judged until the terminal has been drained, since any
 // of its lines may be those words, with a grandchild's after them.
 import ./finder { Wanted }
-import ./report { Row }
+import ./report { Row, lines_of }
 import ./tail { max_line_bytes }
 import ./transcript { Transcript }
 
-type Source = program | keys | grandchild
+// Anything else is the echo of keys or, once the terminal has been drained, a grandchild's output.
+type Source = program | other
 
 // A part of one line.
 data Piece { source: Source, bytes: List<u8>, at: Duration }
@@ -21,13 +22,45 @@ pub type Sieve {
   lines: tail.Capacity,
   omitted: Int = 0,                // This includes `last_words`.
   last_words: Transcript? = none,  // The program's newest line that isn't blank, if it's routine.
-  is_drained: Bool = false,
+  pub readonly is_drained: Bool = false,
   // The rest is about the current line, whose pieces are held back until there's a verdict.
   start: List<u8> = [],
   said: List<u8> = [],  // Its start again, without what was typed.
   verdict: Verdict = :undecided,
   held: List<Piece> = [],
   aside: Transcript,  // Where it goes if it's routine.
+}
+  // No line makes it hold back more than this.
+  claim size_of(@held) <= @start.size <= 1000 and @said.size <= 1000
+  claim @held.is_empty() or @verdict is :undecided
+
+  // With no texts, it has nothing but the transcript.
+  claim if @texts.is_empty() { @held.is_empty() and @last_words is none and not @is_drained }
+
+spec fn size_of(pieces: [Piece]) -> Int { pieces.sum(piece => piece.bytes.size) }
+
+spec fn only_adds_late(earlier: Transcript, later: Transcript) -> Bool {
+  later.text().starts_with(earlier.text()) and later.late_text().starts_with(earlier.late_text())
+}
+
+pub spec fn Sieve.is_off(self) -> Bool { @texts.size == 0 }
+pub spec fn Sieve.is_settled(self) -> Bool { @held.size == 0 }
+
+// Whether this much late output would leave no room for more of the program's own.
+pub spec fn Sieve.is_filled_by(self, size: Int) -> Bool {
+  @is_drained or size >= @kept.room_for_late()
+}
+
+// Whether it has all the late output that `earlier` had, and with no texts, all the rest as well.
+pub spec fn Sieve.still_has(self, earlier: Sieve) -> Bool {
+  @texts == earlier.texts
+    and @kept.late_text().starts_with(earlier.kept.late_text())
+    and (not @is_off() or @kept.text().starts_with(earlier.kept.text()))
+}
+
+// The lines that a report has to have.
+pub spec fn Sieve.lines_held(self) -> List<List<u8>> {
+  lines_of(@kept.text()) + if @last_words is some(line) { lines_of(line.text()) } else { [] }
 }
 
 pub fn Sieve.new(take texts: List<Wanted>, lines: tail.Capacity) -> Sieve {
@@ -43,11 +76,18 @@ pub fn Sieve.add(edit self, output: [u8], at: Duration) {
 }
 
 pub fn Sieve.add_echo(edit self, echo: [u8], at: Duration) {
-  if @texts.is_empty() { @kept.add_echo(echo, at) } else { @sift(:keys, echo, at) }
+  if @texts.is_empty() { @kept.add_echo(echo, at) } else { @sift(:other, echo, at) }
 }
 
 pub fn Sieve.add_late(edit self, output: [u8], at: Duration) {
-  if @is_drained { @sift(:grandchild, output, at) } else { @kept.add_late(output, at) }
+  // It pushes nothing out, and none of it is omitted while it may be the program's own.
+  claim only_adds_late(old @kept, @kept)
+  claim if not @is_drained {
+    @kept.text() == old @kept.text() + output.first_items(old @kept.room_for_late())
+      and @kept.room_for_late() == max(old @kept.room_for_late() - output.size, 0)
+  }
+
+  if @is_drained { @sift(:other, output, at) } else { @kept.add_late(output, at) }
 }
 
 // The terminal was found empty after the program's end, so all of its own words have been read.
@@ -58,20 +98,56 @@ pub fn Sieve.note_drained(edit self) {
 }
 
 fn Sieve.sift(edit self, source: Source, output: [u8], at: Duration) {
-  for part in output.split_inclusive('\n') {
-    is_end = part.ends_with("\n")
-    @start.extend(part.first_items(max_line_bytes - @start.size))
-    if source is :program { @said.extend(part.first_items(max_line_bytes - @said.size)) }
-    if @verdict is :undecided and (is_end or @start.size == max_line_bytes) {
-      @decide(is_routine(@start, @texts))
-    }
+  proved require not @is_off()
+  claim if @is_drained { only_adds_late(old @kept, @kept) }
 
-    @place(source, part, at)
-    if is_end { @end_line() }
+  for part in output.split_inclusive('\n') {
+    invariant if @is_drained { only_adds_late(old @kept, @kept) }
+
+    @add_to_line(source, part, at)
+    if part.ends_with("\n") { @end_line() }
   }
 }
 
+fn Sieve.add_to_line(edit self, source: Source, part: [u8], at: Duration) {
+  proved require not @is_off()
+
+  // A line is judged once, by its first 1,000 bytes, and counts once if it's omitted.
+  claim @start == (old @start + part).first_items(1000)
+  claim if old @verdict is :undecided and (part.ends_with("\n") or @start.size == 1000) {
+    @verdict == if is_routine(@start, @texts) { Verdict.omit } else { Verdict.keep }
+  } else {
+    @verdict == old @verdict
+  }
+
+  claim @omitted
+    == old @omitted + if @verdict is :omit and old @verdict is not :omit { 1 } else { 0 }
+
+  // Only a line that's kept can push anything out.
+  claim if @verdict is not :keep { @kept == old @kept }
+  claim if @is_drained { only_adds_late(old @kept, @kept) }
+
+  @start.extend(part.first_items(max_line_bytes - @start.size))
+  if source is :program { @said.extend(part.first_items(max_line_bytes - @said.size)) }
+  if @verdict is :undecided and (part.ends_with("\n") or @start.size == max_line_bytes) {
+    @decide(is_routine(@start, @texts))
+  }
+
+  @place(source, part, at)
+}
+
 fn Sieve.end_line(edit self) {
+  proved require @is_settled() and not @is_off()
+
+  // A routine line with the program's words is set aside, until another line has some.
+  claim if not has_words(old @said) {
+    @last_words == old @last_words
+  } else if old @verdict is :omit {
+    @last_words == old @aside
+  }
+
+  claim @kept == old @kept
+
   line = replace(edit @aside, Transcript.new(@lines))
   if has_words(@said) {
     @last_words = if @verdict is :omit { line } else { none }
@@ -88,6 +164,11 @@ fn uncolored(start: [u8]) -> List<u8> {
 }
 
 fn is_routine(start: [u8], texts: [Wanted]) -> Bool {
+  // Where there are no escape codes, it's routine just when a text is there.
+  claim if not start.has(0x1b) {
+    result == any text in texts { start.contains(text) }
+  }
+
   plain = uncolored(start)
   texts.any(text => plain.contains(text))
 }
@@ -98,30 +179,64 @@ fn has_words(start: [u8]) -> Bool {
 }
 
 fn Sieve.decide(edit self, is_omitted: Bool) {
+  // Nothing that was held back is forgotten.
+  claim every piece in old @held { Sieve.place(source: piece.source, bytes: piece.bytes) called }
+  claim @is_settled()
+  claim if is_omitted { @kept == old @kept }
+  claim if @is_drained { only_adds_late(old @kept, @kept) }
+  claim if not @is_drained and old @kept.late_text().size == 0 { @kept.late_text().size == 0 }
+
   @verdict = if is_omitted { :omit } else { :keep }
   if is_omitted { @omitted += 1 }
   for piece in replace(edit @held, []) { @place(piece.source, piece.bytes, piece.at) }
 }
 
 fn Sieve.place(edit self, source: Source, bytes: [u8], at: Duration) {
+  proved require if @verdict is :undecided {
+    not @is_off() and size_of(@held) + bytes.size <= @start.size
+  }
+
+  // The program's words are held back, or are at the end of the transcript that they're for.
+  claim if source is :program and not @is_drained {
+    match @verdict {
+      :undecided => @held == old @held + [Piece { source, bytes, at }]
+      :keep => ends_in(old @kept, bytes, @kept)
+      :omit => ends_in(old @aside, bytes, @aside)
+    }
+  }
+
   match @verdict {
     :undecided => @held.push(Piece { source, bytes, at })
-    :keep => put(edit @kept, source, bytes, at)
-    :omit => put(edit @aside, source, bytes, at)
+    :keep => put(edit @kept, source, bytes, at, is_late: @is_drained)
+    :omit => put(edit @aside, source, bytes, at, is_late: @is_drained)
   }
 }
 
-fn put(edit into: Transcript, source: Source, bytes: [u8], at: Duration) {
-  match source {
-    :program => into.add(bytes, at)
-    :keys => into.add_echo(bytes, at)
-    :grandchild => into.add_late(bytes, at)
+spec fn ends_in(earlier: Transcript, output: [u8], later: Transcript) -> Bool {
+  (earlier.text() + output).ends_with(later.text())
+    and (later.is_ring_full() or later.text() == earlier.text() + output)
+}
+
+fn put(edit into: Transcript, source: Source, bytes: [u8], at: Duration, is_late: Bool) {
+  if is_late {
+    into.add_late(bytes, at)
+  } else if source is :program {
+    into.add(bytes, at)
+  } else {
+    into.add_echo(bytes, at)
   }
 }
 
 // Judges a line that has no newline yet by what there is of it, and keeps it, along with whatever
 // is added to it later, if it may be the final words. Call this before making a report.
 pub fn Sieve.settle(edit self) {
+  claim @is_settled()
+
+  // Neither late output nor a line that the program may have ended on is omitted.
+  claim @kept.late_text().starts_with(old @kept.late_text())
+  claim if has_words(old @said) { @omitted == old @omitted }
+  claim if @is_off() { @kept == old @kept }
+
   if @texts.is_empty() { return }
   late = if @is_drained { tail.Line {} } else { @kept.take_late() }
   may_be_final = has_words(@said) or not late.bytes.is_empty()
@@ -143,6 +258,8 @@ pub fn Sieve.start_over(edit self) {
 
 // The report puts these in order by their times.
 pub fn Sieve.rows(self) -> List<Row> {
+  claim report.lines_in(result) == @lines_held()
+
   if @last_words is some(line) { @kept.rows() + line.rows() } else { @kept.rows() }
 }
 

@@ -23,6 +23,7 @@ pub spec fn Transcript.text(self) -> [u8] { @ring.text() + @echo.text() + @late 
 // The same, without what has been typed since the program last spoke.
 pub spec fn Transcript.words(self) -> [u8] { @ring.text() + @late }
 
+pub spec fn Transcript.late_text(self) -> [u8] { @late }
 pub spec fn Transcript.is_ring_full(self) -> Bool { @ring.is_full() }
 pub spec fn Transcript.room_for_late(self) -> Int { (128 << 10) - @late.size }
 
