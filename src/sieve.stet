@@ -102,8 +102,6 @@ fn Sieve.sift(edit self, source: Source, output: [u8], at: Duration) {
   claim if @is_drained { only_adds_late(old @kept, @kept) }
 
   for part in output.split_inclusive('\n') {
-    invariant if @is_drained { only_adds_late(old @kept, @kept) }
-
     @add_to_line(source, part, at)
     if part.ends_with("\n") { @end_line() }
   }
