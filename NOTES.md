@@ -98,5 +98,7 @@
   program was seen to outlive, not counting blank or typed lines, and all that's read from its death until
   the terminal is found empty. They take no place among the `--lines`. What a grandchild prints after
   that is judged as usual.
+- A routine last line that's longer than `--lines` allows keeps its end, and the report says that earlier
+  output was dropped. Blank lines that were read along with a routine last line are listed before it.
 - A hang's report keeps the last line before the hang in the same way, as well as the last before the
   death. Its count includes what was omitted while the program was being stopped.
