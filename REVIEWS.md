@@ -75,3 +75,80 @@ I saw each of these. They follow the written rules, or could fairly be wanted, b
   pause of 0.2 s between two samples was called a hang under `-s 200ms`.
 - **Smaller things.** `--omit ---` is refused, and has to be written `--omit=---`. Environment variables whose
   names begin with `STET_` don't reach the program.
+
+## 2027-01-06, a second review, at 6ae7e4c
+I read all of the program's code, and tried what the review above didn't. The code hasn't changed since, so
+its four bugs are still open.
+
+These held: 3 GB core dumps under a 300ms beat, with and without a wrapper; the program's core after Ctrl-\;
+`nohup` and a closed terminal; `kill %1` after Ctrl-Z; 20 rounds of Ctrl-Z and `fg` in a script's pipeline;
+`stty tostop`; curses screens; a Python `finally` under sh and bash scripts; a program that closes its terminal
+and opens it again; 3,000 threads; 40 s of short-lived processes; 50 crashes at once into one folder; inherited
+limits and umask; and odd program names, PATHs and folders. One run of Ctrl-Z and `fg` showed 899 of 900 lines.
+That didn't recur, and the terminal itself drops waiting output at Ctrl-Z, so I don't count it. I didn't try
+`sudo`, another user, or a slow disk.
+
+### Bugs, worst first
+**1. The timeline gives lines the time of something that came seconds later.** A line should stand at the
+time when the program printed it, since that's how the reader tells when the robot froze or braked.
+
+- On a terminal, run `blackbox -s 3s sh -c 'echo driving; printf "turning left"; sleep 60'`, and press Enter
+  at the frozen program after 2.5 s. `turning left` was printed at 0.001. The report has
+  `2.508 | turning left`, below six samples that came after it, and the hang at 3.023. So the timeline shows
+  half a second of silence, under a headline that says "silent for over 3s".
+- Run `blackbox -s 500ms setsid -w python3 drive.py`, where drive.py is:
+
+      import time
+      try: print("driving"); time.sleep(60)
+      finally: time.sleep(0.1); print("braking"); time.sleep(2); print("motors off")
+
+  The stop began at 0.757, so `braking` belongs at about 0.86. The report has `2.861 | braking`, with the same
+  time as `motors off`. Under a launcher that outlives its child, such as `sh`, the times are right.
+
+**2. With input from a file or a pipe, a password prompt can't be answered, and the password is shown.** On a
+terminal, run `echo x | blackbox python3 -c 'import getpass; getpass.getpass()'`, and type `secret` and Enter.
+
+- Right: the program reads it from /dev/tty, unseen, as it does without the recorder. README.md says that keys
+  work. NOTES.md says that piped input goes straight to the program, but not that the keyboard is then cut off.
+- Seen: the screen has `Password: secret`, and the program goes on waiting. With `-s 2s` it's stopped as hung,
+  and the shell then runs the password: `bash: secret: command not found`. `< commands` in place of the pipe
+  also shows the password and leaves the program waiting.
+
+**3. Two recorders that one launcher starts leave the terminal with no echo.** At a bash prompt, run this with
+`python3`:
+
+    import subprocess, time
+    first = subprocess.Popen(["blackbox", "sleep", "1"]); time.sleep(0.3)
+    subprocess.run(["blackbox", "sleep", "1"]); first.wait()
+
+- Right: after two clean exits, the terminal is as it was. It is without the recorders.
+- Seen: in 5 of 5 runs, what I then typed at the prompt was invisible.
+
+**4. A clean run exits with 101 if its terminal has closed.** At a bash prompt, run
+`(blackbox sh -c 'sleep 1; echo done; exit 0'; echo $? >rc) & disown`, and close the terminal at once.
+
+- Right: rc has 0, as it does without the recorder. README.md says that the exit code is the program's own.
+  NOTES.md gives 101 only for a full disk, and says that the program just runs on if the reader goes away.
+- Seen: rc had 101, so a script would take the run for a failure. Rightly, there was no report.
+
+### For the owner to decide
+I saw each of these. They follow the written rules, or could fairly be wanted, but could hurt.
+
+- **Ctrl-C during a core dump throws a real crash's report away.** After `ulimit -c unlimited`, run
+  `blackbox python3 -c 'import os; m = b"x" * (2 << 30); print("FINAL"); os.abort()'`. It looks frozen while
+  it dumps. Ctrl-C half a second after `FINAL` gave exit code 130, no report and no word of the crash, in 3 of 3
+  runs. README.md allows that, but by NOTES.md the program was already dead when the key was pressed.
+- **Two common wrapper scripts hide a crash.** There's no report for
+  `bash -c 'trap "kill 0" EXIT; sleep 5 & python3 -c 1/0'`, since the script's own SIGTERM is taken for an
+  interruption. Nor is there one for `sh -c 'python3 -c 1/0 | tee log'`, which exits with 0.
+- **A freeze that's over the limit is missed if it ends before the next sample.** With `-b 100ms:tick`, a loop
+  that froze for 200 ms and then ticked again was called clean in 6 of 10 runs. NOTES.md says only that a hang
+  may be noticed "a little late".
+- **A status line that's redrawn with `\r` makes a misleading report.** After `\rtick 0` to `\rtick 29999`, the
+  `Last` line had the newest tick's time and the oldest ticks' text. The timeline had one row of 219 KB.
+- **A background job that asks for input is stopped as hung.** Without the recorder,
+  `sh -c 'echo ready; read x' &` is suspended until `fg`. With `-s 1s`, it was ended with exit code 124.
+- **Memory that forked workers share is counted once for each.** A program with 500 MiB and eight idle forks
+  was reported as using 4590.6 MiB, which could be mistaken for the cause of its crash.
+- **Bytes that aren't UTF-8 can't be read back from a report.** A device's reply of 0xFF 0xFE, and a Latin-1
+  degree sign, each became U+FFFD, though control characters are escaped.
