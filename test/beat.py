@@ -10,7 +10,7 @@ import time
 from signal import SIGCONT, SIGSTOP, SIGTERM
 
 from harness import (
-    BLACKBOX, Terminal, case, equal, finish, no_report, pid_in, run, start, the_report,
+    BLACKBOX, Terminal, case, equal, finish, no_report, output_in, pid_in, run, start, the_report,
     wait_until, write,
 )
 
@@ -188,3 +188,15 @@ def a_long_paste_of_the_text_does_not_hide_real_beats():
     terminal.expect("tick 1")
     terminal.type("tick\r" * 1500)
     equal(terminal.process.wait(30), 0)
+
+
+@case
+def the_resets_that_tput_prints_do_not_break_a_beat():
+    xterm = r"printf '\033[32mlidar:\033('; sleep 0.1; printf 'B\033[m scan\n'; sleep 0.15"
+    tmux = r"printf '\033[32mlidar:\033[m\017 scan\n'; sleep 0.25"
+    for beat, reset in [(xterm, b"\x1b(B\x1b[m"), (tmux, b"\x1b[m\x0f")]:
+        status, output, _ = run(f"for i in $(seq 7); do {beat}; done; exit 3", "-b", "1s:lidar: scan")
+        equal((status, output), (3, b"\x1b[32mlidar:%s scan\n" % reset * 7))
+        equal(last_beats(), ['Last "lidar: scan": T | lidar: scan'])
+        equal(output_in(the_report()), ["lidar: scan"] * 7)
+        os.remove(*glob.glob("blackbox-*.txt"))
