@@ -1,3 +1,5 @@
+import ./colors { Color, colored }
+
 fn watching_tick() -> Heartbeats {
   Heartbeats.new([Beat { limit: 1s, text: "tick".bytes }], startup: 0s)
 }
@@ -29,4 +31,22 @@ test "a key in the middle of a beat doesn't break it, and none is picked out of 
   var heartbeats = watching_tick()
   heartbeats.hear(output, unexplained_echo: key, 1s)
   expect heartbeats.last_line() == output
+}
+
+test "a beat comes with its last byte, however it's colored and split" (paint: List<List<Color>>) {
+  var heartbeats = watching_tick()
+  for chunk in colored("tick", paint).chunks(each(1, 2, 3, 5000)) {
+    expect heartbeats.last_line() is none
+    heartbeats.hear(chunk, [], 1s)
+  }
+
+  expect heartbeats.last_line() is not none
+}
+
+test "no part of a color is taken for the echo of a key" {
+  code = each(Color.all).code
+  key = each(code.bytes.filter(byte => byte >= ' '))
+  var heartbeats = watching_tick()
+  heartbeats.hear("ti{code}ck", unexplained_echo: [key], 1s)
+  expect heartbeats.last_line() is not none
 }

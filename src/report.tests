@@ -1,3 +1,4 @@
+import ./colors { Color, colored }
 import ./tail { Tail }
 import ./timelines { shown }
 
@@ -59,4 +60,8 @@ test "each beat's last line comes after the start, as the timeline would show it
     `Last "x": 0.000 | x` + "é".repeat(499),
     "",
   ]
+}
+
+test "a line reads the same however it's colored" (paint: List<List<Color>>) {
+  expect readable(colored("(B) [1m", paint)) == "(B) [1m"
 }

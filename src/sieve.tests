@@ -1,3 +1,4 @@
+import ./colors { Color, colored }
 import ./timelines { shown }
 
 fn sieve_of(texts: [Str], lines: tail.Capacity) -> Sieve {
@@ -31,6 +32,15 @@ test "the digits of a color are no text, even if the 1,000 bytes end among them"
   var sieve = sieve_of(["31"], 9)
   sieve.add("x".repeat(each(990..1000)) + "\u{1b}[31mWARN\nend", 1s)
   expect sieve.reported().1 == 0
+}
+
+test "a line is routine however it's colored" (paint: List<List<Color>>) {
+  expect is_routine(colored("tick\n", paint), [copy "tick".bytes])
+}
+
+test "neither a color nor the start of one is a word" {
+  code = each(Color.all).code
+  expect not has_words(code.bytes[..each(0..=code.size)])
 }
 
 test "a typed line is judged along with its prompt, and an omitted one takes no place" {
