@@ -73,6 +73,7 @@
   at the program's death, and what a grandchild wrote in the next 200 ms, up to 128 KiB in all.
 - Typed lines are in the report. Those since the program last spoke push nothing out, and up to
   `--lines` of them are kept as well. When it speaks again, they count like any other lines.
+- A color is `ESC [ … m`, `ESC ( B` or the byte 0x0F, for beats, `--omit` and reports alike.
 - A report drops colors and escapes other control characters. One that can't be saved is printed on
   standard error.
 - A beat's TEXT is 1 to 200 bytes, which needn't be UTF-8. A tab, DEL and U+0080 to U+009F are control

@@ -26,7 +26,7 @@ pub fn Finder.new(take text: Wanted) -> Finder { Finder { text } }
 // Takes in the program's own output, and returns whether the text came.
 pub fn Finder.add(edit self, output: [u8], at: Duration) -> Bool {
   // Where there are no escape codes, it comes just when it's there, even if it began earlier.
-  claim if old @open_code.is_empty() and not output.has(0x1b) {
+  claim if old @open_code.is_empty() and report.has_no_codes(output) {
     result == (old @recent + output).contains(@text)
       and @recent == (old @recent + output).last_items(@text.size - 1)
   }
@@ -54,11 +54,14 @@ pub fn Finder.add_echo(edit self, echo: [u8]) { @follow_lines(echo) }
 
 fn Finder.drop_colors(edit self, output: [u8]) -> List<u8> {
   // Output with no escape codes is searched just as it is.
-  claim if old @open_code.is_empty() and not output.has(0x1b) {
+  claim if old @open_code.is_empty() and report.has_no_codes(output) {
     result == output and @open_code.is_empty()
   }
 
-  if @open_code.is_empty() and not output.has(escape) { return copy output }
+  if @open_code.is_empty() and not output.has(escape) and not output.has(report.shift_in) {
+    return copy output
+  }
+
   bytes = @open_code + output
   end = start_of_open_code(bytes)
   @open_code = shortened(bytes[end..], @text)
@@ -69,8 +72,9 @@ fn Finder.drop_colors(edit self, output: [u8]) -> List<u8> {
 pub fn start_of_open_code(bytes: [u8]) -> Int {
   start = bytes.find_last(escape) else return bytes.size
   rest = bytes[start + 1..]
-  is_open =
-    rest.is_empty() or (rest[0] == '[' and rest.skip(1, report.color_parameters) == rest.size)
+  is_open = rest.is_empty()
+    or rest == ['(']
+    or (rest[0] == '[' and rest.skip(1, report.color_parameters) == rest.size)
   if is_open { start } else { bytes.size }
 }
 

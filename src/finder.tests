@@ -55,6 +55,9 @@ table Piece | bytes: Str {
   opening   | "\u{1b}["
   color     | "\u{1b}[1;2m"
   digits    | "1121"
+  paren     | "("
+  b         | "B"
+  shift_in  | "\u{f}"
 }
 
 // How often the text is in a line, as a report would show that line.
@@ -66,7 +69,7 @@ fn times_in(line: [u8], text: Str) -> Int {
 test "it agrees with a search of whole lines, however the output is split" (
   writes: List<List<Piece>>,
 ) {
-  text = each("a", "aa", "am", "a1a", "12", "1a", "[1", "[1a")
+  text = each("a", "aa", "am", "a1a", "12", "1a", "[1", "[1a", "(a", "aB", "a(")
   var finder = finder_of(text), printed = "", times = 0
 
   // The last newline settles any code that's still open.
@@ -75,9 +78,10 @@ test "it agrees with a search of whole lines, however the output is split" (
     printed.add(output)
     has_come = finder.add(output, 1s)
 
-    // An `m` makes a color of whatever could still be one.
-    is_open = times_in(printed + "m", "\u{1b}") < times_in(printed, "\u{1b}")
-    lines = (if is_open { printed + "m" } else { printed }).split('\n').list()
+    // An `m` or a `B` makes a color of whatever could still be one.
+    endings: List<Text> = ["m", "B"]
+    closing = endings.filter(end => times_in(printed + end, "\u{1b}") < times_in(printed, "\u{1b}"))
+    lines = (printed + closing.join("")).split('\n').list()
     times_now = lines.sum(line => times_in(line, text))
     expect has_come == (times_now > times)
     times = times_now

@@ -45,7 +45,8 @@ test "a beat comes with its last byte, however it's colored and split" (paint: L
 
 test "no part of a color is taken for the echo of a key" {
   code = each(Color.all).code
-  key = each(code.bytes.filter(byte => byte >= ' '))
+  key = each(code.bytes)
+  if key < ' ' { return }  // A control key is echoed as ^ and a letter.
   var heartbeats = watching_tick()
   heartbeats.hear("ti{code}ck", unexplained_echo: [key], 1s)
   expect heartbeats.last_line() is not none

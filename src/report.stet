@@ -99,8 +99,14 @@ fn readable(line: [u8]) -> Text {
 
 pub const color_parameters = ascii_set("0123456789;:")
 
+// These two choose the usual character set, as a part of a terminal's way to reset its colors.
+const select_ascii = "\u{1b}(B"
+pub const shift_in: u8 = 0x0f
+
+pub spec fn has_no_codes(output: [u8]) -> Bool { not output.has(0x1b) and not output.has(0x0f) }
+
 pub fn without_colors(line: [u8]) -> List<u8> {
-  claim if not line.has(0x1b) { result == line }
+  claim if has_no_codes(line) { result == line }
 
   var plain = List<u8>(), at = 0
   while at < line.size {
@@ -110,9 +116,12 @@ pub fn without_colors(line: [u8]) -> List<u8> {
         at = end + 1
         continue
       }
+    } else if line[at..].starts_with(select_ascii) {
+      at += select_ascii.size
+      continue
     }
 
-    plain.push(line[at])
+    if line[at] != shift_in { plain.push(line[at]) }
     at += 1
   }
 

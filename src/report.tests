@@ -38,6 +38,7 @@ test "colors are dropped, and other controls are escaped" {
   expect readable("\u{1b}[1;31mERROR\u{1b}[0m\tstall\r") == "ERROR\tstall"
   expect readable("10%\r20%") == `10%\r20%`
   expect readable("\u{1b}[2Jcut off\u{1b}[3") == `\u{1b}[2Jcut off\u{1b}[3`
+  expect readable("\u{1b}(0\u{e}\u{1b}(") == `\u{1b}(0\u{0e}\u{1b}(`
   expect readable([0xff, 'a']) == "\u{fffd}a"
 }
 

@@ -163,7 +163,7 @@ fn uncolored(start: [u8]) -> List<u8> {
 
 fn is_routine(start: [u8], texts: [Wanted]) -> Bool {
   // Where there are no escape codes, it's routine just when a text is there.
-  claim if not start.has(0x1b) {
+  claim if report.has_no_codes(start) {
     result == any text in texts { start.contains(text) }
   }
 

@@ -10,7 +10,7 @@
 // real beat would be taken for it.
 const max_echo_delay = 250ms
 
-const line_and_color_bytes = ascii_set("\n[0123456789;:m")
+const line_and_color_bytes = ascii_set("\n[0123456789;:m(B")
 
 data Line { bytes: List<u8>, expected_at: Duration }
 
