@@ -200,3 +200,26 @@ def the_resets_that_tput_prints_do_not_break_a_beat():
         equal(last_beats(), ['Last "lidar: scan": T | lidar: scan'])
         equal(output_in(the_report()), ["lidar: scan"] * 7)
         os.remove(*glob.glob("blackbox-*.txt"))
+
+
+@case
+def a_loop_that_worked_until_its_last_beat_and_then_slept_is_waiting():
+    write("drive.sh", """
+        t=${EPOCHREALTIME/[.,]/}
+        for i in {1..16}; do
+          while ((${EPOCHREALTIME/[.,]/} < t + i * 40000)); do :; done
+          echo tick
+        done
+        exec sleep 8
+    """)
+    status, output, errors = run("exec bash drive.sh", "-b", "100ms:tick", "--startup", "2s")
+    equal((status, output), (124, b"tick\n" * 16))
+    assert "waiting (asleep or blocked)" in errors, errors
+
+
+@case
+def a_loop_that_slept_until_its_last_beat_and_then_spun_is_spinning():
+    script = "sleep 0.63; echo tick; while :; do :; done"
+    status, output, errors = run(script, "-b", "100ms:tick", "--startup", "2s")
+    equal((status, output), (124, b"tick\n"))
+    assert "spinning (busy on the processor)" in errors, errors
