@@ -120,8 +120,16 @@ fn show_robot_as(state: Str) { show_process(robot_pid(), state) }
 // The process is in the robot's group and session.
 fn show_process(pid: Int, state: Str) { write_process(pid, state, leader: robot_pid()) }
 
-fn write_process(pid: Int, state: Str, leader: Int, flags: Int = 0, wait_status: Int = 0) {
-  stat = "{pid} (robot) {state} 1 {leader} {leader} 0 0 {flags}{" 0".repeat(42)} {wait_status}\n"
+fn write_process(
+  pid: Int,
+  state: Str,
+  leader: Int,
+  flags: Int = 0,
+  wait_status: Int = 0,
+  cpu_time: Duration = 0s,
+) {
+  rest = "{flags} 0 0 0 0 {cpu_time / 10ms}{" 0".repeat(37)} {wait_status}"
+  stat = "{pid} (robot) {state} 1 {leader} {leader} 0 0 {rest}\n"
   write_file("/proc/{pid}/stat", stat)
   write_file("/proc/{pid}/task/{pid}/stat", stat)
   write_file("/proc/{pid}/task/{pid}/status", "Name:\trobot\nVmRSS:\t2048 kB\n")
@@ -452,6 +460,35 @@ test "spinning or waiting is judged from the samples since the beat, not since o
     show_robot_as("S")
     expect process.wait_for_exit(1m) == 124
     expect headlines() == [`HANG: no "tick" for over 900ms, spinning (busy on the processor)`]
+  })
+}
+
+// What /proc shows of a hung program. A sample can miss each of a loop's short-lived children.
+table Conduct       | state: Str | cpu_percent: Int | activity: Str {
+  asleep            | "S"        | 0                | "waiting"
+  crowded_out       | "R"        | 5                | "spinning"
+  starting_children | "S"        | 100              | "spinning"
+}
+
+test "only its conduct in the silence counts, wherever that begins between two samples" {
+  sim.set_max_delay(0ms)
+  options = each("-b 100ms:tick", "-s 100ms", "-b 300ms:tick")
+  conduct = each(Conduct.all)
+  cores_before = if conduct is :asleep { 4 } else { 0 }
+  freezes_at = 255ms + 30ms * each(0..9)
+  with_robot(Script { steps: [:sleep(freezes_at), :stdout("tick\n"), :sleep(1h)] }, () => {
+    began = Clock.monotonic()
+    _ = start_robot("--startup 2s {options}", "S")
+    while reports().is_empty() {
+      now = Clock.monotonic() - began
+      in_silence = max(now - freezes_at, 0s) * conduct.cpu_percent / 100
+      cpu_time = min(now, freezes_at) * cores_before + in_silence
+      state = if now > freezes_at { conduct.state } else if cores_before > 0 { "R" } else { "S" }
+      write_process(robot_pid(), state, robot_pid(), cpu_time: cpu_time)
+      _ = tasks.sleep(10ms)
+    }
+
+    expect headlines()[0].contains(conduct.activity)
   })
 }
 
