@@ -64,7 +64,7 @@
 - Samples add up the program's session and all of its descendants. Signals go to all of those. One that
   was counted when a stop or a Ctrl-Z began stays included, even if its parent dies first.
 - It's spinning if, in most of the last two seconds of silence, it used half a core or had a thread
-  ready to run. Otherwise it's waiting.
+  ready to run. Otherwise it's waiting. Work from before the silence, or the last beat, never counts.
 - When the program's first process ends, Linux sends SIGHUP to the rest of its group. After a crash or
   a clean exit, the recorder leaves alone whatever survives that. A wrapper script should `exec` the
   real program, or else a SIGTERM ends the wrapper and cuts the program's cleanup short.
@@ -88,7 +88,7 @@
   from among other output, if its echo comes within 250 ms. README.md's limits say what can't be told apart.
 - Of counts that are found over their limits together, the beat that was given first is named, and
   silence comes last. The headline gives the limit that applied, which may be `--startup`'s. Spinning or
-  waiting is judged from the samples since that beat last came.
+  waiting is judged from the time since that beat last came.
 - A `Last` line has the time of the beat, and the first 1,000 bytes of its line, counting colors and
   any echo. A crash's includes what was read after the death. A hang's stays as it was when the hang was
   declared.

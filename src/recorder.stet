@@ -46,6 +46,10 @@ fn Settings.shortest_limit(self) -> Duration? {
   limits.min()
 }
 
+fn Settings.time_to_glance(self, next_check: Duration) -> Duration? {
+  samples.time_to_glance(next_check, try @shortest_limit())
+}
+
 // `saved` is none if the run called for no report. An interruption leaves an earlier report as it
 // is.
 pub data Outcome { ending: Ending, saved: report.Saved? }
@@ -71,6 +75,7 @@ pub type Recorder {
   silence: Silence = Silence.new(),
   pause: Pause = Pause.new(),
   next_check: Duration = samples.interval,
+  next_glance: Duration?,
   has_warned: Bool = false,
   has_ended: Bool = false,
   interruption: SignalKind? = none,
@@ -89,6 +94,7 @@ pub fn Recorder.new(
     started: Clock.monotonic(),
     output: Sieve.new(settings.routine_texts, settings.lines),
     heartbeats: Heartbeats.new(settings.beats, settings.startup),
+    next_glance: settings.time_to_glance(samples.interval),
     messages: Messages.open(screen),
     screen,
     program,
@@ -222,7 +228,14 @@ fn Recorder.watch(edit self, signals: SignalQueue) -> Outcome {
       return Outcome { ending: :hung, saved: @report_hang_and_stop(signals, hang) }
     }
 
-    if @elapsed() >= @next_check { @check(signals) } else { @run_round(signals, @next_check) }
+    now = @elapsed()
+    if now >= @next_check {
+      @check(signals)
+    } else if @next_glance is some(due) and now >= due {
+      @glance()
+    } else {
+      @run_round(signals, @next_glance else @next_check)
+    }
   }
 }
 
@@ -605,6 +618,7 @@ fn Recorder.check(edit self, signals: SignalQueue) {
   reading = @read_processes()
   now = @elapsed()
   @next_check = now + samples.interval
+  @next_glance = @settings.time_to_glance(@next_check)
   if reading is some(known) { @announce_long_pause(known, now) }
 
   @run_round(signals, now)
@@ -616,6 +630,11 @@ fn Recorder.check(edit self, signals: SignalQueue) {
   } else {
     @excuse()
   }
+}
+
+fn Recorder.glance(edit self) {
+  @next_glance = none
+  if @read_processes() is some(reading) { @samples.add_glance(reading, @elapsed()) }
 }
 
 fn Recorder.announce_long_pause(edit self, reading: processes.Reading, now: Duration) {
