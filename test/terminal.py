@@ -161,6 +161,19 @@ def with_no_shell_control_z_also_resumes():
 
 
 @case
+def a_helper_is_resumed_if_the_program_is_killed_during_control_z():
+    script = "setsid sh -c 'echo $$ > helper; exec sleep 6' & echo $$ > pid; wait"
+    terminal = Terminal(BLACKBOX, "sh", "-c", script)
+    program, helper = pid_in("pid"), pid_in("helper")
+    terminal.type("\x1a")
+    terminal.expect("Ctrl-Z again")
+    os.kill(program, SIGKILL)
+    result = terminal.process.wait(30), state_of(helper)
+    os.kill(helper, SIGKILL)
+    equal(result, (137, "S"))
+
+
+@case
 def control_z_is_not_announced_as_someone_elses_stop():
     terminal = Terminal(BLACKBOX, "--silence", "1s", "sh", "-c", IDLE)
     pid_in("pid")
