@@ -2,10 +2,11 @@
 """Stopping the program stops every process that the samples count, and no other."""
 import contextlib
 import glob
+import itertools
 import os
 import sys
 import time
-from signal import SIGCONT, SIGHUP, SIGINT, SIGKILL, SIGQUIT, SIGTERM, SIGTSTP
+from signal import SIGCONT, SIGHUP, SIGINT, SIGKILL, SIGQUIT, SIGTERM, SIGTSTP, SIGUSR1
 
 from harness import (
     case, equal, is_alive, no_report, output_in, pid_in, run, start, state_of, the_report,
@@ -92,11 +93,12 @@ COUNTED = ["own_group", "own_session", "no_main_thread", "orphan", "two_sessions
 
 
 @contextlib.contextmanager
-def helpers(script, *options):
+def helpers(script, *options, **job):
     """Yields a recorder whose program has started the helpers, and then runs `script`."""
     write("helpers.py", HELPERS)
     talk = "until test -e ready; do printf .; sleep 0.05; done"
-    recorder = start(f"ulimit -c 0; {sys.executable} helpers.py & {talk}; {script}", *options)
+    program = f"ulimit -c 0; {sys.executable} helpers.py & {talk}; {script}"
+    recorder = start(program, *options, **job)
     pids = [pid_in(f"{name}.pid") for name in COUNTED + ["daemon"]]
     try:
         time.sleep(0.6)  # The samples see that the daemon has left.
@@ -167,6 +169,32 @@ def each_helper_is_suspended_and_resumed_even_if_its_parent_dies_meanwhile():
         time.sleep(0.6)
         recorder.send_signal(SIGCONT)
         wait_until(lambda: all(states_of(name) == "S" for name in COUNTED))
+
+
+@case
+def no_helper_stays_suspended_however_the_run_ends():
+    endings = [("exit 0", 0), ("exit 1", 1), ("kill -KILL $$", 137), ("kill $$", 143), ("wait", -15)]
+    for has_shell, (ending, status) in itertools.product([False, True], endings):
+        job = {"preexec_fn": os.setpgrp if has_shell else os.setsid}
+        script = f"trap '{ending}' USR1; echo $$ > program; wait"
+        with helpers(script, "-g", "100ms", **job) as recorder:
+            program = pid_in("program")
+            recorder.send_signal(SIGTSTP)
+            if has_shell:
+                wait_until(lambda: state_of(recorder.pid) == "T")
+            else:
+                assert b"Ctrl-Z again" in recorder.stderr.readline()
+            equal({states_of(name) for name in COUNTED}, {"T"})
+            if status < 0:
+                recorder.send_signal(-status)
+            else:
+                os.kill(program, SIGUSR1)
+                os.kill(program, SIGCONT)
+                wait_until(lambda: not is_alive(program))
+            if has_shell:
+                recorder.send_signal(SIGCONT)
+            equal(recorder.wait(30), status)
+            equal((ending, [name for name in COUNTED if "T" in states_of(name)]), (ending, []))
 
 
 @case
