@@ -46,7 +46,8 @@
 - A suspension pauses the count of silence, and doesn't reset it. A hang may be noticed a little
   late, but never early. Ctrl-Z is ignored once the program is being stopped.
 - Ctrl-Z reaches the program as SIGSTOP, which it can't handle. With no shell to type `fg` in, as under
-  `ssh -t`, only the program is suspended, and a second Ctrl-Z resumes it.
+  `ssh -t`, only the program is suspended, and a second Ctrl-Z resumes it. If the program ends meanwhile,
+  its other processes are resumed.
 - If a script started the recorder, Ctrl-Z leaves the terminal's modes for the shell to put back. Bash
   does, but dash is left with no echo.
 - Time in which any of the program's processes is dumping its core isn't silence, up to a minute in all

@@ -177,6 +177,9 @@ fn Recorder.watch(edit self, signals: SignalQueue) -> Outcome {
   // Once the recorder knows of an interruption, it never judges the program's end.
   claim before Recorder.conclude_end(recorder) { recorder.interruption is none }
 
+  // Nor does it let go of the program's processes while it has them suspended.
+  claim before Recorder.conclude_end(recorder) { not recorder.has_suspended_program() }
+
   // A hang is only declared past the user's limit.
   claim before Recorder.report_hang_and_stop(recorder, _, hang) {
     recorder.interruption is none and not recorder.has_ended and recorder.is_over_limit(hang)
@@ -213,6 +216,7 @@ fn Recorder.watch(edit self, signals: SignalQueue) -> Outcome {
     }
 
     if @has_ended {
+      if @has_suspended_program() { @resume() }
       status = @program.status()
       signal = status.interruption() else return @conclude_end()
 
