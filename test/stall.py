@@ -9,7 +9,7 @@ import select
 import sys
 import time
 import tty
-from signal import SIGINT, SIGTSTP
+from signal import SIGINT, SIGTERM, SIGTSTP
 
 from harness import (
     BLACKBOX, PATIENCE, UNTIL_DEAD, Terminal, case, equal, is_alive, output_in, pid_in, start,
@@ -165,6 +165,18 @@ def an_interruption_does_not_wait_for_a_stalled_terminal():
     program = pid_in("pid")
     screen.recorder.send_signal(SIGINT)
     equal((screen.recorder.wait(10), is_alive(program)), (-SIGINT, False))
+
+
+@case
+def nor_does_one_that_comes_while_a_hung_program_is_being_stopped():
+    script = "trap '' INT; echo driving; exec sleep 20"
+    terminal = Terminal(BLACKBOX, "-s", "500ms", "sh", "-c", script)
+    terminal.expect("driving")
+    terminal.type("\x13")
+    wait_until(lambda: glob.glob("blackbox-*.txt"))
+    terminal.process.send_signal(SIGTERM)
+    equal(terminal.process.wait(2), -SIGTERM)
+    equal(output_in(the_report()), ["driving"])
 
 
 @case
