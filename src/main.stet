@@ -63,6 +63,13 @@ fn report_start_error(name: Str, error: StartError) -> u8 {
 fn conclude(outcome: Outcome) -> u8 {
   claim if outcome.ending is :interrupted(signal) { Signals.exit_with_signal(sign: signal) called }
 
+  // Once it's interrupted, it makes none of the writes that can wait for good.
+  claim if outcome.ending is :interrupted(_) { io.print_error never called }
+  claim never uses Stderr except [io.print_error]
+  claim never uses Log except [io.print_error]
+  claim never uses Console
+  claim never uses Stdout
+
   match outcome.saved {
     none => {}
     some(:written(headline, path)) => {
