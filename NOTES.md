@@ -41,7 +41,8 @@
   `--lines` lines.
 - An interruption of the recorder always ends the run, even if the program handles the signal and
   carries on. After a hang or a crash has been found, the report stays, but the recorder still ends
-  by that signal, so that a script stops too.
+  by that signal, so that a script stops too. Its message about the report is then dropped if standard
+  error takes nothing for 250 ms.
 - Ctrl-C, Ctrl-\ and Ctrl-Z never reach the program as plain keys.
 - A suspension pauses the count of silence, and doesn't reset it. A hang may be noticed a little
   late, but never early. Ctrl-Z is ignored once the program is being stopped.

@@ -1,12 +1,14 @@
 // blackbox [OPTIONS] PROGRAM [ARGUMENT...]
 import cli
 import io
+import printf
 import sockets
 import system
 import ./beat { Beats, Limit }
 import ./keyboard { Keyboard }
 import ./program { Program, StartError }
 import ./recorder { Outcome, Recorder }
+import ./report { Saved }
 import ./routine { Routine }
 import ./tail
 
@@ -59,8 +61,17 @@ fn report_start_error(name: Str, error: StartError) -> u8 {
   }
 }
 
-// Tells the user about the report, if there is one, and returns the exit code.
-fn conclude(outcome: Outcome) -> u8 {
+fn closing_message(saved: Saved) -> Text {
+  match saved {
+    :written(headline, path) => {
+      "\nblackbox: {headline}\nblackbox: saved {printf.replace_control_chars(path.display())}"
+    }
+    :unsaved(text, cause) => "\n{text}\nblackbox: couldn't save the report above: {cause}"
+  }
+}
+
+// Shows the last output, tells the user about any report, and returns the exit code.
+fn conclude(edit session: Recorder, outcome: Outcome) -> u8 {
   claim if outcome.ending is :interrupted(signal) { Signals.exit_with_signal(sign: signal) called }
 
   // Once it's interrupted, it makes none of the writes that can wait for good.
@@ -70,15 +81,19 @@ fn conclude(outcome: Outcome) -> u8 {
   claim never uses Console
   claim never uses Stdout
 
-  match outcome.saved {
-    none => {}
-    some(:written(headline, path)) => {
-      io.print_error("\nblackbox: {headline}\nblackbox: saved {path.display()}")
-    }
-    some(:unsaved(text, cause)) => {
-      io.print_error("\n{text}")
-      code = io.report(own_failure_code, "blackbox: couldn't save the report above: {cause}")
-      if outcome.ending is not :interrupted(_) { return code }
+  patience = if outcome.ending is :interrupted(_) {
+    output_wait_after_interruption
+  } else {
+    forever
+  }
+
+  session.finish_output(patience)
+  if outcome.saved is some(saved) {
+    if outcome.ending is :interrupted(_) {
+      session.offer_message(closing_message(saved))
+    } else {
+      io.print_error(closing_message(saved))
+      if saved is :unsaved(_, _) { return own_failure_code }
     }
   }
 
@@ -131,12 +146,5 @@ fn main() -> u8 {
     return report_start_error(name, e)
   }
 
-  patience = if outcome.ending is :interrupted(_) {
-    output_wait_after_interruption
-  } else {
-    forever
-  }
-
-  session.finish_output(patience)
-  conclude(outcome)
+  conclude(edit session, outcome)
 }

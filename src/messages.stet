@@ -1,10 +1,14 @@
 // The recorder's own lines for standard error, which may be stalled just as the output may.
 import exec
 import net
+import tasks
 import ./screen { Screen }
 
 // Further lines are dropped while this much is waiting.
 const max_unsent_bytes = 16 << 10
+
+// What's only offered is given up on once the reader has taken nothing for this long.
+const offer_time = 250ms
 
 // Where standard error is the screen's terminal, lines go through the screen's queue, so that they
 // and the output can't cut into each other.
@@ -45,4 +49,10 @@ pub fn Messages.write_some(edit self, edit screen: Screen) {
 // Writes the rest, for as long as that takes.
 pub fn Messages.finish(self) {
   if @stream is some(stream) and not @unsent.is_empty() { _ = Net.write(stream, @unsent) }
+}
+
+// Writes `text` and a newline, for as long as the reader goes on taking some.
+pub fn Messages.offer(self, text: Str) {
+  stream = @stream else return
+  _ = tasks.idle_write_timeout(offer_time, () => Net.write(stream, "{text}\n"))
 }

@@ -386,6 +386,8 @@ pub fn Recorder.finish_output(edit self, patience: Duration) {
   })
 }
 
+pub fn Recorder.offer_message(self, text: Str) { @messages.offer(text) }
+
 fn Recorder.write_some(edit self) {
   claim @screen.queued() <= max(old @screen.queued(), 80 << 10)
 

@@ -180,6 +180,21 @@ def nor_does_one_that_comes_while_a_hung_program_is_being_stopped():
 
 
 @case
+def an_unsaved_report_is_printed_after_an_interruption_unless_the_terminal_has_stalled():
+    for is_read in [True, False]:
+        os.mkdir("gone")
+        script = "trap 'touch hung' INT; rmdir gone; seq 20000; while :; do sleep 0.05; done"
+        screen = Screen(script, "-s", "1s", "-n", "20000", "-r", "gone")
+        wait_until(lambda: os.path.exists("hung"))
+        screen.recorder.send_signal(SIGTERM)
+        if is_read:
+            screen.finish()
+            assert re.search(rb"\| 20000\n.*couldn't save the report above", screen.shown, re.DOTALL)
+        equal(screen.recorder.wait(10), -SIGTERM)
+        os.remove("hung")
+
+
+@case
 def the_recorders_own_message_waits_its_turn():
     terminal = Terminal(BLACKBOX, "sh", "-c", "seq 100000; echo $$ > pid; exec sleep 60")
     program = pid_in("pid")
