@@ -3,7 +3,7 @@
 import re
 
 from harness import (
-    BLACKBOX, UNTIL_DEAD, Terminal, case, equal, no_report, output_in, run, the_report,
+    BLACKBOX, UNTIL_DEAD, Terminal, case, equal, no_report, output_in, run, the_report, write,
 )
 
 
@@ -17,6 +17,10 @@ def reported():
 
 def ticks(count):
     return b"".join(b"tick %d\n" % n for n in range(1, count + 1))
+
+
+def tick_lines(first, last):
+    return [f"tick {n}" for n in range(first, last + 1)]
 
 
 SLOW_TICKS = "for i in $(seq 10); do echo tick $i; sleep 0.2; done"
@@ -105,3 +109,19 @@ def a_grandchild_that_goes_on_after_the_death_is_judged():
     options = ["-s", "1s", "-g", "30s", "--omit", "tick"]
     equal(run(f"{helper} echo stuck; exec sleep 60", *options)[0], 124)
     equal(reported(), ["Omitted lines: 100001", "stuck", "WARN"])
+
+
+@case
+def a_wrappers_last_line_does_not_hide_why_the_program_died():
+    write("drive.sh", """
+        echo WARN map is locked
+        seq -f 'tick %g' 30
+        echo 'line 3, in tick'; echo no lidar; echo 'FATAL: tick overran'
+        exit 1
+    """)
+    wrapper = "sh drive.sh; s=$?; echo cleaning up; sleep 0.5; exit $s"
+    equal(run(wrapper, "--omit", "tick", "-n", "5")[0], 1)
+    equal(reported(), [
+        "Omitted lines: 22", "WARN map is locked", *tick_lines(23, 30), "line 3, in tick",
+        "no lidar", "FATAL: tick overran", "cleaning up",
+    ])
