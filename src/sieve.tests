@@ -137,6 +137,49 @@ test "after a fresh start the count goes on, and so does the current line" {
   expect sieve.reported() == (["4.000 | tick", "4.000 | end"], 3)
 }
 
+table Kind  | words: Text              | is_routine: Bool {
+  warning   | "WARN"                   | false
+  tick      | "tick"                   | true
+  long_tick | "tick" + "x".repeat(994) | true
+}
+
+type Repeats = Int where 1 <= it <= 12
+data Burst { kind: Kind, count: Repeats }
+
+test "the newest ten routine lines stay in their places, unless a later line was dropped" (
+  bursts: List<Burst>,
+  lines: Few,
+) {
+  var sieve = sieve_of(["tick"], lines), printed = List<(Kind, Text)>()
+  for second, burst in bursts + [Burst { kind: :warning, count: 1 }] {
+    var output = ""
+    for _ in 0..burst.count {
+      // A long one has 1,000 bytes if its number has one digit.
+      line = "{burst.kind.words} {printed.size}"
+      output.add("{line}\n")
+      dots = if line.size > 1000 { "..." } else { "" }
+      printed.push((burst.kind, "{second}.000 | {dots}{line.last_bytes(1000)}"))
+    }
+
+    sieve.add(output, 1s * second)
+  }
+
+  // Go back from the end, until there's a line that has no place.
+  var expected = List<Text>(), places = 0, ticks = 0
+  for _, (kind, row) in reverse printed {
+    if kind.is_routine and ticks == 10 { continue }
+    if kind.is_routine { ticks += 1 } else { places += 1 }
+    if places > lines {
+      expected.insert(0, "{expected[0].cut(' ').0} * earlier output was dropped")
+      break
+    }
+
+    expected.insert(0, row)
+  }
+
+  expect sieve.reported() == (expected, printed.count(line => line.0.is_routine) - ticks)
+}
+
 table Word | bytes: Text {
   a        | "a"
   b        | "b"
