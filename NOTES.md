@@ -1,16 +1,15 @@
 # Notes
 
 ## Open questions about the spec
-- Should `--omit` be allowed to leave out the program's final words? Its ticket omits any line with TEXT
-  in it, but doesn't name rule 3, so rule 3 wins: a line that may be the final words stays. That's
-  usually one line at most. But a terminal doesn't say who wrote what, so all that's still unread at the
-  death stays too, and a script that prints its ticks and exits in the same instant keeps them.
+- Should routine lines that you type, or that a grandchild prints after the death, count among the newest
+  ten? They could then push the final words out, so rule 3 wins. Up to ten that were typed since the
+  program last spoke stay besides, and a grandchild's are omitted once they can't be the final words.
 
 ## Rules that must always hold
 1. A clean exit, or my own interruption, is never called a crash and leaves no report.
 2. Time that my program spent suspended never counts toward a hang.
-3. Its final words are in the report, even with no newline, and even if a grandchild still holds the
-   terminal.
+3. Its final words are in the report, even with no newline, with a wrapper's line after them, or if a
+   grandchild still holds the terminal. They outrank `--omit`.
 4. A flood of output never swells the recorder's memory.
 5. A report is there whole or not at all.
 6. After a hang or an interruption, nothing that the samples counted is left running, and no unrelated
@@ -25,6 +24,7 @@
     out of the report.
 11. A line with no `--omit` TEXT in it is never omitted, and omitted lines never push it out.
 12. `--omit` never changes what's on the screen, or whether a run is called a hang or a crash.
+13. A program that slept through the whole silence is never called spinning.
 
 ## Other rules that a user would notice
 - A nonzero exit and SIGKILL are crashes. SIGINT, SIGTERM, SIGHUP and SIGQUIT, and the exit codes that
@@ -96,12 +96,13 @@
   declared.
 - `--omit`'s TEXT has the same rules as a beat's, but may be repeated. It has to end within a line's first
   1,000 bytes, counting colors and any echo. What may be a color that's cut off there is ignored.
-- An omitted line is as if it had never been printed, so it doesn't make typed lines count either.
-- For rule 3, these lines stay even with TEXT in them, and aren't counted as omitted: the last one that the
-  program was seen to outlive, not counting blank or typed lines, and all that's read from its death until
-  the terminal is found empty. They take no place among the `--lines`. What a grandchild prints after
-  that is judged as usual.
-- A routine last line that's longer than `--lines` allows keeps its end, and the report says that earlier
-  output was dropped. Blank lines that were read along with a routine last line are listed before it.
+- A routine line doesn't make typed lines count, even if it's among the newest ten.
+- Besides those ten, all that's read from the program's death until the terminal is found empty stays, even
+  with TEXT in it. What a grandchild prints after that is omitted if it's routine.
+- One of the ten goes if `--lines` has dropped even a part of a later line. A long one's last 1,000 bytes
+  count colors, and are shown from their first whole character.
+- The program's last line is the last that it was seen to outlive, not counting blank or typed lines. If it's
+  routine, it's one of the ten, but always stays. If it's longer than `--lines` allows, it keeps its end, and
+  the report says that earlier output was dropped.
 - A hang's report keeps the last line before the hang in the same way, as well as the last before the
   death. Its count includes what was omitted while the program was being stopped.

@@ -587,7 +587,7 @@ test "the count of omitted lines comes after the last beats, even if it's 0" {
     ("--omit tick -b 9s:gps", [`Last "gps": never`, "Omitted lines: 2"]),
   )
   with_robot(
-    Script { steps: repeating("tick", 1) + [:stdout("lost"), :sleep(1s)], code: 3 },
+    Script { steps: repeating("tick", 6) + [:stdout("lost"), :sleep(1s)], code: 3 },
     () => {
       expect run_command("{options} robot").exit_code == 3
       expect reports().map(text => summary_in(text)) == [summary]
@@ -595,28 +595,33 @@ test "the count of omitted lines comes after the last beats, even if it's 0" {
   )
 }
 
-test "a hang's count goes on while the program is being stopped" {
+test "a hang's report has the ten routine lines before it and before the death, and counts the rest" {
+  (later, omitted) = each((2, 4), (12, 6))
   steps = repeating("tick", 2)
-    + [:stdout("replanning\n"), :sleep(3s)]
-    + repeating("tick", 1)
-    + [:stdout("parking\n"), :sleep(1h)]
+    + [:stdout("tick 1\n".repeat(10) + "replanning\n"), :sleep(3s)]
+    + [:stdout("tick 2\n".repeat(later) + "parking\n"), :sleep(1h)]
   with_robot(Script { steps, ignores_signals: true }, () => {
     process = start_robot("-s 1s --omit tick -n 1", "S")
     _ = tasks.sleep(4s)
     expect reports().map(text => summary_in(text)) == [["Omitted lines: 4"]]
     expect process.wait_for_exit(1m) == 124
     [text] = reports() else panic("expected one report")
-    expect summary_in(text) == ["Omitted lines: 6"] and not text.contains("dropped")
-    expect output_in(text) == ["replanning", "parking"]
+    expect summary_in(text) == ["Omitted lines: {omitted}"] and not text.contains("dropped")
+    expect output_in(text)
+      == List<Text>.filled(10, "tick 1")
+        + ["replanning"]
+        + List<Text>.filled(min(later, 10), "tick 2")
+        + ["parking"]
   })
 }
 
 test "routine final words are in the report of a crash or a hang" {
   (pause, code) = each((500ms, 3), (1h, 124))
-  steps = repeating("tick", 2) + [:stdout("tick overflow" + each("", "\n")), :sleep(pause)]
+  steps = repeating("tick", 7) + [:stdout("tick overflow" + each("", "\n")), :sleep(pause)]
   with_robot(Script { steps, code: 3 }, () => {
     expect start_robot("-s 1s --omit tick", "S").wait_for_exit(1m) == code
     [text] = reports() else panic("expected one report")
-    expect summary_in(text) == ["Omitted lines: 4"] and output_in(text) == ["tick overflow"]
+    expect summary_in(text) == ["Omitted lines: 5"]
+    expect output_in(text) == List<Text>.filled(9, "tick") + ["tick overflow"]
   })
 }

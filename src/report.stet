@@ -19,7 +19,9 @@ pub data LastBeat { text: List<u8>, sighting: Sighting? }
 pub data Sighting { at: Duration, line: List<u8> }
 
 // One row of the timeline. `at` is counted from the start of the run.
-pub data Row { at: Duration, entry: Entry }
+pub data Row { at: Duration, entry: Entry, line_number: Int = tail.unnumbered }
+
+pub fn Row.place(self) -> (Duration, Int) { (@at, @line_number) }
 
 // Output may be several lines. They're only split up as they're written, since a row for each would
 // take far more memory than a flood of short ones does.
@@ -66,7 +68,11 @@ pub fn output_rows(lines: [tail.Line]) -> List<Row> {
     if bytes.ends_with("\n") or index == lines.size - 1 {
       proof lines_join(done, bytes)
       spec done = done + bytes
-      rows.push(Row { at: line.at, entry: :output(replace(edit bytes, [])) })
+      rows.push(Row {
+        at: line.at,
+        entry: :output(replace(edit bytes, [])),
+        line_number: line.number,
+      })
     }
   }
 
@@ -184,14 +190,14 @@ fn add_last_lines(edit text: Text, beats: [LastBeat]) {
   for beat in beats { text.add(last_line(beat)) }
 }
 
-// Rows of the same time stay in the order that they're given.
+// Rows with the same place stay in the order that they're given.
 pub fn add_timeline(edit text: Text, rows: [Row]) {
   claim text.starts_with(old text)
   claim every row in rows {
     every line in row.lines() { text.contains(marked(line)) }
   }
 
-  sorted = rows.sorted_by(row => row.at)
+  sorted = rows.sorted_by(row => row.place())
   for done, row in sorted {
     invariant every each in sorted[..done] {
       every line in each.lines() { text.contains(marked(line)) }

@@ -1,9 +1,11 @@
 // Keeps routine lines out of a transcript, which gets the rest as if they had never been printed.
 //
 // The program's final words have to be in a report, routine or not. So its newest line is set aside
-// until it prints another. Late output isn't judged until the terminal has been drained, since any
-// of its lines may be those words, with a grandchild's after them.
+// until it prints another, and so are the ends of the newest few, since a wrapper's line may follow
+// those words. Late output isn't judged until the terminal has been drained, since any of its lines
+// may be those words, with a grandchild's after them.
 import ./finder { Wanted }
+import ./newest { Newest }
 import ./report { Row, lines_of }
 import ./tail { max_line_bytes }
 import ./transcript { Transcript }
@@ -20,10 +22,12 @@ pub type Sieve {
   texts: List<Wanted>,
   pub readonly kept: Transcript,
   lines: tail.Capacity,
-  omitted: Int = 0,                // This includes `last_words`.
+  omitted: Int = 0,  // This includes `newest` and `last_words`.
+  newest: Newest = Newest.new(),
   last_words: Transcript? = none,  // The program's newest line that isn't blank, if it's routine.
   pub readonly is_drained: Bool = false,
   // The rest is about the current line, whose pieces are held back until there's a verdict.
+  number: Int = 0,
   start: List<u8> = [],
   said: List<u8> = [],  // Its start again, without what was typed.
   verdict: Verdict = :undecided,
@@ -60,7 +64,9 @@ pub spec fn Sieve.still_has(self, earlier: Sieve) -> Bool {
 
 // The lines that a report has to have.
 pub spec fn Sieve.lines_held(self) -> List<List<u8>> {
-  lines_of(@kept.text()) + if @last_words is some(line) { lines_of(line.text()) } else { [] }
+  lines_of(@kept.text())
+    + report.lines_in(@newest_rows())
+    + if @last_words is some(line) { lines_of(line.text()) } else { [] }
 }
 
 pub fn Sieve.new(take texts: List<Wanted>, lines: tail.Capacity) -> Sieve {
@@ -147,14 +153,20 @@ fn Sieve.end_line(edit self) {
   claim @kept == old @kept
 
   line = replace(edit @aside, Transcript.new(@lines))
+  if @is_among_newest() { @newest.end_line() }
   if has_words(@said) {
     @last_words = if @verdict is :omit { line } else { none }
+    @newest.note_words()
   }
 
+  @number += 1
   @start.clear()
   @said.clear()
   @verdict = :undecided
 }
+
+// A grandchild's routine lines mustn't push out those from before the death.
+fn Sieve.is_among_newest(self) -> Bool { @verdict is :omit and not @is_drained }
 
 // A color that's cut off is left out too, so that its digits can't pass for a text.
 fn uncolored(start: [u8]) -> List<u8> {
@@ -205,9 +217,11 @@ fn Sieve.place(edit self, source: Source, bytes: [u8], at: Duration) {
 
   match @verdict {
     :undecided => @held.push(Piece { source, bytes, at })
-    :keep => put(edit @kept, source, bytes, at, is_late: @is_drained)
-    :omit => put(edit @aside, source, bytes, at, is_late: @is_drained)
+    :keep => put(edit @kept, source, bytes, at, @number, is_late: @is_drained)
+    :omit => put(edit @aside, source, bytes, at, @number, is_late: @is_drained)
   }
+
+  if @is_among_newest() { @newest.add_to_line(bytes, at, @number) }
 }
 
 spec fn ends_in(earlier: Transcript, output: [u8], later: Transcript) -> Bool {
@@ -215,13 +229,20 @@ spec fn ends_in(earlier: Transcript, output: [u8], later: Transcript) -> Bool {
     and (later.is_ring_full() or later.text() == earlier.text() + output)
 }
 
-fn put(edit into: Transcript, source: Source, bytes: [u8], at: Duration, is_late: Bool) {
+fn put(
+  edit into: Transcript,
+  source: Source,
+  bytes: [u8],
+  at: Duration,
+  number: Int,
+  is_late: Bool,
+) {
   if is_late {
     into.add_late(bytes, at)
   } else if source is :program {
-    into.add(bytes, at)
+    into.add(bytes, at, number)
   } else {
-    into.add_echo(bytes, at)
+    into.add_echo(bytes, at, number)
   }
 }
 
@@ -239,8 +260,10 @@ pub fn Sieve.settle(edit self) {
   late = if @is_drained { tail.Line {} } else { @kept.take_late() }
   may_be_final = has_words(@said) or not late.bytes.is_empty()
   if not @held.is_empty() { @decide(not may_be_final and is_routine(@start, @texts)) }
-  if may_be_final {
+  if may_be_final or @is_among_newest() {
+    is_spared = @verdict is :keep and has_words(@said) and is_routine(@start, @texts)
     @end_line()
+    if is_spared { @newest.make_room() }
     if not late.bytes.ends_with("\n") { @verdict = :keep }
   }
 
@@ -250,19 +273,27 @@ pub fn Sieve.settle(edit self) {
 // Lets go of the rows after `settle`, but goes on with the count and with the current line.
 pub fn Sieve.start_over(edit self) {
   @omitted = @omitted_lines() else 0
+  @newest = Newest.new()
   @last_words = none
   @kept = Transcript.new(@lines)
 }
 
-// The report puts these in order by their times.
+// The routine lines that stay, besides `last_words`.
+fn Sieve.newest_rows(self) -> List<Row> {
+  @newest.rows(skips_last_spoken: @last_words is not none)
+    .filter(row => not @kept.has_dropped_after(row.line_number))
+}
+
+// The report puts these in order.
 pub fn Sieve.rows(self) -> List<Row> {
   claim report.lines_in(result) == @lines_held()
 
-  if @last_words is some(line) { @kept.rows() + line.rows() } else { @kept.rows() }
+  rows = @kept.rows(@newest_rows())
+  if @last_words is some(line) { rows + line.rows() } else { rows }
 }
 
 // How many lines were left out, or none if there are no texts to look for.
 pub fn Sieve.omitted_lines(self) -> Int? {
   if @texts.is_empty() { return none }
-  if @last_words is none { @omitted } else { @omitted - 1 }
+  @omitted - @newest_rows().size - if @last_words is none { 0 } else { 1 }
 }

@@ -5,15 +5,20 @@ pub const max_line_bytes = 1000
 
 pub type Capacity = Int where it >= 1
 
+// Lines that are kept in different places are numbered, so that they can be put in order again.
+// One with no number comes after those.
+pub const unnumbered = Int.max_value()
+
 // `bytes` includes the newline, if there is one. `at` is when the last of them arrived, counted
 // from the start of the run.
-pub data Line { at: Duration = 0s, bytes: List<u8> = [] }
+pub data Line { at: Duration = 0s, bytes: List<u8> = [], number: Int = unnumbered }
 
 pub type Tail {
   capacity: Capacity,
   finished: Deque<Line> = Deque(),
   unfinished: Line = Line {},
   pub readonly has_dropped: Bool = false,
+  pub readonly last_lost: Int? = none,  // The number of the newest line that it lacks any of.
 }
   // No amount of output makes it any bigger than this.
   claim @finished.size <= @capacity and @unfinished.bytes.size <= max_line_bytes
@@ -33,7 +38,7 @@ pub spec fn Tail.is_full(self) -> Bool { @finished.size == @capacity }
 
 pub fn Tail.new(capacity: Capacity) -> Tail { Tail { capacity } }
 
-pub fn Tail.add(edit self, output: [u8], at: Duration) {
+pub fn Tail.add(edit self, output: [u8], at: Duration, number: Int = unnumbered) {
   // What's held is the very end of the output, and nothing is dropped until the ring is full.
   claim ((old self).text() + output).ends_with(@text())
   claim @finished.size == @capacity or @text() == (old self).text() + output
@@ -42,7 +47,7 @@ pub fn Tail.add(edit self, output: [u8], at: Duration) {
   for done, byte in output {
     invariant ((old self).text() + output[..done]).ends_with(@text())
 
-    @add_byte(byte, at)
+    @add_byte(byte, at, number)
   }
 }
 
@@ -52,16 +57,17 @@ pub fn Tail.move_from(edit self, edit newer: Tail) {
   claim @finished.size == @capacity or @text() == (old self).text() + (old newer).text()
 
   lines = newer.lines()
+  @last_lost = newer.last_lost else @last_lost
   newer = Tail.new(newer.capacity)
   for done, line in lines {
     invariant ((old self).text() + joined(lines[..done])).ends_with(@text())
     invariant @finished.size == @capacity or @text() == (old self).text() + joined(lines[..done])
 
-    @add(line.bytes, line.at)
+    @add(line.bytes, line.at, line.number)
   }
 }
 
-fn Tail.add_byte(edit self, byte: u8, at: Duration) {
+fn Tail.add_byte(edit self, byte: u8, at: Duration, number: Int) {
   claim ((old self).text() + [byte]).ends_with(@text())
   claim @finished.size == @capacity or @text() == (old self).text() + [byte]
   claim @capacity == old @capacity and @finished.size >= old @finished.size
@@ -69,13 +75,14 @@ fn Tail.add_byte(edit self, byte: u8, at: Duration) {
   if byte == '\n' {
     var line = replace(edit @unfinished, Line {})
     line.bytes.push(byte)
-    @push(Line { at, bytes: take line.bytes })
+    @push(Line { at, bytes: take line.bytes, number })
     return
   }
 
   if @unfinished.bytes.size == max_line_bytes { @push(replace(edit @unfinished, Line {})) }
   @unfinished.bytes.push(byte)
   @unfinished.at = at
+  @unfinished.number = number
 }
 
 fn Tail.push(edit self, take line: Line) {
@@ -88,8 +95,8 @@ fn Tail.push(edit self, take line: Line) {
     and @finished.size >= old @finished.size
     and @unfinished == old @unfinished
 
-  if @finished.size == @capacity {
-    @finished.pop_front()
+  if @finished.size == @capacity and @finished.pop_front() is some(oldest) {
+    @last_lost = max(oldest.number, @last_lost else oldest.number)
     @has_dropped = true
   }
 

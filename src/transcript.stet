@@ -8,7 +8,7 @@
 // The echo of keys is kept apart too, until the program next speaks, so that typing at a frozen
 // program can't push its words out.
 import ./report { Row }
-import ./tail { Tail }
+import ./tail { Tail, unnumbered }
 
 // This is more than a pseudo-terminal can hold, so it covers all that the program wrote.
 pub const max_late_bytes = 128 << 10
@@ -33,7 +33,7 @@ pub fn Transcript.new(lines: tail.Capacity) -> Transcript {
 
 // Adds output that the program has outlived. A process can look dead for a moment while its threads
 // come and go, so anything that was taken for late goes in the ring first.
-pub fn Transcript.add(edit self, output: [u8], at: Duration) {
+pub fn Transcript.add(edit self, output: [u8], at: Duration, number: Int = unnumbered) {
   // What's held is the very end of the output, and nothing is dropped until the ring is full.
   claim ((old self).text() + output).ends_with(@text())
   claim @is_ring_full() or @text() == (old self).text() + output
@@ -41,14 +41,14 @@ pub fn Transcript.add(edit self, output: [u8], at: Duration) {
 
   @ring.move_from(edit @echo)
   @ring.add(replace(edit @late, []), @late_at)
-  @ring.add(output, at)
+  @ring.add(output, at, number)
 }
 
-pub fn Transcript.add_echo(edit self, echo: [u8], at: Duration) {
+pub fn Transcript.add_echo(edit self, echo: [u8], at: Duration, number: Int = unnumbered) {
   // It pushes nothing out, and takes none of the room for late output.
   claim @words() == (old self).words() and @room_for_late() == (old self).room_for_late()
 
-  @echo.add(echo, at)
+  @echo.add(echo, at, number)
 }
 
 fn Transcript.wants_late(self) -> Bool { @late.size < max_late_bytes }
@@ -68,14 +68,19 @@ pub fn Transcript.take_late(edit self) -> tail.Line {
   tail.Line { at: @late_at, bytes: replace(edit @late, []) }
 }
 
-pub fn Transcript.rows(self) -> List<Row> {
-  claim report.lines_in(result) == report.lines_of(@text())
+pub fn Transcript.has_dropped_after(self, line_number: Int) -> Bool {
+  @ring.last_lost is some(lost) and lost > line_number
+}
+
+// `others` were kept elsewhere, and are newer than whatever was dropped.
+pub fn Transcript.rows(self, others: [Row] = []) -> List<Row> {
+  claim report.lines_in(result) == report.lines_of(@text()) + report.lines_in(others)
 
   var lines = @ring.lines() + @echo.lines()
   if not @late.is_empty() { lines.push(tail.Line { at: @late_at, bytes: @late }) }
-  var rows = report.output_rows(lines)
-  if @ring.has_dropped and rows.first() is some(first) {
-    rows.insert(0, report.note(first.at, "earlier output was dropped"))
+  var rows = report.output_rows(lines) + others
+  if @ring.has_dropped and rows.map(row => row.place()).min() is some((at, line_number)) {
+    rows.insert(0, Row { at, line_number, entry: :event("earlier output was dropped") })
   }
 
   rows

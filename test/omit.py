@@ -36,7 +36,7 @@ def ticks_do_not_push_out_a_warning():
     status, output, errors = run(script, "--omit", "tick", "-n", "3")
     equal((status, output), (3, b"WARN map is locked\n" + ticks(20) + b"lidar lost\n"))
     assert "CRASH: exited with code 3" in errors, errors
-    equal(reported(), ["Omitted lines: 20", "WARN map is locked", "lidar lost"])
+    equal(reported(), ["Omitted lines: 10", "WARN map is locked", *tick_lines(11, 20), "lidar lost"])
 
 
 @case
@@ -58,7 +58,10 @@ def a_text_is_found_letter_for_letter_in_the_first_1000_bytes():
         "Tick", "ti", "ck", "a ti\x1b[32mck\x1b[0m", "tick, battery ok", "battery low", late, just,
         "giving up", "",
     ])
-    equal(reported(), ["Omitted lines: 3", "Tick", "ti", "ck", "battery low", late, "giving up"])
+    equal(reported(), [
+        "Omitted lines: 0", "Tick", "ti", "ck", "a tick", "tick, battery ok", "battery low", late,
+        "..." + "0" * 1000, "giving up",
+    ])
 
 
 @case
@@ -67,7 +70,9 @@ def an_omitted_line_is_still_a_beat():
     status, output, errors = run(script, "-s", "1500ms", "-b", "1s:tick", "--omit", "tick")
     equal((status, output), (124, ticks(10) + b"replanning\n"))
     assert 'HANG: no "tick" for over 1s' in errors, errors
-    equal(reported(), ['Last "tick": T | tick 10', "Omitted lines: 10", "replanning"])
+    equal(reported(), [
+        'Last "tick": T | tick 10', "Omitted lines: 0", *tick_lines(1, 10), "replanning",
+    ])
 
 
 @case
@@ -85,14 +90,16 @@ def an_empty_text_starts_nothing():
 
 @case
 def typed_lines_are_judged_and_leave_the_final_words():
-    script = "echo tick 1; echo tick overflow; exec sleep 60"
+    script = "seq -f 'tick %g' 10; echo tick overflow; exec sleep 60"
     terminal = Terminal(BLACKBOX, "-s", "3s", "-n", "1", "--omit", "tick", "sh", "-c", script)
     terminal.expect("overflow\r\n")
-    for line in ["hello?", "tick", "tick tock"]:
+    for line in ["hello?", "tick tock"] + ["tick"] * 10:
         terminal.type(line + "\r")
         terminal.expect("\n")
     equal(terminal.process.wait(30), 124)
-    equal(reported(), ["Omitted lines: 3", "tick overflow", "hello?"])
+    equal(reported(), [
+        "Omitted lines: 2", *tick_lines(2, 10), "tick overflow", "hello?", *["tick"] * 10,
+    ])
 
 
 @case
@@ -124,4 +131,20 @@ def a_wrappers_last_line_does_not_hide_why_the_program_died():
     equal(reported(), [
         "Omitted lines: 22", "WARN map is locked", *tick_lines(23, 30), "line 3, in tick",
         "no lidar", "FATAL: tick overran", "cleaning up",
+    ])
+
+
+@case
+def a_colored_line_is_a_beat_and_routine():
+    script = r"""
+        for i in $(seq 7); do
+            printf '\033[32mlidar:\033('; sleep 0.1; printf 'B\033[m scan %s\n' $i; sleep 0.15
+        done
+        for i in $(seq 8 14); do printf '\033[32mlidar:\033[m\017 scan %s\n' $i; sleep 0.25; done
+        sleep 0.2; exit 3
+    """
+    equal(run(script, "-b", "1s:lidar: scan", "--omit", "lidar: scan")[0], 3)
+    equal(reported(), [
+        'Last "lidar: scan": T | lidar: scan 14', "Omitted lines: 4",
+        *[f"lidar: scan {n}" for n in range(5, 15)],
     ])
