@@ -10,8 +10,8 @@ import time
 from signal import SIGCONT, SIGSTOP, SIGTERM
 
 from harness import (
-    BLACKBOX, Terminal, case, equal, finish, no_report, output_in, pid_in, run, start, the_report,
-    wait_until, write,
+    BLACKBOX, PATIENCE, Terminal, case, equal, finish, no_report, output_in, pid_in, run, start,
+    the_report, wait_until, write,
 )
 
 
@@ -165,7 +165,8 @@ def typing_the_text_is_no_beat_even_among_other_output():
         script = f"echo ready; {chatter}"
         terminal = Terminal(BLACKBOX, "-b", "1s:tick", "sh", "-c", script)
         terminal.expect("ready")
-        deadline = time.monotonic() + 10
+        # An echo that the flood cuts in two passes for a beat, as README.md's limits say.
+        deadline = time.monotonic() + PATIENCE
         while not glob.glob("blackbox-*.txt"):
             assert time.monotonic() < deadline, "the keys hid the hang"
             terminal.type("tick\r")
