@@ -8,4 +8,4 @@ limits src/main.stet
   // `$1 *` would refuse a program that's in the folder for reports, such as ./robot.
   may run anything
   only src/report may use files except files.read
-  only src/program may use exec.any_program
+  only src/keeper may use exec.any_program

@@ -1,7 +1,10 @@
 // How a program ended, and whether that counts as a crash.
+import json { Json }
 import unix { SignalKind }
 
 pub type Status = exited(Int) | killed(Int)
+
+pub Status is Json
 
 // An interruption is a signal to the recorder, and it stands whatever the program does next.
 pub type Ending = by_itself(Status) | interrupted(SignalKind) | hung

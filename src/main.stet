@@ -5,8 +5,9 @@ import printf
 import sockets
 import system
 import ./beat { Beats, Limit }
+import ./keeper { StartError }
 import ./keyboard { Keyboard }
-import ./program { Program, StartError }
+import ./program { Program }
 import ./recorder { Outcome, Recorder }
 import ./report { Saved }
 import ./routine { Routine }
@@ -49,16 +50,8 @@ const not_runnable_code: u8 = 126
 const not_found_code: u8 = 127
 
 fn report_start_error(name: Str, error: StartError) -> u8 {
-  match error {
-    :not_runnable => io.report(
-      not_runnable_code,
-      "blackbox: can't run {name}: it isn't a program, and has no #! line",
-    )
-    :failed(cause) => {
-      code = if cause is :missing { not_found_code } else { not_runnable_code }
-      io.report(code, "blackbox: can't run {name}: {cause}")
-    }
-  }
+  code = if error.is_missing { not_found_code } else { not_runnable_code }
+  io.report(code, "blackbox: can't run {name}: {system.unquoted_line(error.cause)}")
 }
 
 fn closing_message(saved: Saved) -> Text {
@@ -114,6 +107,7 @@ fn check_folder(folder: Path) {
 }
 
 fn main() -> u8 {
+  if keeper.serve_if_copy(recorder.handled_signals) { return own_failure_code }
   options = cli.read<Options>("blackbox") catch e { return cli.report(e) }
   if options.startup is not none and options.silence is none and options.beats.is_empty() {
     return cli.report(cli.invalid("blackbox", "--startup needs --silence or --beat"))
@@ -133,13 +127,13 @@ fn main() -> u8 {
   }
 
   name = options.program.text()
-  arguments = options.arguments.texts()
+  command = [name] + options.arguments.texts()
 
   // Signals are caught before the program starts, so that none can leave it behind.
   var (session, outcome) = sockets.receive_signals(recorder.handled_signals, signals => {
     keys = Keyboard.open()
-    running = Program.start(options.program.setting(), arguments, keys.is_connected())
-    var started = Recorder.new(running, keys, [name] + arguments, settings)
+    running = Program.start(command, keys.is_connected())
+    var started = Recorder.new(running, keys, command, settings)
     result = started.record(signals)
     (started, result)
   }) catch e {

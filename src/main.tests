@@ -12,10 +12,26 @@ import server/scenarios {
 
 with scenarios
 
+// The simulated machine gives its first child this number. That one child plays both the keeper and
+// the program, so the keeper's own number is made up.
+const robot_pid = 4_000_001
+const robot_session = 3_000_000
+
+fn started_news() -> exec.ScriptStep {
+  :stderr(`{"started":{"pid":` + "{robot_pid}," + `"session":` + "{robot_session}" + "}}\n")
+}
+
+fn ended_news(code: Int) -> exec.ScriptStep { :stderr(`{"ended":{"exited":` + "{code}}}\n") }
+
 // Runs `scene` on a machine where the program `robot` follows `script`.
 fn with_robot(script: Script, scene: fn()) {
+  steps = [started_news()] + script.steps + [ended_news(script.code)]
+  with_keeper(Script { ..script, steps, code: 0 }, scene)
+}
+
+fn with_keeper(script: Script, scene: fn()) {
   scenarios.run(main, autostart: false, () => {
-    Exec.register("robot", script)
+    Exec.register("/proc/self/exe", script)
     Exec.only_scripts = true
     scene()
   })
@@ -35,25 +51,24 @@ fn output_in(text: Str) -> List<Text> {
 }
 
 test "the program gets its arguments" {
-  with_robot(Script { steps: [:stdout("left\n"), :sleep(1s), :stderr("right")] }, () => {
+  with_robot(Script { steps: [:stdout("left\n"), :sleep(1s), :stdout("right")] }, () => {
     expect run_command("robot --speed 3") == CommandResult {}
-    expect Exec.calls == [["robot", "--speed", "3"]]
+    expect Exec.calls == [["/proc/self/exe", "robot", "--speed", "3"]]
   })
 }
 
 test "a program that can't start gets a shell's exit code" {
-  with_robot(Script { runnable: false }, () => {
-    expect run_command("robot").exit_code == 126
-    expect run_command("typo") == CommandResult {
-      exit_code: 127,
-      stderr: "blackbox: can't run typo: no such file or folder\n",
-    }
+  (is_missing, exit_code) = each((false, 126), (true, 127))
+  news = `{"failed":{"is_missing":` + "{is_missing}" + `,"cause":"it's no good"}}` + "\n"
+  with_keeper(Script { steps: [:stderr(news)] }, () => {
+    expect run_command("robot")
+      == CommandResult { exit_code, stderr: "blackbox: can't run robot: it's no good\n" }
   })
 }
 
 test "a crash saves the newest lines, and the final words" {
   with_robot(
-    Script { steps: [:stdout("a\nb\n"), :sleep(1s), :stderr("c\nstall"), :sleep(1s)], code: 3 },
+    Script { steps: [:stdout("a\nb\n"), :sleep(1s), :stdout("c\nstall"), :sleep(1s)], code: 3 },
     () => {
       result = run_command("--lines 2 robot")
       expect result.exit_code == 3 and result.stderr.contains("CRASH: exited with code 3")
@@ -66,7 +81,7 @@ test "a crash saves the newest lines, and the final words" {
 
 test "words that come along with the end are added to the newest lines" {
   with_robot(
-    Script { steps: [:stdout("a\nb\nc\n"), :sleep(1s), :stderr("d\nstall")], code: 3 },
+    Script { steps: [:stdout("a\nb\nc\n"), :sleep(1s), :stdout("d\nstall")], code: 3 },
     () => {
       expect run_command("--lines 2 robot").exit_code == 3
       expect reports().map(text => output_in(text)) == [["b", "c", "d", "stall"]]
@@ -110,33 +125,26 @@ test "an interruption is passed on, and a program that ignores it is killed, wit
     _ = tasks.sleep(10s)
     expect Exec.signals == [signal, :cont, :term, :cont]
     expect process.wait_for_exit(2s) == Int(signal.exit_code())
-    expect Exec.signals.last() == :kill and reports() == []
+    expect Exec.signals.last_items(2) == [:kill, :hup] and reports() == []
   })
 }
 
 // Makes /proc show the robot in the state with this letter.
-fn show_robot_as(state: Str) { show_process(robot_pid(), state) }
+fn show_robot_as(state: Str) { show_process(robot_pid, state) }
 
 // The process is in the robot's group and session.
-fn show_process(pid: Int, state: Str) { write_process(pid, state, leader: robot_pid()) }
-
-fn write_process(
+fn show_process(
   pid: Int,
   state: Str,
-  leader: Int,
   flags: Int = 0,
   wait_status: Int = 0,
   cpu_time: Duration = 0s,
 ) {
   rest = "{flags} 0 0 0 0 {cpu_time / 10ms}{" 0".repeat(37)} {wait_status}"
-  stat = "{pid} (robot) {state} 1 {leader} {leader} 0 0 {rest}\n"
+  stat = "{pid} (robot) {state} 1 {robot_pid} {robot_session} 0 0 {rest}\n"
   write_file("/proc/{pid}/stat", stat)
   write_file("/proc/{pid}/task/{pid}/stat", stat)
   write_file("/proc/{pid}/task/{pid}/status", "Name:\trobot\nVmRSS:\t2048 kB\n")
-}
-
-fn robot_pid() -> Int {
-  Exec.pid.calls[0].result else panic("the robot has been started")
 }
 
 fn start_robot(options: Str, state: Str) -> HostProcess {
@@ -190,7 +198,7 @@ test "time spent suspended doesn't count, and the time around it does" {
 test "a suspended helper stops the count, whatever the rest of the program is doing" {
   with_robot(Script { steps: [:sleep(1h)] }, () => {
     _ = start_robot("--silence 2s", each("R", "S", "D"))
-    helper = robot_pid() + each(-1, 1)
+    helper = robot_pid + each(-1, 1)
     show_process(helper, "T")
     _ = tasks.sleep(10s)
     expect reports() == []
@@ -226,7 +234,7 @@ test "each pause that outlasts the limit is announced once, by its lowest proces
     _ = start_robot("--silence 3s", "S")
     for _ in 0..2 {
       // In /proc's listing, the longer number comes first.
-      stopped = each<List<Int>>([robot_pid()], [10_000_000, 5_000_000])
+      stopped = each<List<Int>>([robot_pid], [10_000_000, 5_000_000])
       for pid in stopped { show_process(pid, "T") }
       _ = tasks.sleep(2.8s)
       expect new_text_in(messages) == ""
@@ -253,8 +261,8 @@ test "a pause isn't announced if there's no limit" {
 // Linux shows the whole process's memory for each thread that hasn't begun to exit, and shows the
 // main thread's files as the process's own.
 fn show_thread(index: Int, state: Str, has_memory: Bool) {
-  pid = robot_pid()
-  stat = "{pid + index} (robot) {state} 1 {pid} {pid} 0 0 0 0 0 0 0 0 0 0 0 20 0 1 0 0\n"
+  pid = robot_pid
+  stat = "{pid + index} (robot) {state} 1 {pid} {robot_session} 0 0 0 0 0 0 0 0 0 0 0 20 0 1 0 0\n"
   status = if has_memory { "Name:\trobot\nVmRSS:\t2048 kB\n" } else { "Name:\trobot\n" }
   write_file("/proc/{pid}/task/{pid + index}/stat", stat)
   write_file("/proc/{pid}/task/{pid + index}/status", status)
@@ -285,11 +293,9 @@ test "a process's memory is counted once, whichever of its threads are left" {
 
 // The recorder opens the robot's stat file as it starts it, so that has to be there beforehand.
 fn start_dying_robot(options: Str) -> HostProcess {
-  pid = 4_000_001  // The simulated machine gives its first child this number.
-  write_process(pid, "D", leader: pid, flags: each(0x4, 0x600))  // It's exiting, or dumping core.
+  show_process(robot_pid, "D", flags: each(0x4, 0x600))  // It's exiting, or dumping core.
   process = start_command("{options} robot")
   _ = tasks.sleep(100ms)
-  expect robot_pid() == pid
   process
 }
 
@@ -320,7 +326,7 @@ table Stage             | state: Str | flags: Int | wait_status: Int | is_dump: 
 }
 
 fn show_child(offset: Int, stage: Stage) {
-  write_process(robot_pid() + offset, stage.state, robot_pid(), stage.flags, stage.wait_status)
+  show_process(robot_pid + offset, stage.state, stage.flags, stage.wait_status)
 }
 
 test "a child's core dump isn't silence, though the time around it and any other death are" {
@@ -484,7 +490,7 @@ test "only its conduct in the silence counts, wherever that begins between two s
       in_silence = max(now - freezes_at, 0s) * conduct.cpu_percent / 100
       cpu_time = min(now, freezes_at) * cores_before + in_silence
       state = if now > freezes_at { conduct.state } else if cores_before > 0 { "R" } else { "S" }
-      write_process(robot_pid(), state, robot_pid(), cpu_time: cpu_time)
+      show_process(robot_pid, state, cpu_time: cpu_time)
       _ = tasks.sleep(10ms)
     }
 
@@ -501,7 +507,7 @@ test "a suspension pauses a beat's count, and is announced by the shortest limit
     _ = tasks.sleep(2.8s)
     expect new_text_in(messages) == ""
     _ = tasks.sleep(1s)
-    expect new_text_in(messages) == not_watching(robot_pid())
+    expect new_text_in(messages) == not_watching(robot_pid)
     show_robot_as("S")
     _ = tasks.sleep(800ms)
     expect reports() == []

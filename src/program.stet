@@ -1,26 +1,25 @@
-// The program that's being recorded: a child that leads a process group on a pseudo-terminal.
+// The program that's being recorded: it leads a process group on a pseudo-terminal.
 import exec
 import net
-import system
 import tasks
 import unix
 import ./echo { Echo }
 import ./ending { Status }
 import ./family
+import ./keeper { Keeper }
 import ./processes { Reading, Stat }
 
 pub type Program {
   pub readonly pid: Int,
-  child: exec.Child,
+  keeper: Keeper,
   terminal: net.ConnId,
   process: processes.Watched?,
   members: List<Stat> = [],  // Its processes, as they were at the last look.
   unsent_keys: List<u8> = [],
   echo: Echo = Echo.new(),
   has_closed_terminal: Bool = false,
+  is_hung_up: Bool = false,
 }
-
-pub type StartError = not_runnable | failed(system.FsError)
 
 const read_bytes = 16 << 10
 
@@ -30,7 +29,7 @@ const freeze_pause = 10ms
 
 // Without a keyboard, the program reads the recorder's standard input directly. A terminal would
 // alter what's piped in.
-pub fn Program.start(name: Setting, arguments: [Text], has_keyboard: Bool) -> Program {
+pub fn Program.start(command: [Text], has_keyboard: Bool) -> Program {
   // The recorder's own terminal adds carriage returns and handles Ctrl-S, and a file needs neither.
   var modes = exec.TerminalModes {}
   modes.set([:onlcr, :ixon], false)
@@ -39,26 +38,17 @@ pub fn Program.start(name: Setting, arguments: [Text], has_keyboard: Bool) -> Pr
   options = exec.Start {
     input: if has_keyboard { :terminal } else { :inherit },
     output: :terminal,
-    error: :terminal,
     rows,
     columns,
     terminal_modes: modes,
-    passes_inherited_fds: true,
   }
 
-  child = match exec.start(exec.any_program(name, arguments), options) {
-    :started(started) => started
-    :not_runnable => fail StartError.not_runnable
-    :failed(cause) => fail StartError.failed(cause)
-  }
-
-  first_on_terminal: exec.Stream = if has_keyboard { :input } else { :output }
-  terminal = Exec.stream(child, first_on_terminal) else panic("the child's output is a terminal")
-  pid = Exec.pid(child)
+  started = Keeper.start(command, options)
+  pid = started.place.pid
 
   // If /proc can't be read, the first sample says so.
   process: processes.Watched? = processes.Watched.open(pid) catch _ { none }
-  Program { pid, child, terminal, process }
+  Program { pid, terminal: started.terminal, keeper: started, process }
 }
 
 fn window_size() -> (Int, Int) {
@@ -110,12 +100,17 @@ pub fn Program.unexplained_echo(self) -> [u8] { @echo.unexplained }
 // Whether no process had the terminal open at the last read.
 pub fn Program.is_terminal_closed(self) -> Bool { @has_closed_terminal }
 
-pub fn Program.has_ended(self) -> Bool { Exec.has_ended(@child) }
+pub fn Program.has_ended(edit self) -> Bool {
+  @keeper.listen()
+  @keeper.status is not none
+}
+
+pub fn Program.awaited_end(self) -> List<exec.Awaited> { @keeper.awaited() }
 
 // This is true a little sooner than `has_ended`, unless /proc can't be read.
-pub fn Program.is_dead(self) -> Bool {
+pub fn Program.is_dead(edit self) -> Bool {
   claim if not result {
-    Exec.has_ended returned false and processes.Watched.is_dying never returned true
+    Program.has_ended returned false and processes.Watched.is_dying never returned true
   }
 
   @has_ended() or (@process is some(process) and (process.is_dying() catch _ { false }))
@@ -129,14 +124,20 @@ pub fn Program.awaited_output(self) -> List<exec.Awaited> {
 // Reads what its processes are using. One that has left both the session and the family is
 // forgotten, unless `keeps_members` is set, or the program's own death may have orphaned it.
 pub fn Program.sample(edit self, keeps_members: Bool) -> Reading {
-  everyone = processes.list_all()
+  everyone = @everyone_but_keeper()
   if not keeps_members and not @is_dead() { @members.clear() }
-  @members = family.find(everyone, @pid, @members)
+  @members = family.find(everyone, @keeper.place.session, @members)
   processes.read(@members)
 }
 
 // Brings the members up to date, and keeps those whose parents have died since the last look.
-fn Program.find_members(edit self) { @members = family.find(processes.list_all(), @pid, @members) }
+fn Program.find_members(edit self) {
+  @members = family.find(@everyone_but_keeper(), @keeper.place.session, @members)
+}
+
+fn Program.everyone_but_keeper(self) -> List<Stat> {
+  processes.list_all().filter(process => process.pid != @keeper.place.session)
+}
 
 pub fn Program.has_live_member(edit self) -> Bool {
   @find_members()
@@ -150,11 +151,11 @@ pub fn Program.has_live_member(edit self) -> Bool {
 // Signals all of its processes. Until `finish`, no other group or session can be given its number.
 // Returns a message for each signal that the system refused.
 pub fn Program.signal(edit self, signal: unix.SignalKind) -> List<Text> {
-  claim Exec.signal(kind: signal, group: true) called
+  claim ProcessControl.signal_group(@pid, signal) called
 
   // The members are the ones that have just been found, or else those from the last look.
   claim every family.find(_, leader, known) returned found {
-    leader == @pid and known == old @members and found == @members
+    leader == @keeper.place.session and known == old @members and found == @members
   }
 
   claim family.find called or @members == old @members
@@ -206,7 +207,7 @@ fn Program.outsiders(self) -> List<Stat> {
 }
 
 fn Program.signal_group(self, signal: unix.SignalKind) -> List<Text> {
-  if Exec.signal(@child, signal, true) is :failed(cause) and cause is not :missing {
+  if ProcessControl.signal_group(@pid, signal) is :failed(cause) and cause is not :missing {
     ["can't send {ending.signal_name(signal)} to the program: {cause}"]
   } else {
     []
@@ -229,22 +230,13 @@ fn signal_each(targets: [Stat], signal: unix.SignalKind) -> List<Text> {
   refusals
 }
 
-// The status of a program that has ended. Its other processes can still be signaled.
-pub fn Program.status(self) -> Status {
-  Exec.defer_reaping(@child, true)
-  @wait()
+// Does to the group what the keeper's end would, but once only, and keeps hold of its number.
+pub fn Program.hang_up(edit self) -> List<Text> {
+  if replace(edit @is_hung_up, true) { [] } else { @signal_group(:hup) }
 }
 
-// Lets go of a program that has ended, and leaves its other processes alone from now on.
-pub fn Program.finish(self) -> Status {
-  Exec.defer_reaping(@child, false)
-  @wait()
-}
+// The status of a program that has ended.
+pub fn Program.status(self) -> Status { @keeper.status else panic("the program has ended") }
 
-fn Program.wait(self) -> Status {
-  match exec.wait_for_end(@child) {
-    :exited(code) => :exited(code)
-    :killed(signal) => :killed(signal)
-    :gone | :timed_out => panic("the program has ended, and nothing else waits for it")
-  }
-}
+// Lets go of a program that has ended. Its group is hung up, and left alone from now on.
+pub fn Program.finish(self) { @keeper.dismiss() }

@@ -134,7 +134,7 @@ pub fn Recorder.record(edit self, signals: SignalQueue) -> Outcome {
   claim never uses Net.write except [Net.write_some]
 
   claim never uses Silence.check except [Recorder.check]
-  claim never uses ProcessControl except [Program.signal, job.suspend_self]
+  claim never uses ProcessControl except [Program.signal, Program.hang_up, job.suspend_self]
 
   // Output is read, put in the ring and saved only by the functions that have claims about it.
   claim never uses Program.read except [Recorder.read_output, Recorder.read_what_has_arrived]
@@ -203,8 +203,9 @@ fn Recorder.watch(edit self, signals: SignalQueue) -> Outcome {
     status.interruption() is none or Program.signal(signal: SignalKind.kill) called
   }
 
-  // Once the program's status is collected, its number could be someone else's.
+  // Once the program has been let go, its number could be someone else's.
   claim before Program.signal(_, _) { Program.finish never called }
+  claim before Program.hang_up(_) { Program.finish never called }
 
   loop {
     // Each way out of this loop reads the remainder once, so the queue has to be short until then.
@@ -221,6 +222,7 @@ fn Recorder.watch(edit self, signals: SignalQueue) -> Outcome {
       signal = status.interruption() else return @conclude_end()
 
       // The signal may have reached no more than a wrapper script.
+      @messages.add_all(@program.hang_up())
       @ask_to_stop(signal)
       @stop_all(signals)
       return Outcome { ending: :by_itself(status), saved: none }
@@ -270,7 +272,7 @@ spec fn Recorder.is_a_minute_over(self, hang: Hang) -> Bool {
   }
 }
 
-inline fn Recorder.find_hang(self) -> Hang? {
+inline fn Recorder.find_hang(edit self) -> Hang? {
   if @heartbeats.unread > 0 { return none }
   hang = try @first_hang(is_dying: false)
   if @program.is_dead() { @first_hang(is_dying: true) } else { hang }
@@ -308,8 +310,9 @@ fn Recorder.conclude_end(edit self) -> Outcome {
       and recorder.run.last_beats == recorder.heartbeats.last_beats()
   }
 
+  @program.finish()
   @read_remainder()
-  status = @program.finish()
+  status = @program.status()
   if not status.is_crash() { return Outcome { ending: :by_itself(status), saved: none } }
 
   @run.last_beats = @heartbeats.last_beats()
@@ -345,7 +348,7 @@ fn Recorder.report_hang_and_stop(edit self, signals: SignalQueue, hang: Hang) ->
   @output.start_over()
   @ask_to_stop(:int)
   @stop_all(signals)
-  fate = if @has_ended { "{@program.finish()}" } else { "couldn't be stopped" }
+  fate = if @has_ended { "{@program.status()}" } else { "couldn't be stopped" }
   @settle_output()
   @save(headline, rows + @output.rows() + [@note(fate)])
 }
@@ -661,10 +664,8 @@ fn Recorder.read_processes(edit self) -> processes.Reading? {
   }
 }
 
-// The program's end is announced by SIGCHLD. A wait for the child itself would return at once for
-// as long as it's stopped.
 fn Recorder.wait(self, signals: SignalQueue, until: Duration) -> SignalKind? {
-  var events = @screen.awaited()
+  var events = @screen.awaited() + @program.awaited_end()
   if @screen.wants_output() { events.append(@program.awaited_output()) }
   events.append(
     if @program.wants_keys() { @keyboard.awaited() } else { [@program.awaited_room_for_keys()] }
@@ -756,6 +757,7 @@ fn Recorder.stop_all(edit self, signals: SignalQueue) {
     @messages.add("some of the program's processes may still be running, even after SIGKILL")
   }
 
+  if @has_ended { @program.finish() }
   @read_remainder()
 }
 
@@ -767,6 +769,8 @@ fn Recorder.wait_for_all(edit self, signals: SignalQueue, limit: Duration) -> Bo
   deadline = @elapsed() + limit
   loop {
     invariant @is_queue_short()
+
+    if @has_ended { @messages.add_all(@program.hang_up()) }
 
     // Each look also finds new children, before they can lose their parents. If /proc can't be
     // read, nothing is known to have ended.

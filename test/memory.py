@@ -9,7 +9,8 @@ from harness import (
     BLACKBOX, UNTIL_DEAD, Terminal, case, equal, output_in, run, start, the_report, wait_until,
 )
 
-NOTE_PEAK = "cat /proc/$PPID/status > peak"
+# The program's parent is the keeper, and the keeper's is the recorder.
+NOTE_PEAK = "cat /proc/$(awk '/^PPid/ {print $2}' /proc/$PPID/status)/status > peak"
 
 
 def peak_kilobytes(status_file):
