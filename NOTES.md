@@ -4,12 +4,15 @@
 - Should routine lines that you type, or that a grandchild prints after the death, count among the newest
   ten? They could then push the final words out, so rule 3 wins. Up to ten that were typed since the
   program last spoke stay besides, and a grandchild's are omitted once they can't be the final words.
+- Should helpers get their half second at a hang too? The ticket gives it after a crash or a clean exit, and
+  it would let a hung robot's helpers drive on, so they don't. A logger is stopped along with the program, and
+  may lose what the program prints as it's being stopped.
 
 ## Rules that must always hold
 1. A clean exit, or my own interruption, is never called a crash and leaves no report.
 2. Time that my program spent suspended never counts toward a hang.
-3. Its final words are in the report, even with no newline, with a wrapper's line after them, or if a
-   grandchild still holds the terminal. They outrank `--omit`.
+3. Its final words are in the report, even with no newline, through a prompt logger, with a wrapper's line
+   after them, or if a grandchild still holds the terminal. They outrank `--omit`.
 4. A flood of output never swells the recorder's memory.
 5. A report is there whole or not at all.
 6. After a hang or an interruption, nothing that the samples counted is left running, and no unrelated
@@ -67,12 +70,16 @@
   was counted when a stop or a Ctrl-Z began stays included, even if its parent dies first.
 - It's spinning if, in most of the last two seconds of silence, it used half a core or had a thread
   ready to run. Otherwise it's waiting. Work from before the silence, or the last beat, never counts.
-- When the program's first process ends, Linux sends SIGHUP to the rest of its group. After a crash or
-  a clean exit, the recorder leaves alone whatever survives that. A wrapper script should `exec` the
-  real program, or else a SIGTERM ends the wrapper and cuts the program's cleanup short.
-- If the recorder itself gets SIGKILL, so does the program, and there's no report.
+- When the program's first process ends, the rest of its group gets SIGHUP. After a crash or a clean exit,
+  that comes half a second later, or at once if you then interrupt the recorder, and whatever survives it is
+  left alone. A wrapper script should `exec` the real program, or else a SIGTERM ends the wrapper and cuts the
+  program's cleanup short.
+- If the recorder itself gets SIGKILL, so does the program, and there's no report. If the keeper gets it, so
+  does the program, and that's a crash. An interruption that's sent to the keeper counts as the recorder's.
+- SIGTSTP that's sent to the program itself suspends it, as under a shell. That's a pause like any other.
 - A line of over 1,000 bytes counts as several. Beyond `--lines`, the report has what was still unread
-  at the program's death, and what a grandchild wrote in the next 200 ms, up to 128 KiB in all.
+  at the program's death, and what its helpers wrote until 200 ms after the SIGHUP, up to 128 KiB in all.
+  A crash's last row has the time of the death, or of the last of that output.
 - Typed lines are in the report. Those since the program last spoke push nothing out, and up to
   `--lines` of them are kept as well. When it speaks again, they count like any other lines.
 - A color is `ESC [ … m`, `ESC ( B` or the byte 0x0F, for beats, `--omit` and reports alike.
@@ -98,7 +105,7 @@
   1,000 bytes, counting colors and any echo. What may be a color that's cut off there is ignored.
 - A routine line doesn't make typed lines count, even if it's among the newest ten.
 - Besides those ten, all that's read from the program's death until the terminal is found empty stays, even
-  with TEXT in it. What a grandchild prints after that is omitted if it's routine.
+  with TEXT in it. After a crash, so does all that comes in the helpers' half second. What a grandchild prints after that is omitted if it's routine.
 - One of the ten goes if `--lines` has dropped even a part of a later line. A long one's last 1,000 bytes
   count colors, and are shown from their first whole character.
 - The program's last line is the last that it was seen to outlive, not counting blank or typed lines. If it's

@@ -98,6 +98,41 @@ test "nothing that's read after the end pushes out a line, even if the terminal 
   })
 }
 
+// The keeper's script goes on with a helper's steps once the program has ended with `code`.
+fn with_helper(code: Int, helper: [exec.ScriptStep], scene: fn()) {
+  sim.set_max_delay(0ms)
+  with_keeper(Script { steps: [started_news(), :sleep(1s), ended_news(code)] + helper }, scene)
+}
+
+test "a helper has half a second, and a crash's report has all that it passes on in that time" {
+  (code, delay) = (each(0, 1), each(1ms, 250ms, 499ms))
+  words = "tick\n".repeat(20) + "FATAL: tick overran"
+  with_helper(code, [:sleep(delay), :stdout(words), :sleep(1h)], () => {
+    process = start_command(each("", "--omit tick -n 1 ") + "robot")
+    _ = tasks.sleep(1499ms)
+    expect Exec.signals == []
+    expect process.wait_for_exit(10ms) == code
+    expect reports().map(text => output_in(text).join("\n")) == List<Text>.filled(code, words)
+  })
+}
+
+test "the run ends as soon as no helper is left, and the wait doesn't change the time of death" {
+  lasts = each(0ms, 100ms, 1h)
+  with_helper(1, [:sleep(lasts)], () => {
+    expect start_command("robot").wait_for_exit(1s + min(lasts, 500ms) + 5ms) == 1
+    expect reports()[0].ends_with(" 1.000 * exited with code 1\n")
+  })
+}
+
+test "an interruption cuts the helpers' time short, and the report stays" {
+  with_helper(1, [:sleep(1h)], () => {
+    process = start_command("robot")
+    _ = tasks.sleep(1100ms)
+    process.signal(:term)
+    expect process.wait_for_exit(50ms) == 143 and reports().size == 1
+  })
+}
+
 test "a clean exit, or a wrapper's code for an interruption, saves nothing" {
   code = each(0, 130, 143)
   with_robot(Script { steps: [:stdout("bye")], code }, () => {

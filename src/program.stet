@@ -148,6 +148,11 @@ pub fn Program.has_live_member(edit self) -> Bool {
   false
 }
 
+// Whether anything outlives a program that has ended. If /proc can't be read, the terminal decides.
+pub fn Program.has_helpers(edit self) -> Bool {
+  not @has_closed_terminal or (@has_live_member() catch _ { false })
+}
+
 // Signals all of its processes. Until `finish`, no other group or session can be given its number.
 // Returns a message for each signal that the system refused.
 pub fn Program.signal(edit self, signal: unix.SignalKind) -> List<Text> {
@@ -239,4 +244,7 @@ pub fn Program.hang_up(edit self) -> List<Text> {
 pub fn Program.status(self) -> Status { @keeper.status else panic("the program has ended") }
 
 // Lets go of a program that has ended. Its group is hung up, and left alone from now on.
-pub fn Program.finish(self) { @keeper.dismiss() }
+pub fn Program.finish(self) -> Status {
+  @keeper.dismiss()
+  @keeper.status else panic("the program has ended")
+}

@@ -21,7 +21,10 @@ import ./silence { Silence }
 import ./tail
 import ./transcript { Transcript }
 
-// How long to go on reading after the program's end, if a grandchild still has the terminal open.
+// How long the program's other processes get to pass on what they hold, before they're hung up.
+const time_to_pass_on = 500ms
+
+// How long to go on reading after that, if a grandchild still has the terminal open.
 const linger = 200ms
 
 // A process that outlasts SIGKILL by this long is stuck in the kernel, and is given up on.
@@ -108,7 +111,7 @@ spec fn Recorder.is_queue_short(self) -> Bool { @screen.queued() <= 80 << 10 }
 
 // The last of the output is read whether or not the screen has room, but only up to an allowance.
 spec fn Recorder.has_room_for(self, allowance: Int) -> Bool {
-  allowance == 0 or @screen.queued() + allowance <= 208 << 10
+  allowance == 0 or (allowance <= 128 << 10 and @screen.queued() + allowance <= 208 << 10)
 }
 
 spec fn Recorder.is_every_count_excused(self) -> Bool {
@@ -175,10 +178,10 @@ fn Recorder.watch(edit self, signals: SignalQueue) -> Outcome {
   claim if result.ending is :hung { report.save called }
 
   // Once the recorder knows of an interruption, it never judges the program's end.
-  claim before Recorder.conclude_end(recorder) { recorder.interruption is none }
+  claim before Recorder.conclude_end(recorder, _) { recorder.interruption is none }
 
   // Nor does it let go of the program's processes while it has them suspended.
-  claim before Recorder.conclude_end(recorder) { not recorder.has_suspended_program() }
+  claim before Recorder.conclude_end(recorder, _) { not recorder.has_suspended_program() }
 
   // A hang is only declared past the user's limit.
   claim before Recorder.report_hang_and_stop(recorder, _, hang) {
@@ -212,19 +215,19 @@ fn Recorder.watch(edit self, signals: SignalQueue) -> Outcome {
     invariant @is_queue_short()
 
     if @interruption is some(signal) {
-      @stop_all(signals)
+      _ = @stop_all(signals)
       return Outcome { ending: :interrupted(signal), saved: none }
     }
 
     if @has_ended {
       if @has_suspended_program() { @resume() }
       status = @program.status()
-      signal = status.interruption() else return @conclude_end()
+      signal = status.interruption() else return @conclude_end(signals)
 
       // The signal may have reached no more than a wrapper script.
       @messages.add_all(@program.hang_up())
       @ask_to_stop(signal)
-      @stop_all(signals)
+      _ = @stop_all(signals)
       return Outcome { ending: :by_itself(status), saved: none }
     }
 
@@ -298,9 +301,14 @@ fn Recorder.has_started_up(self) -> Bool {
   @silence.has_heard and @heartbeats.all.all(heartbeat => heartbeat.count.has_heard)
 }
 
-fn Recorder.conclude_end(edit self) -> Outcome {
+fn Recorder.conclude_end(edit self, signals: SignalQueue) -> Outcome {
   proved require @is_queue_short()
   claim never uses Program.signal
+
+  // Helpers are hung up, but only once they've had their time.
+  claim Program.finish called
+  claim before Program.finish(_) { Recorder.wait_for_helpers returned _ }
+  claim never uses Program.hang_up
 
   // The report has all that was held at the end, and then what was left in the terminal.
   claim before Recorder.save(recorder, _, rows) {
@@ -310,15 +318,40 @@ fn Recorder.conclude_end(edit self) -> Outcome {
       and recorder.run.last_beats == recorder.heartbeats.last_beats()
   }
 
-  @program.finish()
-  @read_remainder()
-  status = @program.status()
+  ended_at = @elapsed()
+  var allowance: Size = transcript.max_late_bytes
+  @wait_for_helpers(signals, edit allowance)
+  status = @program.finish()
+  @read_remainder(allowance)
   if not status.is_crash() { return Outcome { ending: :by_itself(status), saved: none } }
 
   @run.last_beats = @heartbeats.last_beats()
   @settle_output()
-  rows = @output.rows() + @samples.rows() + [@note("{status}")]
-  Outcome { ending: :by_itself(status), saved: @save("CRASH: {status}", rows) }
+  rows = @output.rows() + @samples.rows()
+
+  // The end comes after all the output, but a wait for quiet helpers doesn't make it any later.
+  end = report.note(max(ended_at, rows.map(row => row.at).max() else 0s), "{status}")
+  Outcome { ending: :by_itself(status), saved: @save("CRASH: {status}", rows + [end]) }
+}
+
+// A logger may still hold the program's final words, so nothing that's read here is omitted.
+fn Recorder.wait_for_helpers(edit self, signals: SignalQueue, edit allowance: Size) {
+  proved require @has_room_for(allowance) and @output.is_filled_by(allowance)
+  claim @has_room_for(allowance) and @output.is_filled_by(allowance)
+  claim @output.still_has(old @output) and @output.is_drained == old @output.is_drained
+
+  deadline = @elapsed() + time_to_pass_on
+  loop {
+    invariant @has_room_for(allowance) and @output.is_filled_by(allowance)
+
+    @read_what_has_arrived(edit allowance)
+    @write_some()
+    @read_last_signals(signals)
+    time_left = deadline - @elapsed()
+    if time_left <= 0s or @interruption is not none or not @program.has_helpers() { return }
+    events = if allowance > 0 { @program.awaited_output() } else { [] }
+    tasks.limit_waits(min(time_left, exit_poll_interval), () => wait_for_any(events))
+  }
 }
 
 // The report is saved before the program is touched, and again with what it said as it was stopped.
@@ -347,8 +380,7 @@ fn Recorder.report_hang_and_stop(edit self, signals: SignalQueue, hang: Hang) ->
   // Python answers SIGINT by running its `finally` blocks and printing where it was stuck.
   @output.start_over()
   @ask_to_stop(:int)
-  @stop_all(signals)
-  fate = if @has_ended { "{@program.status()}" } else { "couldn't be stopped" }
+  fate = if @stop_all(signals) is some(status) { "{status}" } else { "couldn't be stopped" }
   @settle_output()
   @save(headline, rows + @output.rows() + [@note(fate)])
 }
@@ -679,8 +711,9 @@ fn wait_for_any(events: [exec.Awaited]) {
 }
 
 // Reads what the program left in its terminal. A grandchild may keep that open, or keep it full.
-fn Recorder.read_remainder(edit self) {
-  proved require @is_queue_short()
+// The screen gets all of the allowance, even if the report has no room left.
+fn Recorder.read_remainder(edit self, allowed: Size) {
+  proved require @has_room_for(allowed) and @output.is_filled_by(allowed)
   claim @output.still_has(old @output)
   claim before Sieve.note_drained(_) {
     old @has_ended and last Program.read returned output and output.is_empty()
@@ -688,8 +721,7 @@ fn Recorder.read_remainder(edit self) {
 
   claim Recorder.read_what_has_arrived returned _
 
-  // The screen gets this much even if the report has no room left.
-  var allowance: Size = transcript.max_late_bytes
+  var allowance: Size = allowed
   @read_what_has_arrived(edit allowance)
   if @has_ended and allowance > 0 { @output.note_drained() }
   deadline = Clock.monotonic() + linger
@@ -739,8 +771,8 @@ fn Recorder.ask_to_stop(edit self, signal: SignalKind) {
   @messages.add_all(@program.signal(:cont))
 }
 
-// Sees to it that a program that has been asked to stop does so.
-fn Recorder.stop_all(edit self, signals: SignalQueue) {
+// Sees to it that a program that has been asked to stop does so, and returns its status if it did.
+fn Recorder.stop_all(edit self, signals: SignalQueue) -> ending.Status? {
   proved require @is_queue_short()
   claim Program.signal(signal: SignalKind.kill) called
 
@@ -757,8 +789,9 @@ fn Recorder.stop_all(edit self, signals: SignalQueue) {
     @messages.add("some of the program's processes may still be running, even after SIGKILL")
   }
 
-  if @has_ended { @program.finish() }
-  @read_remainder()
+  status = if @has_ended { @program.finish() } else { none }
+  @read_remainder(transcript.max_late_bytes)
+  status
 }
 
 // Goes on passing output along, and returns whether all of its processes have ended in time.

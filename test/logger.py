@@ -56,3 +56,11 @@ def a_logger_that_does_not_have_the_terminal_gets_the_time_too():
     write("run.sh", f"exec > >({logger}) 2>&1; echo FINAL")
     equal(run("exec bash run.sh"), (0, b"", ""))
     equal(open("log").read(), "FINAL\n")
+
+
+@case
+def what_a_helper_says_as_it_is_hung_up_is_kept_too():
+    helper = "(trap 'echo motors off; exit' HUP; : > ready; sleep 60 & wait) &"
+    script = f"{helper} until test -e ready; do sleep 0.01; done; echo FINAL; exit 1"
+    equal(run(script)[:2], (1, b"FINAL\nmotors off\n"))
+    equal(output_in(the_report()), ["FINAL", "motors off"])
