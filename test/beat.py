@@ -161,14 +161,25 @@ def a_beat_that_never_comes_gets_the_time_to_start_up():
 
 @case
 def typing_the_text_is_no_beat_even_among_other_output():
-    for chatter in ["exec sleep 60", "while :; do echo battery ok; done"]:
+    write("chatter.py", """
+        import itertools, time
+        began = time.monotonic()
+        for count in itertools.count():
+            time.sleep(max(began + count / 100 - time.monotonic(), 0))
+            print("battery ok")
+    """)
+    for chatter, limit in [
+        ("exec sleep 60", 10),
+        (f"exec {sys.executable} chatter.py", 10),
+        # An echo that a flood cuts in two passes for a beat, as README.md's limits say.
+        ("while :; do echo battery ok; done", PATIENCE),
+    ]:
         script = f"echo ready; {chatter}"
         terminal = Terminal(BLACKBOX, "-b", "1s:tick", "sh", "-c", script)
         terminal.expect("ready")
-        # An echo that the flood cuts in two passes for a beat, as README.md's limits say.
-        deadline = time.monotonic() + PATIENCE
+        deadline = time.monotonic() + limit
         while not glob.glob("blackbox-*.txt"):
-            assert time.monotonic() < deadline, "the keys hid the hang"
+            assert time.monotonic() < deadline, f"the keys hid the hang of: {chatter}"
             terminal.type("tick\r")
             until = time.monotonic() + 0.1
             while (left := until - time.monotonic()) > 0:
