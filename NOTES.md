@@ -1,12 +1,7 @@
 # Notes
 
 ## Open questions about the spec
-- Should routine lines that you type, or that a grandchild prints after the death, count among the newest
-  ten? They could then push the final words out, so rule 3 wins. Up to ten that were typed since the
-  program last spoke stay besides, and a grandchild's are omitted once they can't be the final words.
-- Should helpers get their half second at a hang too? The ticket gives it after a crash or a clean exit, and
-  it would let a hung robot's helpers drive on, so they don't. A logger is stopped along with the program, and
-  may lose what the program prints as it's being stopped.
+None.
 
 ## Rules that must always hold
 1. A clean exit, or my own interruption, is never called a crash and leaves no report.
@@ -74,6 +69,8 @@
   that comes half a second later, or at once if you then interrupt the recorder, and whatever survives it is
   left alone. A wrapper script should `exec` the real program, or else a SIGTERM ends the wrapper and cuts the
   program's cleanup short.
+- Helpers get no half second at a hang, since a hung robot's could drive on. A logger is stopped along with the
+  program, and may lose what the program prints as it's being stopped.
 - If the recorder itself gets SIGKILL, so does the program, and there's no report. If the keeper gets it, so
   does the program, and that's a crash. An interruption that's sent to the keeper counts as the recorder's.
 - SIGTSTP that's sent to the program itself suspends it, as under a shell. That's a pause like any other.
@@ -104,6 +101,8 @@
 - `--omit`'s TEXT has the same rules as a beat's, but may be repeated. It has to end within a line's first
   1,000 bytes, counting colors and any echo. What may be a color that's cut off there is ignored.
 - A routine line doesn't make typed lines count, even if it's among the newest ten.
+- Typed routine lines, and a grandchild's after the death, don't push out the newest ten. Up to ten that were
+  typed since the program last spoke stay besides.
 - Besides those ten, all that's read from the program's death until the terminal is found empty stays, even
   with TEXT in it. After a crash, so does all that comes in the helpers' half second. What a grandchild prints after that is omitted if it's routine.
 - One of the ten goes if `--lines` has dropped even a part of a later line. A long one's last 1,000 bytes
