@@ -666,3 +666,78 @@ test "routine final words are in the report of a crash or a hang" {
     expect output_in(text) == List<Text>.filled(9, "tick") + ["tick overflow"]
   })
 }
+
+// The output and the events of the one report, each with its time.
+fn timeline() -> List<(Duration, Text)> {
+  [text] = reports() else panic("expected one report")
+  text.lines().filter(line => line.get(10) is some('|' | '*')).map(line => {
+    ms = line[..9].trim().replace(".", "").to_int() else panic("a row begins with its time")
+    (1ms * ms, copy line[10..])
+  })
+}
+
+table Word | text: Text {
+  scan     | "scan"
+  tick     | "tick"
+  newline  | "\n"
+  lines    | "scan\nscan\n"
+}
+
+table Gap | length: Duration {
+  tiny    | 1ms
+  short   | 9ms
+  long    | 21ms
+  longest | 60ms
+}
+
+data Write { gap: Gap, words: List<Word> }
+
+// They all fit in a helper's half second.
+type Writes = List<Write> where it.size <= 8
+
+fn Write.text(self) -> Text { @words.map(word => word.text).join("") }
+
+fn steps_of(writes: [Write]) -> List<exec.ScriptStep> {
+  var steps = List<exec.ScriptStep>()
+  for write in writes {
+    steps.append([:sleep(write.gap.length), :stdout(write.text())])
+  }
+
+  steps
+}
+
+// A row for each line, with the time of its last byte.
+fn rows_of(writes: [Write], from: Duration) -> List<(Duration, Text)> {
+  var rows = List<(Duration, Text)>(), now = from, is_mid_line = false
+  for write in writes {
+    now += write.gap.length
+    for c in write.text().chars {
+      if not is_mid_line { rows.push((now, "| ")) }
+      is_mid_line = c != '\n'
+      edit row = rows[rows.size - 1]
+      row.0 = now
+      if is_mid_line { row.1.push_char(c) }
+    }
+  }
+
+  rows
+}
+
+fn expect_on_time(rows: [(Duration, Text)], expected: [(Duration, Text)]) {
+  expect rows.map(row => row.1) == expected.map(row => row.1)
+  for index, row in rows { expect (row.0 - expected[index].0).abs() <= 20ms }
+}
+
+test "after the death, each line has the time of its last byte" (writes: Writes) {
+  sim.set_max_delay(0ms)
+  (is_hang, omits) = (each(false, true), each(false, true))
+  options = (if is_hang { "-s 1s" } else { "-s 9s" }) + if omits { " --omit tick" } else { "" }
+  steps = [started_news(), :sleep(2s), ended_news(1)] + steps_of(writes) + [:sleep(1h)]
+  with_keeper(Script { steps, ignores_signals: true }, () => {
+    expect start_robot(options, "S").wait_for_exit(1m) == if is_hang { 124 } else { 1 }
+    expect_on_time(
+      timeline().filter(row => row.1.starts_with("|")),
+      rows_of(writes, 2s).filter(row => not (is_hang and omits and row.1.contains("tick"))),
+    )
+  })
+}
