@@ -8,7 +8,7 @@ None.
 2. Time that my program spent suspended never counts toward a hang.
 3. Its final words are in the report, even with no newline, through a prompt logger, with a wrapper's line
    after them, or if a grandchild still holds the terminal. They outrank `--omit`.
-4. A flood of output never swells the recorder's memory.
+4. A flood of output never swells the recorder's memory, even if it comes after the death, a byte at a time.
 5. A report is there whole or not at all.
 6. After a hang or an interruption, nothing that the samples counted is left running, and no unrelated
    process is ever signaled.
@@ -23,6 +23,7 @@ None.
 11. A line with no `--omit` TEXT in it is never omitted, and omitted lines never push it out.
 12. `--omit` never changes what's on the screen, or whether a run is called a hang or a crash.
 13. A program that slept through the whole silence is never called spinning.
+14. Nothing that a helper prints later moves the time of a finished line.
 
 ## Other rules that a user would notice
 - A nonzero exit and SIGKILL are crashes. SIGINT, SIGTERM, SIGHUP and SIGQUIT, and the exit codes that
@@ -77,6 +78,8 @@ None.
 - A line of over 1,000 bytes counts as several. Beyond `--lines`, the report has what was still unread
   at the program's death, and what its helpers wrote until 200 ms after the SIGHUP, up to 128 KiB in all.
   A crash's last row has the time of the death, or of the last of that output.
+- A line has the time when its last byte was read. After the death, lines that are read within 10 ms of one
+  another may share the earliest time, so a `Last` line's can be that much later than the timeline's.
 - Typed lines are in the report. Those since the program last spoke push nothing out, and up to
   `--lines` of them are kept as well. When it speaks again, they count like any other lines.
 - A color is `ESC [ … m`, `ESC ( B` or the byte 0x0F, for beats, `--omit` and reports alike.

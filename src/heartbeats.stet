@@ -1,10 +1,10 @@
 // Follows each beat that the user asked for, in the order given.
 import ./beat { Beat }
 import ./finder { Finder }
+import ./late
 import ./report { LastBeat }
 import ./silence { Silence, Time }
 import ./stopwatch { Stopwatch }
-import ./transcript
 import ./typed { Typed }
 
 // `count` is the silence of this beat alone, by the stopwatch's time.
@@ -96,7 +96,7 @@ pub fn Heartbeats.check(edit self, now: Time, is_suspended: Bool, is_dumping: Bo
     was_over = heartbeat.is_over()
     if @is_stretch_excused { heartbeat.count.excuse() }
     heartbeat.count.check(@stopwatch.time, is_suspended, is_dumping)
-    if heartbeat.is_over() and not was_over { @unread = transcript.max_late_bytes }
+    if heartbeat.is_over() and not was_over { @unread = late.max_bytes }
   }
 
   @is_stretch_excused = is_suspended

@@ -4,11 +4,13 @@ import sockets { SignalQueue }
 import tasks
 import unix { SignalKind }
 import ./beat { Beat }
+import ./death { Death }
 import ./ending { Ending }
 import ./finder
 import ./heartbeats { Heartbeats }
 import ./job
 import ./keyboard { Keyboard }
+import ./late
 import ./messages { Messages }
 import ./pause { Pause }
 import ./processes
@@ -80,6 +82,7 @@ pub type Recorder {
   next_check: Duration = samples.interval,
   next_glance: Duration?,
   has_warned: Bool = false,
+  death: Death? = none,
   has_ended: Bool = false,
   interruption: SignalKind? = none,
   suspension: Suspension = :not_asked,
@@ -319,7 +322,7 @@ fn Recorder.conclude_end(edit self, signals: SignalQueue) -> Outcome {
   }
 
   ended_at = @elapsed()
-  var allowance: Size = transcript.max_late_bytes
+  var allowance: Size = late.max_bytes
   @wait_for_helpers(signals, edit allowance)
   status = @program.finish()
   @read_remainder(allowance)
@@ -604,14 +607,19 @@ fn Recorder.read_output(edit self) -> List<u8> {
   if not is_echo { @silence.hear(now) }
   @listen_for_beats(output, is_echo, now)
   if @program.is_dead() {
-    @output.add_late(output, now)
-  } else if is_echo {
-    @output.add_echo(output, now)
+    @keep_late(output, now)
   } else {
-    @output.add(output, now)
+    @death = none
+    if is_echo { @output.add_echo(output, now) } else { @output.add(output, now) }
   }
 
   output
+}
+
+fn Recorder.keep_late(edit self, output: [u8], now: Duration) {
+  var death = @death else Death.new(now)
+  @output.add_late(output, death.note_read(now))
+  @death = death
 }
 
 fn Recorder.listen_for_beats(edit self, output: [u8], is_echo: Bool, now: Duration) {
@@ -760,7 +768,7 @@ fn Recorder.read_what_has_arrived(edit self, edit allowance: Size) {
     @screen.add(output)
     now = @elapsed()
     @listen_for_beats(output, @program.is_echo(output), now)
-    @output.add_late(output, now)
+    @keep_late(output, now)
     allowance = max(allowance - output.size, 0)
   }
 }
@@ -790,7 +798,7 @@ fn Recorder.stop_all(edit self, signals: SignalQueue) -> ending.Status? {
   }
 
   status = if @has_ended { @program.finish() } else { none }
-  @read_remainder(transcript.max_late_bytes)
+  @read_remainder(late.max_bytes)
   status
 }
 

@@ -5,6 +5,7 @@
 // those words. Late output isn't judged until the terminal has been drained, since any of its lines
 // may be those words, with a grandchild's after them.
 import ./finder { Wanted }
+import ./late { Late }
 import ./newest { Newest }
 import ./report { Row, lines_of }
 import ./tail { max_line_bytes }
@@ -76,8 +77,7 @@ pub fn Sieve.new(take texts: List<Wanted>, lines: tail.Capacity) -> Sieve {
 // Adds output that the program has outlived, and judges any that was wrongly taken for late.
 pub fn Sieve.add(edit self, output: [u8], at: Duration) {
   if @texts.is_empty() { return @kept.add(output, at) }
-  late = @kept.take_late()
-  @sift(:program, late.bytes, late.at)
+  for part in @kept.take_late().parts() { @sift(:program, part.bytes, part.at) }
   @sift(:program, output, at)
 }
 
@@ -257,7 +257,7 @@ pub fn Sieve.settle(edit self) {
   claim if @is_off() { @kept == old @kept }
 
   if @texts.is_empty() { return }
-  late = if @is_drained { tail.Line {} } else { @kept.take_late() }
+  late = if @is_drained { Late.new() } else { @kept.take_late() }
   may_be_final = has_words(@said) or not late.bytes.is_empty()
   if not @held.is_empty() { @decide(not may_be_final and is_routine(@start, @texts)) }
   if may_be_final or @is_among_newest() {
@@ -267,7 +267,7 @@ pub fn Sieve.settle(edit self) {
     if not late.bytes.ends_with("\n") { @verdict = :keep }
   }
 
-  @kept.add_late(late.bytes, late.at)
+  if not @is_drained { @kept.put_back_late(late) }
 }
 
 // Lets go of the rows after `settle`, but goes on with the count and with the current line.

@@ -124,6 +124,14 @@ test "late lines are judged after all if the program turns out to be alive" {
   expect sieve.reported() == (["1.000 | WARN"] + tick_rows(10, 2) + ["3.000 | end"], 2)
 }
 
+test "late lines keep their times, whether or not the program turns out to be alive" {
+  var sieve = sieve_of(["tick"], 9)
+  sieve.add_late("WARN\nti", 1s)
+  sieve.add_late("ck\n", 2s)
+  if each(false, true) { sieve.add("end", 3s) } else { sieve.add_late("end", 3s) }
+  expect sieve.reported() == (["1.000 | WARN", "2.000 | tick", "3.000 | end"], 0)
+}
+
 test "once the terminal has been drained, routine lines take none of the room for late output" {
   var sieve = sieve_of(["tick"], 1)
   sieve.add_late("tick overflow", 1s)

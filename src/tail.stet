@@ -59,6 +59,14 @@ pub fn Tail.move_from(edit self, edit newer: Tail) {
   lines = newer.lines()
   @last_lost = newer.last_lost else @last_lost
   newer = Tail.new(newer.capacity)
+  @add_lines(lines)
+}
+
+pub fn Tail.add_lines(edit self, lines: [Line]) {
+  claim ((old self).text() + joined(lines)).ends_with(@text())
+  claim @finished.size == @capacity or @text() == (old self).text() + joined(lines)
+  claim @capacity == old @capacity and @finished.size >= old @finished.size
+
   for done, line in lines {
     invariant ((old self).text() + joined(lines[..done])).ends_with(@text())
     invariant @finished.size == @capacity or @text() == (old self).text() + joined(lines[..done])

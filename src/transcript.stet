@@ -7,25 +7,21 @@
 //
 // The echo of keys is kept apart too, until the program next speaks, so that typing at a frozen
 // program can't push its words out.
+import ./late { Late }
 import ./report { Row }
 import ./tail { Tail, unnumbered }
 
-// This is more than a pseudo-terminal can hold, so it covers all that the program wrote.
-pub const max_late_bytes = 128 << 10
-
-pub type Transcript { ring: Tail, echo: Tail, late: List<u8> = [], late_at: Duration = 0s }
-  // No flood after the death makes it any bigger than this.
-  claim @late.size <= 128 << 10
+pub type Transcript { ring: Tail, echo: Tail, late: Late = Late.new() }
 
 // All the output that's held.
-pub spec fn Transcript.text(self) -> [u8] { @ring.text() + @echo.text() + @late }
+pub spec fn Transcript.text(self) -> [u8] { @ring.text() + @echo.text() + @late.bytes }
 
 // The same, without what has been typed since the program last spoke.
-pub spec fn Transcript.words(self) -> [u8] { @ring.text() + @late }
+pub spec fn Transcript.words(self) -> [u8] { @ring.text() + @late.bytes }
 
-pub spec fn Transcript.late_text(self) -> [u8] { @late }
+pub spec fn Transcript.late_text(self) -> [u8] { @late.bytes }
 pub spec fn Transcript.is_ring_full(self) -> Bool { @ring.is_full() }
-pub spec fn Transcript.room_for_late(self) -> Int { (128 << 10) - @late.size }
+pub spec fn Transcript.room_for_late(self) -> Int { (128 << 10) - @late.bytes.size }
 
 pub fn Transcript.new(lines: tail.Capacity) -> Transcript {
   Transcript { ring: Tail.new(lines), echo: Tail.new(lines) }
@@ -37,10 +33,10 @@ pub fn Transcript.add(edit self, output: [u8], at: Duration, number: Int = unnum
   // What's held is the very end of the output, and nothing is dropped until the ring is full.
   claim ((old self).text() + output).ends_with(@text())
   claim @is_ring_full() or @text() == (old self).text() + output
-  claim @late.is_empty()
+  claim @late.bytes.is_empty()
 
   @ring.move_from(edit @echo)
-  @ring.add(replace(edit @late, []), @late_at)
+  @ring.add_lines(@take_late().parts())
   @ring.add(output, at, number)
 }
 
@@ -51,21 +47,22 @@ pub fn Transcript.add_echo(edit self, echo: [u8], at: Duration, number: Int = un
   @echo.add(echo, at, number)
 }
 
-fn Transcript.wants_late(self) -> Bool { @late.size < max_late_bytes }
-
 pub fn Transcript.add_late(edit self, output: [u8], at: Duration) {
   // Late output pushes nothing out, and its first 128 KiB are all kept.
   claim @text() == (old self).text() + output.first_items((old self).room_for_late())
   claim @room_for_late() == max((old self).room_for_late() - output.size, 0)
 
-  if not @wants_late() or output.is_empty() { return }
-  @late.extend(output.first_items(max_late_bytes - @late.size))
-  @late_at = at
+  @late.add(output, at)
 }
 
 // Removes the late output, and returns it.
-pub fn Transcript.take_late(edit self) -> tail.Line {
-  tail.Line { at: @late_at, bytes: replace(edit @late, []) }
+pub fn Transcript.take_late(edit self) -> Late { replace(edit @late, Late.new()) }
+
+// Undoes `take_late`.
+pub fn Transcript.put_back_late(edit self, take taken: Late) {
+  proved require @late_text().size == 0
+
+  @late = taken
 }
 
 pub fn Transcript.has_dropped_after(self, line_number: Int) -> Bool {
@@ -76,9 +73,7 @@ pub fn Transcript.has_dropped_after(self, line_number: Int) -> Bool {
 pub fn Transcript.rows(self, others: [Row] = []) -> List<Row> {
   claim report.lines_in(result) == report.lines_of(@text()) + report.lines_in(others)
 
-  var lines = @ring.lines() + @echo.lines()
-  if not @late.is_empty() { lines.push(tail.Line { at: @late_at, bytes: @late }) }
-  var rows = report.output_rows(lines) + others
+  var rows = report.output_rows(@ring.lines() + @echo.lines() + @late.parts()) + others
   if @ring.has_dropped and rows.map(row => row.place()).min() is some((at, line_number)) {
     rows.insert(0, Row { at, line_number, entry: :event("earlier output was dropped") })
   }

@@ -3,10 +3,12 @@
 import glob
 import os
 import re
+import sys
 import time
 
 from harness import (
     BLACKBOX, UNTIL_DEAD, Terminal, case, equal, output_in, run, start, the_report, wait_until,
+    write,
 )
 
 # The program's parent is the keeper, and the keeper's is the recorder.
@@ -85,3 +87,26 @@ def a_grandchild_floods_after_a_crash_with_output_that_is_costly_to_report():
         wait_until(lambda: glob.glob("blackbox-*.txt"))
         check_growth(f"/proc/{recorder.pid}/status", limit=8192)
         os.remove(*glob.glob("blackbox-*.txt"))
+
+
+@case
+def a_grandchild_floods_a_byte_at_a_time_after_a_hang():
+    # It pauses after each byte, so that most are read alone.
+    write("drip.py", """
+        import os, time
+        for _ in range(150_000):
+            os.write(1, b"\\n")
+            until = time.monotonic() + 30e-6
+            while time.monotonic() < until: pass
+    """)
+    flooder = f"(trap '' INT TERM HUP; {UNTIL_DEAD}; {sys.executable} drip.py; touch done) &"
+    for options in [[], ["--omit", "tick"]]:
+        recorder = start(f"{flooder} echo stuck; exec sleep 60", "-s", "1s", "-g", "60s", *options)
+
+        # The last of the output is left unread, so that the recorder is still there to be measured.
+        equal(len(recorder.stdout.read(50_000)), 50_000)
+        wait_until(lambda: os.path.exists("done") and "* killed by" in the_report())
+        check_growth(f"/proc/{recorder.pid}/status", limit=8192)
+        equal(output_in(the_report()), ["stuck"] + [""] * (128 << 10))
+        for name in ["done", *glob.glob("blackbox-*.txt")]:
+            os.remove(name)
