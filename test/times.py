@@ -28,3 +28,38 @@ def a_cleanup_that_outlives_its_launcher_has_its_own_times():
         "later | motors off",
     ])
     assert the_report().endswith("* killed by SIGINT\n"), the_report()
+
+
+@case
+def a_helpers_lines_come_below_the_crash():
+    helper = "(sleep 0.47; echo scan 1; sleep 0.17; echo scan 2) &"
+    status, output, errors = run(f"{helper} echo driving; sleep 0.3; echo FINAL; exit 1")
+    equal((status, output), (1, b"driving\nFINAL\nscan 1\nscan 2\n"))
+    assert "CRASH: exited with code 1" in errors, errors
+    equal(timeline(), [
+        "| driving", "later | FINAL", "* exited with code 1", "later | scan 1", "later | scan 2",
+    ])
+
+
+@case
+def so_do_its_routine_lines():
+    helper = "(sleep 0.47; echo tick 13; sleep 0.17; echo tick 14) &"
+    script = f"ulimit -c 0; {helper} seq -f 'tick %g' 12; sleep 0.3; echo FINAL; kill -SEGV $$"
+    status, output, errors = run(script, "--omit", "tick", "-n", "2")
+    ticks = [f"tick {n}" for n in range(1, 15)]
+    equal((status, output.decode().splitlines()), (139, ticks[:12] + ["FINAL"] + ticks[12:]))
+    assert "CRASH: killed by SIGSEGV" in errors, errors
+    assert "\nOmitted lines: 2\n" in the_report(), the_report()
+    equal(timeline(), [
+        *[f"| {tick}" for tick in ticks[2:12]],
+        "later | FINAL", "* killed by SIGSEGV", "later | tick 13", "later | tick 14",
+    ])
+
+
+@case
+def so_does_what_it_says_as_it_is_hung_up():
+    helper = "(trap 'echo motors off; exit' HUP; sleep 5 & wait) &"
+    status, output, errors = run(f"{helper} sleep 0.3; echo FINAL; exit 3")
+    equal((status, output), (3, b"FINAL\nmotors off\n"))
+    assert "CRASH: exited with code 3" in errors, errors
+    equal(timeline(), ["| FINAL", "* exited with code 3", "later | motors off"])
