@@ -741,3 +741,18 @@ test "after the death, each line has the time of its last byte" (writes: Writes)
     )
   })
 }
+
+test "a crash has the time of the death, after what was unread and before the rest" (
+  writes: Writes,
+) {
+  sim.set_max_delay(0ms)
+  unread = "tick\n".repeat(each(0, 1, 5000))
+  steps = [started_news(), :sleep(1s), :stdout(unread), ended_news(1)] + steps_of(writes)
+  with_keeper(Script { steps: steps + [:sleep(1h)] }, () => {
+    expect run_command(each("", "--omit tick ") + "robot").exit_code == 1
+    until_death = unread.lines().map(line => (1s, "| {line}")) + [(1s, "* exited with code 1")]
+    rows = timeline()
+    expect rows.first_items(until_death.size) == until_death
+    expect_on_time(rows[until_death.size..], rows_of(writes, 1s))
+  })
+}
