@@ -23,7 +23,7 @@ None.
 11. A line with no `--omit` TEXT in it is never omitted, and omitted lines never push it out.
 12. `--omit` never changes what's on the screen, or whether a run is called a hang or a crash.
 13. A program that slept through the whole silence is never called spinning.
-14. Nothing that a helper prints later moves the time of a finished line.
+14. Nothing that a helper prints later moves the time of a finished line, or of the crash.
 
 ## Other rules that a user would notice
 - A nonzero exit and SIGKILL are crashes. SIGINT, SIGTERM, SIGHUP and SIGQUIT, and the exit codes that
@@ -77,7 +77,9 @@ None.
 - SIGTSTP that's sent to the program itself suspends it, as under a shell. That's a pause like any other.
 - A line of over 1,000 bytes counts as several. Beyond `--lines`, the report has what was still unread
   at the program's death, and what its helpers wrote until 200 ms after the SIGHUP, up to 128 KiB in all.
-  A crash's last row has the time of the death, or of the last of that output.
+- A crash's `*` row has the time when the recorder first saw the program dead. It follows all that's read
+  from then until the terminal is found empty, even if that was held up and has a later time. Lines that are
+  finished after that come below it. A hang's last row is always last, and has the time when the stop was over.
 - A line has the time when its last byte was read. After the death, lines that are read within 10 ms of one
   another may share the earliest time, so a `Last` line's can be that much later than the timeline's.
 - Typed lines are in the report. Those since the program last spoke push nothing out, and up to

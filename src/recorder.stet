@@ -121,6 +121,10 @@ spec fn Recorder.is_every_count_excused(self) -> Bool {
   @silence.is_stretch_excused and @heartbeats.is_stretch_excused
 }
 
+spec fn Recorder.keeps_time_of(self, death: Death?) -> Bool {
+  death is none or @death?.at == death?.at
+}
+
 // Records the program until its end, and saves a report if it crashed or hung.
 pub fn Recorder.record(edit self, signals: SignalQueue) -> Outcome {
   proved require @screen.queued() == 0
@@ -223,6 +227,7 @@ fn Recorder.watch(edit self, signals: SignalQueue) -> Outcome {
     }
 
     if @has_ended {
+      @note_death(@elapsed())
       if @has_suspended_program() { @resume() }
       status = @program.status()
       signal = status.interruption() else return @conclude_end(signals)
@@ -305,7 +310,7 @@ fn Recorder.has_started_up(self) -> Bool {
 }
 
 fn Recorder.conclude_end(edit self, signals: SignalQueue) -> Outcome {
-  proved require @is_queue_short()
+  proved require @is_queue_short() and @death is not none
   claim never uses Program.signal
 
   // Helpers are hung up, but only once they've had their time.
@@ -321,7 +326,9 @@ fn Recorder.conclude_end(edit self, signals: SignalQueue) -> Outcome {
       and recorder.run.last_beats == recorder.heartbeats.last_beats()
   }
 
-  ended_at = @elapsed()
+  // The crash has the time that was noted before the wait, whatever is read in it.
+  claim before Recorder.save(_, _, rows) { rows.last()?.at == (old @death)?.at }
+
   var allowance: Size = late.max_bytes
   @wait_for_helpers(signals, edit allowance)
   status = @program.finish()
@@ -330,11 +337,9 @@ fn Recorder.conclude_end(edit self, signals: SignalQueue) -> Outcome {
 
   @run.last_beats = @heartbeats.last_beats()
   @settle_output()
-  rows = @output.rows() + @samples.rows()
-
-  // The end comes after all the output, but a wait for quiet helpers doesn't make it any later.
-  end = report.note(max(ended_at, rows.map(row => row.at).max() else 0s), "{status}")
-  Outcome { ending: :by_itself(status), saved: @save("CRASH: {status}", rows + [end]) }
+  death = @death else panic("the death has been noted")
+  rows = @output.rows() + @samples.rows() + [death.row("{status}")]
+  Outcome { ending: :by_itself(status), saved: @save("CRASH: {status}", rows) }
 }
 
 // A logger may still hold the program's final words, so nothing that's read here is omitted.
@@ -342,6 +347,7 @@ fn Recorder.wait_for_helpers(edit self, signals: SignalQueue, edit allowance: Si
   proved require @has_room_for(allowance) and @output.is_filled_by(allowance)
   claim @has_room_for(allowance) and @output.is_filled_by(allowance)
   claim @output.still_has(old @output) and @output.is_drained == old @output.is_drained
+  claim @keeps_time_of(old @death)
 
   deadline = @elapsed() + time_to_pass_on
   loop {
@@ -597,6 +603,7 @@ fn Recorder.read_output(edit self) -> List<u8> {
   output = @program.read()
   @heartbeats.note_read(output.size)
   if output.is_empty() {
+    @note_empty_terminal()
     if @has_ended { @output.note_drained() }
     return output
   }
@@ -616,10 +623,19 @@ fn Recorder.read_output(edit self) -> List<u8> {
   output
 }
 
+// The first sign of the death gives its time.
+fn Recorder.note_death(edit self, now: Duration) {
+  if @death is none { @death = Death.new(now) }
+}
+
+fn Recorder.note_empty_terminal(edit self) {
+  if edit @death is some(death) { death.note_empty_terminal() }
+}
+
 fn Recorder.keep_late(edit self, output: [u8], now: Duration) {
-  var death = @death else Death.new(now)
+  @note_death(now)
+  edit death = @death else panic("the death has been noted")
   @output.add_late(output, death.note_read(now))
-  @death = death
 }
 
 fn Recorder.listen_for_beats(edit self, output: [u8], is_echo: Bool, now: Duration) {
@@ -722,7 +738,7 @@ fn wait_for_any(events: [exec.Awaited]) {
 // The screen gets all of the allowance, even if the report has no room left.
 fn Recorder.read_remainder(edit self, allowed: Size) {
   proved require @has_room_for(allowed) and @output.is_filled_by(allowed)
-  claim @output.still_has(old @output)
+  claim @output.still_has(old @output) and @keeps_time_of(old @death)
   claim before Sieve.note_drained(_) {
     old @has_ended and last Program.read returned output and output.is_empty()
   }
@@ -744,6 +760,7 @@ spec fn all_read() -> [u8] { Program.read.calls.flat_map(call => call.result els
 fn Recorder.read_what_has_arrived(edit self, edit allowance: Size) {
   proved require @has_room_for(allowance) and @output.is_filled_by(allowance)
   claim @has_room_for(allowance) and @output.is_filled_by(allowance)
+  claim @keeps_time_of(old @death)
 
   // It reads until the terminal is empty or the allowance is spent, which leaves no room in the
   // report. It keeps all that there's room for.
@@ -764,7 +781,7 @@ fn Recorder.read_what_has_arrived(edit self, edit allowance: Size) {
     }
 
     output = @program.read()
-    if output.is_empty() { return }
+    if output.is_empty() { return @note_empty_terminal() }
     @screen.add(output)
     now = @elapsed()
     @listen_for_beats(output, @program.is_echo(output), now)

@@ -18,10 +18,16 @@ pub data LastBeat { text: List<u8>, sighting: Sighting? }
 // When a beat came, and the start of its line, without the newline.
 pub data Sighting { at: Duration, line: List<u8> }
 
-// One row of the timeline. `at` is counted from the start of the run.
-pub data Row { at: Duration, entry: Entry, line_number: Int = tail.unnumbered }
+// One row of the timeline. `at` is counted from the start of the run. Rows go in order of time,
+// but never above the time that they follow.
+pub data Row {
+  at: Duration,
+  entry: Entry,
+  line_number: Int = tail.unnumbered,
+  follows: Duration = 0s,
+}
 
-pub fn Row.place(self) -> (Duration, Int) { (@at, @line_number) }
+pub fn Row.place(self) -> (Duration, Int) { (max(@at, @follows), @line_number) }
 
 // Output may be several lines. They're only split up as they're written, since a row for each would
 // take far more memory than a flood of short ones does.

@@ -1,6 +1,7 @@
 #!/usr/bin/env python3
 """The timeline says when things happened, after the death as well as before it."""
 import re
+import sys
 
 from harness import case, equal, run, the_report, write
 
@@ -63,3 +64,22 @@ def so_does_what_it_says_as_it_is_hung_up():
     equal((status, output), (3, b"FINAL\nmotors off\n"))
     assert "CRASH: exited with code 3" in errors, errors
     equal(timeline(), ["| FINAL", "* exited with code 3", "later | motors off"])
+
+
+@case
+def a_flood_that_comes_a_byte_at_a_time_does_not_move_the_crash():
+    write("robot.py", """
+        import os, time
+        death, life = os.pipe()
+        if os.fork() == 0:
+            os.close(life)
+            os.read(death, 1)
+            while True: os.write(1, b"\\n")
+        time.sleep(0.3)
+        os.write(1, b"FINAL\\n")
+        os._exit(1)
+    """)
+    equal(run(f"exec {sys.executable} robot.py")[0], 1)
+    words, crash = re.findall(r"([\d.]+) (?:\| FINAL|\* exited with code 1)\n", the_report())
+    assert float(crash) - float(words) < 0.08, (words, crash)
+    equal((timeline()[0], timeline()[-1].removeprefix("later ")), ("| FINAL", "| "))
