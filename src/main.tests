@@ -756,3 +756,12 @@ test "a crash has the time of the death, after what was unread and before the re
     expect_on_time(rows[until_death.size..], rows_of(writes, 1s))
   })
 }
+
+test "the time that a program takes to dump its core or to exit doesn't make the crash later" {
+  sim.set_max_delay(0ms)
+  with_robot(Script { steps: [:sleep(3s)], code: 134 }, () => {
+    expect start_dying_robot("").wait_for_exit(1m) == 134
+    [(at, _)] = timeline() else panic("expected just the crash")
+    expect at <= 250ms
+  })
+}
