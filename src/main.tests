@@ -765,3 +765,24 @@ test "the time that a program takes to dump its core or to exit doesn't make the
     expect at <= 250ms
   })
 }
+
+test "a slow death is found by the next sample or output, and a false one is forgotten" {
+  sim.set_max_delay(0ms)
+  writes = List.filled(each(0, 1, 8), Write { gap: each(Gap.all), words: [:lines, :tick] })
+  dies_at = each(1010ms, 1240ms)
+  steps: List<exec.ScriptStep> = [:sleep(dies_at)]
+  with_robot(Script { steps: steps + steps_of(writes) + [:sleep(2s)], code: 134 }, () => {
+    show_process(robot_pid, "R", flags: each(0, 0x4))
+    process = start_command("robot")
+    _ = tasks.sleep(400ms)
+    show_robot_as("R")
+    _ = tasks.sleep(dies_at - 400ms)
+    show_child(0, :writing_core)
+    expect process.wait_for_exit(1m) == 134
+
+    rows = timeline()
+    expect_on_time(rows.filter(row => row.1.starts_with("|")), rows_of(writes, dies_at))
+    crash = rows.first_where(row => row.1.starts_with("*")) else panic("expected a crash")
+    expect dies_at <= crash.0 <= dies_at + 250ms and rows.map(row => row.0).is_sorted()
+  })
+}
