@@ -77,9 +77,11 @@ None.
 - SIGTSTP that's sent to the program itself suspends it, as under a shell. That's a pause like any other.
 - A line of over 1,000 bytes counts as several. Beyond `--lines`, the report has what was still unread
   at the program's death, and what its helpers wrote until 200 ms after the SIGHUP, up to 128 KiB in all.
-- A crash's `*` row has the time when the recorder first saw the program dead. It follows all that's read
-  from then until the terminal is found empty, even if that was held up and has a later time. Lines that are
-  finished after that come below it. A hang's last row is always last, and has the time when the stop was over.
+- A crash's `*` row has the time when the recorder first saw the program dead. For a slow death, such as a
+  core dump, that's by the next sample or output, and later samples come below it.
+- That row follows all that's read until the terminal is next found empty, even if a slow reader held it up and
+  it has a later time. Lines that are finished after that come below it. A hang's last row is always last, and
+  has the time when the stop was over.
 - A line has the time when its last byte was read. After the death, lines that are read within 10 ms of one
   another may share the earliest time, so a `Last` line's can be that much later than the timeline's.
 - Typed lines are in the report. Those since the program last spoke push nothing out, and up to

@@ -613,14 +613,24 @@ fn Recorder.read_output(edit self) -> List<u8> {
   is_echo = @program.is_echo(output)
   if not is_echo { @silence.hear(now) }
   @listen_for_beats(output, is_echo, now)
-  if @program.is_dead() {
+  if @look_for_death(now) {
     @keep_late(output, now)
+  } else if is_echo {
+    @output.add_echo(output, now)
   } else {
-    @death = none
-    if is_echo { @output.add_echo(output, now) } else { @output.add(output, now) }
+    @output.add(output, now)
   }
 
   output
+}
+
+// A process can look dead for a moment while its threads come and go, and that's then forgotten.
+fn Recorder.look_for_death(edit self, now: Duration) -> Bool {
+  claim if result { @keeps_time_of(old @death) }
+
+  is_dead = @program.is_dead()
+  if is_dead { @note_death(now) } else { @death = none }
+  is_dead
 }
 
 // The first sign of the death gives its time.
@@ -686,6 +696,8 @@ fn Recorder.check(edit self, signals: SignalQueue) {
   @next_glance = @settings.time_to_glance(@next_check)
   if reading is some(known) { @announce_long_pause(known, now) }
 
+  // Its end isn't reported until its core is dumped and its memory freed, which can take seconds.
+  _ = @look_for_death(now)
   @run_round(signals, now)
   if reading is some(known) and known.state is not :ended {
     @samples.add(known, now)
