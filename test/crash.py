@@ -4,13 +4,14 @@ import glob
 import os
 import re
 import signal
+import subprocess
 import sys
 import tempfile
 import textwrap
 
 from harness import (
-    UNTIL_DEAD, UNTIL_TOLD, case, equal, finish, is_alive, output_in, pid_in, run, start, state_of,
-    the_report, wait_until,
+    BLACKBOX, UNTIL_DEAD, UNTIL_TOLD, case, equal, finish, is_alive, output_in, pid_in, run, start,
+    state_of, the_report, wait_until, write,
 )
 
 
@@ -180,3 +181,33 @@ def a_report_that_cannot_be_saved_is_printed():
     os.mkdir("gone")
     status, _, errors = run("rmdir gone; printf 'final words'; exit 1", "--reports", "gone")
     equal((status, output_in(errors)), (125, ["final words"]))
+
+
+@case
+def a_missing_folder_for_reports_starts_nothing():
+    status, output, errors = run("echo started", "-r", "missing")
+    equal((status, output, "missing" in errors), (125, b"", True))
+
+
+@case
+def a_report_quotes_the_command_and_escapes_what_the_screen_got_unchanged():
+    os.mkdir("logs")
+    write("drive.sh", r"""
+        seq 5
+        printf 'bell\007 \033[2Jwiped\n\033[31mred\033[0m\tend\n'
+        sleep 0.5
+        exit 7
+    """)
+    command = [BLACKBOX, "-r", "logs", "-n", "3", "sh", "drive.sh", "two words", "it's", ""]
+    result = subprocess.run(command, input=b"", capture_output=True)
+    shown = b"1\n2\n3\n4\n5\nbell\x07 \x1b[2Jwiped\n\x1b[31mred\x1b[0m\tend\n"
+    equal((result.returncode, result.stdout), (7, shown))
+    assert b"CRASH: exited with code 7" in result.stderr, result.stderr
+    os.chdir("logs")
+    equal(the_report().splitlines()[:2], [
+        "CRASH: exited with code 7", r"Command: sh drive.sh 'two words' 'it'\''s' ''",
+    ])
+    equal(re.findall(r"^ *[\d.]+ ([|*] .*)$", the_report(), re.MULTILINE), [
+        "* earlier output was dropped", "| 5", r"| bell\u{07} \u{1b}[2Jwiped", "| red\tend",
+        "* exited with code 7",
+    ])

@@ -6,7 +6,8 @@ import time
 from signal import SIGHUP, SIGINT, SIGQUIT, SIGSTOP, SIGTERM
 
 from harness import (
-    UNTIL_TOLD, case, equal, finish, is_alive, no_report, pid_in, start, the_report, wait_until,
+    UNTIL_TOLD, case, equal, finish, is_alive, no_report, pid_in, run, start, the_report,
+    wait_until,
 )
 
 IDLE = "ulimit -c 0; echo $$ > pid; while :; do sleep 0.05 & wait; done"
@@ -74,3 +75,9 @@ def neither_a_flood_nor_a_stalled_reader_delays_it():
         equal(recorder.wait(10), -SIGINT)
         no_report()
         os.remove("pid")
+
+
+@case
+def a_shells_exit_code_for_an_interruption_is_no_crash():
+    equal(run("echo parking; exit 143"), (143, b"parking\n", ""))
+    no_report()

@@ -20,11 +20,13 @@ def a_program_that_cannot_start_gets_a_shells_exit_code():
     os.chmod("script", 0o755)
     for name, code, cause in [
         ("typo", 127, "no such file or folder"),
+        ("./no-such-robot", 127, "no such file or folder"),
         ("./notes", 126, "access is denied"),
         ("./script", 126, "it isn't a program, and has no #! line"),
     ]:
         result = subprocess.run([BLACKBOX, name], input="", capture_output=True, text=True)
         equal((result.returncode, result.stderr), (code, f"blackbox: can't run {name}: {cause}\n"))
+        equal(result.stdout, "")
         no_report()
 
 

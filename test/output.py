@@ -54,3 +54,11 @@ def the_program_runs_on_when_the_reader_goes_away():
     recorder.stdout.close()
     equal(recorder.wait(30), 0)
     equal(os.listdir(), ["finished"])
+
+
+@case
+def piped_control_keys_are_only_bytes_and_errors_are_merged_in_order():
+    keys = b"left\x03right\x04stop\n"
+    recorder = start("cat; echo low battery >&2; echo parked", stdin=subprocess.PIPE)
+    recorder.stdin.write(keys)
+    equal(finish(recorder), (0, keys + b"low battery\nparked\n", ""))
