@@ -12,6 +12,7 @@ import ./recorder { Outcome, Recorder }
 import ./report { Saved }
 import ./routine { Routine }
 import ./tail
+import ./watchdog
 
 // Runs a program, and saves its last output and resource readings if it crashes or hangs.
 data Options {
@@ -117,9 +118,11 @@ fn main() -> u8 {
   check_folder(folder) catch e { return io.report(own_failure_code, "blackbox: {e}") }
 
   settings = recorder.Settings {
-    silence_limit: options.silence,
-    beats: options.beats,
-    startup: options.startup else 0s,
+    limits: watchdog.Limits {
+      silence: options.silence,
+      beats: options.beats,
+      startup: options.startup else 0s,
+    },
     lines: options.lines,
     routine_texts: options.omit.map(routine => routine.text),
     grace: options.grace,

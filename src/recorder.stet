@@ -3,11 +3,11 @@ import exec
 import sockets { SignalQueue }
 import tasks
 import unix { SignalKind }
-import ./beat { Beat }
 import ./death { Death }
 import ./ending { Ending }
 import ./finder
 import ./heartbeats { Heartbeats }
+import ./watchdog { Hang, Watchdog }
 import ./job
 import ./keyboard { Keyboard }
 import ./late
@@ -36,31 +36,20 @@ const exit_poll_interval = 25ms
 pub const handled_signals: List<SignalKind> = ending.interruptions + [:chld, :cont, :tstp, :winch]
 
 pub data Settings {
-  silence_limit: Duration?,
-  beats: List<Beat>,
-  startup: Duration,
+  limits: watchdog.Limits,
   lines: tail.Capacity,
   routine_texts: List<finder.Wanted>,
   grace: Duration,
   folder: Path,
 }
 
-fn Settings.shortest_limit(self) -> Duration? {
-  var limits: List<Duration> = @beats.map(beat => beat.limit)
-  if @silence_limit is some(limit) { limits.push(limit) }
-  limits.min()
-}
-
 fn Settings.time_to_glance(self, next_check: Duration) -> Duration? {
-  samples.time_to_glance(next_check, try @shortest_limit())
+  samples.time_to_glance(next_check, try @limits.shortest())
 }
 
 // `saved` is none if the run called for no report. An interruption leaves an earlier report as it
 // is.
 pub data Outcome { ending: Ending, saved: report.Saved? }
-
-// A count that's over its limit. `beat` is the text that's missing, or none for silence.
-data Hang { beat: List<u8>?, limit: Duration, since: Duration }
 
 // Where Ctrl-Z has got to. With no shell to continue the recorder, a second Ctrl-Z undoes the
 // first.
@@ -75,9 +64,8 @@ pub type Recorder {
   run: report.Run,
   started: MonotonicTime,
   output: Sieve,
-  heartbeats: Heartbeats,
+  watchdog: Watchdog,
   samples: Samples = Samples.new(),
-  silence: Silence = Silence.new(),
   pause: Pause = Pause.new(),
   next_check: Duration = samples.interval,
   next_glance: Duration?,
@@ -99,7 +87,7 @@ pub fn Recorder.new(
     run: report.Run { command, pid: program.pid, started: Clock.now() },
     started: Clock.monotonic(),
     output: Sieve.new(settings.routine_texts, settings.lines),
-    heartbeats: Heartbeats.new(settings.beats, settings.startup),
+    watchdog: Watchdog.new(settings.limits),
     next_glance: settings.time_to_glance(samples.interval),
     messages: Messages.open(screen),
     screen,
@@ -115,10 +103,6 @@ spec fn Recorder.is_queue_short(self) -> Bool { @screen.queued() <= 80 << 10 }
 // The last of the output is read whether or not the screen has room, but only up to an allowance.
 spec fn Recorder.has_room_for(self, allowance: Int) -> Bool {
   allowance == 0 or (allowance <= 128 << 10 and @screen.queued() + allowance <= 208 << 10)
-}
-
-spec fn Recorder.is_every_count_excused(self) -> Bool {
-  @silence.is_stretch_excused and @heartbeats.is_stretch_excused
 }
 
 spec fn Recorder.keeps_time_of(self, death: Death?) -> Bool {
@@ -192,15 +176,19 @@ fn Recorder.watch(edit self, signals: SignalQueue) -> Outcome {
 
   // A hang is only declared past the user's limit.
   claim before Recorder.report_hang_and_stop(recorder, _, hang) {
-    recorder.interruption is none and not recorder.has_ended and recorder.is_over_limit(hang)
+    recorder.interruption is none
+      and not recorder.has_ended
+      and recorder.watchdog.is_over_limit(hang)
   }
 
   // Nor is it declared while a beat could be waiting to be read.
-  claim before Recorder.report_hang_and_stop(recorder, _, _) { recorder.heartbeats.unread == 0 }
+  claim before Recorder.report_hang_and_stop(recorder, _, _) {
+    recorder.watchdog.heartbeats.unread == 0
+  }
 
   // A program that has begun to die gets a minute more, which includes any core dumps.
   claim before Recorder.report_hang_and_stop(recorder, _, hang) {
-    last Program.is_dead returned false or recorder.is_a_minute_over(hang)
+    last Program.is_dead returned false or recorder.watchdog.is_a_minute_over(hang)
   }
 
   // After a hang or an interruption, the program is always sent SIGKILL.
@@ -256,57 +244,9 @@ fn Recorder.watch(edit self, signals: SignalQueue) -> Outcome {
   }
 }
 
-spec fn Recorder.is_over_limit(self, hang: Hang) -> Bool {
-  if hang.beat is some(text) {
-    any heartbeat in @heartbeats.all {
-      heartbeat.beat.text == text
-        and heartbeat.count.counted > hang.limit >= heartbeat.beat.limit
-        and (heartbeat.count.has_heard or hang.limit >= heartbeat.startup)
-    }
-  } else {
-    @settings.silence_limit is some(limit)
-      and @silence.counted > hang.limit >= limit
-      and (hang.limit >= @settings.startup
-        or (@silence.has_heard
-          and every heartbeat in @heartbeats.all { heartbeat.count.has_heard }))
-  }
-}
-
-spec fn Recorder.is_a_minute_over(self, hang: Hang) -> Bool {
-  if hang.beat is some(text) {
-    any heartbeat in @heartbeats.all {
-      heartbeat.beat.text == text
-        and heartbeat.count.counted + heartbeat.count.dump_time > hang.limit + 1m
-    }
-  } else {
-    @silence.counted + @silence.dump_time > hang.limit + 1m
-  }
-}
-
 inline fn Recorder.find_hang(edit self) -> Hang? {
-  if @heartbeats.unread > 0 { return none }
-  hang = try @first_hang(is_dying: false)
-  if @program.is_dead() { @first_hang(is_dying: true) } else { hang }
-}
-
-// Beats come in the order given, and silence last.
-fn Recorder.first_hang(self, is_dying: Bool) -> Hang? {
-  claim if result is some(hang) {
-    @is_over_limit(hang) and (not is_dying or @is_a_minute_over(hang))
-  }
-
-  if @heartbeats.first_missed(is_dying) is some(missed) {
-    return Hang { beat: missed.beat.text, limit: missed.limit(), since: missed.missing_since() }
-  }
-
-  given = try @settings.silence_limit
-  limit = if @has_started_up() { given } else { max(given, @settings.startup) }
-  if not @silence.is_hang(limit, is_dying) { return none }
-  Hang { beat: none, limit, since: @silence.heard_at }
-}
-
-fn Recorder.has_started_up(self) -> Bool {
-  @silence.has_heard and @heartbeats.all.all(heartbeat => heartbeat.count.has_heard)
+  hang = try @watchdog.first_hang(is_dying: false)
+  if @program.is_dead() { @watchdog.first_hang(is_dying: true) } else { hang }
 }
 
 fn Recorder.conclude_end(edit self, signals: SignalQueue) -> Outcome {
@@ -323,7 +263,7 @@ fn Recorder.conclude_end(edit self, signals: SignalQueue) -> Outcome {
     Recorder.read_remainder returned _
       and recorder.output.still_has(old @output)
       and lines_in(rows) == recorder.output.lines_held()
-      and recorder.run.last_beats == recorder.heartbeats.last_beats()
+      and recorder.run.last_beats == recorder.watchdog.heartbeats.last_beats()
   }
 
   // The crash has the time that was noted before the wait, whatever is read in it.
@@ -335,7 +275,7 @@ fn Recorder.conclude_end(edit self, signals: SignalQueue) -> Outcome {
   @read_remainder(allowance)
   if not status.is_crash() { return Outcome { ending: :by_itself(status), saved: none } }
 
-  @run.last_beats = @heartbeats.last_beats()
+  @run.last_beats = @watchdog.heartbeats.last_beats()
   @settle_output()
   death = @death else panic("the death has been noted")
   rows = @output.rows() + @samples.rows() + [death.row("{status}")]
@@ -376,10 +316,10 @@ fn Recorder.report_hang_and_stop(edit self, signals: SignalQueue, hang: Hang) ->
 
   // Nor does it change what the report says of the beats.
   claim before Recorder.save(recorder, _, _) {
-    recorder.run.last_beats == (old @heartbeats).last_beats()
+    recorder.run.last_beats == (old @watchdog.heartbeats).last_beats()
   }
 
-  @run.last_beats = @heartbeats.last_beats()
+  @run.last_beats = @watchdog.heartbeats.last_beats()
   activity = @samples.activity(since: hang.since)
   cause = if hang.beat is some(text) { "no {report.beat_name(text)}" } else { "silent" }
   headline = "HANG: {cause} for over {hang.limit}, {activity.description}"
@@ -438,7 +378,7 @@ fn Recorder.write_some(edit self) {
   @messages.write_some(edit @screen)
   now = @elapsed()
   @screen.write_some(now)
-  @heartbeats.set_held(not @screen.wants_output(), now)
+  @watchdog.pause_beats(not @screen.wants_output(), now)
 }
 
 fn Recorder.elapsed(self) -> Duration { Clock.monotonic() - @started }
@@ -454,35 +394,32 @@ fn Recorder.run_round(edit self, signals: SignalQueue, until: Duration) {
 
   // No interruption, and no sign of a suspension, is read and then forgotten.
   claim if SignalQueue.next returned some(:int | :term | :hup | :quit) { @interruption is not none }
-  claim if SignalQueue.next returned some(:chld | :cont) { @is_every_count_excused() }
+  claim if SignalQueue.next returned some(:chld | :cont) { @watchdog.is_every_count_excused() }
   claim if old @interruption is not none { @interruption == old @interruption }
-  claim @silence.counted <= old @silence.counted
-  claim if old @silence.is_stretch_excused { @silence.is_stretch_excused }
-  claim if old @heartbeats.is_stretch_excused { @heartbeats.is_stretch_excused }
+  claim @watchdog.silence.counted <= old @watchdog.silence.counted
+  claim if old @watchdog.silence.is_stretch_excused { @watchdog.silence.is_stretch_excused }
+  claim if old @watchdog.heartbeats.is_stretch_excused { @watchdog.heartbeats.is_stretch_excused }
 
   had_ended = @has_ended
-  unread_before = @heartbeats.unread
+  unread_before = @watchdog.heartbeats.unread
   output = if @screen.wants_output() { @read_output() } else { [] }
-  if not @screen.wants_output() { @silence.excuse() }
+  if not @screen.wants_output() { @watchdog.excuse_silence() }
 
   @has_ended = @program.has_ended()
   @write_some()
   keys = if @program.wants_keys() { @keyboard.read() } else { [] }
   @program.send_keys(keys)
 
-  is_idle = output.is_empty() and @has_ended == had_ended and @heartbeats.unread == unread_before
+  is_idle =
+    output.is_empty() and @has_ended == had_ended and @watchdog.heartbeats.unread == unread_before
   if is_idle and @wait(signals, until) is some(signal) { @handle(signal) }
   while signals.next(wait: 0s) is some(signal) {
-    invariant if SignalQueue.next returned some(:chld | :cont) { @is_every_count_excused() }
+    invariant if SignalQueue.next returned some(:chld | :cont) {
+      @watchdog.is_every_count_excused()
+    }
 
     @handle(signal)
   }
-}
-
-// Leaves the current stretch out of the count of silence, and out of each beat's.
-fn Recorder.excuse(edit self) {
-  @silence.excuse()
-  @heartbeats.excuse()
 }
 
 fn Recorder.handle(edit self, signal: SignalKind) {
@@ -494,19 +431,19 @@ fn Recorder.handle(edit self, signal: SignalKind) {
   }
 
   claim if signal is :chld | :cont | :tstp | :winch { @interruption == old @interruption }
-  claim if signal is :chld | :cont or old @silence.is_stretch_excused {
-    @silence.is_stretch_excused
+  claim if signal is :chld | :cont or old @watchdog.silence.is_stretch_excused {
+    @watchdog.silence.is_stretch_excused
   }
 
-  claim if signal is :chld | :cont or old @heartbeats.is_stretch_excused {
-    @heartbeats.is_stretch_excused
+  claim if signal is :chld | :cont or old @watchdog.heartbeats.is_stretch_excused {
+    @watchdog.heartbeats.is_stretch_excused
   }
 
-  claim @silence.counted == old @silence.counted
+  claim @watchdog.silence.counted == old @watchdog.silence.counted
 
   match signal {
     // The program was stopped or continued, and that may be over by the next check.
-    :chld => @excuse()
+    :chld => @watchdog.excuse()
     :winch => @program.match_window_size()
     :cont => @resume()
     :tstp => match @suspension {
@@ -523,12 +460,13 @@ fn Recorder.handle(edit self, signal: SignalKind) {
 
 // The program's group has no shell above it in its session, so the system would discard SIGTSTP.
 fn Recorder.suspend(edit self) {
-  claim @is_every_count_excused() and @silence.counted == old @silence.counted
+  claim @watchdog.is_every_count_excused()
+    and @watchdog.silence.counted == old @watchdog.silence.counted
 
   @messages.add_all(@program.freeze())
   @suspension = :until_continued
   @pause = Pause.new()  // Resuming will continue whatever was stopped already.
-  @excuse()
+  @watchdog.excuse()
   @keyboard.release()
   @write_some()
   if not job.suspend_self() {
@@ -545,7 +483,7 @@ fn Recorder.has_suspended_program(self) -> Bool {
 fn Recorder.resume(edit self) {
   if @has_suspended_program() { @messages.add_all(@program.signal(:cont)) }
   @suspension = :not_asked
-  @excuse()
+  @watchdog.excuse()
 
   // The shell has had the terminal, so its modes and size may have changed.
   @keyboard.release()
@@ -586,10 +524,13 @@ fn Recorder.read_output(edit self) -> List<u8> {
   claim if not result.is_empty() { Screen.add(output: result) called }
 
   // The program's own output ends its silence.
-  claim if not result.is_empty() and Program.is_echo never returned true { @silence.counted == 0s }
-  claim @silence.counted <= old @silence.counted
-  claim @silence.is_stretch_excused == old @silence.is_stretch_excused
-  claim @heartbeats.is_stretch_excused == old @heartbeats.is_stretch_excused
+  claim if not result.is_empty() and Program.is_echo never returned true {
+    @watchdog.silence.counted == 0s
+  }
+
+  claim @watchdog.silence.counted <= old @watchdog.silence.counted
+  claim @watchdog.silence.is_stretch_excused == old @watchdog.silence.is_stretch_excused
+  claim @watchdog.heartbeats.is_stretch_excused == old @watchdog.heartbeats.is_stretch_excused
 
   // All of it is searched for beats, whatever the screen does with it, and pure echo never is.
   claim if not result.is_empty() and Program.is_echo never returned true {
@@ -601,7 +542,7 @@ fn Recorder.read_output(edit self) -> List<u8> {
   claim @is_queue_short()
 
   output = @program.read()
-  @heartbeats.note_read(output.size)
+  @watchdog.note_read(output.size)
   if output.is_empty() {
     @note_empty_terminal()
     if @has_ended { @output.note_drained() }
@@ -611,8 +552,7 @@ fn Recorder.read_output(edit self) -> List<u8> {
   @screen.add(output)
   now = @elapsed()
   is_echo = @program.is_echo(output)
-  if not is_echo { @silence.hear(now) }
-  @listen_for_beats(output, is_echo, now)
+  @listen(output, is_echo, now)
   if @look_for_death(now) {
     @keep_late(output, now)
   } else if is_echo {
@@ -648,11 +588,11 @@ fn Recorder.keep_late(edit self, output: [u8], now: Duration) {
   @output.add_late(output, death.note_read(now))
 }
 
-fn Recorder.listen_for_beats(edit self, output: [u8], is_echo: Bool, now: Duration) {
+fn Recorder.listen(edit self, output: [u8], is_echo: Bool, now: Duration) {
   if is_echo {
-    @heartbeats.hear_echo(output)
+    @watchdog.hear_echo(output)
   } else {
-    @heartbeats.hear(output, @program.unexplained_echo(), now)
+    @watchdog.hear(output, @program.unexplained_echo(), now)
   }
 }
 
@@ -661,8 +601,8 @@ fn Recorder.check(edit self, signals: SignalQueue) {
   proved require @is_queue_short()
 
   // Time is only counted if /proc showed the program free to run, and nothing excused the stretch.
-  claim if @silence.counted > old @silence.counted {
-    not old @silence.is_stretch_excused
+  claim if @watchdog.silence.counted > old @watchdog.silence.counted {
+    not old @watchdog.silence.is_stretch_excused
       and SignalQueue.next never returned some(:chld | :cont)
       and any processes.read(_) returned reading { reading.state is :asleep | :blocked | :running }
   }
@@ -675,7 +615,7 @@ fn Recorder.check(edit self, signals: SignalQueue) {
   claim before Silence.check(_, _, _, _) { Recorder.run_round returned _ }
 
   claim if any processes.read(_) returned reading { reading.state is :stopped } {
-    @is_every_count_excused()
+    @watchdog.is_every_count_excused()
   }
 
   // The beats' counts go by the same sample, and the same signs of a suspension.
@@ -684,7 +624,7 @@ fn Recorder.check(edit self, signals: SignalQueue) {
       is_suspended == (reading.state is :stopped) and is_dumping == reading.is_dumping
     })
       and (heartbeats.is_stretch_excused
-        or (not old @heartbeats.is_stretch_excused
+        or (not old @watchdog.heartbeats.is_stretch_excused
           and SignalQueue.next never returned some(:chld | :cont)))
   }
 
@@ -701,11 +641,9 @@ fn Recorder.check(edit self, signals: SignalQueue) {
   @run_round(signals, now)
   if reading is some(known) and known.state is not :ended {
     @samples.add(known, now)
-    is_suspended = known.state is :stopped
-    @silence.check(now, is_suspended, known.is_dumping)
-    @heartbeats.check(now, is_suspended, known.is_dumping)
+    @watchdog.check(now, is_suspended: known.state is :stopped, is_dumping: known.is_dumping)
   } else {
-    @excuse()
+    @watchdog.excuse()
   }
 }
 
@@ -715,7 +653,7 @@ fn Recorder.glance(edit self) {
 }
 
 fn Recorder.announce_long_pause(edit self, reading: processes.Reading, now: Duration) {
-  limit = @settings.shortest_limit() else return
+  limit = @watchdog.limits.shortest() else return
   stopped_pid = if @has_suspended_program() { none } else { reading.lowest_stopped_pid }
   if @pause.check(stopped_pid is not none, now, limit) and stopped_pid is some(pid) {
     @messages.add("not watching for a hang while process {pid} is suspended")
@@ -796,7 +734,7 @@ fn Recorder.read_what_has_arrived(edit self, edit allowance: Size) {
     if output.is_empty() { return @note_empty_terminal() }
     @screen.add(output)
     now = @elapsed()
-    @listen_for_beats(output, @program.is_echo(output), now)
+    @listen(output, @program.is_echo(output), now)
     @keep_late(output, now)
     allowance = max(allowance - output.size, 0)
   }
