@@ -1,0 +1,179 @@
+// Reads the program's output, and hands it to the screen, the watchdog and the sieve.
+part of recorder
+
+// How long to go on reading after that, if a grandchild still has the terminal open.
+const linger = 200ms
+
+// Until the program's end, the screen's queue is at most one read past its 64 KiB.
+spec fn Recorder.is_queue_short(self) -> Bool { @screen.queued() <= 80 << 10 }
+
+// The last of the output is read whether or not the screen has room, but only up to an allowance.
+spec fn Recorder.has_room_for(self, allowance: Int) -> Bool {
+  allowance == 0 or (allowance <= 128 << 10 and @screen.queued() + allowance <= 208 << 10)
+}
+
+spec fn Recorder.keeps_time_of(self, death: Death?) -> Bool {
+  death is none or @death?.at == death?.at
+}
+
+// Reads some of the output that has arrived, and keeps it for the screen and for a report.
+fn Recorder.read_output(edit self) -> List<u8> {
+  proved require @is_queue_short() and @screen.wants_output()
+
+  // Output only goes in the ring, where it can push lines out, if the program is seen alive after
+  // it was read, and it isn't the echo of keys. Output after the death is kept as late.
+  claim before Program.read(_) { Program.read never called and Program.is_dead never called }
+  claim last Program.read returned output and output == result
+  claim before Sieve.add(_, added, _) { last Program.is_echo(output: added) returned false }
+  claim after Program.is_dead(_) returned false {
+    Sieve.add(output: result) called or Sieve.add_echo(echo: result) called
+  }
+
+  claim if @output.is_off() and Program.is_dead returned false {
+    if Program.is_echo returned true {
+      @output.kept.words() == old @output.kept.words()
+    } else {
+      ((old @output.kept.text()) + result).ends_with(@output.kept.text())
+        and (@output.kept.is_ring_full() or @output.kept.text() == old @output.kept.text() + result)
+    }
+  }
+
+  claim if not @output.is_drained and Program.is_dead never returned false {
+    @output.kept.text()
+      == old @output.kept.text() + result.first_items(old @output.kept.room_for_late())
+  }
+
+  // Late output is only omitted once all of the program's own has been read.
+  claim if @output.is_drained and not old @output.is_drained { @has_ended and result.is_empty() }
+
+  // Omitted or not, it all goes to the screen.
+  claim if not result.is_empty() { Screen.add(output: result) called }
+
+  // The program's own output ends its silence.
+  claim if not result.is_empty() and Program.is_echo never returned true {
+    @watchdog.silence.counted == 0s
+  }
+
+  claim @watchdog.silence.counted <= old @watchdog.silence.counted
+  claim @watchdog.silence.is_stretch_excused == old @watchdog.silence.is_stretch_excused
+  claim @watchdog.heartbeats.is_stretch_excused == old @watchdog.heartbeats.is_stretch_excused
+
+  // All of it is searched for beats, whatever the screen does with it, and pure echo never is.
+  claim if not result.is_empty() and Program.is_echo never returned true {
+    Heartbeats.hear(output: result) called
+  }
+
+  claim if Program.is_echo returned true { Heartbeats.hear never called }
+
+  claim @is_queue_short()
+
+  output = @program.read()
+  @watchdog.note_read(output.size)
+  if output.is_empty() {
+    @note_empty_terminal()
+    if @has_ended { @output.note_drained() }
+    return output
+  }
+
+  @screen.add(output)
+  now = @elapsed()
+  is_echo = @program.is_echo(output)
+  @listen(output, is_echo, now)
+  if @look_for_death(now) {
+    @keep_late(output, now)
+  } else if is_echo {
+    @output.add_echo(output, now)
+  } else {
+    @output.add(output, now)
+  }
+
+  output
+}
+
+// A process can look dead for a moment while its threads come and go, and that's then forgotten.
+fn Recorder.look_for_death(edit self, now: Duration) -> Bool {
+  claim if result { @keeps_time_of(old @death) }
+
+  is_dead = @program.is_dead()
+  if is_dead { @note_death(now) } else { @death = none }
+  is_dead
+}
+
+// The first sign of the death gives its time.
+fn Recorder.note_death(edit self, now: Duration) {
+  if @death is none { @death = Death.new(now) }
+}
+
+fn Recorder.note_empty_terminal(edit self) {
+  if edit @death is some(death) { death.note_empty_terminal() }
+}
+
+fn Recorder.keep_late(edit self, output: [u8], now: Duration) {
+  @note_death(now)
+  edit death = @death else panic("the death has been noted")
+  @output.add_late(output, death.note_read(now))
+}
+
+fn Recorder.listen(edit self, output: [u8], is_echo: Bool, now: Duration) {
+  if is_echo {
+    @watchdog.hear_echo(output)
+  } else {
+    @watchdog.hear(output, @program.unexplained_echo(), now)
+  }
+}
+
+// Reads what the program left in its terminal. A grandchild may keep that open, or keep it full.
+// The screen gets all of the allowance, even if the report has no room left.
+fn Recorder.read_remainder(edit self, allowed: Size) {
+  proved require @has_room_for(allowed) and @output.is_filled_by(allowed)
+  claim @output.still_has(old @output) and @keeps_time_of(old @death)
+  claim before Sieve.note_drained(_) {
+    old @has_ended and last Program.read returned output and output.is_empty()
+  }
+
+  claim Recorder.read_what_has_arrived returned _
+
+  var allowance: Size = allowed
+  @read_what_has_arrived(edit allowance)
+  if @has_ended and allowance > 0 { @output.note_drained() }
+  deadline = Clock.monotonic() + linger
+  while allowance > 0 and not @program.is_terminal_closed() and Clock.monotonic() < deadline {
+    tasks.limit_waits(deadline - Clock.monotonic(), () => wait_for_any(@program.awaited_output()))
+    @read_what_has_arrived(edit allowance)
+  }
+}
+
+spec fn all_read() -> [u8] { Program.read.calls.flat_map(call => call.result else []) }
+
+fn Recorder.read_what_has_arrived(edit self, edit allowance: Size) {
+  proved require @has_room_for(allowance) and @output.is_filled_by(allowance)
+  claim @has_room_for(allowance) and @output.is_filled_by(allowance)
+  claim @keeps_time_of(old @death)
+
+  // It reads until the terminal is empty or the allowance is spent, which leaves no room in the
+  // report. It keeps all that there's room for.
+  claim allowance == 0 or (last Program.read returned output and output.is_empty())
+  claim @output.still_has(old @output) and @output.is_drained == old @output.is_drained
+  claim if not @output.is_drained {
+    @output.kept.text()
+      == old @output.kept.text() + all_read().first_items(old @output.kept.room_for_late())
+  }
+
+  while allowance > 0 {
+    invariant @has_room_for(allowance)
+    invariant if not @output.is_drained {
+      @output.kept.text()
+          == old @output.kept.text() + all_read().first_items(old @output.kept.room_for_late())
+        and @output.kept.room_for_late()
+          == max(old @output.kept.room_for_late() - all_read().size, 0)
+    }
+
+    output = @program.read()
+    if output.is_empty() { return @note_empty_terminal() }
+    @screen.add(output)
+    now = @elapsed()
+    @listen(output, @program.is_echo(output), now)
+    @keep_late(output, now)
+    allowance = max(allowance - output.size, 0)
+  }
+}
