@@ -100,20 +100,21 @@ pub fn Program.unexplained_echo(self) -> [u8] { @echo.unexplained }
 // Whether no process had the terminal open at the last read.
 pub fn Program.is_terminal_closed(self) -> Bool { @has_closed_terminal }
 
-pub fn Program.has_ended(edit self) -> Bool {
+// How it ended, or none if it hasn't. It never waits.
+pub fn Program.status(edit self) -> Status? {
   @keeper.listen()
-  @keeper.status is not none
+  @keeper.status
 }
 
 pub fn Program.awaited_end(self) -> List<exec.Awaited> { @keeper.awaited() }
 
-// This is true a little sooner than `has_ended`, unless /proc can't be read.
+// This is true a little before it has a status, unless /proc can't be read.
 pub fn Program.is_dead(edit self) -> Bool {
   claim if not result {
-    Program.has_ended returned false and processes.Watched.is_dying never returned true
+    Program.status returned none and processes.Watched.is_dying never returned true
   }
 
-  @has_ended() or (@process is some(process) and (process.is_dying() catch _ { false }))
+  @status() is not none or (@process is some(process) and (process.is_dying() catch _ { false }))
 }
 
 // What to wait for, to learn that `read` has something.
@@ -240,11 +241,5 @@ pub fn Program.hang_up(edit self) -> List<Text> {
   if replace(edit @is_hung_up, true) { [] } else { @signal_group(:hup) }
 }
 
-// The status of a program that has ended.
-pub fn Program.status(self) -> Status { @keeper.status else panic("the program has ended") }
-
 // Lets go of a program that has ended. Its group is hung up, and left alone from now on.
-pub fn Program.finish(self) -> Status {
-  @keeper.dismiss()
-  @keeper.status else panic("the program has ended")
-}
+pub fn Program.finish(self) { @keeper.dismiss() }

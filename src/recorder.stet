@@ -9,13 +9,13 @@ import exec
 import sockets { SignalQueue }
 import tasks
 import unix { SignalKind }
-import ./death { Death }
-import ./ending { Ending }
+import ./ending { Ending, Status }
 import ./finder
 import ./heartbeats { Heartbeats }
 import ./job
 import ./keyboard { Keyboard }
 import ./late
+import ./life { Life }
 import ./messages { Messages }
 import ./pause { Pause }
 import ./processes
@@ -56,8 +56,7 @@ pub type Recorder {
   next_check: Duration = samples.interval,
   next_glance: Duration?,
   has_warned: Bool = false,
-  death: Death? = none,
-  has_ended: Bool = false,
+  life: Life = Life.new(),
   interruption: SignalKind? = none,
   suspension: Suspension = :not_asked,
 }
@@ -133,15 +132,15 @@ fn Recorder.watch(edit self, signals: SignalQueue) -> Outcome {
   claim if result.ending is :hung { report.save called }
 
   // Once the recorder knows of an interruption, it never judges the program's end.
-  claim before Recorder.conclude_end(recorder, _) { recorder.interruption is none }
+  claim before Recorder.conclude_end(recorder, _, _) { recorder.interruption is none }
 
   // Nor does it let go of the program's processes while it has them suspended.
-  claim before Recorder.conclude_end(recorder, _) { not recorder.has_suspended_program() }
+  claim before Recorder.conclude_end(recorder, _, _) { not recorder.has_suspended_program() }
 
   // A hang is only declared past the user's limit.
   claim before Recorder.report_hang_and_stop(recorder, _, hang) {
     recorder.interruption is none
-      and not recorder.has_ended
+      and not recorder.life.has_ended()
       and recorder.watchdog.is_over_limit(hang)
   }
 
@@ -161,8 +160,8 @@ fn Recorder.watch(edit self, signals: SignalQueue) -> Outcome {
   }
 
   // So it is if an interruption ended its first process.
-  claim after Program.status(_) returned status {
-    status.interruption() is none or Program.signal(signal: SignalKind.kill) called
+  claim if @life.status() is some(status) and status.interruption() is not none {
+    Program.signal(signal: SignalKind.kill) called
   }
 
   // Once the program has been let go, its number could be someone else's.
@@ -174,20 +173,18 @@ fn Recorder.watch(edit self, signals: SignalQueue) -> Outcome {
     invariant @is_queue_short()
 
     if @interruption is some(signal) {
-      _ = @stop_all(signals)
+      @stop_all(signals)
       return Outcome { ending: :interrupted(signal), saved: none }
     }
 
-    if @has_ended {
-      @note_death(@elapsed())
+    if @life.status() is some(status) {
       if @has_suspended_program() { @resume() }
-      status = @program.status()
-      signal = status.interruption() else return @conclude_end(signals)
+      signal = status.interruption() else return @conclude_end(signals, status)
 
       // The signal may have reached no more than a wrapper script.
       @messages.add_all(@program.hang_up())
       @ask_to_stop(signal)
-      _ = @stop_all(signals)
+      @stop_all(signals)
       return Outcome { ending: :by_itself(status), saved: none }
     }
 

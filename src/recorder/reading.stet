@@ -12,8 +12,9 @@ spec fn Recorder.has_room_for(self, allowance: Int) -> Bool {
   allowance == 0 or (allowance <= 128 << 10 and @screen.queued() + allowance <= 208 << 10)
 }
 
-spec fn Recorder.keeps_time_of(self, death: Death?) -> Bool {
-  death is none or @death?.at == death?.at
+// Whether the program is still over, in the same way and at the same time as in `earlier`.
+spec fn Recorder.has_same_end(self, earlier: Life) -> Bool {
+  @life.is_over() and @life.status() == earlier.status() and @life.died_at == earlier.died_at
 }
 
 // Reads some of the output that has arrived, and keeps it for the screen and for a report.
@@ -44,7 +45,9 @@ fn Recorder.read_output(edit self) -> List<u8> {
   }
 
   // Late output is only omitted once all of the program's own has been read.
-  claim if @output.is_drained and not old @output.is_drained { @has_ended and result.is_empty() }
+  claim if @output.is_drained and not old @output.is_drained {
+    @life.has_ended() and result.is_empty()
+  }
 
   // Omitted or not, it all goes to the screen.
   claim if not result.is_empty() { Screen.add(output: result) called }
@@ -70,8 +73,8 @@ fn Recorder.read_output(edit self) -> List<u8> {
   output = @program.read()
   @watchdog.note_read(output.size)
   if output.is_empty() {
-    @note_empty_terminal()
-    if @has_ended { @output.note_drained() }
+    @life.note_empty_terminal()
+    if @life.has_ended() { @output.note_drained() }
     return output
   }
 
@@ -79,8 +82,9 @@ fn Recorder.read_output(edit self) -> List<u8> {
   now = @elapsed()
   is_echo = @program.is_echo(output)
   @listen(output, is_echo, now)
-  if @look_for_death(now) {
-    @keep_late(output, now)
+  @look_for_death(now)
+  if @life.is_dead() {
+    @output.add_late(output, @life.note_late_read(now))
   } else if is_echo {
     @output.add_echo(output, now)
   } else {
@@ -90,28 +94,11 @@ fn Recorder.read_output(edit self) -> List<u8> {
   output
 }
 
-// A process can look dead for a moment while its threads come and go, and that's then forgotten.
-fn Recorder.look_for_death(edit self, now: Duration) -> Bool {
-  claim if result { @keeps_time_of(old @death) }
+fn Recorder.look_for_death(edit self, now: Duration) {
+  claim if (old @life).is_dead() { @life.died_at == old @life.died_at }
 
-  is_dead = @program.is_dead()
-  if is_dead { @note_death(now) } else { @death = none }
-  is_dead
-}
-
-// The first sign of the death gives its time.
-fn Recorder.note_death(edit self, now: Duration) {
-  if @death is none { @death = Death.new(now) }
-}
-
-fn Recorder.note_empty_terminal(edit self) {
-  if edit @death is some(death) { death.note_empty_terminal() }
-}
-
-fn Recorder.keep_late(edit self, output: [u8], now: Duration) {
-  @note_death(now)
-  edit death = @death else panic("the death has been noted")
-  @output.add_late(output, death.note_read(now))
+  if @life.is_over() { return }
+  if @program.is_dead() { @life.note_death(now) } else { @life.note_alive() }
 }
 
 fn Recorder.listen(edit self, output: [u8], is_echo: Bool, now: Duration) {
@@ -125,17 +112,17 @@ fn Recorder.listen(edit self, output: [u8], is_echo: Bool, now: Duration) {
 // Reads what the program left in its terminal. A grandchild may keep that open, or keep it full.
 // The screen gets all of the allowance, even if the report has no room left.
 fn Recorder.read_remainder(edit self, allowed: Size) {
-  proved require @has_room_for(allowed) and @output.is_filled_by(allowed)
-  claim @output.still_has(old @output) and @keeps_time_of(old @death)
+  proved require @life.is_over() and @has_room_for(allowed) and @output.is_filled_by(allowed)
+  claim @output.still_has(old @output) and @has_same_end(old @life)
   claim before Sieve.note_drained(_) {
-    old @has_ended and last Program.read returned output and output.is_empty()
+    (old @life).has_ended() and last Program.read returned output and output.is_empty()
   }
 
   claim Recorder.read_what_has_arrived returned _
 
   var allowance: Size = allowed
   @read_what_has_arrived(edit allowance)
-  if @has_ended and allowance > 0 { @output.note_drained() }
+  if @life.has_ended() and allowance > 0 { @output.note_drained() }
   deadline = Clock.monotonic() + linger
   while allowance > 0 and not @program.is_terminal_closed() and Clock.monotonic() < deadline {
     tasks.limit_waits(deadline - Clock.monotonic(), () => wait_for_any(@program.awaited_output()))
@@ -146,9 +133,9 @@ fn Recorder.read_remainder(edit self, allowed: Size) {
 spec fn all_read() -> [u8] { Program.read.calls.flat_map(call => call.result else []) }
 
 fn Recorder.read_what_has_arrived(edit self, edit allowance: Size) {
-  proved require @has_room_for(allowance) and @output.is_filled_by(allowance)
+  proved require @life.is_over() and @has_room_for(allowance) and @output.is_filled_by(allowance)
   claim @has_room_for(allowance) and @output.is_filled_by(allowance)
-  claim @keeps_time_of(old @death)
+  claim @has_same_end(old @life)
 
   // It reads until the terminal is empty or the allowance is spent, which leaves no room in the
   // report. It keeps all that there's room for.
@@ -169,11 +156,11 @@ fn Recorder.read_what_has_arrived(edit self, edit allowance: Size) {
     }
 
     output = @program.read()
-    if output.is_empty() { return @note_empty_terminal() }
+    if output.is_empty() { return @life.note_empty_terminal() }
     @screen.add(output)
     now = @elapsed()
     @listen(output, @program.is_echo(output), now)
-    @keep_late(output, now)
+    @output.add_late(output, @life.note_late_read(now))
     allowance = max(allowance - output.size, 0)
   }
 }

@@ -1,8 +1,8 @@
 // The two ends that can call for a report: the program's own, and a hang.
 part of recorder
 
-fn Recorder.conclude_end(edit self, signals: SignalQueue) -> Outcome {
-  proved require @is_queue_short() and @death is not none
+fn Recorder.conclude_end(edit self, signals: SignalQueue, status: Status) -> Outcome {
+  proved require @is_queue_short() and @life.status() == status
   claim never uses Program.signal
 
   // Helpers are hung up, but only once they've had their time.
@@ -19,18 +19,17 @@ fn Recorder.conclude_end(edit self, signals: SignalQueue) -> Outcome {
   }
 
   // The crash has the time that was noted before the wait, whatever is read in it.
-  claim before Recorder.save(_, _, rows) { rows.last()?.at == (old @death)?.at }
+  claim before Recorder.save(_, _, rows) { rows.last()?.at == old @life.died_at }
 
   var allowance: Size = late.max_bytes
   @wait_for_helpers(signals, edit allowance)
-  status = @program.finish()
+  @program.finish()
   @read_remainder(allowance)
   if not status.is_crash() { return Outcome { ending: :by_itself(status), saved: none } }
 
   @run.last_beats = @watchdog.heartbeats.last_beats()
   @settle_output()
-  death = @death else panic("the death has been noted")
-  rows = @output.rows() + @samples.rows() + [death.row("{status}")]
+  rows = @output.rows() + @samples.rows() + [@life.crash_row("{status}")]
   Outcome { ending: :by_itself(status), saved: @save("CRASH: {status}", rows) }
 }
 
@@ -60,7 +59,8 @@ fn Recorder.report_hang_and_stop(edit self, signals: SignalQueue, hang: Hang) ->
   // Python answers SIGINT by running its `finally` blocks and printing where it was stuck.
   @output.start_over()
   @ask_to_stop(:int)
-  fate = if @stop_all(signals) is some(status) { "{status}" } else { "couldn't be stopped" }
+  @stop_all(signals)
+  fate = if @life.status() is some(status) { "{status}" } else { "couldn't be stopped" }
   @settle_output()
   @save(headline, rows + @output.rows() + [@note(fate)])
 }

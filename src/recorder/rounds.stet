@@ -8,7 +8,7 @@ fn Recorder.run_round(edit self, signals: SignalQueue, until: Duration) {
 
   // Signals are read last, so one that came along with the program's end is known before that end
   // is judged.
-  claim after Program.has_ended(_) returned _ { SignalQueue.next returned none }
+  claim after Program.status(_) returned _ { SignalQueue.next returned none }
 
   // No interruption, and no sign of a suspension, is read and then forgotten.
   claim if SignalQueue.next returned some(:int | :term | :hup | :quit) { @interruption is not none }
@@ -18,18 +18,19 @@ fn Recorder.run_round(edit self, signals: SignalQueue, until: Duration) {
   claim if old @watchdog.silence.is_stretch_excused { @watchdog.silence.is_stretch_excused }
   claim if old @watchdog.heartbeats.is_stretch_excused { @watchdog.heartbeats.is_stretch_excused }
 
-  had_ended = @has_ended
+  had_ended = @life.has_ended()
   unread_before = @watchdog.heartbeats.unread
   output = if @screen.wants_output() { @read_output() } else { [] }
   if not @screen.wants_output() { @watchdog.excuse_silence() }
 
-  @has_ended = @program.has_ended()
+  if @program.status() is some(status) { @life.note_end(status, @elapsed()) }
   @write_some()
   keys = if @program.wants_keys() { @keyboard.read() } else { [] }
   @program.send_keys(keys)
 
-  is_idle =
-    output.is_empty() and @has_ended == had_ended and @watchdog.heartbeats.unread == unread_before
+  is_idle = output.is_empty()
+    and @life.has_ended() == had_ended
+    and @watchdog.heartbeats.unread == unread_before
   if is_idle and @wait(signals, until) is some(signal) { @handle(signal) }
   while signals.next(wait: 0s) is some(signal) {
     invariant if SignalQueue.next returned some(:chld | :cont) {

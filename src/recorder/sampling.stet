@@ -42,7 +42,7 @@ fn Recorder.check(edit self, signals: SignalQueue) {
   if reading is some(known) { @announce_long_pause(known, now) }
 
   // Its end isn't reported until its core is dumped and its memory freed, which can take seconds.
-  _ = @look_for_death(now)
+  @look_for_death(now)
   @run_round(signals, now)
   if reading is some(known) and known.state is not :ended {
     @samples.add(known, now)

@@ -10,10 +10,10 @@ const exit_poll_interval = 25ms
 
 // A logger may still hold the program's final words, so nothing that's read here is omitted.
 fn Recorder.wait_for_helpers(edit self, signals: SignalQueue, edit allowance: Size) {
-  proved require @has_room_for(allowance) and @output.is_filled_by(allowance)
+  proved require @life.is_over() and @has_room_for(allowance) and @output.is_filled_by(allowance)
   claim @has_room_for(allowance) and @output.is_filled_by(allowance)
   claim @output.still_has(old @output) and @output.is_drained == old @output.is_drained
-  claim @keeps_time_of(old @death)
+  claim @has_same_end(old @life)
 
   deadline = @elapsed() + time_to_pass_on
   loop {
@@ -35,8 +35,8 @@ fn Recorder.ask_to_stop(edit self, signal: SignalKind) {
   @messages.add_all(@program.signal(:cont))
 }
 
-// Sees to it that a program that has been asked to stop does so, and returns its status if it did.
-fn Recorder.stop_all(edit self, signals: SignalQueue) -> ending.Status? {
+// Sees to it that a program that has been asked to stop does so.
+fn Recorder.stop_all(edit self, signals: SignalQueue) {
   proved require @is_queue_short()
   claim Program.signal(signal: SignalKind.kill) called
 
@@ -53,9 +53,8 @@ fn Recorder.stop_all(edit self, signals: SignalQueue) -> ending.Status? {
     @messages.add("some of the program's processes may still be running, even after SIGKILL")
   }
 
-  status = if @has_ended { @program.finish() } else { none }
+  if @life.has_ended() { @program.finish() } else { @life.give_up(@elapsed()) }
   @read_remainder(late.max_bytes)
-  status
 }
 
 // Goes on passing output along, and returns whether all of its processes have ended in time.
@@ -67,16 +66,16 @@ fn Recorder.wait_for_all(edit self, signals: SignalQueue, limit: Duration) -> Bo
   loop {
     invariant @is_queue_short()
 
-    if @has_ended { @messages.add_all(@program.hang_up()) }
+    if @life.has_ended() { @messages.add_all(@program.hang_up()) }
 
     // Each look also finds new children, before they can lose their parents. If /proc can't be
     // read, nothing is known to have ended.
-    if not (@program.has_live_member() catch _ { true }) and @has_ended { return true }
+    if not (@program.has_live_member() catch _ { true }) and @life.has_ended() { return true }
     if @elapsed() >= deadline { return false }
-    had_ended = @has_ended
+    had_ended = @life.has_ended()
     interval = if had_ended { exit_poll_interval } else { samples.interval }
     next_look = min(@elapsed() + interval, deadline)
-    while @elapsed() < next_look and @has_ended == had_ended {
+    while @elapsed() < next_look and @life.has_ended() == had_ended {
       invariant @is_queue_short()
 
       @run_round(signals, next_look)
