@@ -57,6 +57,7 @@ pub type Recorder {
   next_glance: Duration?,
   has_warned: Bool = false,
   life: Life = Life.new(),
+  allowance: Size = late.max_bytes,  // How much more of the last output may be read.
   interruption: SignalKind? = none,
   suspension: Suspension = :not_asked,
 }
@@ -84,9 +85,10 @@ pub fn Recorder.new(
 
 // Records the program until its end, and saves a report if it crashed or hung.
 pub fn Recorder.record(edit self, signals: SignalQueue) -> Outcome {
-  proved require @screen.queued() == 0
+  proved require @is_allowance_untouched()
 
   // However much is printed, and however slow the reader is, only this much is ever queued for it.
+  // recorder/reading.stet adds it up.
   claim before Screen.add(screen, output) { screen.queued() + output.size <= 224 << 10 }
 
   // An interruption decides how the run ends, even if it came after a hang or a crash was found.
@@ -104,11 +106,11 @@ pub fn Recorder.record(edit self, signals: SignalQueue) -> Outcome {
   claim never uses ProcessControl except [Program.signal, Program.hang_up, job.suspend_self]
 
   // Output is read, put in the ring and saved only by the functions that have claims about it.
-  claim never uses Program.read except [Recorder.read_output, Recorder.read_what_has_arrived]
+  claim never uses Program.read except [Recorder.read_output]
   claim never uses Transcript.add except [Recorder.read_output, Sieve.settle, Sieve.add_late]
   claim never uses Transcript.new except [Recorder.report_hang_and_stop, Sieve.end_line]
   claim never uses Sieve.settle except [Recorder.settle_output, Sieve.note_drained]
-  claim never uses Sieve.note_drained except [Recorder.read_output, Recorder.read_remainder]
+  claim never uses Sieve.note_drained except [Recorder.read_if_wanted, Recorder.read_last_output]
   claim never uses report.save except [Recorder.save]
   claim never uses Recorder.save except [Recorder.conclude_end, Recorder.report_hang_and_stop]
 
@@ -120,7 +122,7 @@ pub fn Recorder.record(edit self, signals: SignalQueue) -> Outcome {
 }
 
 fn Recorder.watch(edit self, signals: SignalQueue) -> Outcome {
-  proved require @is_queue_short()
+  proved require @is_allowance_untouched()
 
   // A report is saved for a crash or a hang, and for nothing else.
   claim if result.ending is :interrupted(_) { report.save never called }
@@ -169,8 +171,8 @@ fn Recorder.watch(edit self, signals: SignalQueue) -> Outcome {
   claim before Program.hang_up(_) { Program.finish never called }
 
   loop {
-    // Each way out of this loop reads the remainder once, so the queue has to be short until then.
-    invariant @is_queue_short()
+    // Each way out of this loop spends the allowance, so it has to be untouched until then.
+    invariant @is_allowance_untouched()
 
     if @interruption is some(signal) {
       @stop_all(signals)

@@ -4,12 +4,23 @@ part of recorder
 // How long to go on reading after that, if a grandchild still has the terminal open.
 const linger = 200ms
 
-// Until the program's end, the screen's queue is at most one read past its 64 KiB.
-spec fn Recorder.is_queue_short(self) -> Bool { @screen.queued() <= 80 << 10 }
+// The loop only reads when the screen has room. The last of the output can't wait for that, so it
+// has an *allowance*, which is as much as a report keeps of late output. The claims spell out what
+// that can add up to in the screen's queue:
+//
+//    80 KiB  in the loop: the 64 KiB that fill the queue, and one read of 16 KiB
+//   208 KiB  with the 128 KiB of the allowance
+//   224 KiB  with one more read, since the last may go past the allowance
+spec fn Recorder.is_allowance_untouched(self) -> Bool {
+  @allowance == 128 << 10 and @screen.queued() <= 80 << 10
+}
 
-// The last of the output is read whether or not the screen has room, but only up to an allowance.
-spec fn Recorder.has_room_for(self, allowance: Int) -> Bool {
-  allowance == 0 or (allowance <= 128 << 10 and @screen.queued() + allowance <= 208 << 10)
+// What's left of the allowance fits in the queue, and is enough to fill the report.
+spec fn Recorder.can_spend_allowance(self) -> Bool {
+  @life.is_over()
+    and @output.is_filled_by(@allowance)
+    and (@allowance == 0 or @screen.queued() + @allowance <= 208 << 10)
+    and @allowance <= 128 << 10
 }
 
 // Whether the program is still over, in the same way and at the same time as in `earlier`.
@@ -17,9 +28,9 @@ spec fn Recorder.has_same_end(self, earlier: Life) -> Bool {
   @life.is_over() and @life.status() == earlier.status() and @life.died_at == earlier.died_at
 }
 
-// Reads some of the output that has arrived, and keeps it for the screen and for a report.
+// Reads some of the output that has arrived, and hands it on. All output comes through here.
 fn Recorder.read_output(edit self) -> List<u8> {
-  proved require @is_queue_short() and @screen.wants_output()
+  proved require @screen.queued() <= 208 << 10
 
   // Output only goes in the ring, where it can push lines out, if the program is seen alive after
   // it was read, and it isn't the echo of keys. Output after the death is kept as late.
@@ -44,10 +55,8 @@ fn Recorder.read_output(edit self) -> List<u8> {
       == old @output.kept.text() + result.first_items(old @output.kept.room_for_late())
   }
 
-  // Late output is only omitted once all of the program's own has been read.
-  claim if @output.is_drained and not old @output.is_drained {
-    @life.has_ended() and result.is_empty()
-  }
+  // Once the program is over, nothing that's read changes its end or pushes anything out.
+  claim if (old @life).is_over() { @has_same_end(old @life) and @output.still_has(old @output) }
 
   // Omitted or not, it all goes to the screen.
   claim if not result.is_empty() { Screen.add(output: result) called }
@@ -68,20 +77,26 @@ fn Recorder.read_output(edit self) -> List<u8> {
 
   claim if Program.is_echo returned true { Heartbeats.hear never called }
 
-  claim @is_queue_short()
+  claim if old @is_allowance_untouched() and (old @screen).wants_output() {
+    @is_allowance_untouched()
+  }
 
   output = @program.read()
   @watchdog.note_read(output.size)
   if output.is_empty() {
     @life.note_empty_terminal()
-    if @life.has_ended() { @output.note_drained() }
     return output
   }
 
   @screen.add(output)
   now = @elapsed()
   is_echo = @program.is_echo(output)
-  @listen(output, is_echo, now)
+  if is_echo {
+    @watchdog.hear_echo(output)
+  } else {
+    @watchdog.hear(output, @program.unexplained_echo(), now)
+  }
+
   @look_for_death(now)
   if @life.is_dead() {
     @output.add_late(output, @life.note_late_read(now))
@@ -101,53 +116,60 @@ fn Recorder.look_for_death(edit self, now: Duration) {
   if @program.is_dead() { @life.note_death(now) } else { @life.note_alive() }
 }
 
-fn Recorder.listen(edit self, output: [u8], is_echo: Bool, now: Duration) {
-  if is_echo {
-    @watchdog.hear_echo(output)
-  } else {
-    @watchdog.hear(output, @program.unexplained_echo(), now)
+// Reads in a round of the loop, unless the screen has no room.
+fn Recorder.read_if_wanted(edit self) -> List<u8> {
+  proved require @is_allowance_untouched()
+  claim @is_allowance_untouched()
+
+  // Late output is only omitted once all of the program's own has been read.
+  claim if @output.is_drained and not old @output.is_drained {
+    @life.has_ended() and last Program.read returned output and output.is_empty()
   }
+
+  if not @screen.wants_output() { return [] }
+  output = @read_output()
+  if output.is_empty() and @life.has_ended() { @output.note_drained() }
+  output
 }
 
 // Reads what the program left in its terminal. A grandchild may keep that open, or keep it full.
 // The screen gets all of the allowance, even if the report has no room left.
-fn Recorder.read_remainder(edit self, allowed: Size) {
-  proved require @life.is_over() and @has_room_for(allowed) and @output.is_filled_by(allowed)
+fn Recorder.read_last_output(edit self) {
+  proved require @can_spend_allowance()
   claim @output.still_has(old @output) and @has_same_end(old @life)
   claim before Sieve.note_drained(_) {
     (old @life).has_ended() and last Program.read returned output and output.is_empty()
   }
 
-  claim Recorder.read_what_has_arrived returned _
+  claim Recorder.read_from_allowance returned _
 
-  var allowance: Size = allowed
-  @read_what_has_arrived(edit allowance)
-  if @life.has_ended() and allowance > 0 { @output.note_drained() }
+  @read_from_allowance()
+  if @life.has_ended() and @allowance > 0 { @output.note_drained() }
   deadline = Clock.monotonic() + linger
-  while allowance > 0 and not @program.is_terminal_closed() and Clock.monotonic() < deadline {
+  while @allowance > 0 and not @program.is_terminal_closed() and Clock.monotonic() < deadline {
     tasks.limit_waits(deadline - Clock.monotonic(), () => wait_for_any(@program.awaited_output()))
-    @read_what_has_arrived(edit allowance)
+    @read_from_allowance()
   }
 }
 
 spec fn all_read() -> [u8] { Program.read.calls.flat_map(call => call.result else []) }
 
-fn Recorder.read_what_has_arrived(edit self, edit allowance: Size) {
-  proved require @life.is_over() and @has_room_for(allowance) and @output.is_filled_by(allowance)
-  claim @has_room_for(allowance) and @output.is_filled_by(allowance)
-  claim @has_same_end(old @life)
+// Reads what has arrived, whether or not the screen has room.
+fn Recorder.read_from_allowance(edit self) {
+  proved require @can_spend_allowance()
+  claim @can_spend_allowance() and @has_same_end(old @life)
 
   // It reads until the terminal is empty or the allowance is spent, which leaves no room in the
   // report. It keeps all that there's room for.
-  claim allowance == 0 or (last Program.read returned output and output.is_empty())
+  claim @allowance == 0 or (last Program.read returned output and output.is_empty())
   claim @output.still_has(old @output) and @output.is_drained == old @output.is_drained
   claim if not @output.is_drained {
     @output.kept.text()
       == old @output.kept.text() + all_read().first_items(old @output.kept.room_for_late())
   }
 
-  while allowance > 0 {
-    invariant @has_room_for(allowance)
+  while @allowance > 0 {
+    invariant @can_spend_allowance() and @has_same_end(old @life) and @output.still_has(old @output)
     invariant if not @output.is_drained {
       @output.kept.text()
           == old @output.kept.text() + all_read().first_items(old @output.kept.room_for_late())
@@ -155,12 +177,8 @@ fn Recorder.read_what_has_arrived(edit self, edit allowance: Size) {
           == max(old @output.kept.room_for_late() - all_read().size, 0)
     }
 
-    output = @program.read()
-    if output.is_empty() { return @life.note_empty_terminal() }
-    @screen.add(output)
-    now = @elapsed()
-    @listen(output, @program.is_echo(output), now)
-    @output.add_late(output, @life.note_late_read(now))
-    allowance = max(allowance - output.size, 0)
+    output = @read_output()
+    if output.is_empty() { return }
+    @allowance = max(@allowance - output.size, 0)
   }
 }

@@ -2,7 +2,7 @@
 part of recorder
 
 fn Recorder.conclude_end(edit self, signals: SignalQueue, status: Status) -> Outcome {
-  proved require @is_queue_short() and @life.status() == status
+  proved require @is_allowance_untouched() and @life.status() == status
   claim never uses Program.signal
 
   // Helpers are hung up, but only once they've had their time.
@@ -12,7 +12,7 @@ fn Recorder.conclude_end(edit self, signals: SignalQueue, status: Status) -> Out
 
   // The report has all that was held at the end, and then what was left in the terminal.
   claim before Recorder.save(recorder, _, rows) {
-    Recorder.read_remainder returned _
+    Recorder.read_last_output returned _
       and recorder.output.still_has(old @output)
       and lines_in(rows) == recorder.output.lines_held()
       and recorder.run.last_beats == recorder.watchdog.heartbeats.last_beats()
@@ -21,10 +21,9 @@ fn Recorder.conclude_end(edit self, signals: SignalQueue, status: Status) -> Out
   // The crash has the time that was noted before the wait, whatever is read in it.
   claim before Recorder.save(_, _, rows) { rows.last()?.at == old @life.died_at }
 
-  var allowance: Size = late.max_bytes
-  @wait_for_helpers(signals, edit allowance)
+  @wait_for_helpers(signals)
   @program.finish()
-  @read_remainder(allowance)
+  @read_last_output()
   if not status.is_crash() { return Outcome { ending: :by_itself(status), saved: none } }
 
   @run.last_beats = @watchdog.heartbeats.last_beats()
@@ -35,7 +34,7 @@ fn Recorder.conclude_end(edit self, signals: SignalQueue, status: Status) -> Out
 
 // The report is saved before the program is touched, and again with what it said as it was stopped.
 fn Recorder.report_hang_and_stop(edit self, signals: SignalQueue, hang: Hang) -> report.Saved {
-  proved require @is_queue_short() and @is_output_settled()
+  proved require @is_allowance_untouched() and @is_output_settled()
   claim before Program.signal(_, _) { report.save called }
 
   // Nothing that it says while it's being stopped takes the place of what it said before.

@@ -3,8 +3,8 @@ part of recorder
 
 // Moves some output along, or else waits for an event, though not past `until`.
 fn Recorder.run_round(edit self, signals: SignalQueue, until: Duration) {
-  proved require @is_queue_short()
-  claim @is_queue_short()
+  proved require @is_allowance_untouched()
+  claim @is_allowance_untouched()
 
   // Signals are read last, so one that came along with the program's end is known before that end
   // is judged.
@@ -20,7 +20,7 @@ fn Recorder.run_round(edit self, signals: SignalQueue, until: Duration) {
 
   had_ended = @life.has_ended()
   unread_before = @watchdog.heartbeats.unread
-  output = if @screen.wants_output() { @read_output() } else { [] }
+  output = @read_if_wanted()
   if not @screen.wants_output() { @watchdog.excuse_silence() }
 
   if @program.status() is some(status) { @life.note_end(status, @elapsed()) }

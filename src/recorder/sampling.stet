@@ -3,7 +3,7 @@ part of recorder
 
 // Takes a sample, and brings the count of silence up to date.
 fn Recorder.check(edit self, signals: SignalQueue) {
-  proved require @is_queue_short()
+  proved require @is_allowance_untouched()
 
   // Time is only counted if /proc showed the program free to run, and nothing excused the stretch.
   claim if @watchdog.silence.counted > old @watchdog.silence.counted {
@@ -33,7 +33,7 @@ fn Recorder.check(edit self, signals: SignalQueue) {
           and SignalQueue.next never returned some(:chld | :cont)))
   }
 
-  claim @is_queue_short()
+  claim @is_allowance_untouched()
 
   reading = @read_processes()
   now = @elapsed()

@@ -9,22 +9,22 @@ const time_to_die = 5s
 const exit_poll_interval = 25ms
 
 // A logger may still hold the program's final words, so nothing that's read here is omitted.
-fn Recorder.wait_for_helpers(edit self, signals: SignalQueue, edit allowance: Size) {
-  proved require @life.is_over() and @has_room_for(allowance) and @output.is_filled_by(allowance)
-  claim @has_room_for(allowance) and @output.is_filled_by(allowance)
+fn Recorder.wait_for_helpers(edit self, signals: SignalQueue) {
+  proved require @can_spend_allowance()
+  claim @can_spend_allowance()
   claim @output.still_has(old @output) and @output.is_drained == old @output.is_drained
   claim @has_same_end(old @life)
 
   deadline = @elapsed() + time_to_pass_on
   loop {
-    invariant @has_room_for(allowance) and @output.is_filled_by(allowance)
+    invariant @can_spend_allowance()
 
-    @read_what_has_arrived(edit allowance)
+    @read_from_allowance()
     @write_some()
     @note_interruption(signals)
     time_left = deadline - @elapsed()
     if time_left <= 0s or @interruption is not none or not @program.has_helpers() { return }
-    events = if allowance > 0 { @program.awaited_output() } else { [] }
+    events = if @allowance > 0 { @program.awaited_output() } else { [] }
     tasks.limit_waits(min(time_left, exit_poll_interval), () => wait_for_any(events))
   }
 }
@@ -37,7 +37,7 @@ fn Recorder.ask_to_stop(edit self, signal: SignalKind) {
 
 // Sees to it that a program that has been asked to stop does so.
 fn Recorder.stop_all(edit self, signals: SignalQueue) {
-  proved require @is_queue_short()
+  proved require @is_allowance_untouched()
   claim Program.signal(signal: SignalKind.kill) called
 
   if not @wait_for_all(signals, @settings.grace) {
@@ -54,17 +54,17 @@ fn Recorder.stop_all(edit self, signals: SignalQueue) {
   }
 
   if @life.has_ended() { @program.finish() } else { @life.give_up(@elapsed()) }
-  @read_remainder(late.max_bytes)
+  @read_last_output()
 }
 
 // Goes on passing output along, and returns whether all of its processes have ended in time.
 fn Recorder.wait_for_all(edit self, signals: SignalQueue, limit: Duration) -> Bool {
-  proved require @is_queue_short()
-  claim @is_queue_short()
+  proved require @is_allowance_untouched()
+  claim @is_allowance_untouched()
 
   deadline = @elapsed() + limit
   loop {
-    invariant @is_queue_short()
+    invariant @is_allowance_untouched()
 
     if @life.has_ended() { @messages.add_all(@program.hang_up()) }
 
@@ -76,7 +76,7 @@ fn Recorder.wait_for_all(edit self, signals: SignalQueue, limit: Duration) -> Bo
     interval = if had_ended { exit_poll_interval } else { samples.interval }
     next_look = min(@elapsed() + interval, deadline)
     while @elapsed() < next_look and @life.has_ended() == had_ended {
-      invariant @is_queue_short()
+      invariant @is_allowance_untouched()
 
       @run_round(signals, next_look)
     }
