@@ -1,8 +1,8 @@
-// Output that was read after the program's death, and when each of its lines ended.
+// Late output, which was read after the program's death, and when each of its lines ended.
 //
 // Lines with the same time share one mark, since a record for each would take far more memory than
 // a flood of short ones does.
-import ./tail { Line }
+import ./tail { Chunk }
 
 // This is more than a pseudo-terminal can hold, so it covers all that the program wrote.
 pub const max_bytes = 128 << 10
@@ -48,16 +48,16 @@ pub fn Late.add(edit self, output: [u8], at: Duration) {
   @last_at = at
 }
 
-// Returns the output in parts that each have one time. Only the last may end inside a line.
-pub fn Late.parts(self) -> List<Line> {
+// Returns the output in order. Only the last chunk may end inside a line.
+pub fn Late.chunks(self) -> List<Chunk> {
   claim tail.joined(result) == @bytes
 
-  var parts = List<Line>(), start = 0
+  var chunks = List<Chunk>(), start = 0
   for mark in @marks {
-    parts.push(Line { at: mark.at, bytes: @bytes[start..mark.end] })
+    chunks.push(Chunk { at: mark.at, bytes: @bytes[start..mark.end] })
     start = mark.end
   }
 
-  if start < @bytes.size { parts.push(Line { at: @last_at, bytes: @bytes[start..] }) }
-  parts
+  if start < @bytes.size { chunks.push(Chunk { at: @last_at, bytes: @bytes[start..] }) }
+  chunks
 }

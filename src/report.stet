@@ -60,24 +60,24 @@ proof fn lines_join(first: [u8], second: [u8]) {
 }
 
 // The parts of a long line are joined again, so that no word or character is split.
-pub fn output_rows(lines: [tail.Line]) -> List<Row> {
-  claim lines_in(result) == lines_of(tail.joined(lines))
+pub fn output_rows(chunks: [tail.Chunk]) -> List<Row> {
+  claim lines_in(result) == lines_of(tail.joined(chunks))
 
   var rows = List<Row>(), bytes = List<u8>()
   spec var done: [u8] = []
-  for index, line in lines {
-    invariant done + bytes == tail.joined(lines[..index]) and lines_in(rows) == lines_of(done)
-    invariant index < lines.size or bytes.is_empty()
-    invariant index == lines.size or done.size == 0 or done[done.size - 1] == '\n'
+  for index, chunk in chunks {
+    invariant done + bytes == tail.joined(chunks[..index]) and lines_in(rows) == lines_of(done)
+    invariant index < chunks.size or bytes.is_empty()
+    invariant index == chunks.size or done.size == 0 or done[done.size - 1] == '\n'
 
-    bytes.extend(line.bytes)
-    if bytes.ends_with("\n") or index == lines.size - 1 {
+    bytes.extend(chunk.bytes)
+    if bytes.ends_with("\n") or index == chunks.size - 1 {
       proof lines_join(done, bytes)
       spec done = done + bytes
       rows.push(Row {
-        at: line.at,
+        at: chunk.at,
         entry: :output(replace(edit bytes, [])),
-        line_number: line.number,
+        line_number: chunk.number,
       })
     }
   }

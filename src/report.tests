@@ -4,7 +4,7 @@ import ./timelines { shown }
 
 test "a report is a timeline under a headline" {
   run = Run { command: ["drive", "--to", "Ann's room", ""], pid: 42, started: Moment.epoch() }
-  lines = [tail.Line { at: 5ms, bytes: "go\n".bytes }, tail.Line { at: 2s, bytes: "ow".bytes }]
+  lines = [tail.Chunk { at: 5ms, bytes: "go\n".bytes }, tail.Chunk { at: 2s, bytes: "ow".bytes }]
   rows = output_rows(lines) + [note(1s, "between"), note(2s, "the end")]
   expect render(run, "CRASH", rows) == """
     CRASH
@@ -25,7 +25,7 @@ test "a long line comes out whole, even if the ring split it inside a character"
   line = "a" + "é".repeat(tail.max_line_bytes)
   var ring = Tail.new(5)
   ring.add(line, 1s)
-  expect shown(output_rows(ring.lines())) == ["1.000 | {line}"]
+  expect shown(output_rows(ring.chunks())) == ["1.000 | {line}"]
 }
 
 test "each line of a row gets the time, even if it's empty or has no newline" {

@@ -16,7 +16,7 @@ test "a gap is marked on a line of its own, as soon as the terminal takes anythi
   screen.note_taken(1, 1m)
   expect not screen.wants_output() and screen.stalls_at() == 1m + 500ms
   screen.add("back")
-  expect screen.backlog.ends_with("xend\nblackbox: skipped 8 bytes of output\nback")
+  expect screen.queue.ends_with("xend\nblackbox: skipped 8 bytes of output\nback")
 }
 
 test "a pipe or a file holds the program up for as long as it likes" {
@@ -32,5 +32,5 @@ test "a stalled terminal misses nothing that fits in the queue" {
     screen.note_taken(0, 1s * second)
   }
 
-  expect screen.backlog == "012" and screen.skipped == 0
+  expect screen.queue == "012" and screen.skipped == 0
 }

@@ -77,7 +77,7 @@ pub fn Sieve.new(take texts: List<Wanted>, lines: tail.Capacity) -> Sieve {
 // Adds output that the program has outlived, and judges any that was wrongly taken for late.
 pub fn Sieve.add(edit self, output: [u8], at: Duration) {
   if @texts.is_empty() { return @kept.add(output, at) }
-  for part in @kept.take_late().parts() { @sift(:program, part.bytes, part.at) }
+  for chunk in @kept.take_late().chunks() { @sift(:program, chunk.bytes, chunk.at) }
   @sift(:program, output, at)
 }
 

@@ -9,14 +9,15 @@ pub type Capacity = Int where it >= 1
 // One with no number comes after those.
 pub const unnumbered = Int.max_value()
 
-// `bytes` includes the newline, if there is one. `at` is when the last of them arrived, counted
-// from the start of the run.
-pub data Line { at: Duration = 0s, bytes: List<u8> = [], number: Int = unnumbered }
+// Some output that has one time. In a ring that's a line or a part of a long one, and in late
+// output it may be many lines. `bytes` includes any newlines. `at` is when the last of them
+// arrived, counted from the start of the run.
+pub data Chunk { at: Duration = 0s, bytes: List<u8> = [], number: Int = unnumbered }
 
 pub type Tail {
   capacity: Capacity,
-  finished: Deque<Line> = Deque(),
-  unfinished: Line = Line {},
+  finished: Deque<Chunk> = Deque(),
+  unfinished: Chunk = Chunk {},
   pub readonly has_dropped: Bool = false,
   pub readonly last_lost: Int? = none,  // The number of the newest line that it lacks any of.
 }
@@ -29,7 +30,7 @@ pub type Tail {
     line.bytes.size == max_line_bytes or line.bytes.ends_with("\n")
   }
 
-pub spec fn joined(lines: [Line]) -> [u8] { lines.flat_map(line => line.bytes) }
+pub spec fn joined(chunks: [Chunk]) -> [u8] { chunks.flat_map(chunk => chunk.bytes) }
 
 // All the output that's still held.
 pub spec fn Tail.text(self) -> [u8] { joined(@finished.items()) + @unfinished.bytes }
@@ -56,22 +57,22 @@ pub fn Tail.move_from(edit self, edit newer: Tail) {
   claim ((old self).text() + (old newer).text()).ends_with(@text()) and newer.text().size == 0
   claim @finished.size == @capacity or @text() == (old self).text() + (old newer).text()
 
-  lines = newer.lines()
+  chunks = newer.chunks()
   @last_lost = newer.last_lost else @last_lost
   newer = Tail.new(newer.capacity)
-  @add_lines(lines)
+  @add_chunks(chunks)
 }
 
-pub fn Tail.add_lines(edit self, lines: [Line]) {
-  claim ((old self).text() + joined(lines)).ends_with(@text())
-  claim @finished.size == @capacity or @text() == (old self).text() + joined(lines)
+pub fn Tail.add_chunks(edit self, chunks: [Chunk]) {
+  claim ((old self).text() + joined(chunks)).ends_with(@text())
+  claim @finished.size == @capacity or @text() == (old self).text() + joined(chunks)
   claim @capacity == old @capacity and @finished.size >= old @finished.size
 
-  for done, line in lines {
-    invariant ((old self).text() + joined(lines[..done])).ends_with(@text())
-    invariant @finished.size == @capacity or @text() == (old self).text() + joined(lines[..done])
+  for done, chunk in chunks {
+    invariant ((old self).text() + joined(chunks[..done])).ends_with(@text())
+    invariant @finished.size == @capacity or @text() == (old self).text() + joined(chunks[..done])
 
-    @add(line.bytes, line.at, line.number)
+    @add(chunk.bytes, chunk.at, chunk.number)
   }
 }
 
@@ -81,19 +82,19 @@ fn Tail.add_byte(edit self, byte: u8, at: Duration, number: Int) {
   claim @capacity == old @capacity and @finished.size >= old @finished.size
 
   if byte == '\n' {
-    var line = replace(edit @unfinished, Line {})
+    var line = replace(edit @unfinished, Chunk {})
     line.bytes.push(byte)
-    @push(Line { at, bytes: take line.bytes, number })
+    @push(Chunk { at, bytes: take line.bytes, number })
     return
   }
 
-  if @unfinished.bytes.size == max_line_bytes { @push(replace(edit @unfinished, Line {})) }
+  if @unfinished.bytes.size == max_line_bytes { @push(replace(edit @unfinished, Chunk {})) }
   @unfinished.bytes.push(byte)
   @unfinished.at = at
   @unfinished.number = number
 }
 
-fn Tail.push(edit self, take line: Line) {
+fn Tail.push(edit self, take line: Chunk) {
   proved require line.bytes.size <= max_line_bytes + 1
   proved require line.bytes.size == max_line_bytes or line.bytes.ends_with("\n")
   claim (joined(old @finished.items()) + old line.bytes).ends_with(joined(@finished.items()))
@@ -111,11 +112,11 @@ fn Tail.push(edit self, take line: Line) {
   @finished.push_back(line)
 }
 
-// Returns the lines from oldest to newest. The last one may have no newline.
-pub fn Tail.lines(self) -> List<Line> {
+// Returns the chunks from oldest to newest. The last one may have no newline.
+pub fn Tail.chunks(self) -> List<Chunk> {
   claim joined(result) == @text()
 
-  var lines = (copy @finished).into_list()
-  if not @unfinished.bytes.is_empty() { lines.push(@unfinished) }
-  lines
+  var chunks = (copy @finished).into_list()
+  if not @unfinished.bytes.is_empty() { chunks.push(@unfinished) }
+  chunks
 }

@@ -1,4 +1,4 @@
-fn texts(tail: Tail) -> List<Text> { tail.lines().map(line => line.bytes.utf8_lossy()) }
+fn texts(tail: Tail) -> List<Text> { tail.chunks().map(chunk => chunk.bytes.utf8_lossy()) }
 
 test "the newest lines are kept, along with words that have no newline" {
   var tail = Tail.new(2)
@@ -6,7 +6,7 @@ test "the newest lines are kept, along with words that have no newline" {
   expect texts(tail) == ["one\n", "two\n", "thr"] and not tail.has_dropped
   tail.add("ee\nlast words", 2s)
   expect texts(tail) == ["two\n", "three\n", "last words"] and tail.has_dropped
-  expect tail.lines().map(line => line.at) == [1s, 2s, 2s]
+  expect tail.chunks().map(chunk => chunk.at) == [1s, 2s, 2s]
 }
 
 test "a line of exactly the longest size takes one place" {

@@ -36,7 +36,7 @@ pub fn Transcript.add(edit self, output: [u8], at: Duration, number: Int = unnum
   claim @late.bytes.is_empty()
 
   @ring.move_from(edit @echo)
-  @ring.add_lines(@take_late().parts())
+  @ring.add_chunks(@take_late().chunks())
   @ring.add(output, at, number)
 }
 
@@ -73,7 +73,7 @@ pub fn Transcript.has_dropped_after(self, line_number: Int) -> Bool {
 pub fn Transcript.rows(self, others: [Row] = []) -> List<Row> {
   claim report.lines_in(result) == report.lines_of(@text()) + report.lines_in(others)
 
-  var rows = report.output_rows(@ring.lines() + @echo.lines() + @late.parts()) + others
+  var rows = report.output_rows(@ring.chunks() + @echo.chunks() + @late.chunks()) + others
   if @ring.has_dropped and rows.map(row => row.place()).min() is some((at, line_number)) {
     rows.insert(0, Row { at, line_number, entry: :event("earlier output was dropped") })
   }
