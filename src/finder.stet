@@ -1,12 +1,11 @@
 // Finds a beat's text in output that arrives in pieces, and keeps the line where it last came.
+import ./color
 import ./report { Sighting }
 import ./tail { max_line_bytes }
 
 pub const max_text_bytes = 200
 
 pub type Wanted = List<u8> where 1 <= it.size <= max_text_bytes
-
-const escape: u8 = 0x1b
 
 pub type Finder {
   text: Wanted,
@@ -26,7 +25,7 @@ pub fn Finder.new(take text: Wanted) -> Finder { Finder { text } }
 // Takes in the program's own output, and returns whether the text came.
 pub fn Finder.add(edit self, output: [u8], at: Duration) -> Bool {
   // Where there are no escape codes, it comes just when it's there, even if it began earlier.
-  claim if old @open_code.is_empty() and report.has_no_codes(output) {
+  claim if old @open_code.is_empty() and color.has_no_codes(output) {
     result == (old @recent + output).contains(@text)
       and @recent == (old @recent + output).last_items(@text.size - 1)
   }
@@ -35,7 +34,7 @@ pub fn Finder.add(edit self, output: [u8], at: Duration) -> Bool {
   claim if not result and not old @is_on_last_line { @last == old @last }
   claim if result { @last is some(last) and last.at == at }
 
-  plain = @drop_colors(output)
+  plain = color.strip_piece(output, edit @open_code, @text)
   later_newlines = @search(plain) else {
     @follow_lines(output)
     return false
@@ -51,39 +50,6 @@ pub fn Finder.add(edit self, output: [u8], at: Duration) -> Bool {
 
 // Echo is a part of its line, as in the timeline, but it's no part of a beat.
 pub fn Finder.add_echo(edit self, echo: [u8]) { @follow_lines(echo) }
-
-fn Finder.drop_colors(edit self, output: [u8]) -> List<u8> {
-  // Output with no escape codes is searched just as it is.
-  claim if old @open_code.is_empty() and report.has_no_codes(output) {
-    result == output and @open_code.is_empty()
-  }
-
-  if @open_code.is_empty() and not output.has(escape) and not output.has(report.shift_in) {
-    return copy output
-  }
-
-  bytes = @open_code + output
-  end = start_of_open_code(bytes)
-  @open_code = shortened(bytes[end..], @text)
-  report.without_colors(bytes[..end])
-}
-
-// Where the bytes end in what could be the start of a color, or else their size.
-pub fn start_of_open_code(bytes: [u8]) -> Int {
-  start = bytes.find_last(escape) else return bytes.size
-  rest = bytes[start + 1..]
-  is_open = rest.is_empty()
-    or rest == ['(']
-    or (rest[0] == '[' and rest.skip(1, report.color_parameters) == rest.size)
-  if is_open { start } else { bytes.size }
-}
-
-// An open code can be of any length. If it turns out not to be a color, it's searched like other
-// output, so this keeps just the part of it that the text could be in.
-fn shortened(code: [u8], text: Wanted) -> List<u8> {
-  if code.size <= text.size + 2 or text[0] == '[' { return copy code.first_items(text.size + 2) }
-  code[..2] + if code.contains(text) { text[..] } else { code.last_items(text.size) }
-}
 
 // If the text ends in `plain`, returns how many newlines follow the last place where it does.
 fn Finder.search(edit self, plain: [u8]) -> Size? {

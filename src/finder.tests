@@ -62,7 +62,7 @@ table Piece | bytes: Str {
 
 // How often the text is in a line, as a report would show that line.
 fn times_in(line: [u8], text: Str) -> Int {
-  plain = report.without_colors(line)
+  plain = color.strip(line)
   List.filled_by(plain.size, at => at).count(at => plain[at..].starts_with(text))
 }
 

@@ -1,4 +1,4 @@
-import ./colors { Color, colored }
+import ./paint { Color, colored }
 
 fn watching_tick() -> Heartbeats {
   Heartbeats.new([Beat { limit: 1s, text: "tick".bytes }], startup: 0s)

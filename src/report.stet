@@ -2,6 +2,7 @@
 import io
 import printf
 import zone
+import ./color
 import ./tail
 
 // Which run a report is about.
@@ -94,7 +95,7 @@ fn readable(line: [u8]) -> Text {
   claim if is_plain_text(line) { result.bytes == line }
 
   var text = ""
-  for c in without_colors(line).utf8_lossy().trim_suffix("\r").chars {
+  for c in color.strip(line).utf8_lossy().trim_suffix("\r").chars {
     invariant if is_plain_text(line) { text.bytes + _rest.bytes == line }
 
     if c == '\r' {
@@ -107,37 +108,6 @@ fn readable(line: [u8]) -> Text {
   }
 
   text
-}
-
-pub const color_parameters = ascii_set("0123456789;:")
-
-// These two choose the usual character set, as a part of a terminal's way to reset its colors.
-const select_ascii = "\u{1b}(B"
-pub const shift_in: u8 = 0x0f
-
-pub spec fn has_no_codes(output: [u8]) -> Bool { not output.has(0x1b) and not output.has(0x0f) }
-
-pub fn without_colors(line: [u8]) -> List<u8> {
-  claim if has_no_codes(line) { result == line }
-
-  var plain = List<u8>(), at = 0
-  while at < line.size {
-    if line[at..].starts_with("\u{1b}[") {
-      end = line.skip(at + 2, color_parameters)
-      if line.get(end) == 'm' {
-        at = end + 1
-        continue
-      }
-    } else if line[at..].starts_with(select_ascii) {
-      at += select_ascii.size
-      continue
-    }
-
-    if line[at] != shift_in { plain.push(line[at]) }
-    at += 1
-  }
-
-  plain
 }
 
 // A line of output as it stands in a report, after its time.

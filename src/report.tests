@@ -1,4 +1,4 @@
-import ./colors { Color, colored }
+import ./paint { Color, colored }
 import ./tail { Tail }
 import ./timelines { shown }
 

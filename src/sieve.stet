@@ -4,6 +4,7 @@
 // until it prints another, and so are the ends of the newest few, since a wrapper's line may follow
 // those words. Late output isn't judged until the terminal has been drained, since any of its lines
 // may be those words, with a grandchild's after them.
+import ./color
 import ./finder { Wanted }
 import ./late { Late }
 import ./newest { Newest }
@@ -168,24 +169,19 @@ fn Sieve.end_line(edit self) {
 // A grandchild's routine lines mustn't push out those from before the death.
 fn Sieve.is_among_newest(self) -> Bool { @verdict is :omit and not @is_drained }
 
-// A color that's cut off is left out too, so that its digits can't pass for a text.
-fn uncolored(start: [u8]) -> List<u8> {
-  report.without_colors(start[..finder.start_of_open_code(start)])
-}
-
 fn is_routine(start: [u8], texts: [Wanted]) -> Bool {
   // Where there are no escape codes, it's routine just when a text is there.
-  claim if report.has_no_codes(start) {
+  claim if color.has_no_codes(start) {
     result == any text in texts { start.contains(text) }
   }
 
-  plain = uncolored(start)
+  plain = color.strip_start(start)
   texts.any(text => plain.contains(text))
 }
 
 // A long line may have its words further on.
 fn has_words(start: [u8]) -> Bool {
-  start.size == max_line_bytes or not uncolored(start).trim().is_empty()
+  start.size == max_line_bytes or not color.strip_start(start).trim().is_empty()
 }
 
 fn Sieve.decide(edit self, is_omitted: Bool) {

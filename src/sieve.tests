@@ -1,4 +1,4 @@
-import ./colors { Color, colored }
+import ./paint { Color, colored }
 import ./timelines { shown }
 
 fn sieve_of(texts: [Str], lines: tail.Capacity) -> Sieve {

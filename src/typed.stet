@@ -5,12 +5,11 @@
 // print the same bytes before the echo comes, so only two kinds are picked out, for which that
 // loses no beat: a line with the whole text in it, and keys that can be no part of it or of a
 // color.
+import ./color
 
 // A full terminal echoes nothing, so a line that hasn't come by now is given up on. Otherwise a
 // real beat would be taken for it.
 const max_echo_delay = 250ms
-
-const line_and_color_bytes = ascii_set("\n[0123456789;:m(B")
 
 data Line { bytes: List<u8>, expected_at: Duration }
 
@@ -21,7 +20,7 @@ pub fn Typed.new() -> Typed { Typed {} }
 
 pub fn Typed.note(edit self, echo: [u8], text: [u8], now: Duration) {
   for bytes in echo.split_inclusive('\n') {
-    is_foreign = not bytes.any(byte => text.has(byte) or line_and_color_bytes.has(byte))
+    is_foreign = not bytes.any(byte => byte == '\n' or text.has(byte) or color.can_contain(byte))
     if is_foreign or bytes.contains(text) { @lines.push_back(Line { bytes, expected_at: now }) }
   }
 }

@@ -1,4 +1,5 @@
-// A helper for the tests of whatever has to ignore colors.
+// A helper for the tests of whatever has to ignore colors. It lists them apart from color.stet,
+// so that one slip can't change both.
 
 // What programs and `tput` print to set and reset a color.
 pub table Color | code: Str {
