@@ -1,32 +1,27 @@
 // A beat as it's given on the command line: LIMIT:TEXT.
 import system
 import time
-import ./finder
+import ./wanted { Wanted }
 
 pub type Limit = Duration where it > 0s, "has to be more than zero"
 
-pub data Beat { limit: Limit, text: finder.Wanted }
+pub data Beat { limit: Limit, text: Wanted }
 
 pub type Beats = List<Beat> where has_no_repeat(it), "has the same TEXT twice"
 
 fn has_no_repeat(beats: [Beat]) -> Bool { Set.of(beats.map(beat => beat.text)).size == beats.size }
 
 Beat is Shown {
-  fn text(self) -> Text { "{@limit}:{system.decode_file_name(@text)}" }
+  fn text(self) -> Text { "{@limit}:{wanted.as_argument(@text)}" }
 }
 
 pub Beat is FromText {
-  misfit = "must be LIMIT:TEXT, with a LIMIT above zero and a TEXT of 1 to 200 bytes with no control characters"
+  misfit = "must be LIMIT:TEXT, with a LIMIT above zero and a TEXT of {wanted.rule}"
 
   fn read(argument: Str) -> Beat? {
     (limit, some(text)) = argument.cut(':') else return none
-    Beat { limit: try Limit.of(try time.parse_duration(limit)), text: try read_text(text) }
+    Beat { limit: try Limit.of(try time.parse_duration(limit)), text: try wanted.read(text) }
   }
-}
-
-pub fn read_text(text: Str) -> finder.Wanted? {
-  if text.char_list().any(c => Int(c) is 0..=0x1f | 0x7f..=0x9f) { return none }
-  finder.Wanted.of(system.raw_name_bytes(text))
 }
 
 expect Beat.read("2s:lidar: scan") == Beat { limit: 2s, text: copy "lidar: scan".bytes }

@@ -2,10 +2,7 @@
 import ./color
 import ./report { Sighting }
 import ./tail { max_line_bytes }
-
-pub const max_text_bytes = 200
-
-pub type Wanted = List<u8> where 1 <= it.size <= max_text_bytes
+import ./wanted { Wanted }
 
 pub type Finder {
   text: Wanted,

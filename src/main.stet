@@ -10,8 +10,8 @@ import ./keyboard { Keyboard }
 import ./program { Program }
 import ./recorder { Outcome, Recorder }
 import ./report { Saved }
-import ./routine { Routine }
 import ./tail
+import ./wanted
 import ./watchdog
 
 // Runs a program, and saves its last output and resource readings if it crashes or hangs.
@@ -20,7 +20,7 @@ data Options {
   beats: Beats,  // call it a hang after LIMIT with no TEXT in the output
   startup: Limit?,  // allow at least this long for each beat to first come, or for the first output
   lines: tail.Capacity = 200,  // how many lines of output to keep
-  omit: List<Routine>,  // leave lines with TEXT in them out of the report's timeline
+  omit: List<wanted.Argument>,  // leave lines with TEXT in them out of the report's timeline
   grace: Grace = 3s,  // how long the program gets to stop, before SIGTERM and again before SIGKILL
   reports: cli.File?,  // where to save a report (default: the current folder)
   program: cli.Setting,
@@ -124,7 +124,7 @@ fn main() -> u8 {
       startup: options.startup else 0s,
     },
     lines: options.lines,
-    routine_texts: options.omit.map(routine => routine.text),
+    routine_texts: options.omit.map(argument => argument.text),
     grace: options.grace,
     folder,
   }

@@ -10,7 +10,6 @@ import sockets { SignalQueue }
 import tasks
 import unix { SignalKind }
 import ./ending { Ending, Status }
-import ./finder
 import ./heartbeats { Heartbeats }
 import ./job
 import ./keyboard { Keyboard }
@@ -27,12 +26,13 @@ import ./sieve { Sieve }
 import ./silence { Silence }
 import ./tail
 import ./transcript { Transcript }
+import ./wanted { Wanted }
 import ./watchdog { Hang, Watchdog }
 
 pub data Settings {
   limits: watchdog.Limits,
   lines: tail.Capacity,
-  routine_texts: List<finder.Wanted>,
+  routine_texts: List<Wanted>,
   grace: Duration,
   folder: Path,
 }

@@ -5,12 +5,12 @@
 // those words. Late output isn't judged until the terminal has been drained, since any of its lines
 // may be those words, with a grandchild's after them.
 import ./color
-import ./finder { Wanted }
 import ./late { Late }
 import ./newest { Newest }
 import ./report { Row, lines_of }
 import ./tail { max_line_bytes }
 import ./transcript { Transcript }
+import ./wanted { Wanted }
 
 // Anything else is the echo of keys or, once the terminal has been drained, a grandchild's output.
 type Source = program | other
