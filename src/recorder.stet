@@ -61,6 +61,7 @@ pub type Recorder {
   interruption: SignalKind? = none,
   suspension: Suspension = :not_asked,
 }
+  claim if @output.judges_late { @life.has_ended() }
 
 pub fn Recorder.new(
   take program: Program,
@@ -109,8 +110,11 @@ pub fn Recorder.record(edit self, signals: SignalQueue) -> Outcome {
   claim never uses Program.read except [Recorder.read_output]
   claim never uses Transcript.add except [Recorder.read_output, Sieve.settle, Sieve.add_late]
   claim never uses Transcript.new except [Recorder.report_hang_and_stop, Sieve.end_line]
-  claim never uses Sieve.settle except [Recorder.settle_output, Sieve.note_drained]
-  claim never uses Sieve.note_drained except [Recorder.read_if_wanted, Recorder.read_last_output]
+  claim never uses Sieve.settle except [Recorder.settle_output, Sieve.start_judging_late]
+  claim never uses Sieve.start_judging_late except [
+    Recorder.read_if_wanted,
+    Recorder.read_last_output,
+  ]
   claim never uses report.save except [Recorder.save]
   claim never uses Recorder.save except [Recorder.conclude_end, Recorder.report_hang_and_stop]
 

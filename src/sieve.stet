@@ -2,18 +2,15 @@
 //
 // The program's final words have to be in a report, routine or not. So its newest line is set aside
 // until it prints another, and so are the ends of the newest few, since a wrapper's line may follow
-// those words. Late output isn't judged until the terminal has been drained, since any of its lines
-// may be those words, with a grandchild's after them.
+// those words. Late output isn't judged at first, since any of its lines may be those words, with a
+// grandchild's after them. life.stet says for how long.
 import ./color
 import ./late { Late }
 import ./newest { Newest }
 import ./report { Row, lines_of }
 import ./tail { max_line_bytes }
-import ./transcript { Transcript }
+import ./transcript { Source, Transcript }
 import ./wanted { Wanted }
-
-// Anything else is the echo of keys or, once the terminal has been drained, a grandchild's output.
-type Source = program | other
 
 // A part of one line.
 data Piece { source: Source, bytes: List<u8>, at: Duration }
@@ -27,7 +24,7 @@ pub type Sieve {
   omitted: Int = 0,  // This includes `newest` and `last_words`.
   newest: Newest = Newest.new(),
   last_words: Transcript? = none,  // The program's newest line that isn't blank, if it's routine.
-  pub readonly is_drained: Bool = false,
+  pub readonly judges_late: Bool = false,
   // The rest is about the current line, whose pieces are held back until there's a verdict.
   number: Int = 0,
   start: List<u8> = [],
@@ -39,9 +36,12 @@ pub type Sieve {
   // No line makes it hold back more than this.
   claim size_of(@held) <= @start.size <= 1000 and @said.size <= 1000
   claim @held.is_empty() or @verdict is :undecided
+  claim every piece in @held { (piece.source is :late) == @judges_late }
 
   // With no texts, it has nothing but the transcript.
-  claim if @texts.is_empty() { @held.is_empty() and @last_words is none and not @is_drained }
+  claim if @texts.is_empty() {
+    @held.is_empty() and @said.is_empty() and @last_words is none
+  }
 
 spec fn size_of(pieces: [Piece]) -> Int { pieces.sum(piece => piece.bytes.size) }
 
@@ -50,11 +50,12 @@ spec fn only_adds_late(earlier: Transcript, later: Transcript) -> Bool {
 }
 
 pub spec fn Sieve.is_off(self) -> Bool { @texts.size == 0 }
+pub spec fn Sieve.keeps_all_late(self) -> Bool { @is_off() or not @judges_late }
 pub spec fn Sieve.is_settled(self) -> Bool { @held.size == 0 }
 
 // Whether this much late output would leave no room for more of the program's own.
 pub spec fn Sieve.is_filled_by(self, size: Int) -> Bool {
-  @is_drained or size >= @kept.room_for_late()
+  not @keeps_all_late() or size >= @kept.room_for_late()
 }
 
 // Whether it has all the late output that `earlier` had, and with no texts, all the rest as well.
@@ -75,38 +76,56 @@ pub fn Sieve.new(take texts: List<Wanted>, lines: tail.Capacity) -> Sieve {
   Sieve { texts, kept: Transcript.new(lines), lines, aside: Transcript.new(lines) }
 }
 
-// Adds output that the program has outlived, and judges any that was wrongly taken for late.
+// Adds output that the program has outlived.
 pub fn Sieve.add(edit self, output: [u8], at: Duration) {
-  if @texts.is_empty() { return @kept.add(output, at) }
-  for chunk in @kept.take_late().chunks() { @sift(:program, chunk.bytes, chunk.at) }
-  @sift(:program, output, at)
+  proved require not @judges_late
+
+  @take_in(:program, output, at)
 }
 
 pub fn Sieve.add_echo(edit self, echo: [u8], at: Duration) {
-  if @texts.is_empty() { @kept.add_echo(echo, at) } else { @sift(:other, echo, at) }
+  proved require not @judges_late
+
+  @take_in(:echo, echo, at)
 }
 
 pub fn Sieve.add_late(edit self, output: [u8], at: Duration) {
   // It pushes nothing out, and none of it is omitted while it may be the program's own.
   claim only_adds_late(old @kept, @kept)
-  claim if not @is_drained {
+  claim if @keeps_all_late() {
     @kept.text() == old @kept.text() + output.first_items(old @kept.room_for_late())
       and @kept.room_for_late() == max(old @kept.room_for_late() - output.size, 0)
   }
 
-  if @is_drained { @sift(:other, output, at) } else { @kept.add_late(output, at) }
+  @take_in(:late, output, at)
 }
 
-// The terminal was found empty after the program's end, so all of its own words have been read.
-pub fn Sieve.note_drained(edit self) {
-  if @texts.is_empty() or @is_drained { return }
+// Call this once all that may be the program's final words has been read.
+pub fn Sieve.start_judging_late(edit self) {
+  if @judges_late { return }
   @settle()
-  @is_drained = true
+  @judges_late = true
+}
+
+// Output that isn't to be judged goes straight through, which is far quicker than a line at a time.
+fn Sieve.take_in(edit self, source: Source, output: [u8], at: Duration) {
+  proved require source is :late or not @judges_late
+
+  if @texts.is_empty() or (source is :late and not @judges_late) {
+    return @kept.add_from(source, output, at)
+  }
+
+  // What was wrongly taken for late has to be judged before it can go in the ring.
+  if source is :program {
+    for chunk in @kept.take_late().chunks() { @sift(:program, chunk.bytes, chunk.at) }
+  }
+
+  @sift(source, output, at)
 }
 
 fn Sieve.sift(edit self, source: Source, output: [u8], at: Duration) {
-  proved require not @is_off()
-  claim if @is_drained { only_adds_late(old @kept, @kept) }
+  proved require not @is_off() and (source is :late) == @judges_late
+  claim if @judges_late { only_adds_late(old @kept, @kept) }
 
   for part in output.split_inclusive('\n') {
     @add_to_line(source, part, at)
@@ -115,7 +134,7 @@ fn Sieve.sift(edit self, source: Source, output: [u8], at: Duration) {
 }
 
 fn Sieve.add_to_line(edit self, source: Source, part: [u8], at: Duration) {
-  proved require not @is_off()
+  proved require not @is_off() and (source is :late) == @judges_late
 
   // A line is judged once, by its first 1,000 bytes, and counts once if it's omitted.
   claim @start == (old @start + part).first_items(1000)
@@ -130,7 +149,7 @@ fn Sieve.add_to_line(edit self, source: Source, part: [u8], at: Duration) {
 
   // Only a line that's kept can push anything out.
   claim if @verdict is not :keep { @kept == old @kept }
-  claim if @is_drained { only_adds_late(old @kept, @kept) }
+  claim if @judges_late { only_adds_late(old @kept, @kept) }
 
   @start.extend(part.first_items(max_line_bytes - @start.size))
   if source is :program { @said.extend(part.first_items(max_line_bytes - @said.size)) }
@@ -142,7 +161,7 @@ fn Sieve.add_to_line(edit self, source: Source, part: [u8], at: Duration) {
 }
 
 fn Sieve.end_line(edit self) {
-  proved require @is_settled() and not @is_off()
+  proved require @is_settled()
 
   // A routine line with the program's words is set aside, until another line has some.
   claim if not has_words(old @said) {
@@ -167,7 +186,7 @@ fn Sieve.end_line(edit self) {
 }
 
 // A grandchild's routine lines mustn't push out those from before the death.
-fn Sieve.is_among_newest(self) -> Bool { @verdict is :omit and not @is_drained }
+fn Sieve.is_among_newest(self) -> Bool { @verdict is :omit and not @judges_late }
 
 fn is_routine(start: [u8], texts: [Wanted]) -> Bool {
   // Where there are no escape codes, it's routine just when a text is there.
@@ -189,8 +208,8 @@ fn Sieve.decide(edit self, is_omitted: Bool) {
   claim every piece in old @held { Sieve.place(source: piece.source, bytes: piece.bytes) called }
   claim @is_settled()
   claim if is_omitted { @kept == old @kept }
-  claim if @is_drained { only_adds_late(old @kept, @kept) }
-  claim if not @is_drained and old @kept.late_text().size == 0 { @kept.late_text().size == 0 }
+  claim if @judges_late { only_adds_late(old @kept, @kept) }
+  claim if not @judges_late and old @kept.late_text().size == 0 { @kept.late_text().size == 0 }
 
   @verdict = if is_omitted { :omit } else { :keep }
   if is_omitted { @omitted += 1 }
@@ -198,12 +217,13 @@ fn Sieve.decide(edit self, is_omitted: Bool) {
 }
 
 fn Sieve.place(edit self, source: Source, bytes: [u8], at: Duration) {
+  proved require (source is :late) == @judges_late
   proved require if @verdict is :undecided {
     not @is_off() and size_of(@held) + bytes.size <= @start.size
   }
 
   // The program's words are held back, or are at the end of the transcript that they're for.
-  claim if source is :program and not @is_drained {
+  claim if source is :program {
     match @verdict {
       :undecided => @held == old @held + [Piece { source, bytes, at }]
       :keep => ends_in(old @kept, bytes, @kept)
@@ -213,8 +233,8 @@ fn Sieve.place(edit self, source: Source, bytes: [u8], at: Duration) {
 
   match @verdict {
     :undecided => @held.push(Piece { source, bytes, at })
-    :keep => put(edit @kept, source, bytes, at, @number, is_late: @is_drained)
-    :omit => put(edit @aside, source, bytes, at, @number, is_late: @is_drained)
+    :keep => @kept.add_from(source, bytes, at, @number)
+    :omit => @aside.add_from(source, bytes, at, @number)
   }
 
   if @is_among_newest() { @newest.add_to_line(bytes, at, @number) }
@@ -223,23 +243,6 @@ fn Sieve.place(edit self, source: Source, bytes: [u8], at: Duration) {
 spec fn ends_in(earlier: Transcript, output: [u8], later: Transcript) -> Bool {
   (earlier.text() + output).ends_with(later.text())
     and (later.is_ring_full() or later.text() == earlier.text() + output)
-}
-
-fn put(
-  edit into: Transcript,
-  source: Source,
-  bytes: [u8],
-  at: Duration,
-  number: Int,
-  is_late: Bool,
-) {
-  if is_late {
-    into.add_late(bytes, at)
-  } else if source is :program {
-    into.add(bytes, at, number)
-  } else {
-    into.add_echo(bytes, at, number)
-  }
 }
 
 // Judges a line that has no newline yet by what there is of it, and keeps it, along with whatever
@@ -252,8 +255,9 @@ pub fn Sieve.settle(edit self) {
   claim if has_words(old @said) { @omitted == old @omitted }
   claim if @is_off() { @kept == old @kept }
 
-  if @texts.is_empty() { return }
-  late = if @is_drained { Late.new() } else { @kept.take_late() }
+  // What's held back is older than any late output, but adding it to the transcript would move that
+  // into the ring, as after a false death. So the late output is out of the way meanwhile.
+  late = if @judges_late { Late.new() } else { @kept.take_late() }
   may_be_final = has_words(@said) or not late.bytes.is_empty()
   if not @held.is_empty() { @decide(not may_be_final and is_routine(@start, @texts)) }
   if may_be_final or @is_among_newest() {
@@ -263,7 +267,7 @@ pub fn Sieve.settle(edit self) {
     if not late.bytes.ends_with("\n") { @verdict = :keep }
   }
 
-  if not @is_drained { @kept.put_back_late(late) }
+  if not @judges_late { @kept.put_back_late(late) }
 }
 
 // Lets go of the rows after `settle`, but goes on with the count and with the current line.

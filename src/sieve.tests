@@ -132,12 +132,12 @@ test "late lines keep their times, whether or not the program turns out to be al
   expect sieve.reported() == (["1.000 | WARN", "2.000 | tick", "3.000 | end"], 0)
 }
 
-test "once the terminal has been drained, routine lines take none of the room for late output" {
+test "once late output is judged, routine lines take none of the room for late output" {
   var sieve = sieve_of(["tick"], 1)
   sieve.add_late("tick overflow", 1s)
-  sieve.note_drained()
+  sieve.start_judging_late()
   sieve.add_late(", tick\n" + "tick\n".repeat(30_000) + "ti", 2s)
-  sieve.note_drained()
+  sieve.start_judging_late()
   sieve.add_late("ck\nWARN\ntick", 2s)
   expect sieve.reported() == (["2.000 | tick overflow, tick", "2.000 | WARN"], 30_002)
 }

@@ -1,8 +1,7 @@
 // The output that goes in a report.
 //
-// What's read after the program's death is *late*. It has the program's final words, and perhaps a
-// grandchild's output after them. It's kept apart from the ring, so that a grandchild's flood can't
-// push those words out. That goes even if the terminal has closed, since a grandchild may have
+// Late output (see life.stet) is kept apart from the ring, so that a grandchild's flood can't push
+// the final words out. That goes even if the terminal has closed, since a grandchild may have
 // spoken and gone before the recorder got to look.
 //
 // The echo of keys is kept apart too, until the program next speaks, so that typing at a frozen
@@ -10,6 +9,8 @@
 import ./late { Late }
 import ./report { Row }
 import ./tail { Tail, unnumbered }
+
+pub type Source = program | echo | late
 
 pub type Transcript { ring: Tail, echo: Tail, late: Late = Late.new() }
 
@@ -53,6 +54,20 @@ pub fn Transcript.add_late(edit self, output: [u8], at: Duration) {
   claim @room_for_late() == max((old self).room_for_late() - output.size, 0)
 
   @late.add(output, at)
+}
+
+pub fn Transcript.add_from(
+  edit self,
+  source: Source,
+  bytes: [u8],
+  at: Duration,
+  number: Int = unnumbered,
+) {
+  match source {
+    :program => @add(bytes, at, number)
+    :echo => @add_echo(bytes, at, number)
+    :late => @add_late(bytes, at)
+  }
 }
 
 // Removes the late output, and returns it.

@@ -50,7 +50,7 @@ fn Recorder.read_output(edit self) -> List<u8> {
     }
   }
 
-  claim if not @output.is_drained and Program.is_dead never returned false {
+  claim if @output.keeps_all_late() and Program.is_dead never returned false {
     @output.kept.text()
       == old @output.kept.text() + result.first_items(old @output.kept.room_for_late())
   }
@@ -122,13 +122,13 @@ fn Recorder.read_if_wanted(edit self) -> List<u8> {
   claim @is_allowance_untouched()
 
   // Late output is only omitted once all of the program's own has been read.
-  claim if @output.is_drained and not old @output.is_drained {
+  claim if @output.judges_late and not old @output.judges_late {
     @life.has_ended() and last Program.read returned output and output.is_empty()
   }
 
   if not @screen.wants_output() { return [] }
   output = @read_output()
-  if output.is_empty() and @life.has_ended() { @output.note_drained() }
+  if output.is_empty() and @life.has_ended() { @output.start_judging_late() }
   output
 }
 
@@ -137,14 +137,14 @@ fn Recorder.read_if_wanted(edit self) -> List<u8> {
 fn Recorder.read_last_output(edit self) {
   proved require @can_spend_allowance()
   claim @output.still_has(old @output) and @has_same_end(old @life)
-  claim before Sieve.note_drained(_) {
+  claim before Sieve.start_judging_late(_) {
     (old @life).has_ended() and last Program.read returned output and output.is_empty()
   }
 
   claim Recorder.read_from_allowance returned _
 
   @read_from_allowance()
-  if @life.has_ended() and @allowance > 0 { @output.note_drained() }
+  if @life.has_ended() and @allowance > 0 { @output.start_judging_late() }
   deadline = Clock.monotonic() + linger
   while @allowance > 0 and not @program.is_terminal_closed() and Clock.monotonic() < deadline {
     tasks.limit_waits(deadline - Clock.monotonic(), () => wait_for_any(@program.awaited_output()))
@@ -162,15 +162,15 @@ fn Recorder.read_from_allowance(edit self) {
   // It reads until the terminal is empty or the allowance is spent, which leaves no room in the
   // report. It keeps all that there's room for.
   claim @allowance == 0 or (last Program.read returned output and output.is_empty())
-  claim @output.still_has(old @output) and @output.is_drained == old @output.is_drained
-  claim if not @output.is_drained {
+  claim @output.still_has(old @output) and @output.judges_late == old @output.judges_late
+  claim if @output.keeps_all_late() {
     @output.kept.text()
       == old @output.kept.text() + all_read().first_items(old @output.kept.room_for_late())
   }
 
   while @allowance > 0 {
     invariant @can_spend_allowance() and @has_same_end(old @life) and @output.still_has(old @output)
-    invariant if not @output.is_drained {
+    invariant if @output.keeps_all_late() {
       @output.kept.text()
           == old @output.kept.text() + all_read().first_items(old @output.kept.room_for_late())
         and @output.kept.room_for_late()

@@ -12,7 +12,7 @@ const exit_poll_interval = 25ms
 fn Recorder.wait_for_helpers(edit self, signals: SignalQueue) {
   proved require @can_spend_allowance()
   claim @can_spend_allowance()
-  claim @output.still_has(old @output) and @output.is_drained == old @output.is_drained
+  claim @output.still_has(old @output) and @output.judges_late == old @output.judges_late
   claim @has_same_end(old @life)
 
   deadline = @elapsed() + time_to_pass_on
