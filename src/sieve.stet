@@ -1,13 +1,12 @@
 // Keeps routine lines out of a transcript, which gets the rest as if they had never been printed.
 //
-// The program's final words have to be in a report, routine or not. So its newest line is set aside
-// until it prints another, and so are the ends of the newest few, since a wrapper's line may follow
-// those words. Late output isn't judged at first, since any of its lines may be those words, with a
-// grandchild's after them. life.stet says for how long.
+// The program's final words have to be in a report, routine or not, and a wrapper's line may follow
+// them. So routine lines are set aside in routine.stet, where the newest stay. Late output isn't
+// judged at first, since any of its lines may be those words. life.stet says for how long.
 import ./color
 import ./late { Late }
-import ./newest { Newest }
 import ./report { Row, lines_of }
+import ./routine { RoutineLines }
 import ./tail { max_line_bytes }
 import ./transcript { Source, Transcript }
 import ./wanted { Wanted }
@@ -15,32 +14,36 @@ import ./wanted { Wanted }
 // A part of one line.
 data Piece { source: Source, bytes: List<u8>, at: Duration }
 
-type Verdict = undecided | keep | omit
+// What becomes of a line. The last three are for routine ones.
+type Verdict =
+  | undecided  // Its pieces are held back.
+  | keep  // It goes in the transcript.
+  | set_aside  // It goes among the routine lines, and stays if it's one of the newest.
+  | spare  // It may be the start of the final words, so it goes where late output can finish it.
+  | omit  // It's a grandchild's, after those words, and mustn't push them out.
 
 pub type Sieve {
   texts: List<Wanted>,
-  pub readonly kept: Transcript,
   lines: tail.Capacity,
-  omitted: Int = 0,  // This includes `newest` and `last_words`.
-  newest: Newest = Newest.new(),
-  last_words: Transcript? = none,  // The program's newest line that isn't blank, if it's routine.
+  pub readonly kept: Transcript,
+  routine: RoutineLines,
   pub readonly judges_late: Bool = false,
-  // The rest is about the current line, whose pieces are held back until there's a verdict.
+  // The rest is about the current line.
   number: Int = 0,
   start: List<u8> = [],
   said: List<u8> = [],  // Its start again, without what was typed.
   verdict: Verdict = :undecided,
   held: List<Piece> = [],
-  aside: Transcript,  // Where it goes if it's routine.
 }
   // No line makes it hold back more than this.
   claim size_of(@held) <= @start.size <= 1000 and @said.size <= 1000
   claim @held.is_empty() or @verdict is :undecided
   claim every piece in @held { (piece.source is :late) == @judges_late }
+  claim @verdict is not :omit or @judges_late
 
   // With no texts, it has nothing but the transcript.
   claim if @texts.is_empty() {
-    @held.is_empty() and @said.is_empty() and @last_words is none
+    @held.is_empty() and @said.is_empty() and @routine.last_words() is none
   }
 
 spec fn size_of(pieces: [Piece]) -> Int { pieces.sum(piece => piece.bytes.size) }
@@ -67,13 +70,11 @@ pub spec fn Sieve.still_has(self, earlier: Sieve) -> Bool {
 
 // The lines that a report has to have.
 pub spec fn Sieve.lines_held(self) -> List<List<u8>> {
-  lines_of(@kept.text())
-    + report.lines_in(@newest_rows())
-    + if @last_words is some(line) { lines_of(line.text()) } else { [] }
+  lines_of(@kept.text()) + @routine.lines_beside(@kept)
 }
 
 pub fn Sieve.new(take texts: List<Wanted>, lines: tail.Capacity) -> Sieve {
-  Sieve { texts, kept: Transcript.new(lines), lines, aside: Transcript.new(lines) }
+  Sieve { texts, lines, kept: Transcript.new(lines), routine: RoutineLines.new(lines) }
 }
 
 // Adds output that the program has outlived.
@@ -136,25 +137,27 @@ fn Sieve.sift(edit self, source: Source, output: [u8], at: Duration) {
 fn Sieve.add_to_line(edit self, source: Source, part: [u8], at: Duration) {
   proved require not @is_off() and (source is :late) == @judges_late
 
-  // A line is judged once, by its first 1,000 bytes, and counts once if it's omitted.
+  // A line is judged once, by its first 1,000 bytes, and counts once if it's routine.
   claim @start == (old @start + part).first_items(1000)
   claim if old @verdict is :undecided and (part.ends_with("\n") or @start.size == 1000) {
-    @verdict == if is_routine(@start, @texts) { Verdict.omit } else { Verdict.keep }
+    if is_routine(@start, @texts) {
+      @verdict == (if @judges_late { Verdict.omit } else { Verdict.set_aside })
+        and @routine.count == old @routine.count + 1
+    } else {
+      @verdict is :keep and @routine.count == old @routine.count
+    }
   } else {
-    @verdict == old @verdict
+    @verdict == old @verdict and @routine.count == old @routine.count
   }
 
-  claim @omitted
-    == old @omitted + if @verdict is :omit and old @verdict is not :omit { 1 } else { 0 }
-
   // Only a line that's kept can push anything out.
-  claim if @verdict is not :keep { @kept == old @kept }
+  claim if @verdict is not :keep | :spare { @kept == old @kept }
   claim if @judges_late { only_adds_late(old @kept, @kept) }
 
   @start.extend(part.first_items(max_line_bytes - @start.size))
   if source is :program { @said.extend(part.first_items(max_line_bytes - @said.size)) }
   if @verdict is :undecided and (part.ends_with("\n") or @start.size == max_line_bytes) {
-    @decide(is_routine(@start, @texts))
+    @decide(@judge())
   }
 
   @place(source, part, at)
@@ -165,18 +168,21 @@ fn Sieve.end_line(edit self) {
 
   // A routine line with the program's words is set aside, until another line has some.
   claim if not has_words(old @said) {
-    @last_words == old @last_words
-  } else if old @verdict is :omit {
-    @last_words == old @aside
+    @routine.last_words() == old @routine.last_words()
+  } else if old @verdict is :set_aside {
+    @routine.last_words() == old @routine.current_line()
   }
 
-  claim @kept == old @kept
+  claim @kept == old @kept and @routine.count == old @routine.count
 
-  line = replace(edit @aside, Transcript.new(@lines))
-  if @is_among_newest() { @newest.end_line() }
   if has_words(@said) {
-    @last_words = if @verdict is :omit { line } else { none }
-    @newest.note_words()
+    match @verdict {
+      :set_aside => @routine.end_spoken_line()
+      :spare => @routine.add_spared_line()
+      :undecided | :keep | :omit => @routine.note_words()
+    }
+  } else if @verdict is :set_aside {
+    @routine.end_unanswered_line()
   }
 
   @number += 1
@@ -185,8 +191,9 @@ fn Sieve.end_line(edit self) {
   @verdict = :undecided
 }
 
-// A grandchild's routine lines mustn't push out those from before the death.
-fn Sieve.is_among_newest(self) -> Bool { @verdict is :omit and not @judges_late }
+fn Sieve.judge(self) -> Verdict {
+  if not is_routine(@start, @texts) { :keep } else if @judges_late { :omit } else { :set_aside }
+}
 
 fn is_routine(start: [u8], texts: [Wanted]) -> Bool {
   // Where there are no escape codes, it's routine just when a text is there.
@@ -203,16 +210,18 @@ fn has_words(start: [u8]) -> Bool {
   start.size == max_line_bytes or not color.strip_start(start).trim().is_empty()
 }
 
-fn Sieve.decide(edit self, is_omitted: Bool) {
+fn Sieve.decide(edit self, verdict: Verdict) {
+  proved require verdict is not :undecided and (verdict is not :omit or @judges_late)
+
   // Nothing that was held back is forgotten.
   claim every piece in old @held { Sieve.place(source: piece.source, bytes: piece.bytes) called }
   claim @is_settled()
-  claim if is_omitted { @kept == old @kept }
+  claim if verdict is :set_aside | :omit { @kept == old @kept }
   claim if @judges_late { only_adds_late(old @kept, @kept) }
   claim if not @judges_late and old @kept.late_text().size == 0 { @kept.late_text().size == 0 }
 
-  @verdict = if is_omitted { :omit } else { :keep }
-  if is_omitted { @omitted += 1 }
+  @verdict = verdict
+  if verdict is :set_aside | :omit { @routine.count_line() }
   for piece in replace(edit @held, []) { @place(piece.source, piece.bytes, piece.at) }
 }
 
@@ -226,18 +235,20 @@ fn Sieve.place(edit self, source: Source, bytes: [u8], at: Duration) {
   claim if source is :program {
     match @verdict {
       :undecided => @held == old @held + [Piece { source, bytes, at }]
-      :keep => ends_in(old @kept, bytes, @kept)
-      :omit => ends_in(old @aside, bytes, @aside)
+      :keep | :spare => ends_in(old @kept, bytes, @kept)
+      :set_aside => (old @routine.current_line()) is some(earlier)
+        and @routine.current_line() is some(later)
+        and ends_in(earlier, bytes, later)
+      :omit => false
     }
   }
 
   match @verdict {
     :undecided => @held.push(Piece { source, bytes, at })
-    :keep => @kept.add_from(source, bytes, at, @number)
-    :omit => @aside.add_from(source, bytes, at, @number)
+    :keep | :spare => @kept.add_from(source, bytes, at, @number)
+    :set_aside => @routine.add_to_line(source, bytes, at, @number)
+    :omit => {}
   }
-
-  if @is_among_newest() { @newest.add_to_line(bytes, at, @number) }
 }
 
 spec fn ends_in(earlier: Transcript, output: [u8], later: Transcript) -> Bool {
@@ -252,48 +263,50 @@ pub fn Sieve.settle(edit self) {
 
   // Neither late output nor a line that the program may have ended on is omitted.
   claim @kept.late_text().starts_with(old @kept.late_text())
-  claim if has_words(old @said) { @omitted == old @omitted }
+  claim if has_words(old @said) { @routine.count == old @routine.count }
   claim if @is_off() { @kept == old @kept }
 
   // What's held back is older than any late output, but adding it to the transcript would move that
   // into the ring, as after a false death. So the late output is out of the way meanwhile.
   late = if @judges_late { Late.new() } else { @kept.take_late() }
-  may_be_final = has_words(@said) or not late.bytes.is_empty()
-  if not @held.is_empty() { @decide(not may_be_final and is_routine(@start, @texts)) }
-  if may_be_final or @is_among_newest() {
-    is_spared = @verdict is :keep and has_words(@said) and is_routine(@start, @texts)
+  has_spoken = has_words(@said)
+  goes_on_late = not late.bytes.is_empty()
+  if not @held.is_empty() {
+    @decide(verdict_on_unfinished(@judge(), has_spoken, goes_on_late))
+  }
+
+  if has_spoken or goes_on_late or @verdict is :set_aside {
     @end_line()
-    if is_spared { @newest.make_room() }
+
+    // What's still to come of its last line isn't judged as a line of its own.
     if not late.bytes.ends_with("\n") { @verdict = :keep }
   }
 
   if not @judges_late { @kept.put_back_late(late) }
 }
 
-// Lets go of the rows after `settle`, but goes on with the count and with the current line.
-pub fn Sieve.start_over(edit self) {
-  @omitted = @omitted_lines() else 0
-  @newest = Newest.new()
-  @last_words = none
-  @kept = Transcript.new(@lines)
+// `usual` is what the line would get if it ended here.
+table verdict_on_unfinished(usual: Verdict, has_spoken: Bool, goes_on_late: Bool) -> Verdict {
+  :keep | _    | _    => :keep
+  _     | true | _    => :spare
+  _     | _    | true => :keep
+  _     | _    | _    => usual
 }
 
-// The routine lines that stay, besides `last_words`.
-fn Sieve.newest_rows(self) -> List<Row> {
-  @newest.rows(skips_last_spoken: @last_words is not none)
-    .filter(row => not @kept.has_dropped_after(row.line_number))
+// Lets go of the rows after `settle`, but goes on with the count and with the current line.
+pub fn Sieve.start_over(edit self) {
+  @routine.start_over(@kept)
+  @kept = Transcript.new(@lines)
 }
 
 // The report puts these in order.
 pub fn Sieve.rows(self) -> List<Row> {
   claim report.lines_in(result) == @lines_held()
 
-  rows = @kept.rows(@newest_rows())
-  if @last_words is some(line) { rows + line.rows() } else { rows }
+  @routine.rows_with(@kept)
 }
 
 // How many lines were left out, or none if there are no texts to look for.
 pub fn Sieve.omitted_lines(self) -> Int? {
-  if @texts.is_empty() { return none }
-  @omitted - @newest_rows().size - if @last_words is none { 0 } else { 1 }
+  if @texts.is_empty() { none } else { @routine.omitted(@kept) }
 }

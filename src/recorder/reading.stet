@@ -147,6 +147,8 @@ fn Recorder.read_last_output(edit self) {
   if @life.has_ended() and @allowance > 0 { @output.start_judging_late() }
   deadline = Clock.monotonic() + linger
   while @allowance > 0 and not @program.is_terminal_closed() and Clock.monotonic() < deadline {
+    invariant @can_spend_allowance()
+
     tasks.limit_waits(deadline - Clock.monotonic(), () => wait_for_any(@program.awaited_output()))
     @read_from_allowance()
   }
