@@ -125,19 +125,17 @@ pub fn Program.awaited_output(self) -> List<exec.Awaited> {
 // Reads what its processes are using. One that has left both the session and the family is
 // forgotten, unless `keeps_members` is set, or the program's own death may have orphaned it.
 pub fn Program.sample(edit self, keeps_members: Bool) -> Reading {
-  everyone = @everyone_but_keeper()
-  if not keeps_members and not @is_dead() { @members.clear() }
-  @members = family.find(everyone, @keeper.place.session, @members)
+  @find_members(forgets_leavers: not keeps_members)
   processes.read(@members)
 }
 
-// Brings the members up to date, and keeps those whose parents have died since the last look.
-fn Program.find_members(edit self) {
-  @members = family.find(@everyone_but_keeper(), @keeper.place.session, @members)
-}
-
-fn Program.everyone_but_keeper(self) -> List<Stat> {
-  processes.list_all().filter(process => process.pid != @keeper.place.session)
+// Brings the members up to date. Those whose parents have died since the last look are kept, unless
+// `forgets_leavers` is set and the program is still alive after this look.
+fn Program.find_members(edit self, forgets_leavers: Bool = false) {
+  session = @keeper.place.session
+  everyone_but_keeper = processes.list_all().filter(process => process.pid != session)
+  if forgets_leavers and not @is_dead() { @members.clear() }
+  @members = family.find(everyone_but_keeper, session, @members)
 }
 
 pub fn Program.has_live_member(edit self) -> Bool {
