@@ -13,8 +13,6 @@ table Code     | opening: u8 | parameters: AsciiSet      | closing: u8 {
 // Other terminals do the same with this one byte.
 const shift_in: u8 = 0x0f
 
-const first_bytes = ascii_set_where(byte => byte == escape or byte == shift_in)
-
 pub spec fn has_no_codes(output: [u8]) -> Bool { not output.has(0x1b) and not output.has(0x0f) }
 
 // Whether a color can have this byte after its ESC.
@@ -22,13 +20,13 @@ pub fn can_contain(byte: u8) -> Bool {
   Code.all.any(code => byte == code.opening or code.parameters.has(byte) or byte == code.closing)
 }
 
-// The size of the color that the bytes begin with, if they do.
-fn size_of_first(bytes: [u8]) -> Size? {
-  if bytes.first() == shift_in { return 1 }
-  if bytes.first() != escape { return none }
-  code = try code_opened_by(try bytes.get(1))
-  end = bytes.skip(2, code.parameters)
-  if bytes.get(end) == code.closing { end + 1 } else { none }
+// Where the color that begins at `start` ends, if one does.
+inline fn end_of_color(line: [u8], start: Size) -> Int? {
+  if line[start] == shift_in { return start + 1 }
+  if line[start] != escape { return none }
+  code = try code_opened_by(try line.get(start + 1))
+  end = line.skip(start + 2, code.parameters)
+  if line.get(end) == code.closing { end + 1 } else { none }
 }
 
 fn code_opened_by(byte: u8) -> Code? { Code.all.first_where(code => code.opening == byte) }
@@ -45,14 +43,16 @@ fn start_of_open_code(bytes: [u8]) -> Int {
 pub fn strip(line: [u8]) -> List<u8> {
   claim if has_no_codes(line) { result == line }
 
-  var plain = List<u8>(), rest = line
-  while rest.find_in(first_bytes) is some(start) {
-    size = size_of_first(rest[start..])
-    plain.extend(if size is none { rest[..start + 1] } else { rest[..start] })
-    rest = rest[start + (size else 1)..]
+  var plain = List<u8>(), at = 0
+  while at < line.size {
+    if end_of_color(line, at) is some(end) {
+      at = end
+    } else {
+      plain.push(line[at])
+      at += 1
+    }
   }
 
-  plain.extend(rest)
   plain
 }
 
