@@ -167,19 +167,28 @@ test "an interruption is passed on, and a program that ignores it is killed, wit
 // Makes /proc show the robot in the state with this letter.
 fn show_robot_as(state: Str) { show_process(robot_pid, state) }
 
-// The process is in the robot's group and session.
+// Shows one thread of a process in the robot's group and session. Linux shows the whole process's
+// memory for each thread that hasn't begun to exit, and shows the main thread's files as the
+// process's own.
 fn show_process(
   pid: Int,
   state: Str,
   flags: Int = 0,
   wait_status: Int = 0,
   cpu_time: Duration = 0s,
+  thread: Int = 0,
+  has_memory: Bool = true,
 ) {
   rest = "{flags} 0 0 0 0 {cpu_time / 10ms}{" 0".repeat(37)} {wait_status}"
-  stat = "{pid} (robot) {state} 1 {robot_pid} {robot_session} 0 0 {rest}\n"
-  write_file("/proc/{pid}/stat", stat)
-  write_file("/proc/{pid}/task/{pid}/stat", stat)
-  write_file("/proc/{pid}/task/{pid}/status", "Name:\trobot\nVmRSS:\t2048 kB\n")
+  stat = "{pid + thread} (robot) {state} 1 {robot_pid} {robot_session} 0 0 {rest}\n"
+  status = if has_memory { "Name:\trobot\nVmRSS:\t2048 kB\n" } else { "Name:\trobot\n" }
+  if thread == 0 {
+    write_file("/proc/{pid}/stat", stat)
+    write_file("/proc/{pid}/status", status)
+  }
+
+  write_file("/proc/{pid}/task/{pid + thread}/stat", stat)
+  write_file("/proc/{pid}/task/{pid + thread}/status", status)
 }
 
 fn start_robot(options: Str, state: Str) -> HostProcess {
@@ -293,20 +302,6 @@ test "a pause isn't announced if there's no limit" {
   })
 }
 
-// Linux shows the whole process's memory for each thread that hasn't begun to exit, and shows the
-// main thread's files as the process's own.
-fn show_thread(index: Int, state: Str, has_memory: Bool) {
-  pid = robot_pid
-  stat = "{pid + index} (robot) {state} 1 {pid} {robot_session} 0 0 0 0 0 0 0 0 0 0 0 20 0 1 0 0\n"
-  status = if has_memory { "Name:\trobot\nVmRSS:\t2048 kB\n" } else { "Name:\trobot\n" }
-  write_file("/proc/{pid}/task/{pid + index}/stat", stat)
-  write_file("/proc/{pid}/task/{pid + index}/status", status)
-  if index == 0 {
-    write_file("/proc/{pid}/stat", stat)
-    write_file("/proc/{pid}/status", status)
-  }
-}
-
 test "a process's memory is counted once, whichever of its threads are left" {
   with_robot(Script { steps: [:sleep(1s)], code: 1 }, () => {
     process = start_robot("", "S")
@@ -318,7 +313,7 @@ test "a process's memory is counted once, whichever of its threads are left" {
         each(("S", true), ("S", false), ("Z", false))
       }
 
-      show_thread(index, state, has_memory)
+      show_process(robot_pid, state, thread: index, has_memory: has_memory)
     }
 
     expect process.wait_for_exit(1m) == 1
