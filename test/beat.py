@@ -1,24 +1,14 @@
 #!/usr/bin/env python3
 """Only a beat's own text shows that it's alive, and every report says when it last came."""
-import contextlib
-import glob
 import os
-import re
-import select
 import sys
 import time
 from signal import SIGCONT, SIGSTOP, SIGTERM
 
 from harness import (
-    BLACKBOX, PATIENCE, Terminal, case, equal, finish, no_report, output_in, pid_in, run, start,
-    the_report, wait_until, write,
+    IDLE, PATIENCE, case, equal, finish, no_report, output_in, pid_in, report_paths, run,
+    separately, start, start_on_terminal, summary_in, the_report, wait_until, write,
 )
-
-
-def last_beats():
-    """The lines between `Started:` and the timeline, with T for each time."""
-    lines = the_report().partition("\n\n")[0].splitlines()[4:]
-    return [re.sub(r'": \d+\.\d{3} \|', '": T |', line, count=1) for line in lines]
 
 
 @case
@@ -32,7 +22,7 @@ def the_same_text_twice_starts_nothing():
 def a_crash_has_each_last_beat_however_much_came_after_it():
     script = r"printf 'ti\033[1mck 1, \377\n'; seq 200000; printf 'lidar: scan'; exit 1"
     equal(run(script, "-b", "60s:lidar: scan", "-b", "60s:tick", "-b", b"60s:\xff")[0], 1)
-    equal(last_beats(), [
+    equal(summary_in(the_report()), [
         'Last "lidar: scan": T | lidar: scan',
         'Last "tick": T | tick 1, \ufffd',
         'Last "\ufffd": T | tick 1, \ufffd',
@@ -41,10 +31,10 @@ def a_crash_has_each_last_beat_however_much_came_after_it():
 
 @case
 def the_echo_of_keys_that_end_the_program_is_no_beat():
-    terminal = Terminal(BLACKBOX, "-b", "60s:tick", "sh", "-c", "echo ready; read word; exit 1")
+    terminal = start_on_terminal("echo ready; read word; exit 1", "-b", "60s:tick")
     terminal.expect("ready")
     terminal.type("tick\r")
-    equal((terminal.process.wait(30), last_beats()), (1, ['Last "tick": never']))
+    equal((terminal.process.wait(30), summary_in(the_report())), (1, ['Last "tick": never']))
 
 
 def twelve_times(line):
@@ -58,7 +48,7 @@ def other_output_does_not_stand_in_for_a_beat():
     status, output, errors = run(script, *options)
     equal((status, output), (124, b"tick 1\ntick 2 x=3.2\n" + b"battery ok\n" * 12))
     assert 'HANG: no "tick" for over 1s' in errors, errors
-    equal(last_beats(), ['Last "tick": T | tick 2 x=3.2', 'Last "gps fix": never'])
+    equal(summary_in(the_report()), ['Last "tick": T | tick 2 x=3.2', 'Last "gps fix": never'])
 
 
 @case
@@ -86,7 +76,7 @@ def a_stopped_helper_turns_off_the_watch():
 
 @case
 def suspensions_between_samples_do_not_count():
-    recorder = start("echo $$ > pid; exec sleep 60", "-b", "1s:tick")
+    recorder = start(IDLE, "-b", "1s:tick")
     program = pid_in("pid")
     for _ in range(30):
         os.kill(program, SIGSTOP)
@@ -114,10 +104,9 @@ def a_beat_may_wait_behind_a_reader_that_is_always_slow():
 
 @case
 def a_flood_does_not_hide_a_missed_beat():
-    for flood in ["yes", "cat /dev/zero", "while :; do printf .; done"]:
+    for flood in separately(["yes", "cat /dev/zero", "while :; do printf .; done"]):
         recorder = start(f"echo tick 1; {flood}", "-b", "500ms:tick", stdout=open(os.devnull, "w"))
-        equal((finish(recorder)[0], last_beats()), (124, ['Last "tick": T | tick 1']))
-        os.remove(*glob.glob("blackbox-*.txt"))
+        equal((finish(recorder)[0], summary_in(the_report())), (124, ['Last "tick": T | tick 1']))
 
 
 @case
@@ -132,15 +121,15 @@ def nor_do_bursts_that_fill_the_queue_for_a_moment():
     recorder = start(f"exec {sys.executable} robot.py", "-b", "1s:tick")
     while os.read(recorder.stdout.fileno(), 1 << 16):
         time.sleep(0.005)
-    equal((finish(recorder)[0], last_beats()), (124, ['Last "tick": T | tick']))
+    equal((finish(recorder)[0], summary_in(the_report())), (124, ['Last "tick": T | tick']))
 
 
 @case
 def beats_that_a_stalled_terminal_skips_still_count():
     ticks = "for i in $(seq 12); do echo tick $i; sleep 0.2; done"
-    Terminal(BLACKBOX, "-b", "1s:tick", "sh", "-c", f"seq 100000; {ticks}; exec yes")
-    wait_until(lambda: glob.glob("blackbox-*.txt"))
-    equal(last_beats(), ['Last "tick": T | tick 12'])
+    start_on_terminal(f"seq 100000; {ticks}; exec yes", "-b", "1s:tick")
+    wait_until(report_paths)
+    equal(summary_in(the_report()), ['Last "tick": T | tick 12'])
 
 
 @case
@@ -168,35 +157,30 @@ def typing_the_text_is_no_beat_even_among_other_output():
             time.sleep(max(began + count / 100 - time.monotonic(), 0))
             print("battery ok")
     """)
-    for chatter, limit in [
+    for chatter, limit in separately([
         ("exec sleep 60", 10),
         (f"exec {sys.executable} chatter.py", 10),
         # An echo that a flood cuts in two passes for a beat, as README.md's limits say.
         ("while :; do echo battery ok; done", PATIENCE),
-    ]:
+    ]):
         script = f"echo ready; {chatter}"
-        terminal = Terminal(BLACKBOX, "-b", "1s:tick", "sh", "-c", script)
+        terminal = start_on_terminal(script, "-b", "1s:tick")
         terminal.expect("ready")
         deadline = time.monotonic() + limit
-        while not glob.glob("blackbox-*.txt"):
+        while not report_paths():
             assert time.monotonic() < deadline, f"the keys hid the hang of: {chatter}"
             terminal.type("tick\r")
-            until = time.monotonic() + 0.1
-            while (left := until - time.monotonic()) > 0:
-                if select.select([terminal.master], [], [], left)[0]:
-                    with contextlib.suppress(OSError):  # The recorder has left.
-                        os.read(terminal.master, 1 << 16)
+            terminal.read_for(0.1)
         terminal.process.send_signal(SIGTERM)
         terminal.process.wait(30)
         assert the_report().startswith('HANG: no "tick" for over 1s')
-        os.remove(*glob.glob("blackbox-*.txt"))
 
 
 @case
 def a_long_paste_of_the_text_does_not_hide_real_beats():
     # The program reads no keys, so its terminal fills up and stops echoing them.
     ticks = "for n in $(seq 12); do echo tick $n; sleep 0.2; done"
-    terminal = Terminal(BLACKBOX, "-b", "1s:tick", "sh", "-c", ticks)
+    terminal = start_on_terminal(ticks, "-b", "1s:tick")
     terminal.expect("tick 1")
     terminal.type("tick\r" * 1500)
     equal(terminal.process.wait(30), 0)
@@ -206,12 +190,11 @@ def a_long_paste_of_the_text_does_not_hide_real_beats():
 def the_resets_that_tput_prints_do_not_break_a_beat():
     xterm = r"printf '\033[32mlidar:\033('; sleep 0.1; printf 'B\033[m scan\n'; sleep 0.15"
     tmux = r"printf '\033[32mlidar:\033[m\017 scan\n'; sleep 0.25"
-    for beat, reset in [(xterm, b"\x1b(B\x1b[m"), (tmux, b"\x1b[m\x0f")]:
+    for beat, reset in separately([(xterm, b"\x1b(B\x1b[m"), (tmux, b"\x1b[m\x0f")]):
         status, output, _ = run(f"for i in $(seq 7); do {beat}; done; exit 3", "-b", "1s:lidar: scan")
         equal((status, output), (3, b"\x1b[32mlidar:%s scan\n" % reset * 7))
-        equal(last_beats(), ['Last "lidar: scan": T | lidar: scan'])
+        equal(summary_in(the_report()), ['Last "lidar: scan": T | lidar: scan'])
         equal(output_in(the_report()), ["lidar: scan"] * 7)
-        os.remove(*glob.glob("blackbox-*.txt"))
 
 
 @case

@@ -7,22 +7,21 @@ import signal
 import subprocess
 import sys
 import tempfile
-import textwrap
 
 from harness import (
-    BLACKBOX, UNTIL_DEAD, UNTIL_TOLD, case, equal, finish, is_alive, output_in, pid_in, run, start,
-    state_of, the_report, wait_until, write,
+    BLACKBOX, UNTIL_DEAD, UNTIL_TOLD, case, equal, finish, is_alive, output_in, pid_in,
+    report_paths, run, separately, start, state_of, the_report, timeline_in, wait_until, write,
 )
 
 
 @case
 def a_fatal_signal_is_a_crash():
-    for name in ["SEGV", "ABRT", "KILL"]:
+    for name in separately(["SEGV", "ABRT", "KILL"]):
         status, output, errors = run(f"ulimit -c 0; echo one; printf two; kill -{name} $$")
         equal((status, output), (128 + signal.Signals["SIG" + name], b"one\ntwo"))
         equal(the_report().splitlines()[0], f"CRASH: killed by SIG{name}")
         equal(output_in(the_report()), ["one", "two"])
-        os.remove(re.search("saved (.*)", errors)[1])
+        assert os.path.samefile(re.search("saved (.*)", errors)[1], *report_paths()), errors
 
 
 @case
@@ -39,7 +38,7 @@ def only_the_newest_lines_of_a_burst_are_kept():
     while recorder.stdout.readline() not in [b"100000\n", b""]:
         pass
     equal(recorder.stdout.read(4), b"last")
-    open("go", "w").close()
+    write("go")
     equal(finish(recorder)[0], 1)
     equal(output_in(the_report()), ["99999", "100000", "last"])
 
@@ -73,8 +72,7 @@ def a_grandchild_floods_the_terminal_after_the_end():
 
 
 def run_python(source, *options):
-    with open("robot.py", "w") as file:
-        file.write(textwrap.dedent(source))
+    write("robot.py", source)
     return run(f"exec {sys.executable} robot.py", *options)
 
 
@@ -132,7 +130,7 @@ def run_while_held(setup, ending, *options):
     pid_in("program.pid")
     recorder.send_signal(signal.SIGSTOP)
     wait_until(lambda: state_of(recorder.pid) == "T")
-    open("go", "w").close()
+    write("go")
     wait_until(lambda: not any(is_alive(pid_in(name)) for name in glob.glob("*.pid")))
     recorder.send_signal(signal.SIGCONT)
     equal(finish(recorder)[0], 1)
@@ -147,15 +145,14 @@ def a_grandchild_has_spoken_and_gone_before_the_end_is_seen():
 
 @case
 def the_final_words_are_at_the_far_end_of_a_full_terminal():
-    with open("fill.py", "w") as file:
-        file.write(
-            "import os, select\n"
-            "os.set_blocking(1, False)\n"
-            "count = 0\n"
-            "while select.select([], [1], [], 0.2)[1]: count += os.write(1, b'x')\n"
-            "open('count', 'w').write(str(count))\n"
-            "exit(1)\n"
-        )
+    write("fill.py", """
+        import os, select
+        os.set_blocking(1, False)
+        count = 0
+        while select.select([], [1], [], 0.2)[1]: count += os.write(1, b"x")
+        open("count", "w").write(str(count))
+        exit(1)
+    """)
     lines = run_while_held("", f"exec {sys.executable} fill.py", "--lines", "1")
     equal(lines, ["x" * int(open("count").read())])
 
@@ -163,7 +160,7 @@ def the_final_words_are_at_the_far_end_of_a_full_terminal():
 @case
 def a_stalled_reader_does_not_hold_up_the_report():
     recorder = start("seq 20000; printf last; exit 1", "--lines", "1")
-    wait_until(lambda: glob.glob("blackbox-*.txt"))
+    wait_until(report_paths)
     check_end_of_count(20000, lines=1)
     equal(finish(recorder)[1], b"".join(b"%d\n" % n for n in range(1, 20001)) + b"last")
 
@@ -207,7 +204,7 @@ def a_report_quotes_the_command_and_escapes_what_the_screen_got_unchanged():
     equal(the_report().splitlines()[:2], [
         "CRASH: exited with code 7", r"Command: sh drive.sh 'two words' 'it'\''s' ''",
     ])
-    equal(re.findall(r"^ *[\d.]+ ([|*] .*)$", the_report(), re.MULTILINE), [
+    equal([row for _, row in timeline_in(the_report())], [
         "* earlier output was dropped", "| 5", r"| bell\u{07} \u{1b}[2Jwiped", "| red\tend",
         "* exited with code 7",
     ])

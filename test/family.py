@@ -1,7 +1,6 @@
 #!/usr/bin/env python3
 """Stopping the program stops every process that the samples count, and no other."""
 import contextlib
-import glob
 import itertools
 import os
 import sys
@@ -9,8 +8,8 @@ import time
 from signal import SIGCONT, SIGHUP, SIGINT, SIGKILL, SIGQUIT, SIGTERM, SIGTSTP, SIGUSR1
 
 from harness import (
-    case, equal, is_alive, no_report, output_in, pid_in, run, start, state_of, the_report,
-    wait_until, write,
+    case, equal, is_alive, no_report, output_in, pid_in, run, separately, start, state_of, stats_of,
+    the_report, wait_until, write,
 )
 
 
@@ -102,23 +101,21 @@ def helpers(script, *options, **job):
     pids = [pid_in(f"{name}.pid") for name in COUNTED + ["daemon"]]
     try:
         time.sleep(0.6)  # The samples see that the daemon has left.
-        write("ready", "")
+        write("ready")
         yield recorder
     finally:
         for pid in pids:
             with contextlib.suppress(ProcessLookupError):
                 os.kill(pid, SIGKILL)
-        for name in os.listdir():
-            os.remove(name)
+
+
+def live_states(stats):
+    return {stat.state for stat in stats} - set("ZX")
 
 
 def states_of(name):
     """The letters of a helper's live threads."""
-    states = set()
-    for path in glob.glob(f"/proc/{pid_in(name + '.pid')}/task/*/stat"):
-        with contextlib.suppress(FileNotFoundError, ProcessLookupError):
-            states.add(open(path).read().rpartition(") ")[2][0])
-    return "".join(sorted(states - set("ZX")))
+    return "".join(sorted(live_states(stats_of(f"{pid_in(name + '.pid')}/task/*"))))
 
 
 def fate_of(name):
@@ -133,7 +130,7 @@ def check_stopped(first_signal):
 
 @case
 def each_helper_gets_each_step_of_a_hang_whether_or_not_its_parent_lasts():
-    for reaction in ["", "trap '' INT TERM;"]:
+    for reaction in separately(["", "trap '' INT TERM;"]):
         with helpers(f"{reaction} wait", "-s", "1s", "-g", "500ms") as recorder:
             equal(recorder.wait(30), 124)
             check_stopped(SIGINT)
@@ -141,7 +138,7 @@ def each_helper_gets_each_step_of_a_hang_whether_or_not_its_parent_lasts():
 
 @case
 def each_helper_gets_each_step_of_an_interruption():
-    for signal in [SIGINT, SIGTERM, SIGHUP, SIGQUIT]:
+    for signal in separately([SIGINT, SIGTERM, SIGHUP, SIGQUIT]):
         with helpers("wait", "-g", "500ms") as recorder:
             recorder.send_signal(signal)
             equal(recorder.wait(30), -signal)
@@ -151,7 +148,7 @@ def each_helper_gets_each_step_of_an_interruption():
 @case
 def each_helper_gets_each_step_of_an_interruption_that_only_reached_the_program():
     for signal in [SIGINT, SIGTERM, SIGHUP, SIGQUIT]:
-        for ending in [f"kill -{signal.value} $$", f"exit {128 + signal}"]:
+        for ending in separately([f"kill -{signal.value} $$", f"exit {128 + signal}"]):
             with helpers(ending, "-g", "300ms") as recorder:
                 equal(recorder.wait(30), 128 + signal)
                 check_stopped(signal)
@@ -174,7 +171,7 @@ def each_helper_is_suspended_and_resumed_even_if_its_parent_dies_meanwhile():
 @case
 def no_helper_stays_suspended_however_the_run_ends():
     endings = [("exit 0", 0), ("exit 1", 1), ("kill -KILL $$", 137), ("kill $$", 143), ("wait", -15)]
-    for has_shell, (ending, status) in itertools.product([False, True], endings):
+    for has_shell, (ending, status) in separately(itertools.product([False, True], endings)):
         job = {"preexec_fn": os.setpgrp if has_shell else os.setsid}
         script = f"trap '{ending}' USR1; echo $$ > program; wait"
         with helpers(script, "-g", "100ms", **job) as recorder:
@@ -199,7 +196,7 @@ def no_helper_stays_suspended_however_the_run_ends():
 
 @case
 def each_helper_is_left_alone_after_a_crash_or_a_clean_exit():
-    for code in [0, 1]:
+    for code in separately([0, 1]):
         with helpers(f"exit {code}") as recorder:
             equal(recorder.wait(30), code)
             for name in COUNTED + ["daemon"]:
@@ -208,13 +205,7 @@ def each_helper_is_left_alone_after_a_crash_or_a_clean_exit():
 
 def states_in_session(session):
     """The letters of a session's live processes."""
-    states = set()
-    for path in glob.glob("/proc/[0-9]*/stat"):
-        with contextlib.suppress(FileNotFoundError, ProcessLookupError):
-            fields = open(path, "rb").read().rpartition(b") ")[2].decode().split()
-            if int(fields[3]) == session:
-                states.add(fields[0])
-    return states - set("ZX")
+    return live_states(stat for stat in stats_of("[0-9]*") if stat.session == session)
 
 
 @case
@@ -230,7 +221,7 @@ def a_child_that_is_born_as_the_signals_go_out_does_not_get_away():
             if older: os.kill(older, signal.SIGKILL); os.waitpid(older, 0)
             older = newer
     """)
-    for is_suspended in [False, True] * 3:
+    for is_suspended in separately([False, True] * 3):
         recorder = start(f"setsid {sys.executable} launcher.py & wait", "-g", "100ms")
         session = pid_in("pid")
         if is_suspended:
@@ -241,4 +232,3 @@ def a_child_that_is_born_as_the_signals_go_out_does_not_get_away():
             recorder.send_signal(SIGCONT)
         recorder.send_signal(SIGINT)
         equal((recorder.wait(30), states_in_session(session)), (-SIGINT, set()))
-        os.remove("pid")

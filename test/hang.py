@@ -6,7 +6,8 @@ import time
 from signal import SIGCONT, SIGSTOP
 
 from harness import (
-    case, equal, finish, is_alive, no_report, output_in, pid_in, run, start, the_report,
+    IDLE, case, equal, finish, is_alive, no_report, output_in, pid_in, run, separately, start,
+    the_report, write,
 )
 
 
@@ -63,16 +64,14 @@ def not_watching(pid):
 @case
 def a_suspension_from_outside_does_not_count():
     worker = "sh -c 'echo $$ > worker; until test -e go; do sleep 0.05; done'"
-    for target in ["leader", "worker"]:
+    for target in separately(["leader", "worker"]):
         recorder = start(f"echo $$ > leader; {worker}; exit", "--silence", "1500ms")
         os.kill(pid_in(target), SIGSTOP)
         time.sleep(2.5)
-        open("go", "w").close()
+        write("go")
         os.kill(pid_in(target), SIGCONT)
         equal(finish(recorder), (0, b"", not_watching(pid_in(target))))
         no_report()
-        for name in os.listdir():
-            os.remove(name)
 
 
 STOP_A_HELPER = "sleep 8 & kill -STOP $!; echo $! > pid; echo ready; sleep 2"
@@ -94,7 +93,7 @@ def the_watch_is_back_once_the_helper_is_continued():
 
 @case
 def suspensions_between_samples_do_not_count():
-    recorder = start("echo $$ > pid; exec sleep 60", "--silence", "1500ms")
+    recorder = start(IDLE, "--silence", "1500ms")
     program = pid_in("pid")
     for _ in range(40):
         os.kill(program, SIGSTOP)

@@ -5,14 +5,12 @@ import select
 import time
 from signal import SIGCONT, SIGINT, SIGSTOP
 
-from harness import BLACKBOX, Terminal, case, pid_in, start
-
-IDLE = "echo $$ > pid; exec sleep 60"
+from harness import IDLE, case, pid_in, start, start_on_terminal, stats_of
 
 
 def cpu_seconds(pid):
-    fields = open(f"/proc/{pid}/stat").read().rpartition(") ")[2].split()
-    return (int(fields[11]) + int(fields[12])) / os.sysconf("SC_CLK_TCK")
+    [stat] = stats_of(pid)
+    return stat.cpu_seconds
 
 
 def check_idle(recorder):
@@ -36,12 +34,12 @@ def the_reader_has_stalled():
 
 @case
 def the_terminal_has_stalled_with_a_full_queue():
-    check_idle(Terminal(BLACKBOX, "sh", "-c", f"seq 100000; {IDLE}").process)
+    check_idle(start_on_terminal(f"seq 100000; {IDLE}").process)
 
 
 @case
 def keys_are_waiting_for_a_program_that_does_not_read_them():
-    terminal = Terminal(BLACKBOX, "sh", "-c", f"stty raw -echo; {IDLE}")
+    terminal = start_on_terminal(f"stty raw -echo; {IDLE}")
     pid_in("pid")
     os.set_blocking(terminal.master, False)
     while select.select([], [terminal.master], [], 0.5)[1]:

@@ -6,11 +6,12 @@ import sys
 from signal import SIGHUP, SIGINT, SIGKILL, SIGQUIT, SIGTERM
 
 from harness import (
-    BLACKBOX, Terminal, case, equal, finish, is_alive, no_report, output_in, pid_in, run, start,
-    state_of, the_report, wait_until, write,
+    BLACKBOX, Terminal, case, equal, finish, is_alive, no_report, output_in, parse_stat, pid_in,
+    run, separately, start, state_of, the_report, wait_until, write,
 )
 
 NOTE_PIDS = "echo $PPID > keeper; echo $$ > program"
+ENDINGS = ["exit 0", "exit 1", "kill $$", "kill $PPID; exec sleep 60", "exec sleep 60"]
 
 
 @case
@@ -34,8 +35,8 @@ def a_program_that_cannot_start_gets_a_shells_exit_code():
 def the_program_leads_the_foreground_group_from_its_first_moment():
     for _ in range(20):
         terminal = Terminal(BLACKBOX, "cat", "/proc/self/stat")
-        pid, _, _, _, group, _, _, foreground = terminal.expect("\n").split()[:8]
-        equal((group, foreground, terminal.process.wait(30)), (pid, pid, 0))
+        stat = parse_stat(terminal.expect("\n").encode())
+        equal((stat.group, stat.foreground, terminal.process.wait(30)), (stat.pid, stat.pid, 0))
 
 
 @case
@@ -63,7 +64,7 @@ def a_signal_to_the_programs_parent_interrupts_the_recorder():
 
 @case
 def neither_is_left_even_as_a_zombie_however_the_run_ends():
-    for ending in ["exit 0", "exit 1", "kill $$", "kill $PPID; exec sleep 60", "exec sleep 60"]:
+    for ending in separately(ENDINGS):
         run(f"{NOTE_PIDS}; {ending}", "-s", "500ms")
         equal((ending, state_of(pid_in("keeper")), state_of(pid_in("program"))), (ending, "X", "X"))
 
@@ -97,8 +98,6 @@ def the_group_is_hung_up_once_whatever_ends_the_program():
         with open("hangups", "w") as file: print(hangups, file=file)
     """)
     ready = "until test -s helper; do printf .; sleep 0.05; done"
-    for ending in ["exit 0", "exit 1", "kill $$", "kill $PPID; exec sleep 60", "exec sleep 60"]:
+    for ending in separately(ENDINGS):
         run(f"{sys.executable} helper.py & {ready}; {ending}", "-s", "1s", "-g", "20s")
         equal((ending, pid_in("hangups")), (ending, 1))
-        for name in ["helper", "hangups"]:
-            os.remove(name)

@@ -1,10 +1,10 @@
 #!/usr/bin/env python3
 """After a crash or a clean exit, helpers get half a second to pass on what they hold."""
 import itertools
-import os
 
 from harness import (
-    case, equal, is_alive, no_report, output_in, pid_in, run, the_report, wait_until, write,
+    case, equal, is_alive, no_report, output_in, pid_in, run, separately, the_report, wait_until,
+    write,
 )
 
 
@@ -35,8 +35,8 @@ ENDINGS = [("exit 0", 0), ("exit 1", 1), ("kill -SEGV $$", 139), ("kill -KILL $$
 def nothing_is_lost_whatever_the_logger_and_the_ending_even_if_it_is_routine():
     lines = ["driving", "FATAL: tick overran"]
     text = "".join(line + "\n" for line in lines)
-    for logger, (ending, status), options in itertools.product(
-        LOGGERS, ENDINGS, [[], ["--omit", "tick"]]
+    for logger, (ending, status), options in separately(
+        itertools.product(LOGGERS, ENDINGS, [[], ["--omit", "tick"]])
     ):
         write("run.sh", f"ulimit -c 0; exec > >({logger}) 2>&1; printf '{text}'; {ending}")
         result = run("exec bash run.sh", *options)[:2]
@@ -46,8 +46,6 @@ def nothing_is_lost_whatever_the_logger_and_the_ending_even_if_it_is_routine():
             no_report()
         else:
             equal(output_in(the_report()), lines)
-        for name in os.listdir():
-            os.remove(name)
 
 
 @case

@@ -1,14 +1,13 @@
 #!/usr/bin/env python3
 """No flood swells the recorder, whether it comes before the program's death or after."""
-import glob
 import os
 import re
 import sys
 import time
 
 from harness import (
-    BLACKBOX, UNTIL_DEAD, Terminal, case, equal, output_in, run, start, the_report, wait_until,
-    write,
+    UNTIL_DEAD, case, equal, output_in, report_paths, run, separately, start, start_on_terminal,
+    the_report, wait_until, write,
 )
 
 # The program's parent is the keeper, and the keeper's is the recorder.
@@ -63,7 +62,7 @@ def a_flood_at_a_stalled_reader():
 
 @case
 def a_flood_at_a_stalled_terminal():
-    terminal = Terminal(BLACKBOX, "sh", "-c", "yes | head -c 50000000; touch done; exec sleep 60")
+    terminal = start_on_terminal("yes | head -c 50000000; touch done; exec sleep 60")
     wait_until(lambda: os.path.exists("done"))
     check_growth(f"/proc/{terminal.process.pid}/status")
 
@@ -81,12 +80,11 @@ def a_grandchild_floods_during_the_grace_period_after_a_hang():
 def a_grandchild_floods_after_a_crash_with_output_that_is_costly_to_report():
     # Nobody reads the output, so the recorder is still there to be measured after it has saved.
     # The report's own text comes to nearly 2 MB.
-    for flood in ["yes ''", "cat /dev/zero"]:
+    for flood in separately(["yes ''", "cat /dev/zero"]):
         flooder = f"trap '' HUP; ({UNTIL_DEAD}; exec {flood}) &"
         recorder = start(f"{flooder} seq 15000; exit 1")
-        wait_until(lambda: glob.glob("blackbox-*.txt"))
+        wait_until(report_paths)
         check_growth(f"/proc/{recorder.pid}/status", limit=8192)
-        os.remove(*glob.glob("blackbox-*.txt"))
 
 
 @case
@@ -100,7 +98,7 @@ def a_grandchild_floods_a_byte_at_a_time_after_a_hang():
             while time.monotonic() < until: pass
     """)
     flooder = f"(trap '' INT TERM HUP; {UNTIL_DEAD}; {sys.executable} drip.py; touch done) &"
-    for options in [[], ["--omit", "tick"]]:
+    for options in separately([[], ["--omit", "tick"]]):
         recorder = start(f"{flooder} echo stuck; exec sleep 60", "-s", "1s", "-g", "60s", *options)
 
         # The last of the output is left unread, so that the recorder is still there to be measured.
@@ -108,5 +106,3 @@ def a_grandchild_floods_a_byte_at_a_time_after_a_hang():
         wait_until(lambda: os.path.exists("done") and "* killed by" in the_report())
         check_growth(f"/proc/{recorder.pid}/status", limit=8192)
         equal(output_in(the_report()), ["stuck"] + [""] * (128 << 10))
-        for name in ["done", *glob.glob("blackbox-*.txt")]:
-            os.remove(name)

@@ -1,18 +1,16 @@
 #!/usr/bin/env python3
 """Routine lines are left out of the timeline, and of nothing else."""
-import re
-
 from harness import (
-    BLACKBOX, UNTIL_DEAD, Terminal, case, equal, no_report, output_in, run, the_report, write,
+    UNTIL_DEAD, case, equal, no_report, output_in, run, start_on_terminal, summary_in, the_report,
+    write,
 )
 
 
 def reported():
-    """The lines between `Started:` and the timeline, with T for each time, and then the output."""
+    """The summary and then the output, of a report that has dropped nothing."""
     report = the_report()
     assert "earlier output was dropped" not in report, report
-    summary = report.partition("\n\n")[0].splitlines()[4:]
-    return [re.sub(r": [\d.]+ \|", ": T |", line) for line in summary] + output_in(report)
+    return summary_in(report) + output_in(report)
 
 
 def ticks(count):
@@ -91,7 +89,7 @@ def an_empty_text_starts_nothing():
 @case
 def typed_lines_are_judged_and_leave_the_final_words():
     script = "seq -f 'tick %g' 10; echo tick overflow; exec sleep 60"
-    terminal = Terminal(BLACKBOX, "-s", "3s", "-n", "1", "--omit", "tick", "sh", "-c", script)
+    terminal = start_on_terminal(script, "-s", "3s", "-n", "1", "--omit", "tick")
     terminal.expect("overflow\r\n")
     for line in ["hello?", "tick tock"] + ["tick"] * 10:
         terminal.type(line + "\r")

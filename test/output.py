@@ -5,7 +5,7 @@ import subprocess
 import sys
 import time
 
-from harness import BLACKBOX, case, equal, finish, run, start
+from harness import BLACKBOX, case, equal, finish, run, start, write
 
 
 @case
@@ -15,8 +15,7 @@ def the_program_writes_to_a_terminal():
 
 @case
 def a_program_in_the_current_folder_gets_its_exact_arguments():
-    with open("robot", "w") as file:
-        file.write('#!/bin/sh\nprintf "[%s]" "$@"\n')
+    write("robot", '#!/bin/sh\nprintf "[%s]" "$@"\n')
     os.chmod("robot", 0o755)
     output = subprocess.check_output([BLACKBOX, "./robot", b"\xff", "", "--help"], input=b"")
     equal(output, b"[\xff][][--help]")
@@ -27,15 +26,14 @@ def a_program_that_buffers_pipes_is_heard_at_once():
     python = "import os, time\nprint(1)\nwhile not os.path.exists(\"go\"): time.sleep(0.01)"
     recorder = start(f"{sys.executable} -I -c '{python}'")
     equal(recorder.stdout.readline(), b"1\n")
-    open("go", "w").close()
+    write("go")
     equal(finish(recorder), (0, b"", ""))
 
 
 @case
 def any_bytes_pass_through_to_a_slow_reader():
     data = os.urandom(1 << 20)
-    with open("data", "wb") as file:
-        file.write(data)
+    write("data", data)
     recorder = start("cat", stdin=open("data", "rb"))
     time.sleep(0.5)
     equal(finish(recorder), (0, data, ""))

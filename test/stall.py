@@ -1,49 +1,29 @@
 #!/usr/bin/env python3
 """A terminal that takes no output never freezes the program, and is told what it missed."""
-import glob
 import os
-import pty
 import random
 import re
-import select
 import sys
 import time
-import tty
 from signal import SIGINT, SIGTERM, SIGTSTP
 
 from harness import (
-    BLACKBOX, PATIENCE, UNTIL_DEAD, Terminal, case, equal, is_alive, output_in, pid_in, start,
-    state_of, the_report, wait_until, write,
+    IDLE, PATIENCE, UNTIL_DEAD, case, equal, is_alive, output_in, pid_in, report_paths, separately,
+    start_on_terminal, state_of, the_report, wait_until, write,
 )
 
 GAP = rb"blackbox: skipped (\d+) bytes of output\n"
 
 
-class Screen:
-    """A recorder on a terminal that only takes output while the test reads it."""
+def start_raw(script, *options):
+    return start_on_terminal(script, *options, is_raw=True)
 
-    def __init__(self, script, *options):
-        self.master, slave = pty.openpty()
-        tty.setraw(slave)
-        self.recorder = start(script, *options, stdin=slave, stdout=slave, stderr=slave)
-        os.close(slave)
-        self.shown = b""
 
-    def read_for(self, seconds):
-        """Returns whether the recorder has closed the terminal."""
-        deadline = time.monotonic() + seconds
-        while (left := deadline - time.monotonic()) > 0:
-            if select.select([self.master], [], [], left)[0]:
-                try:
-                    self.shown += os.read(self.master, 1 << 16)
-                except OSError:
-                    return True
-        return False
-
-    def finish(self):
-        """Returns the recorder's status, and what was shown before its closing message."""
-        assert self.read_for(PATIENCE), "the recorder never ended"
-        return self.recorder.wait(), re.split(rb"\nblackbox: (?:HANG|CRASH)", self.shown)[0]
+def read_to_end(terminal):
+    """Returns the recorder's status, and what was shown before its closing message."""
+    assert terminal.read_for(PATIENCE), "the recorder never ended"
+    shown = re.split(rb"\nblackbox: (?:HANG|CRASH)", bytes(terminal.shown))[0]
+    return terminal.process.wait(), shown
 
 
 @case
@@ -56,11 +36,11 @@ def a_loop_runs_on_and_its_hang_is_saved_and_stopped():
         with open("pid", "w") as file: print(os.getpid(), file=file)
         time.sleep(60)
     """)
-    screen = Screen(f"exec {sys.executable} robot.py", "--silence", "1s")
+    terminal = start_raw(f"exec {sys.executable} robot.py", "--silence", "1s")
     program = pid_in("pid")
     wait_until(lambda: not is_alive(program))
     assert f"{699:199}" in output_in(the_report())
-    status, shown = screen.finish()
+    status, shown = read_to_end(terminal)
     equal((status, len(re.findall(GAP, shown))), (124, 1))
 
 
@@ -103,77 +83,75 @@ TALKER = """
 @case
 def whenever_it_stalls_the_program_runs_on_and_each_byte_is_shown_or_counted():
     printed = numbered(250_000) + b"last"
-    for seed, (ending, status) in enumerate([("exit 0", 0), ("exit 1", 1), ("sleep 60", 124)] * 2):
+    endings = [("exit 0", 0), ("exit 1", 1), ("sleep 60", 124)]
+    for seed, (ending, status) in separately(enumerate(endings * 2)):
         draw = random.Random(seed)
         write("talker.py", TALKER)
-        write("text", printed.decode())
+        write("text", printed)
         script = f"echo $$ > pid; {sys.executable} talker.py {seed}; {ending}"
-        screen = Screen(script, "--silence", "1s")
+        terminal = start_raw(script, "--silence", "1s")
         program = pid_in("pid")
         for _ in range(2):
             time.sleep(draw.choice([0.1, 0.45, 0.7, 1.3]))
-            screen.read_for(draw.choice([0.001, 0.05, 0.4]))
+            terminal.read_for(draw.choice([0.001, 0.05, 0.4]))
         wait_until(lambda: not is_alive(program))
         if status != 0:
-            wait_until(lambda: glob.glob("blackbox-*.txt"))
+            wait_until(report_paths)
             equal(output_in(the_report())[-2:], ["250000", "last"])
-        actual_status, shown = screen.finish()
+        actual_status, shown = read_to_end(terminal)
         equal((seed, actual_status, accounts_for(shown, printed)), (seed, status, True))
         assert float(open("longest").read()) < 1, open("longest").read()
-        for name in os.listdir():
-            os.remove(name)
 
 
 @case
 def a_terminal_that_is_only_slow_loses_nothing():
-    screen = Screen("seq 60000")
+    terminal = start_raw("seq 60000")
     for _ in range(10):
         time.sleep(0.15)
         for _ in range(5):
-            screen.shown += os.read(screen.master, 4096)
-    equal(screen.finish(), (0, numbered(60000)))
+            assert terminal.read()
+    equal(read_to_end(terminal), (0, numbered(60000)))
 
 
 @case
 def the_end_of_a_helpers_flood_is_accounted_for_after_a_hang():
     helper = f"(trap '' INT TERM HUP; {UNTIL_DEAD}; seq 60000; touch done) &"
-    screen = Screen(f"{helper} exec sleep 60", "--silence", "500ms", "--grace", "30s")
+    terminal = start_raw(f"{helper} exec sleep 60", "--silence", "500ms", "--grace", "30s")
     # The helper leaves while it's being held up, with its last lines still unread.
     while not os.path.exists("done"):
-        if select.select([screen.master], [], [], 0.05)[0]:
-            screen.shown += os.read(screen.master, 4096)
+        if terminal.read(wait=0.05):
             time.sleep(0.04)
-    status, shown = screen.finish()
+    status, shown = read_to_end(terminal)
     equal((status, accounts_for(shown, numbered(60000))), (124, True))
 
 
 @case
 def after_an_interruption_a_slow_terminal_gets_the_rest():
-    screen = Screen("seq 15000; echo $$ > pid; exec sleep 60")
+    terminal = start_raw(f"seq 15000; {IDLE}")
     pid_in("pid")
-    screen.recorder.send_signal(SIGINT)
+    terminal.process.send_signal(SIGINT)
     for _ in range(12):
         time.sleep(0.2)
-        screen.shown += os.read(screen.master, 4096)
-    status, shown = screen.finish()
+        assert terminal.read()
+    status, shown = read_to_end(terminal)
     equal((status, accounts_for(shown, numbered(15000))), (-SIGINT, True))
 
 
 @case
 def an_interruption_does_not_wait_for_a_stalled_terminal():
-    screen = Screen("seq 100000; echo $$ > pid; exec yes")
+    terminal = start_raw("seq 100000; echo $$ > pid; exec yes")
     program = pid_in("pid")
-    screen.recorder.send_signal(SIGINT)
-    equal((screen.recorder.wait(10), is_alive(program)), (-SIGINT, False))
+    terminal.process.send_signal(SIGINT)
+    equal((terminal.process.wait(10), is_alive(program)), (-SIGINT, False))
 
 
 @case
 def nor_does_one_that_comes_while_a_hung_program_is_being_stopped():
     script = "trap '' INT; echo driving; exec sleep 20"
-    terminal = Terminal(BLACKBOX, "-s", "500ms", "sh", "-c", script)
+    terminal = start_on_terminal(script, "-s", "500ms")
     terminal.expect("driving")
     terminal.type("\x13")
-    wait_until(lambda: glob.glob("blackbox-*.txt"))
+    wait_until(report_paths)
     terminal.process.send_signal(SIGTERM)
     equal(terminal.process.wait(2), -SIGTERM)
     equal(output_in(the_report()), ["driving"])
@@ -181,22 +159,22 @@ def nor_does_one_that_comes_while_a_hung_program_is_being_stopped():
 
 @case
 def an_unsaved_report_is_printed_after_an_interruption_unless_the_terminal_has_stalled():
-    for is_read in [True, False]:
+    for is_read in separately([True, False]):
         os.mkdir("gone")
         script = "trap 'touch hung' INT; rmdir gone; seq 20000; while :; do sleep 0.05; done"
-        screen = Screen(script, "-s", "1s", "-n", "20000", "-r", "gone")
+        terminal = start_raw(script, "-s", "1s", "-n", "20000", "-r", "gone")
         wait_until(lambda: os.path.exists("hung"))
-        screen.recorder.send_signal(SIGTERM)
+        terminal.process.send_signal(SIGTERM)
         if is_read:
-            screen.finish()
-            assert re.search(rb"\| 20000\n.*couldn't save the report above", screen.shown, re.DOTALL)
-        equal(screen.recorder.wait(10), -SIGTERM)
-        os.remove("hung")
+            read_to_end(terminal)
+            printed = rb"\| 20000\n.*couldn't save the report above"
+            assert re.search(printed, terminal.shown, re.DOTALL)
+        equal(terminal.process.wait(10), -SIGTERM)
 
 
 @case
 def the_recorders_own_message_waits_its_turn():
-    terminal = Terminal(BLACKBOX, "sh", "-c", "seq 100000; echo $$ > pid; exec sleep 60")
+    terminal = start_on_terminal(f"seq 100000; {IDLE}")
     program = pid_in("pid")
     for state in "TS":
         terminal.process.send_signal(SIGTSTP)
@@ -207,10 +185,10 @@ def the_recorders_own_message_waits_its_turn():
 @case
 def a_long_pause_during_a_stall_is_announced_and_holds_nothing_up():
     pause = "sleep 60 & kill -STOP $!; echo $! > pid; sleep 2; seq 50001 100000; kill -CONT $!"
-    screen = Screen(f"seq 50000; {pause}; wait", "--silence", "1s", "--grace", "100ms")
+    terminal = start_raw(f"seq 50000; {pause}; wait", "--silence", "1s", "--grace", "100ms")
     helper = pid_in("pid")
     wait_until(lambda: not is_alive(helper))
-    status, shown = screen.finish()
+    status, shown = read_to_end(terminal)
     message = b"blackbox: not watching for a hang while process %d is suspended\n" % helper
     output = shown.removesuffix(message)
     equal((status, accounts_for(output, numbered(100000)), shown), (124, True, output + message))

@@ -1,7 +1,6 @@
 #!/usr/bin/env python3
 """The recorder at a real terminal, with real keys and a real shell."""
 import fcntl
-import glob
 import itertools
 import os
 import struct
@@ -11,11 +10,10 @@ import time
 from signal import SIGCONT, SIGKILL, SIGSTOP
 
 from harness import (
-    BLACKBOX, UNTIL_TOLD, Terminal, case, equal, finish, is_alive, no_report, output_in, pid_in,
-    shell, start, state_of, the_report, wait_until,
+    IDLE, UNTIL_TOLD, Terminal, case, equal, finish, is_alive, no_report, output_in, pid_in,
+    report_paths, separately, shell, start, start_on_terminal, state_of, the_report, wait_until,
+    write,
 )
-
-IDLE = "echo $$ > pid; exec sleep 60"
 
 
 @case
@@ -64,14 +62,14 @@ def lines_and_single_keys_reach_the_program():
 
 @case
 def tapping_keys_does_not_hide_a_hang():
-    terminal = Terminal(BLACKBOX, "--silence", "1s", "sh", "-c", IDLE)
+    terminal = start_on_terminal(IDLE, "--silence", "1s")
     pid_in("pid")
     keys = itertools.cycle(["\r", "\x7f", "q", "\x7f", "\x1b[A", " "])
 
     def tap_and_look():
         terminal.type(next(keys))
         time.sleep(0.1)
-        return glob.glob("blackbox-*.txt")
+        return report_paths()
 
     wait_until(tap_and_look)
     equal(terminal.process.wait(30), 124)
@@ -79,24 +77,22 @@ def tapping_keys_does_not_hide_a_hang():
 
 @case
 def typing_at_a_frozen_program_does_not_push_out_its_words():
-    for ending, status in [("exec sleep 60", 124), (f"{UNTIL_TOLD}; exit 1", 1)]:
+    for ending, status in separately([("exec sleep 60", 124), (f"{UNTIL_TOLD}; exit 1", 1)]):
         script = f"echo lidar timeout; printf turning; {ending}"
-        terminal = Terminal(BLACKBOX, "--silence", "3s", "--lines", "3", "sh", "-c", script)
+        terminal = start_on_terminal(script, "--silence", "3s", "--lines", "3")
         terminal.expect("turning")
         for line in ["", "", "", "hello?", "", "stop"]:
             terminal.type(line + "\r")
             terminal.expect("\n")
-        open("go", "w").close()
+        write("go")
         equal(terminal.process.wait(30), status)
         lines = output_in(the_report())
         equal((lines[0], lines[1][:7], lines[-1]), ("lidar timeout", "turning", "stop"))
-        for name in os.listdir():
-            os.remove(name)
 
 
 @case
 def a_long_paste_does_not_push_out_the_final_words():
-    terminal = Terminal(BLACKBOX, "sh", "-c", "echo loading; head -n 2000 > /dev/null; exit 1")
+    terminal = start_on_terminal("echo loading; head -n 2000 > /dev/null; exit 1")
     terminal.expect("loading")
     threading.Thread(target=terminal.type, args=["waypoint 12 13\r" * 2000], daemon=True).start()
     terminal.expect("saved")
@@ -107,7 +103,7 @@ def a_long_paste_does_not_push_out_the_final_words():
 def a_long_paste_does_not_silence_a_program_that_is_talking():
     # The program reads no keys, so its terminal fills up and stops echoing them.
     talker = "for n in $(seq 12); do echo ok; sleep 0.3; done"
-    terminal = Terminal(BLACKBOX, "--silence", "2s", "sh", "-c", talker)
+    terminal = start_on_terminal(talker, "--silence", "2s")
     terminal.expect("ok")
     terminal.type("look at the next waypoint\r" * 300)
     equal(terminal.process.wait(30), 0)
@@ -143,7 +139,7 @@ def in_the_background_it_leaves_the_keys_to_the_shell():
 
 @case
 def the_program_learns_of_a_new_window_size():
-    terminal = Terminal(BLACKBOX, "sh", "-c", "trap 'stty size' WINCH; echo ready; sleep 60 & wait")
+    terminal = start_on_terminal("trap 'stty size' WINCH; echo ready; sleep 60 & wait")
     terminal.expect("ready")
     fcntl.ioctl(terminal.master, termios.TIOCSWINSZ, struct.pack("4H", 33, 111, 0, 0))
     terminal.expect("33 111")
@@ -151,7 +147,7 @@ def the_program_learns_of_a_new_window_size():
 
 @case
 def with_no_shell_control_z_also_resumes():
-    terminal = Terminal(BLACKBOX, "sh", "-c", IDLE)
+    terminal = start_on_terminal(IDLE)
     program = pid_in("pid")
     terminal.type("\x1a")
     terminal.expect("Ctrl-Z again")
@@ -163,7 +159,7 @@ def with_no_shell_control_z_also_resumes():
 @case
 def a_helper_is_resumed_if_the_program_is_killed_during_control_z():
     script = "setsid sh -c 'echo $$ > helper; exec sleep 6' & echo $$ > pid; wait"
-    terminal = Terminal(BLACKBOX, "sh", "-c", script)
+    terminal = start_on_terminal(script)
     program, helper = pid_in("pid"), pid_in("helper")
     terminal.type("\x1a")
     terminal.expect("Ctrl-Z again")
@@ -175,7 +171,7 @@ def a_helper_is_resumed_if_the_program_is_killed_during_control_z():
 
 @case
 def control_z_is_not_announced_as_someone_elses_stop():
-    terminal = Terminal(BLACKBOX, "--silence", "1s", "sh", "-c", IDLE)
+    terminal = start_on_terminal(IDLE, "--silence", "1s")
     pid_in("pid")
     terminal.type("\x1a")
     terminal.expect("Ctrl-Z again")
@@ -186,7 +182,8 @@ def control_z_is_not_announced_as_someone_elses_stop():
 
 @case
 def with_no_shell_control_z_resumes_wherever_the_streams_go():
-    for source, sink in itertools.product(["", "true |", "< /dev/null"], ["", "> log"]):
+    sources, sinks = ["", "true |", "< /dev/null"], ["", "> log"]
+    for source, sink in separately(itertools.product(sources, sinks)):
         terminal = Terminal("sh", "-c", f"""{source} exec "$PROGRAM" sh -c '{IDLE}' {sink}""")
         program = pid_in("pid")
         terminal.type("\x1a")
@@ -195,7 +192,6 @@ def with_no_shell_control_z_resumes_wherever_the_streams_go():
         wait_until(lambda: state_of(program) == "S")
         terminal.type("\x03")
         wait_until(lambda: not is_alive(program))
-        os.remove("pid")
 
 
 @case
@@ -212,7 +208,7 @@ def stopping_only_the_recorder_does_not_count():
 
 @case
 def closing_the_terminal_is_no_crash():
-    terminal = Terminal(BLACKBOX, "sh", "-c", "trap 'exit 1' HUP; echo $$ > pid; sleep 60 & wait")
+    terminal = start_on_terminal("trap 'exit 1' HUP; echo $$ > pid; sleep 60 & wait")
     program = pid_in("pid")
     os.close(terminal.master)
     equal(terminal.process.wait(30), -1)

@@ -3,13 +3,13 @@
 import re
 import sys
 
-from harness import case, equal, run, the_report, write
+from harness import case, equal, run, the_report, timeline_in, write
 
 
 def timeline():
     """The rows of output and events, with "later" before each that's 80 ms after the one above."""
-    rows = re.findall(r"^ *([\d.]+) ([|*] .*)$", the_report(), re.MULTILINE)
-    times = [float(time) for time, _ in rows]
+    rows = timeline_in(the_report())
+    times = [time for time, _ in rows]
     gaps = [time - above for time, above in zip(times, times[:1] + times)]
     return [("later " if gap > 0.08 else "") + row for gap, (_, row) in zip(gaps, rows)]
 
