@@ -12,7 +12,7 @@ from harness import (
 
 
 @case
-def the_same_text_twice_starts_nothing():
+def the_same_beat_twice_starts_nothing():
     status, output, errors = run("echo started", "-b", "1s:tick", "-b", "2s:tick")
     equal((status, output, "--beat" in errors), (2, b"", True))
     no_report()
@@ -52,7 +52,7 @@ def other_output_does_not_stand_in_for_a_beat():
 
 
 @case
-def nor_does_another_beat():
+def one_beat_does_not_stand_in_for_another():
     script = f"trap '' INT; echo 'tick, lidar: scan'; {twelve_times('tick, lidar: retry')}"
     status, output, errors = run(script, "-b", "1s:tick", "--beat", "1s:lidar: scan", "-g", "5s")
     equal((status, output), (124, b"tick, lidar: scan\n" + b"tick, lidar: retry\n" * 12))
@@ -67,7 +67,7 @@ def a_beat_may_be_split_and_colored_and_have_no_newline():
 
 
 @case
-def a_stopped_helper_turns_off_the_watch():
+def a_stopped_helper_turns_off_the_watch_for_beats():
     script = "sleep 8 & kill -STOP $!; echo tick; sleep 2; echo tick; kill -KILL $!"
     status, output, errors = run(script, "-b", "700ms:tick")
     equal((status, output), (0, b"tick\ntick\n"))
@@ -75,7 +75,7 @@ def a_stopped_helper_turns_off_the_watch():
 
 
 @case
-def suspensions_between_samples_do_not_count():
+def suspensions_between_samples_do_not_count_against_a_beat():
     recorder = start(IDLE, "-b", "1s:tick")
     program = pid_in("pid")
     for _ in range(30):
@@ -110,7 +110,7 @@ def a_flood_does_not_hide_a_missed_beat():
 
 
 @case
-def nor_do_bursts_that_fill_the_queue_for_a_moment():
+def bursts_that_fill_the_queue_for_a_moment_do_not_hide_a_missed_beat():
     write("robot.py", """
         import time
         print("tick")

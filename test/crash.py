@@ -57,7 +57,7 @@ def the_end_of_a_burst_is_kept():
 
 
 @case
-def a_grandchild_holds_the_terminal():
+def the_final_words_are_saved_while_a_grandchild_holds_the_terminal():
     # The recorder has to end first, since nothing else releases the grandchild.
     holder = "trap '' HUP; while test -e hold; do sleep 0.05; done &"
     equal(run(f"touch hold; {holder} printf 'final words'; exit 1")[0], 1)
@@ -65,7 +65,7 @@ def a_grandchild_holds_the_terminal():
 
 
 @case
-def a_grandchild_floods_the_terminal_after_the_end():
+def the_final_words_survive_a_grandchilds_flood_after_the_end():
     flooder = f"trap '' HUP; ({UNTIL_DEAD}; exec yes) &"
     equal(run(f"{flooder} echo 'final words'; exit 1", "--lines", "5")[0], 1)
     equal(output_in(the_report())[0], "final words")
@@ -77,7 +77,7 @@ def run_python(source, *options):
 
 
 @case
-def a_grandchild_speaks_while_the_program_is_slow_to_die():
+def the_final_words_survive_a_grandchild_that_speaks_during_a_slow_death():
     # The pipe closes between two large files, whichever end the system starts from.
     status, _, _ = run_python("""
         import os, signal
@@ -138,13 +138,13 @@ def run_while_held(setup, ending, *options):
 
 
 @case
-def a_grandchild_has_spoken_and_gone_before_the_end_is_seen():
+def the_final_words_survive_a_grandchild_that_has_gone_before_the_end_is_seen():
     helper = f"trap '' HUP; ({UNTIL_DEAD}; yes bye | head -n 300) & echo $! > helper.pid"
     equal(run_while_held(helper, "printf FINAL; exit 1"), ["FINALbye"] + ["bye"] * 299)
 
 
 @case
-def the_final_words_are_at_the_far_end_of_a_full_terminal():
+def the_final_words_are_read_from_the_far_end_of_a_full_terminal():
     write("fill.py", """
         import os, select
         os.set_blocking(1, False)

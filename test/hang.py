@@ -45,14 +45,14 @@ def closing_the_terminal_is_just_silence():
 
 
 @case
-def the_whole_group_is_stopped():
+def a_hang_stops_the_whole_group():
     report = hang("trap '' INT TERM HUP; sleep 60 & echo $! > pid; wait")
     assert report.endswith("* killed by SIGKILL\n"), report
     assert not is_alive(pid_in("pid"))
 
 
 @case
-def a_flood_while_it_is_stopped_does_not_push_out_the_last_lines():
+def a_flood_during_the_stop_does_not_push_out_the_lines_before_the_hang():
     lines = output_in(hang("trap 'seq 1000; printf bye; exit' INT; echo stuck; sleep 60"))
     equal((lines[0], lines[-1]), ("stuck", "bye"))
 
@@ -62,7 +62,7 @@ def not_watching(pid):
 
 
 @case
-def a_suspension_from_outside_does_not_count():
+def a_suspension_from_outside_is_not_silence():
     worker = "sh -c 'echo $$ > worker; until test -e go; do sleep 0.05; done'"
     for target in separately(["leader", "worker"]):
         recorder = start(f"echo $$ > leader; {worker}; exit", "--silence", "1500ms")
@@ -78,13 +78,13 @@ STOP_A_HELPER = "sleep 8 & kill -STOP $!; echo $! > pid; echo ready; sleep 2"
 
 
 @case
-def she_is_told_when_a_stopped_helper_turns_off_the_watch():
+def a_message_says_when_a_stopped_helper_turns_off_the_watch():
     result = run(f"{STOP_A_HELPER}; kill -KILL $!", "-s", "500ms")
     equal(result, (0, b"ready\n", not_watching(pid_in("pid"))))
 
 
 @case
-def the_watch_is_back_once_the_helper_is_continued():
+def the_watch_is_back_once_a_stopped_helper_is_continued():
     script = f"{STOP_A_HELPER}; echo resumed; kill -CONT $!; wait"
     status, output, errors = run(script, "-s", "500ms", "-g", "200ms")
     equal((status, output), (124, b"ready\nresumed\n"))
@@ -92,7 +92,7 @@ def the_watch_is_back_once_the_helper_is_continued():
 
 
 @case
-def suspensions_between_samples_do_not_count():
+def suspensions_between_samples_are_not_silence():
     recorder = start(IDLE, "--silence", "1500ms")
     program = pid_in("pid")
     for _ in range(40):
@@ -105,7 +105,7 @@ def suspensions_between_samples_do_not_count():
 
 
 @case
-def waiting_for_a_stalled_reader_does_not_count():
+def waiting_for_a_stalled_reader_is_not_silence():
     recorder = start("seq 200000", "--silence", "1s")
     time.sleep(2.5)
     status, output, _ = finish(recorder)

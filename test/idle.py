@@ -22,23 +22,23 @@ def check_idle(recorder):
 
 
 @case
-def the_program_is_asleep_or_has_closed_its_terminal():
+def the_recorder_idles_while_the_program_is_asleep_or_has_closed_its_terminal():
     for redirection in ["", "> /dev/null 2>&1"]:
         check_idle(start(f"{IDLE} {redirection}"))
 
 
 @case
-def the_reader_has_stalled():
+def the_recorder_idles_while_its_reader_is_stalled():
     check_idle(start("exec yes"))
 
 
 @case
-def the_terminal_has_stalled_with_a_full_queue():
+def the_recorder_idles_while_the_terminal_is_stalled_with_a_full_queue():
     check_idle(start_on_terminal(f"seq 100000; {IDLE}").process)
 
 
 @case
-def keys_are_waiting_for_a_program_that_does_not_read_them():
+def the_recorder_idles_while_keys_wait_for_a_program_that_does_not_read_them():
     terminal = start_on_terminal(f"stty raw -echo; {IDLE}")
     pid_in("pid")
     os.set_blocking(terminal.master, False)
@@ -48,7 +48,7 @@ def keys_are_waiting_for_a_program_that_does_not_read_them():
 
 
 @case
-def the_program_is_in_its_grace_period():
+def the_recorder_idles_during_the_grace_period():
     recorder = start(f"trap '' INT; {IDLE}", "--grace", "60s")
     pid_in("pid")
     recorder.send_signal(SIGINT)
@@ -56,7 +56,7 @@ def the_program_is_in_its_grace_period():
 
 
 @case
-def the_program_is_suspended_and_then_continued():
+def the_recorder_idles_while_the_program_is_suspended_and_after_it_is_continued():
     recorder = start(IDLE)
     for signal in [SIGSTOP, SIGCONT]:
         os.kill(pid_in("pid"), signal)

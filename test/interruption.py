@@ -14,7 +14,7 @@ AWAIT_TRAPS = "ulimit -c 0; echo $$ > pid; while :; do sleep 0.05 & wait; done"
 
 
 @case
-def whatever_the_program_does_next_it_is_no_crash():
+def an_interruption_is_no_crash_whatever_the_program_does_next():
     for signal in [SIGINT, SIGTERM, SIGHUP, SIGQUIT]:
         for reaction in separately(["exit 0", "exit 1", "kill -SEGV $$"]):
             recorder = start(f"trap 'printf bye; {reaction}' {signal.value}; {AWAIT_TRAPS}")
@@ -25,7 +25,7 @@ def whatever_the_program_does_next_it_is_no_crash():
 
 
 @case
-def she_can_signal_the_program_itself():
+def an_interruption_that_is_sent_to_the_program_itself_is_no_crash():
     for signal in separately([SIGINT, SIGTERM]):
         recorder = start(IDLE)
         os.kill(pid_in("pid"), signal)
@@ -52,7 +52,7 @@ def a_grandchild_that_ignores_everything_is_killed():
 
 
 @case
-def it_stands_while_a_hung_program_is_being_stopped():
+def an_interruption_stands_while_a_hung_program_is_being_stopped():
     script = f"trap '' INT; {UNTIL_TOLD}"
     recorder = start(script, "--silence", "500ms", "--grace", "60s")
     wait_until(report_paths)
@@ -64,7 +64,7 @@ def it_stands_while_a_hung_program_is_being_stopped():
 
 
 @case
-def neither_a_flood_nor_a_stalled_reader_delays_it():
+def neither_a_flood_nor_a_stalled_reader_delays_an_interruption():
     for streams in separately([{}, {"stdout": open(os.devnull, "w")}]):
         recorder = start("echo $$ > pid; exec yes", **streams)
         pid_in("pid")

@@ -63,14 +63,14 @@ def a_signal_to_the_programs_parent_interrupts_the_recorder():
 
 
 @case
-def neither_is_left_even_as_a_zombie_however_the_run_ends():
+def neither_keeper_nor_program_is_left_even_as_a_zombie_however_the_run_ends():
     for ending in separately(ENDINGS):
         run(f"{NOTE_PIDS}; {ending}", "-s", "500ms")
         equal((ending, state_of(pid_in("keeper")), state_of(pid_in("program"))), (ending, "X", "X"))
 
 
 @case
-def both_die_with_the_recorder():
+def the_keeper_and_the_program_die_with_the_recorder():
     recorder = start(f"trap '' HUP; {NOTE_PIDS}; exec sleep 60")
     pids = [pid_in("keeper"), pid_in("program")]
     recorder.kill()

@@ -49,7 +49,7 @@ def nothing_is_lost_whatever_the_logger_and_the_ending_even_if_it_is_routine():
 
 
 @case
-def a_logger_that_does_not_have_the_terminal_gets_the_time_too():
+def a_logger_that_does_not_have_the_terminal_gets_its_half_second():
     logger = "exec > log 2>&1; all=$(cat); sleep 0.1; echo $all"
     write("run.sh", f"exec > >({logger}) 2>&1; echo FINAL")
     equal(run("exec bash run.sh"), (0, b"", ""))
@@ -57,7 +57,7 @@ def a_logger_that_does_not_have_the_terminal_gets_the_time_too():
 
 
 @case
-def what_a_helper_says_as_it_is_hung_up_is_kept_too():
+def what_a_helper_says_as_it_is_hung_up_is_shown_and_saved():
     helper = "(trap 'echo motors off; exit' HUP; : > ready; sleep 60 & wait) &"
     script = f"{helper} until test -e ready; do sleep 0.01; done; echo FINAL; exit 1"
     equal(run(script)[:2], (1, b"FINAL\nmotors off\n"))

@@ -29,14 +29,14 @@ def check_growth(status_file, limit=4096):
 
 
 @case
-def a_flood_of_lines_or_with_no_newline():
+def memory_stays_small_in_a_flood_of_lines_or_with_no_newline():
     for flood in ["yes | head -c 50000000", "head -c 200000000 /dev/zero"]:
         equal(run(f"{flood}; {NOTE_PEAK}; exit 1", stdout=open(os.devnull, "w"))[0], 1)
         check_growth("peak")
 
 
 @case
-def a_flood_that_is_searched_for_beats():
+def memory_stays_small_in_a_flood_that_is_searched_for_beats():
     beats = ["-b", "60s:tick", "-b", "60s:[0", "-b", "60s:" + "0" * 200]
     endless_color = r"printf 'tick\033['; head -c 50000000 /dev/zero | tr '\0' 0"
     for flood in ["yes tick | head -c 50000000", endless_color]:
@@ -45,7 +45,7 @@ def a_flood_that_is_searched_for_beats():
 
 
 @case
-def a_flood_that_is_sifted_for_routine_lines():
+def memory_stays_small_in_a_flood_that_is_sifted_for_routine_lines():
     omits = ["--omit", "tick", "--omit", "0" * 200]
     endless_tick = "printf tick; head -c 50000000 /dev/zero"
     for flood in ["yes tick | head -c 20000000", "yes | head -c 10000000", endless_tick]:
@@ -54,21 +54,21 @@ def a_flood_that_is_sifted_for_routine_lines():
 
 
 @case
-def a_flood_at_a_stalled_reader():
+def memory_stays_small_in_a_flood_at_a_stalled_reader():
     recorder = start("exec yes")
     time.sleep(2)
     check_growth(f"/proc/{recorder.pid}/status")
 
 
 @case
-def a_flood_at_a_stalled_terminal():
+def memory_stays_small_in_a_flood_at_a_stalled_terminal():
     terminal = start_on_terminal("yes | head -c 50000000; touch done; exec sleep 60")
     wait_until(lambda: os.path.exists("done"))
     check_growth(f"/proc/{terminal.process.pid}/status")
 
 
 @case
-def a_grandchild_floods_during_the_grace_period_after_a_hang():
+def memory_stays_small_if_a_grandchild_floods_during_the_grace_period_after_a_hang():
     flooder = f"(trap '' INT TERM HUP; {UNTIL_DEAD}; yes | head -c 50000000; {NOTE_PEAK}) &"
     script = f"{flooder} echo stuck; exec sleep 60"
     equal(run(script, "--silence", "1s", "--grace", "30s", stdout=open(os.devnull, "w"))[0], 124)
@@ -77,7 +77,7 @@ def a_grandchild_floods_during_the_grace_period_after_a_hang():
 
 
 @case
-def a_grandchild_floods_after_a_crash_with_output_that_is_costly_to_report():
+def memory_stays_small_if_a_grandchilds_flood_after_a_crash_is_costly_to_report():
     # Nobody reads the output, so the recorder is still there to be measured after it has saved.
     # The report's own text comes to nearly 2 MB.
     for flood in separately(["yes ''", "cat /dev/zero"]):
@@ -88,7 +88,7 @@ def a_grandchild_floods_after_a_crash_with_output_that_is_costly_to_report():
 
 
 @case
-def a_grandchild_floods_a_byte_at_a_time_after_a_hang():
+def memory_stays_small_if_a_grandchild_floods_a_byte_at_a_time_after_a_hang():
     # It pauses after each byte, so that most are read alone.
     write("drip.py", """
         import os, time

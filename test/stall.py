@@ -27,7 +27,7 @@ def read_to_end(terminal):
 
 
 @case
-def a_loop_runs_on_and_its_hang_is_saved_and_stopped():
+def a_loop_runs_on_during_a_stall_and_its_hang_is_saved_and_stopped():
     write("robot.py", """
         import os, time
         for n in range(700):
@@ -81,7 +81,7 @@ TALKER = """
 
 
 @case
-def whenever_it_stalls_the_program_runs_on_and_each_byte_is_shown_or_counted():
+def whenever_the_terminal_stalls_the_program_runs_on_and_each_byte_is_shown_or_counted():
     printed = numbered(250_000) + b"last"
     endings = [("exit 0", 0), ("exit 1", 1), ("sleep 60", 124)]
     for seed, (ending, status) in separately(enumerate(endings * 2)):
@@ -146,7 +146,7 @@ def an_interruption_does_not_wait_for_a_stalled_terminal():
 
 
 @case
-def nor_does_one_that_comes_while_a_hung_program_is_being_stopped():
+def an_interruption_during_the_stop_of_a_hung_program_does_not_wait_for_a_stalled_terminal():
     script = "trap '' INT; echo driving; exec sleep 20"
     terminal = start_on_terminal(script, "-s", "500ms")
     terminal.expect("driving")

@@ -127,7 +127,7 @@ def the_terminal_is_given_back_at_a_suspension_and_at_the_end():
 
 
 @case
-def in_the_background_it_leaves_the_keys_to_the_shell():
+def in_the_background_the_recorder_leaves_the_keys_to_the_shell():
     terminal = shell("echo ready; read word; echo got $word")
     terminal.type('"$PROGRAM" sh robot &\n')
     terminal.expect("ready")
@@ -195,7 +195,7 @@ def with_no_shell_control_z_resumes_wherever_the_streams_go():
 
 
 @case
-def stopping_only_the_recorder_does_not_count():
+def stopping_only_the_recorder_is_not_silence():
     recorder = start(IDLE, "--silence", "1500ms")
     pid_in("pid")
     recorder.send_signal(SIGSTOP)

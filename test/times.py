@@ -43,7 +43,7 @@ def a_helpers_lines_come_below_the_crash():
 
 
 @case
-def so_do_its_routine_lines():
+def a_helpers_routine_lines_come_below_the_crash():
     helper = "(sleep 0.47; echo tick 13; sleep 0.17; echo tick 14) &"
     script = f"ulimit -c 0; {helper} seq -f 'tick %g' 12; sleep 0.3; echo FINAL; kill -SEGV $$"
     status, output, errors = run(script, "--omit", "tick", "-n", "2")
@@ -58,7 +58,7 @@ def so_do_its_routine_lines():
 
 
 @case
-def so_does_what_it_says_as_it_is_hung_up():
+def what_a_helper_says_as_it_is_hung_up_comes_below_the_crash():
     helper = "(trap 'echo motors off; exit' HUP; sleep 5 & wait) &"
     status, output, errors = run(f"{helper} sleep 0.3; echo FINAL; exit 3")
     equal((status, output), (3, b"FINAL\nmotors off\n"))

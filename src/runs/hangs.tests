@@ -55,7 +55,7 @@ test "spinning or waiting is judged from the samples since the beat, not since o
   })
 }
 
-test "only its conduct in the silence counts, wherever that begins between two samples" {
+test "only a program's conduct in the silence counts, wherever that begins between two samples" {
   sim.set_max_delay(0ms)
   options = each("-b 100ms:tick", "-s 100ms", "-b 300ms:tick")
   conduct = each(Conduct.all)
