@@ -19,7 +19,7 @@ const resolution = 10ms
 type Stage =
   | alive
   | dead           // It seems to have run its last instruction, and may still be dumping its core.
-  | ended(Status)  // The keeper has said how it died.
+  | ended(Status)  // The keeper has reported its status.
   | given_up       // It has outlasted SIGKILL, so it's taken for dead.
 
 // The times mean nothing while it's alive.

@@ -61,6 +61,7 @@ pub type Recorder {
   interruption: SignalKind? = none,
   suspension: Suspension = :not_asked,
 }
+  // Late output may be the program's own until it has ended.
   claim if @output.judges_late { @life.has_ended() }
 
 pub fn Recorder.new(

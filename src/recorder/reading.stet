@@ -1,7 +1,7 @@
 // Reads the program's output, and hands it to the screen, the watchdog and the sieve.
 part of recorder
 
-// How long to go on reading after that, if a grandchild still has the terminal open.
+// How long the last reads go on, if a grandchild still has the terminal open.
 const linger = 200ms
 
 // The loop only reads when the screen has room. The last of the output can't wait for that, so it
@@ -23,7 +23,7 @@ spec fn Recorder.can_spend_allowance(self) -> Bool {
     and @allowance <= 128 << 10
 }
 
-// Whether the program is still over, in the same way and at the same time as in `earlier`.
+// Whether its life is still over, in the same way and at the same time as in `earlier`.
 spec fn Recorder.has_same_end(self, earlier: Life) -> Bool {
   @life.is_over() and @life.status() == earlier.status() and @life.died_at == earlier.died_at
 }
@@ -55,7 +55,7 @@ fn Recorder.read_output(edit self) -> List<u8> {
       == old @output.kept.text() + result.first_items(old @output.kept.room_for_late())
   }
 
-  // Once the program is over, nothing that's read changes its end or pushes anything out.
+  // Once its life is over, nothing that's read changes its end or pushes anything out.
   claim if (old @life).is_over() { @has_same_end(old @life) and @output.still_has(old @output) }
 
   // Omitted or not, it all goes to the screen.

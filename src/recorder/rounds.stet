@@ -10,6 +10,11 @@ fn Recorder.run_round(edit self, signals: SignalQueue, until: Duration) {
   // is judged.
   claim after Program.status(_) returned _ { SignalQueue.next returned none }
 
+  // The end that's noted is the one that the keeper reported.
+  claim if not (old @life).is_over() {
+    last Program.status returned status and @life.status() == status
+  }
+
   // No interruption, and no sign of a suspension, is read and then forgotten.
   claim if SignalQueue.next returned some(:int | :term | :hup | :quit) { @interruption is not none }
   claim if SignalQueue.next returned some(:chld | :cont) { @watchdog.is_every_count_excused() }
