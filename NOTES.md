@@ -37,7 +37,8 @@ README.md's limits list the known cases that fall short of these.
 - Whenever the first process ends, the rest of its group gets SIGHUP. So a wrapper script should `exec` the real
   program, or else a SIGTERM ends the wrapper and cuts the program's cleanup short.
 - An interruption cuts the helpers' half second short, and whatever survives the SIGHUP after it is left alone.
-  They get none at a hang, since a hung robot's could drive on, so a logger may lose what's printed during the stop.
+  There's no half second at a hang, since a hung robot's helpers could drive on. So a logger may lose what's printed
+  during the stop.
 - SIGKILL for the recorder or the keeper kills the program too. The first leaves no report, and the second is a
   crash.
 - Samples and signals cover the program's session and all of its descendants. One that was counted when a stop or a
@@ -78,8 +79,8 @@ README.md's limits list the known cases that fall short of these.
 ### TEXT and colors
 - A TEXT is 1 to 200 bytes, which needn't be UTF-8, with no control characters. A tab, DEL and U+0080 to U+009F
   count as those. Two beats with the same TEXT, or `--startup` with nothing to watch, is a wrong option.
-- A color is `ESC [ … m`, `ESC ( B` or the byte 0x0F. Beats, `--omit` and reports all ignore colors. Any other
-  escape code breaks a TEXT, and a report escapes it, as it does other control characters.
+- A color is `ESC [ … m`, `ESC ( B` or the byte 0x0F. Beats and `--omit` ignore colors, and reports drop them. Any
+  other escape code breaks a TEXT, and a report escapes it, as it does other control characters.
 - Wherever a line's 1,000 bytes are counted, they include colors and any echo. For `--omit`, TEXT has to end within
   them, and what may be a color that's cut off there is ignored.
 
